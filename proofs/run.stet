@@ -1,0 +1,100 @@
+part of run
+
+proof fn is_multiple(divisor: Int, factor: Int, n: Int) {
+  require divisor > 0, n == factor * divisor
+  claim divides(divisor, n)
+}
+
+proof fn add_multiples(divisor: Int, a: Int, b: Int) {
+  require divides(divisor, b)
+  claim divides(divisor, a + b) == divides(divisor, a)
+
+  if divides(divisor, a) { is_multiple(divisor, a / divisor + b / divisor, a + b) }
+  if divides(divisor, a + b) { is_multiple(divisor, (a + b) / divisor - b / divisor, a) }
+}
+
+proof fn scale_multiple(divisor: Int, n: Int, factor: Int) {
+  require divides(divisor, n)
+  claim divides(divisor, n * factor)
+
+  is_multiple(divisor, n / divisor * factor, n * factor)
+}
+
+proof fn divides_onward(a: Int, b: Int, c: Int) {
+  require divides(a, b)
+  claim if divides(b, c) { divides(a, c) }
+
+  if divides(b, c) { scale_multiple(a, b, c / b) }
+}
+
+// In these, one series passes through a in steps of s, and the other through b in steps of t.
+
+proof fn never_meet(a: Int, s: Int, b: Int, t: Int, divisor: Int, n: Int) {
+  require divides(divisor, s), divides(divisor, t), not divides(divisor, b - a)
+  claim not (divides(s, n - a) and divides(t, n - b))
+
+  divides_onward(divisor, s, n - a)
+  divides_onward(divisor, t, n - b)
+  if divides(t, n - b) { add_multiples(divisor, b - a, n - b) }
+}
+
+proof fn do_meet(a: Int, s: Int, b: Int, t: Int, divisor: Int, x: Int, y: Int, meeting: Int) {
+  require s > 0, t > 0, divides(divisor, s), divides(divisor, t), divisor == x * s + y * t
+  require divides(divisor, b - a), t / divisor > 0
+  require meeting == a + floor_remainder(x * ((b - a) / divisor), t / divisor) * s
+  claim divides(s, meeting - a) and divides(t, meeting - b)
+
+  d = (b - a) / divisor
+  u = t / divisor
+  v = s / divisor
+  k = floor_remainder(x * d, u)
+  q = (x * d - k) / u
+  prove k == x * d - q * u
+  prove u * s == v * t
+  prove b - a == d * x * s + d * y * t
+  is_multiple(s, k, meeting - a)
+  is_multiple(t, -q * v - d * y, meeting - b)
+}
+
+spec fn floor_remainder(n: Int, d: Int) -> Int {
+  if d <= 0 { 0 } else if n % d < 0 { n % d + d } else { n % d }
+}
+
+proof fn meet_again(
+  a: Int,
+  s: Int,
+  b: Int,
+  t: Int,
+  divisor: Int,
+  x: Int,
+  y: Int,
+  meeting: Int,
+  n: Int,
+) {
+  require s > 0, t > 0, divides(divisor, s), divides(divisor, t), divisor == x * s + y * t
+  require divides(s, meeting - a), divides(t, meeting - b)
+  claim (divides(s, n - a) and divides(t, n - b)) == divides(s * (t / divisor), n - meeting)
+
+  add_multiples(s, n - meeting, meeting - a)
+  add_multiples(t, n - meeting, meeting - b)
+  least_common_multiple(s, t, divisor, x, y, n - meeting)
+}
+
+proof fn least_common_multiple(s: Int, t: Int, divisor: Int, x: Int, y: Int, n: Int) {
+  require s > 0, t > 0, divides(divisor, s), divides(divisor, t), divisor == x * s + y * t
+  claim (divides(s, n) and divides(t, n)) == divides(s * (t / divisor), n)
+
+  period = s * (t / divisor)
+  prove period > 0
+  prove period * divisor == s * t
+  is_multiple(s, t / divisor, period)
+  is_multiple(t, s / divisor, period)
+  divides_onward(s, period, n)
+  divides_onward(t, period, n)
+  if divides(s, n) and divides(t, n) {
+    p = n / s
+    q = n / t
+    prove n * divisor == (q * x + p * y) * (s * t)
+    is_multiple(period, q * x + p * y, n)
+  }
+}

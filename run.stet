@@ -1,0 +1,115 @@
+// A run is an evenly spaced series of numbers, such as 3, 7, 11, 15. Runs are intersected and
+// subtracted by arithmetic, without visiting their members.
+
+part proofs/run
+
+// There's room for a number of 18 digits with one more in front, and two of these add up in an Int.
+pub type Number = Int where 0 <= it < 1 << 61
+pub type Step = Int where 1 <= it < 1 << 61
+
+pub type Run { pub readonly first: Number, pub readonly last: Number, pub readonly step: Step }
+  claim @first <= @last and (@last - @first) % @step == 0
+
+  // This leaves one way to write each run, so `==` compares their members.
+  claim if @first == @last { @step == 1 }
+
+// Returns the run that starts at `first` and goes as far as it can without passing `limit`.
+pub fn Run.new(first: Number, limit: Number, step: Step = 1) -> Run {
+  require first <= limit
+  claim result.first == first
+  claim every n: Int {
+    result.has(n) == (first <= n <= limit and (n - first) % step == 0)
+  }
+
+  last = limit - (limit - first) % step
+  Run { first, last, step: if first == last { 1 } else { step } }
+}
+
+pub fn Run.single(number: Number) -> Run { Run { first: number, last: number, step: 1 } }
+
+pub fn Run.has(self, n: Int) -> Bool { @first <= n <= @last and (n - @first) % @step == 0 }
+
+pub fn Run.size(self) -> Int { (@last - @first) / @step + 1 }
+
+// Returns the members from `low` to `high`, or none if there aren't any.
+pub fn Run.within(self, low: Int, high: Int) -> Run? {
+  claim every n: Int { is_in(result, n) == (@has(n) and low <= n <= high) }
+
+  if low > @last { return none }
+  first = if low <= @first { @first } else { @last - (@last - low) / @step * @step }
+  if first > high { return none }
+  Run.new(first, min(high, @last), @step)
+}
+
+// Returns the members that both runs have, or none if there aren't any.
+pub fn Run.shared_with(self, other: Run) -> Run? {
+  claim every n: Int { is_in(result, n) == (@has(n) and other.has(n)) }
+
+  low = max(@first, other.first)
+  high = min(@last, other.last)
+  if low > high { return none }
+  if other.step == 1 { return @within(low, high) }
+  if @step == 1 { return other.within(low, high) }
+
+  (first, period) = try meetings(self, other, low)
+  if first > high { return none }
+  if period > high - first { return Run.single(Int(first)) }
+  Run.new(Int(first), high, Int(period))
+}
+
+// By the Chinese remainder theorem, two endless series meet at even intervals, or never. This
+// returns their first meeting at or after `low`, and the interval.
+fn meetings(a: Run, b: Run, low: Number) -> (i128, i128)? {
+  claim if result is some((first, period)) { low <= first < low + period }
+  claim every n: Int {
+    (divides(a.step, n - a.first) and divides(b.step, n - b.first))
+      == (result is some((first, period)) and divides(period, n - first))
+  }
+
+  (divisor, factor, other_factor) = bezout(a.step, b.step)
+  distance = b.first - a.first
+  if distance % divisor != 0 {
+    prove every n: Int {
+      not (divides(a.step, n - a.first) and divides(b.step, n - b.first))
+    } by {
+      never_meet(a.first, a.step, b.first, b.step, divisor, n)
+    }
+
+    return none
+  }
+
+  steps_in_period = b.step / divisor
+  period = i128(a.step) * steps_in_period
+  meeting = a.first + (i128(factor) * (distance / divisor)).floor_mod(steps_in_period) * a.step
+  first = low + (meeting - low).floor_mod(period)
+  prove every n: Int {
+    (divides(a.step, n - a.first) and divides(b.step, n - b.first)) == divides(period, n - first)
+  } by {
+    do_meet(a.first, a.step, b.first, b.step, divisor, factor, other_factor, meeting)
+    meet_again(a.first, a.step, b.first, b.step, divisor, factor, other_factor, meeting, n)
+    prove divides(period, first - meeting)
+    add_multiples(period, n - first, first - meeting)
+  }
+
+  (first, period)
+}
+
+// Returns the greatest common divisor, and the x and y for which it equals x * a + y * b.
+fn bezout(a: Step, b: Number) -> (Step, Int, Int) {
+  claim terminates
+  claim divides(result.0, a) and divides(result.0, b)
+  claim result.0 == result.1 * a + result.2 * b
+  decreases b
+
+  if b == 0 { return (a, 1, 0) }
+
+  // allow(deep-input): Euclid's algorithm takes under 90 steps on numbers of this size.
+  (divisor, x, y) = bezout(b, a % b)
+  proof scale_multiple(divisor, b, a / b)
+  proof add_multiples(divisor, a % b, b * (a / b))
+  (divisor, y, x - a / b * y)
+}
+
+spec fn divides(divisor: Int, n: Int) -> Bool { divisor > 0 and n % divisor == 0 }
+
+pub spec fn is_in(run: Run?, n: Int) -> Bool { run is some(found) and found.has(n) }
