@@ -57,6 +57,90 @@ pub fn Run.shared_with(self, other: Run) -> Run? {
   Run.new(Int(first), high, Int(period))
 }
 
+// Returns the members that aren't in `other`, as runs that have no member in common.
+pub fn Run.without(self, other: Run) -> List<Run> {
+  claim every n: Int { occurrences(result, n) == Int(@has(n) and not other.has(n)) }
+
+  holes = @shared_with(other) else return [self]
+  if holes.first == holes.last { return @gaps_around(holes) }
+
+  // Either way is exact, and this picks the one that makes fewer runs.
+  if holes.size() <= holes.step / @step { @gaps_around(holes) } else { @lanes_beside(holes) }
+}
+
+// Makes a run for each gap between the holes. So 1-300 without 100-200/100 is 1-99, 101-199,
+// 201-300.
+fn Run.gaps_around(self, holes: Run) -> List<Run> {
+  claim every n: Int { occurrences(result, n) == Int(@has(n) and not holes.has(n)) }
+
+  var pieces = List<Run>(), hole: Int = holes.first
+  if @within(@first, hole - 1) is some(before) { pieces.push(before) }
+  while hole < holes.last {
+    invariant holes.has(hole)
+    invariant every n: Int {
+      occurrences(pieces, n) == Int(n <= hole and @has(n) and not holes.has(n))
+    }
+
+    if @within(hole + 1, hole + holes.step - 1) is some(gap) { pieces.push(gap) }
+    hole += holes.step
+  }
+
+  if @within(hole + 1, @last) is some(after) { pieces.push(after) }
+  pieces
+}
+
+// Makes runs that have the holes' step, and lie beside them. So 1-300 without 3-300/3 is 1-298/3,
+// 2-299/3.
+fn Run.lanes_beside(self, holes: Run) -> List<Run> {
+  proved require holes.first < holes.last,
+    @has(holes.first),
+    @has(holes.last),
+    divides(@step, holes.step)
+  claim every n: Int { occurrences(result, n) == Int(@has(n) and not holes.has(n)) }
+
+  // The lanes reach as far as they can on both sides, which often leaves nothing before or after
+  // them.
+  low = holes.first - holes.step
+  high = holes.last + holes.step
+  var pieces = List<Run>(), offset: Int = @step
+  if @within(@first, low) is some(before) { pieces.push(before) }
+  if @within(high, @last) is some(after) { pieces.push(after) }
+  prove every n: Int {
+    if @has(n) and n > low { divides(@step, (n - low) % holes.step) }
+  } by {
+    lane_of_member(self, holes, n)
+  }
+
+  while offset < holes.step {
+    invariant @step <= offset <= holes.step and divides(@step, offset)
+    invariant every n: Int {
+      occurrences(pieces, n)
+        == Int(@has(n) and (n <= low or n >= high or 0 < (n - low) % holes.step < offset))
+    }
+
+    first = if low + offset >= @first { low + offset } else { holes.first + offset }
+    lane = Run.new(first, min(high - 1, @last), holes.step)
+    prove every n: Int {
+      lane.has(n) == (@has(n) and low < n < high and (n - low) % holes.step == offset)
+    } by {
+      lane_members(self, holes, offset, first, n)
+    }
+
+    prove every n: Int {
+      if @has(n) and n > low { not offset < (n - low) % holes.step < offset + @step }
+    } by {
+      multiples_are_apart(@step, offset, (n - low) % holes.step)
+    }
+
+    proof multiples_are_apart(@step, offset, holes.step)
+    proof add_multiples(@step, offset, @step)
+    pieces.push(lane)
+    offset += @step
+  }
+
+  pieces
+}
+
 // By the Chinese remainder theorem, two endless series meet at even intervals, or never. This
 // returns their first meeting at or after `low`, and the interval.
 fn meetings(a: Run, b: Run, low: Number) -> (i128, i128)? {
@@ -113,3 +197,6 @@ fn bezout(a: Step, b: Number) -> (Step, Int, Int) {
 spec fn divides(divisor: Int, n: Int) -> Bool { divisor > 0 and n % divisor == 0 }
 
 pub spec fn is_in(run: Run?, n: Int) -> Bool { run is some(found) and found.has(n) }
+
+// How many of the runs have n as a member.
+pub spec fn occurrences(runs: [Run], n: Int) -> Int { runs.count(run => run.has(n)) }

@@ -36,3 +36,20 @@ test "runs meet even if the product of their steps overflows an Int" {
   b = Run(meeting % 999_999_999_961, 2_000_000_000_000_000_000, 999_999_999_961)
   expect a.shared_with(b) == Run.single(meeting)
 }
+
+test "subtracting a small run leaves each other member once" {
+  runs = small_runs()
+  for a in runs {
+    for b in runs {
+      in_b = members(b)
+      left = a.without(b).flat_map(piece => members(piece))
+      expect left.sorted() == members(a).filter(n => not in_b.has(n))
+    }
+  }
+}
+
+test "subtracting takes few runs, whether the holes are many or far apart" {
+  all = Run(1, 3_000_000_000_000)
+  expect all.without(Run(3, all.last, 3)) == [Run(1, all.last, 3), Run(2, all.last, 3)]
+  expect all.without(Run(10, all.last, 1_000_000_000_000)).size == 4
+}

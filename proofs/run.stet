@@ -98,3 +98,56 @@ proof fn least_common_multiple(s: Int, t: Int, divisor: Int, x: Int, y: Int, n: 
     is_multiple(period, q * x + p * y, n)
   }
 }
+
+proof fn multiples_are_apart(divisor: Int, a: Int, b: Int) {
+  require divides(divisor, a), divides(divisor, b)
+  claim not a < b < a + divisor
+
+  add_multiples(divisor, b - a, a)
+}
+
+proof fn lane_of_member(run: Run, holes: Run, n: Int) {
+  require run.has(holes.first), divides(run.step, holes.step), n > holes.first - holes.step
+  claim divides(run.step, n - run.first)
+    == divides(run.step, (n - (holes.first - holes.step)) % holes.step)
+
+  low = holes.first - holes.step
+  add_multiples(run.step, n - holes.first, holes.first - run.first)
+  add_multiples(run.step, n - holes.first, holes.step)
+  scale_multiple(run.step, holes.step, (n - low) / holes.step)
+  add_multiples(run.step, (n - low) % holes.step, holes.step * ((n - low) / holes.step))
+}
+
+proof fn lane_members(run: Run, holes: Run, offset: Int, first: Int, n: Int) {
+  require run.has(holes.first),
+    divides(run.step, holes.step),
+    divides(run.step, offset),
+    0 < offset < holes.step
+  require first
+    == if holes.first - holes.step + offset >= run.first {
+      holes.first - holes.step + offset
+    } else {
+      holes.first + offset
+    }
+
+  claim (n >= first and divides(holes.step, n - first))
+    == (n >= run.first
+      and divides(run.step, n - run.first)
+      and n > holes.first - holes.step
+      and (n - (holes.first - holes.step)) % holes.step == offset)
+
+  low = holes.first - holes.step
+  if n > low {
+    lane_of_member(run, holes, n)
+    add_multiples(holes.step, n - holes.first - offset, holes.step)
+    if divides(holes.step, n - low - offset) {
+      multiples_are_apart(holes.step, n - low - offset, 0)
+      multiples_are_apart(holes.step, 0, n - low - offset)
+      division_is_unique(n - low, holes.step, (n - low - offset) / holes.step, offset)
+    }
+
+    if (n - low) % holes.step == offset {
+      is_multiple(holes.step, (n - low) / holes.step, n - low - offset)
+    }
+  }
+}
