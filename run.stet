@@ -41,6 +41,14 @@ pub fn Run.within(self, low: Int, high: Int) -> Run? {
   Run.new(first, min(high, @last), @step)
 }
 
+// Returns one run with the members of both, if `next` carries on where this one stops. Two single
+// numbers only join if they're consecutive, or any scattered list would pair up.
+pub fn Run.joined_to(self, next: Run) -> Run? {
+  step = if @first < @last { @step } else { next.step }
+  if next.first != @last + step or (next.first < next.last and next.step != step) { return none }
+  Run.new(@first, next.last, step)
+}
+
 // Returns the members that both runs have, or none if there aren't any.
 pub fn Run.shared_with(self, other: Run) -> Run? {
   claim every n: Int { is_in(result, n) == (@has(n) and other.has(n)) }
