@@ -5,8 +5,25 @@ import ./run { Number, Run }
 // interleave, as 1-9/4 and 2-10/4 do.
 pub type Numbers { pub readonly runs: List<Run>, pub readonly size: Int }
 
-// Makes a set from runs that have no member in common, and joins those that form a longer run.
+// The runs may overlap, and be in any order.
 pub fn Numbers.new(take runs: List<Run>) -> Numbers {
+  // Cutting a fine run out of a coarse one leaves few pieces, and the reverse can leave billions.
+  runs.sort_by(run => (run.step, run.first))
+  Numbers.of_disjoint(without_repeats(runs))
+}
+
+// Cuts from each run the members of those before it.
+fn without_repeats(runs: [Run]) -> List<Run> {
+  if runs.size <= 1 { return runs }
+  half = runs.size / 2
+  var earlier = without_repeats(runs[..half])
+  earlier.sort_by_int(run => run.first)
+  later = carve(without_repeats(runs[half..]), earlier)
+  earlier + later
+}
+
+// Makes a set from runs that have no member in common, and joins those that form a longer run.
+fn Numbers.of_disjoint(take runs: List<Run>) -> Numbers {
   runs.sort_by_int(run => run.first)
   var joined = List<Run>(), start = 0
   while start < runs.size {
@@ -30,7 +47,7 @@ pub fn Numbers.is_empty(self) -> Bool { @runs.is_empty() }
 pub fn Numbers.without(self, take holes: List<Run>) -> Numbers {
   if holes.is_empty() { return self }
   holes.sort_by_int(hole => hole.first)
-  Numbers.new(carve(@runs, holes))
+  Numbers.of_disjoint(carve(@runs, holes))
 }
 
 // Halves the holes again and again, and sets aside the runs that lie beyond each half. If the holes

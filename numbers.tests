@@ -21,6 +21,17 @@ test "interleaved runs are joined only if they leave no gap" {
   expect Numbers([Run(1, 9, 2), Run(2, 12, 2)]).runs.size == 2
 }
 
+test "overlapping runs give each member once" (drawn: List<(Small, Small, SmallStep)>) {
+  runs = runs_of(drawn)
+  expected = List.filled_by(61, n => n).filter(n => runs.any(run => run.has(n)))
+  expect members(Numbers(runs)) == expected and Numbers(runs).size == expected.size
+}
+
+test "a sparse run doesn't shatter a dense one that covers it" {
+  all = Run(0, 1_000_000_000_000_000_000)
+  expect Numbers([Run(0, all.last, 1_000_000_000), all]).runs == [all]
+}
+
 test "holes take out their own members and no others" (drawn: List<(Small, Small, SmallStep)>) {
   holes = runs_of(drawn)
   left = Numbers([Run(0, 60)]).without(holes)
