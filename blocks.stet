@@ -29,15 +29,27 @@ pub fn Blocks.product(axes: [Numbers]) -> Blocks {
   blocks
 }
 
-// Branches may only have a number in common if they have the same rest.
-fn Blocks.new(ends_here: Bool, take branches: List<Branch>) -> Blocks {
-  branches.retain(branch => not branch.numbers.is_empty() and not branch.rest.is_empty())
+// Parts may only have a number in common if they have the same rest.
+fn Blocks.new(ends_here: Bool, take parts: List<Branch>) -> Blocks {
+  parts.retain(part => not part.numbers.is_empty() and not part.rest.is_empty())
+  var branches = merge_alike(parts)
+
+  // With a fixed order, equal sets usually have equal trees, which the level above can then merge.
+  branches.sort_by_int(branch => branch.numbers.runs[0].first)
   var entries = List<Entry>()
   for at, branch in branches {
     for run in branch.numbers.runs { entries.push(Entry { run, branch: at }) }
   }
 
   Blocks { ends_here, branches, index: Index(entries) }
+}
+
+// Makes one branch of all those that have the same rest.
+fn merge_alike(take parts: List<Branch>) -> List<Branch> {
+  if parts.size <= 1 { return parts }
+  var alike = Map<Frozen<Blocks>, List<Numbers>>()
+  for part in take parts { alike.get_or_insert(part.rest, []).push(part.numbers) }
+  alike.map((rest, sets) => Branch { numbers: Numbers.union_of(sets), rest })
 }
 
 pub fn Blocks.is_empty(self) -> Bool { not @ends_here and @branches.is_empty() }
@@ -55,4 +67,77 @@ pub fn Blocks.count(self) -> big.Nat {
   }
 
   total
+}
+
+pub type Operation = union | subtraction | intersection
+
+// Whether the result has a point, given which of the two sets have it.
+pub table keeps(operation: Operation, in_left: Bool, in_right: Bool) -> Bool {
+  :union        | true | _     => true
+  :union        | _    | true  => true
+  :subtraction  | true | false => true
+  :intersection | true | true  => true
+  _             | _    | _     => false
+}
+
+// The numbers that a branch of the left set shares with a branch of the right one.
+type Overlap { left: Size, right: Size, numbers: Numbers }
+
+pub fn combine(operation: Operation, left: Blocks, right: Blocks) -> Blocks {
+  keeps_left = keeps(operation, true, false)
+  keeps_right = keeps(operation, false, true)
+  var left_holes = List.filled(left.branches.size, List<Run>())
+  var right_holes = List.filled(right.branches.size, List<Run>())
+  var parts = List<Branch>()
+  for overlap in overlaps(left, right) {
+    left_rest = left.branches[overlap.left].rest
+    right_rest = right.branches[overlap.right].rest
+    rest = Frozen.of(combine(operation, left_rest.value, right_rest.value))
+
+    // A branch is only cut where its rest changes, since cutting can turn one run into very many.
+    left_covers = keeps_left and rest == left_rest
+    right_covers = keeps_right and rest == right_rest
+    if not left_covers { left_holes[overlap.left].extend(overlap.numbers.runs) }
+    if not right_covers { right_holes[overlap.right].extend(overlap.numbers.runs) }
+    if not left_covers and not right_covers {
+      parts.push(Branch { numbers: overlap.numbers, rest })
+    }
+  }
+
+  if keeps_left { parts.append(with_holes(left.branches, left_holes)) }
+  if keeps_right { parts.append(with_holes(right.branches, right_holes)) }
+  Blocks.new(keeps(operation, left.ends_here, right.ends_here), parts)
+}
+
+// Returns one overlap for each pair of branches that have numbers in common.
+fn overlaps(left: Blocks, right: Blocks) -> List<Overlap> {
+  var found = List<Overlap>()
+  for at, branch in left.branches {
+    var shared = List<Entry>()
+    for run in branch.numbers.runs { right.index.find_shared(run, edit shared) }
+    for other, entries in shared.group_by(entry => entry.branch) {
+      found.push(Overlap {
+        left: at,
+        right: other,
+        numbers: Numbers(entries.map(entry => entry.run)),
+      })
+    }
+  }
+
+  found
+}
+
+fn with_holes(branches: [Branch], holes: [List<Run>]) -> List<Branch> {
+  List.filled_by(branches.size, at => Branch {
+    numbers: branches[at].numbers.without(holes[at]),
+    rest: branches[at].rest,
+  })
+}
+
+// Unites the sets by halves, since adding them one at a time would rebuild the tree for each.
+pub fn union_of(sets: [Blocks]) -> Blocks {
+  if sets.is_empty() { return Blocks.empty() }
+  if sets is [only] { return only }
+  half = sets.size / 2
+  combine(:union, union_of(sets[..half]), union_of(sets[half..]))
 }

@@ -15,3 +15,51 @@ test "a count can be larger than an Int" {
   axis = Run(1, 1_000_000_000_000)
   expect block([axis, axis, axis]).count().decimal() == "1" + "0".repeat(36)
 }
+
+type Small = Int where 0 <= it <= 7
+type SmallStep = Int where 1 <= it <= 3
+type Axis { from: Small, to: Small, step: SmallStep }
+type Cuboid { x: Axis, y: Axis, z: Axis }
+
+fn Axis.run(self) -> Run { Run(min(@from, @to), max(@from, @to), @step) }
+fn Cuboid.blocks(self) -> Blocks { block([@x.run(), @y.run(), @z.run()]) }
+
+fn Cuboid.has(self, point: [Int]) -> Bool {
+  @x.run().has(point[0]) and @y.run().has(point[1]) and @z.run().has(point[2])
+}
+
+fn all_points() -> List<List<Int>> { List.filled_by(512, i => [i / 64, i / 8 % 8, i % 8]) }
+
+test "combining agrees with a list of points" (left: List<Cuboid>, right: List<Cuboid>) {
+  left_blocks = union_of(left.map(cuboid => cuboid.blocks()))
+  right_blocks = union_of(right.map(cuboid => cuboid.blocks()))
+  for operation in Operation.all {
+    expected = all_points().filter(point => {
+      in_left = left.any(cuboid => cuboid.has(point))
+      in_right = right.any(cuboid => cuboid.has(point))
+      match operation {
+        :union => in_left or in_right
+        :subtraction => in_left and not in_right
+        :intersection => in_left and in_right
+      }
+    })
+
+    combined = combine(operation, left_blocks, right_blocks)
+    expect all_points().filter(point => combined.has(point)) == expected
+    expect combined.count().to_u64() == u64(expected.size)
+  }
+}
+
+test "putting back what was taken out gives the one block again" {
+  grid = block([Run(1, 40), Run(1, 1_000_000_000_000)])
+  part = block([Run(3, 30, 3), Run(5, 1_000_000_000, 7)])
+  expect combine(:union, combine(:subtraction, grid, part), part) == grid
+}
+
+test "a branch whose rest doesn't change isn't cut" {
+  dense = Run(0, 1_000_000_000_000_000_000)
+  sparse = Run(0, dense.last, 1_000_000_000)
+  grid = block([dense, Run(1, 4)])
+  expect combine(:union, grid, block([sparse, Run(2, 3)])) == grid
+  expect combine(:subtraction, grid, block([sparse, Run(5, 6)])) == grid
+}

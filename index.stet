@@ -41,3 +41,17 @@ pub fn Index.find(self, n: Int) -> Size? {
     else => none
   }
 }
+
+// Adds to `found` the part of each entry that's also in `run`.
+pub fn Index.find_shared(self, run: Run, edit found: List<Entry>) {
+  match self {
+    :leaf(entry) => if entry.run.shared_with(run) is some(shared) {
+      found.push(Entry { run: shared, branch: entry.branch })
+    }
+    :fork(fork) => if fork.low <= run.last and run.first <= fork.high {
+      fork.left.find_shared(run, edit found)
+      fork.right.find_shared(run, edit found)
+    }
+    :empty => {}
+  }
+}

@@ -12,6 +12,10 @@ pub fn Numbers.new(take runs: List<Run>) -> Numbers {
   Numbers.of_disjoint(without_repeats(runs))
 }
 
+pub fn Numbers.union_of(sets: [Numbers]) -> Numbers {
+  if sets is [only] { only } else { Numbers.new(sets.flat_map(set => set.runs)) }
+}
+
 // Cuts from each run the members of those before it.
 fn without_repeats(runs: [Run]) -> List<Run> {
   if runs.size <= 1 { return runs }
