@@ -1,0 +1,20 @@
+expect split("rack1-node07") == Parts { shape: ["rack", "-node", ""], codes: [11, 107] }
+expect split("0") == Parts { shape: ["", ""], codes: [10] }
+expect split("login") == Parts { shape: ["login"], codes: [] }
+expect split("é1ü").shape == ["é", "ü"]
+
+test "digits that are too many for a number stay text" {
+  expect split("a{"9".repeat(18)}").codes == [1_999_999_999_999_999_999]
+  expect split("a{"9".repeat(19)}b2") == Parts { shape: ["a{"9".repeat(19)}b", ""], codes: [12] }
+}
+
+test "numbers past the limit stay text" {
+  parts = split("1.".repeat(130))
+  expect parts.codes.size == 128 and parts.shape[128] == ".1.1."
+}
+
+test "joining undoes splitting" (pieces: List<(Text, u8, u64)>) {
+  name = pieces.map(((text, zeros, number)) => "{text}{"0".repeat(zeros % 4)}{number}").join("")
+  parts = split(name)
+  expect join(parts.shape, parts.codes) == name
+}
