@@ -2,7 +2,7 @@
 //
 // Each number is kept as a code, which is its digits with a 1 in front. So 1 is 11 and 01 is 101,
 // and the rest of the package keeps paddings apart without knowing about them.
-import ./run { Number }
+import ./run { Number, Run }
 
 // The most digits whose code fits in an Int. A longer string of digits is just text.
 pub const max_digits = 18
@@ -54,3 +54,16 @@ fn code_of(digits: [u8]) -> Number {
 }
 
 pub fn digits_of(code: Int) -> Text { "{code}"[1..] }
+
+// Returns the codes of some values that are padded to `min_width`, as one run for each width.
+pub fn codes_of(values: Run, min_width: Int) -> List<Run> {
+  var runs = List<Run>(), low = 0, limit = 10.pow(min_width)
+  loop {
+    if values.within(low, limit - 1) is some(part) {
+      runs.push(Run(limit + part.first, limit + part.last, part.step))
+    }
+
+    if limit > values.last { return runs }
+    (low, limit) = (limit, limit * 10)
+  }
+}

@@ -18,3 +18,7 @@ test "joining undoes splitting" (pieces: List<(Text, u8, u64)>) {
   parts = split(name)
   expect join(parts.shape, parts.codes) == name
 }
+
+expect codes_of(Run(8, 120), 1) == [Run(18, 19), Run(110, 199), Run(1100, 1120)]
+expect codes_of(Run(8, 120), 3) == [Run(1008, 1120)]
+expect codes_of(Run(5, 205, 100), 2) == [Run.single(105), Run(1105, 1205, 100)]

@@ -1,0 +1,166 @@
+// Reads the notation:
+//
+//     set     = [term {"," term} {"!" term}]
+//     term    = (text | bracket) {text | bracket}
+//     bracket = "[" range {"," range} {"!" range} "]"
+//     range   = digits ["-" digits ["/" digits]]
+import scan { Scanner }
+import ./blocks { Blocks }
+import ./numbers { Numbers }
+import ./run { Run }
+import ./spelling { Shape, digit, max_digits, max_numbers }
+
+pub table Problem       | message: Str {
+  missing_name          | "expected a name"
+  missing_number        | "expected a number"
+  unclosed_bracket      | "expected a comma, a ! or a closing bracket"
+  unopened_bracket      | "this bracket was never opened"
+  touches_digit         | "a bracket can't touch a digit or another bracket"
+  backward_range        | "the range ends before it starts"
+  mismatched_padding    | "the ends of the range are padded differently"
+  zero_step             | "a step can't be 0"
+  comma_after_exclusion | "put what's included first, and then a ! before each exclusion"
+  unknown_escape        | "a backslash only goes before [ ] , ! \\ or white space"
+  line_break_in_name    | "expected a comma between the lines"
+  too_many_digits       | "a number in brackets can have at most 18 digits"
+  too_many_numbers      | "only the first 128 numbers of a name can be in brackets"
+}
+
+// `offset` counts bytes from the start of the text.
+pub data ParseError { problem: Problem, offset: Size }
+
+ParseError is Shown {
+  fn text(self) -> Text { "{@problem.message} (at byte {@offset})" }
+}
+
+// One name with brackets, such as rack[1-4]-node[01-32].
+pub data Term { shape: Shape, blocks: Blocks }
+
+pub data Selection<T> { included: List<T>, excluded: List<T> }
+
+pub const blank = ascii_set(" \t\r\n")
+pub const special = ascii_set("[],!\\ \t\r\n")
+
+pub fn parse(text: Str) -> Selection<Term> fails ParseError {
+  var input = scan.new(text)
+  input.skip_while(blank)
+  if input.is_at_end() { return Selection { included: [], excluded: [] } }
+  terms = read_selection(edit input, read_term)
+
+  // A term only ends at a comma, a !, a closing bracket or the end of the text.
+  if not input.is_at_end() { fail problem_at(input.offset(), :unopened_bracket) }
+  terms
+}
+
+fn read_selection<T: Owned>(
+  edit input: Scanner,
+  read_item: fn(edit Scanner) -> T fails ParseError,
+) -> Selection<T> fails ParseError {
+  var included: List<T> = [read_item(edit input)], excluded = List<T>()
+  while eat_sign(edit input, ",") { included.push(read_item(edit input)) }
+  while eat_sign(edit input, "!") { excluded.push(read_item(edit input)) }
+
+  // Some would read [1-9!5,7] as leaving 7 out and some as putting it in, and a wrong guess could
+  // send a command to a machine that was meant to be spared.
+  if input.peek_byte() == ',' { fail problem_at(input.offset(), :comma_after_exclusion) }
+  Selection { included, excluded }
+}
+
+fn read_term(edit input: Scanner) -> Term fails ParseError {
+  start = input.offset()
+  var shape = Shape(), axes = List<Numbers>()
+  loop {
+    // A number outside brackets is an axis too, so that rack1 is seen to overlap rack[1-4].
+    text = read_text(edit input)
+    parts = spelling.split(text, room: max_numbers - axes.size)
+    shape.extend(parts.shape)
+    for code in parts.codes { axes.push(Numbers([Run.single(code)])) }
+
+    opening = input.offset()
+    if not eat_sign(edit input, "[") { break }
+    if axes.size == max_numbers { fail problem_at(opening, :too_many_numbers) }
+
+    // The names of node1[0-9] would also be node[10-19], and those of [1-11][1-11] would repeat.
+    if text.bytes.last() is '0'..='9' { fail problem_at(opening, :touches_digit) }
+    axes.push(read_bracket(edit input))
+    if input.peek_byte() is '0'..='9' | '[' { fail problem_at(input.offset() - 1, :touches_digit) }
+  }
+
+  if input.offset() == start { fail problem_at(start, :missing_name) }
+  Term { shape, blocks: Blocks.product(axes) }
+}
+
+// Reads up to a bracket or the end of the term. White space is kept, except at the end of the term.
+fn read_text(edit input: Scanner) -> Text fails ParseError {
+  var text = ""
+  loop {
+    text.add(input.eat_until_one_of(special))
+    at = input.offset()
+    gap = input.eat_while(blank)
+    if input.peek_byte() is none | ',' | '!' { return text }
+
+    // A list with a name on each line would otherwise be taken for one long name.
+    if gap.has('\n') or gap.has('\r') { fail problem_at(at, :line_break_in_name) }
+    text.add(gap)
+    if input.peek_byte() is '[' | ']' { return text }
+    if input.peek_byte() == '\\' { text.push_char(read_escape(edit input)) }
+  }
+}
+
+fn read_escape(edit input: Scanner) -> Char fails ParseError {
+  at = input.offset()
+  _ = input.next()
+
+  // If a lone backslash stood for itself, \\server\share would silently lose one of its first two.
+  byte = input.peek_byte() else fail problem_at(at, :unknown_escape)
+  if not special.has(byte) { fail problem_at(at, :unknown_escape) }
+  _ = input.next()
+  Char(byte)
+}
+
+// Reads from after an opening bracket to after the closing one.
+fn read_bracket(edit input: Scanner) -> Numbers fails ParseError {
+  ranges = read_selection(edit input, read_range)
+  if not input.eat("]") { fail problem_at(input.offset(), :unclosed_bracket) }
+  Numbers(ranges.included.flat_map(runs => runs)).without(ranges.excluded.flat_map(runs => runs))
+}
+
+fn read_range(edit input: Scanner) -> List<Run> fails ParseError {
+  start = input.offset()
+  first = read_numeral(edit input)
+  if not eat_sign(edit input, "-") {
+    return spelling.codes_of(Run.single(first.value), first.width)
+  }
+
+  last = read_numeral(edit input)
+  if last.value < first.value { fail problem_at(start, :backward_range) }
+
+  // In [1-010] or [001-10], there's no telling which end has the padding that was meant.
+  if last.width != last.value.zero_pad(first.width).size {
+    fail problem_at(start, :mismatched_padding)
+  }
+
+  step = if eat_sign(edit input, "/") { read_numeral(edit input).value } else { 1 }
+  if step == 0 { fail problem_at(start, :zero_step) }
+  spelling.codes_of(Run(first.value, last.value, step), first.width)
+}
+
+type Numeral { value: Int, width: Int }
+
+fn read_numeral(edit input: Scanner) -> Numeral fails ParseError {
+  start = input.offset()
+  digits = input.eat_while(digit)
+  if digits.size > max_digits { fail problem_at(start, :too_many_digits) }
+  value = digits.to_int() else fail problem_at(start, :missing_number)
+  input.skip_while(blank)
+  Numeral { value, width: digits.size }
+}
+
+// If `sign` is next, this skips it and the white space after it.
+fn eat_sign(edit input: Scanner, sign: Str) -> Bool {
+  if not input.eat(sign) { return false }
+  input.skip_while(blank)
+  true
+}
+
+fn problem_at(offset: Size, problem: Problem) -> ParseError { ParseError { problem, offset } }
