@@ -4,7 +4,7 @@
 // and a tree for the axes that follow. So every path through the tree is a block, and as no two
 // branches have a number in common, no two blocks overlap.
 import big
-import ./index { Entry, Index }
+import ./index { Entry, Index, Tally, tally }
 import ./numbers { Numbers }
 import ./run { Run }
 
@@ -38,7 +38,9 @@ fn Blocks.new(ends_here: Bool, take parts: List<Branch>) -> Blocks {
   branches.sort_by_int(branch => branch.numbers.runs[0].first)
   var entries = List<Entry>()
   for at, branch in branches {
-    for run in branch.numbers.runs { entries.push(Entry { run, branch: at }) }
+    for run in branch.numbers.runs {
+      entries.push(Entry { run, branch: at, weight: branch.rest.size() })
+    }
   }
 
   Blocks { ends_here, branches, index: Index(entries) }
@@ -67,6 +69,27 @@ pub fn Blocks.count(self) -> big.Nat {
   }
 
   total
+}
+
+// The count, as far as positions need it. Unlike `count`, this takes constant time.
+pub fn Blocks.size(self) -> Tally { tally(Int(@ends_here) + @index.weight()) }
+
+// Points are in order of their first number, then their second, and so on.
+pub fn Blocks.point_at(self, position: i128) -> List<Int> {
+  require 0 <= position < @size()
+
+  if @ends_here and position == 0 { return [] }
+  offset = position - Int(@ends_here)
+  number = @index.number_at(offset)
+  at = @index.find(number) else panic("number_at returns a member")
+  [number] + @branches[at].rest.point_at(offset - @index.weight_below(number))
+}
+
+// Returns none if the set doesn't have the point.
+pub fn Blocks.position_of(self, point: [Int]) -> Tally? {
+  [number, ..] = point else return if @ends_here { 0 } else { none }
+  within = try @branches[try @index.find(number)].rest.position_of(point[1..])
+  tally(Int(@ends_here) + @index.weight_below(number) + within)
 }
 
 pub type Operation = union | subtraction | intersection

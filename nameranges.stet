@@ -5,17 +5,30 @@ pub module
 
 import big
 import ./blocks { Blocks, Operation }
+import ./index { Tally, tally }
 import ./parser { Term }
 import ./spelling { Shape }
 
 pub type ParseError = parser.ParseError
 pub type Problem = parser.Problem
 
+// A count or a position doesn't fit in an Int.
+pub data TooManyNames {}
+
+TooManyNames is Shown {
+  fn text(self) -> Text { "the set has too many names to number with an Int" }
+}
+
 // The names that differ only in their numbers. Names from different families are never equal.
 type Family { shape: Shape, blocks: Frozen<Blocks> }
 
-// The families are in order of their shapes, and none is empty.
-pub type NameSet { families: List<Family> }
+pub type NameSet {
+  // These are in order of their shapes, and none is empty.
+  families: List<Family>,
+
+  // The position of each family's first name, and then the count.
+  starts: List<Tally>,
+}
 
 // Reads a set, such as "login, node[01-32!07], gpu[0-14/2]". Blank text is the empty set.
 pub fn parse(text: Str) -> NameSet fails ParseError {
@@ -23,7 +36,7 @@ pub fn parse(text: Str) -> NameSet fails ParseError {
   NameSet.of_terms(terms.included).subtract(NameSet.of_terms(terms.excluded))
 }
 
-pub fn NameSet.empty() -> NameSet { NameSet { families: [] } }
+pub fn NameSet.empty() -> NameSet { NameSet.of_families([]) }
 
 fn NameSet.of_terms(terms: [Term]) -> NameSet {
   NameSet.of_families(terms.group_by(term => term.shape).map((shape, alike) => {
@@ -35,7 +48,9 @@ fn NameSet.of_terms(terms: [Term]) -> NameSet {
 fn NameSet.of_families(take families: List<Family>) -> NameSet {
   families.retain(family => not family.blocks.is_empty())
   families.sort_with((a, b) => a.shape < b.shape)
-  NameSet { families }
+  var starts: List<Tally> = [0]
+  for at, family in families { starts.push(tally(starts[at] + family.blocks.size())) }
+  NameSet { families, starts }
 }
 
 pub fn NameSet.is_empty(self) -> Bool { @families.is_empty() }
@@ -52,11 +67,50 @@ fn NameSet.find_family(self, shape: Shape) -> Size? {
   if at < @families.size and @families[at].shape == shape { at } else { none }
 }
 
+// Returns the number of distinct names. It fails if that's more than an Int holds.
+pub fn NameSet.count(self) -> Int fails TooManyNames {
+  Int.of(@starts[@families.size]) else fail TooManyNames {}
+}
+
 // Returns the number of distinct names, however large it is.
 pub fn NameSet.big_count(self) -> big.Nat {
   var total = big.Nat.zero()
   for family in @families { total = total.add(family.blocks.count()) }
   total
+}
+
+// Returns the name at a position, counting from 0, or none if the set has no such position.
+//
+// Names are ordered by the text around their numbers, and then by each number from left to right.
+// A number with fewer digits comes first, so node9 is before node01, which is before node10.
+pub fn NameSet.name_at(self, position: Int) -> Text? {
+  if not 0 <= position < @starts[@families.size] { return none }
+  at = @starts.partition_point(start => start <= position) - 1
+  family = @families[at]
+  spelling.join(family.shape, family.blocks.point_at(position - @starts[at]))
+}
+
+// Returns a name's position, or none if it isn't in the set. It fails if the position is more than
+// an Int holds.
+pub fn NameSet.position_of(self, name: Str) -> Int? fails TooManyNames {
+  parts = spelling.split(name)
+  at = try @find_family(parts.shape)
+  within = try @families[at].blocks.position_of(parts.codes)
+  position = Int.of(@starts[at] + within) else fail TooManyNames {}
+  position
+}
+
+// Expands the set, one name at a time and in order of position.
+pub fn NameSet.names(self) -> Names { Names { set: self, position: 0 } }
+
+pub type Names { set: read NameSet, position: Int }
+
+pub Names is Iterator {
+  fn next(edit self) -> Text? {
+    name = try @set.name_at(@position)
+    @position += 1
+    name
+  }
 }
 
 // Returns the names that are in either set.

@@ -31,6 +31,11 @@ pub fn Run.has(self, n: Int) -> Bool { @first <= n <= @last and (n - @first) % @
 
 pub fn Run.size(self) -> Int { (@last - @first) / @step + 1 }
 
+// How many members are less than n.
+pub fn Run.count_below(self, n: Int) -> Int {
+  if n <= @first { 0 } else if n > @last { @size() } else { (n - 1 - @first) / @step + 1 }
+}
+
 // Returns the members from `low` to `high`, or none if there aren't any.
 pub fn Run.within(self, low: Int, high: Int) -> Run? {
   claim every n: Int { is_in(result, n) == (@has(n) and low <= n <= high) }

@@ -1,5 +1,5 @@
 // Worked examples, which see only what a user of the package does.
-import nameranges { NameSet, ParseError, parse }
+import nameranges { NameSet, ParseError, TooManyNames, parse }
 
 fn count(text: Str) -> Text { parse(text).big_count().decimal() }
 
@@ -57,4 +57,39 @@ test "an error says what's wrong and where" {
 
   expect message == "a bracket can't touch a digit or another bracket (at byte 5)"
   expect parse("a[2-1]") fails ParseError { problem: :backward_range, offset: 2 }
+}
+
+test "names are in order of their text, and then of each number" {
+  names = parse("r[2,1]-n[10,9],login,r1-n01,gpu[2-9/3,1]").names().list()
+  expect names.join(" ") == "gpu1 gpu2 gpu5 gpu8 login r1-n9 r1-n01 r1-n10 r2-n9 r2-n10"
+}
+
+test "a position has a name, and a name has a position" {
+  nodes = parse("rack[1-4]-node[01-32]")
+  expect nodes.count() == 128
+  expect nodes.name_at(0) == "rack1-node01" and nodes.name_at(127) == "rack4-node32"
+  expect nodes.name_at(-1) is none and nodes.name_at(128) is none
+  expect nodes.position_of("rack2-node01") == 32 and nodes.position_of("rack2-node1") is none
+  expect NameSet.empty().count() == 0 and NameSet.empty().name_at(0) is none
+}
+
+test "positions work among a trillion interleaved names" {
+  frames = parse("f[1-1000000000000!3-1000000000000/3]")
+  expect frames.name_at(600_000_000_001) == "f900000000002"
+  expect frames.position_of("f900000000002") == 600_000_000_001
+}
+
+test "a set too large for an Int still has its first positions" {
+  huge = parse("a,b[0-999999999999]-[0-999999999999]-[0-999999999999],c")
+  expect huge.count() fails TooManyNames {}
+  expect huge.name_at(Int.max_value()) == "b0-9223372-36854775806"
+  expect huge.position_of("b0-9223372-36854775806") == Int.max_value()
+  expect huge.position_of("b0-9223372-36854775807") fails TooManyNames {}
+  expect huge.position_of("c") fails TooManyNames {}
+}
+
+test "the largest count that fits is exact" {
+  most = parse("[0-9223371]-[0-999999999999],x[1-36854775807]")
+  expect most.count() == Int.max_value()
+  expect most.union(parse("y")).count() fails TooManyNames {}
 }
