@@ -7,6 +7,7 @@ import big
 import ./blocks { Blocks, Operation }
 import ./index { Tally, tally }
 import ./parser { Term }
+import ./printer
 import ./spelling { Shape }
 
 pub type ParseError = parser.ParseError
@@ -149,4 +150,11 @@ pub fn NameSet.has_all(self, other: NameSet) -> Bool {
 // Two sets are equal if they have the same names, however they were written.
 pub NameSet is Equal {
   fn equals(self, other: NameSet) -> Bool { @big_count() == other.big_count() and @has_all(other) }
+}
+
+pub NameSet is Shown {
+  // Writes the set in the notation, with one term for each block. `parse` reads it back.
+  fn text(self) -> Text {
+    @families.flat_map(family => printer.terms(family.shape, family.blocks.value)).join(",")
+  }
 }

@@ -8,7 +8,7 @@ import scan { Scanner }
 import ./blocks { Blocks }
 import ./numbers { Numbers }
 import ./run { Run }
-import ./spelling { Shape, digit, max_digits, max_numbers }
+import ./spelling { Numeral, Shape, digit, max_digits, max_numbers }
 
 pub table Problem       | message: Str {
   missing_name          | "expected a name"
@@ -136,16 +136,12 @@ fn read_range(edit input: Scanner) -> List<Run> fails ParseError {
   if last.value < first.value { fail problem_at(start, :backward_range) }
 
   // In [1-010] or [001-10], there's no telling which end has the padding that was meant.
-  if last.width != last.value.zero_pad(first.width).size {
-    fail problem_at(start, :mismatched_padding)
-  }
+  if first.plus(last.value - first.value) != last { fail problem_at(start, :mismatched_padding) }
 
   step = if eat_sign(edit input, "/") { read_numeral(edit input).value } else { 1 }
   if step == 0 { fail problem_at(start, :zero_step) }
   spelling.codes_of(Run(first.value, last.value, step), first.width)
 }
-
-type Numeral { value: Int, width: Int }
 
 fn read_numeral(edit input: Scanner) -> Numeral fails ParseError {
   start = input.offset()

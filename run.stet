@@ -78,7 +78,7 @@ pub fn Run.without(self, other: Run) -> List<Run> {
   if holes.first == holes.last { return @gaps_around(holes) }
 
   // Either way is exact, and this picks the one that makes fewer runs.
-  if holes.size() <= holes.step / @step { @gaps_around(holes) } else { @lanes_beside(holes) }
+  if holes.size() < holes.step / @step { @gaps_around(holes) } else { @lanes_beside(holes) }
 }
 
 // Makes a run for each gap between the holes. So 1-300 without 100-200/100 is 1-99, 101-199,

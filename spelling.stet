@@ -67,3 +67,41 @@ pub fn codes_of(values: Run, min_width: Int) -> List<Run> {
     (low, limit) = (limit, limit * 10)
   }
 }
+
+// A run of codes may happen to cross from one width to another, as 9 and 00-81/81 do in steps
+// of 81.
+pub fn split_by_width(codes: Run) -> List<Run> {
+  var runs = List<Run>()
+  for width in width_of(codes.first)..=width_of(codes.last) {
+    lowest = 10.pow(width)
+    if codes.within(lowest, 2 * lowest - 1) is some(part) { runs.push(part) }
+  }
+
+  runs
+}
+
+fn width_of(code: Int) -> Int { digit_count(code) - 1 }
+
+fn digit_count(value: Int) -> Int {
+  var count = 1, rest = value
+  while rest >= 10 { (count, rest) = (count + 1, rest / 10) }
+  count
+}
+
+// A number as it's written.
+pub data Numeral { value: Int, width: Int }
+
+pub Numeral is Shown {
+  fn text(self) -> Text { @value.zero_pad(@width) }
+}
+
+pub fn Numeral.of_code(code: Int) -> Numeral {
+  width = width_of(code)
+  Numeral { value: code - 10.pow(width), width }
+}
+
+// Counts on as a range does, keeping the padding until the number outgrows it.
+pub fn Numeral.plus(self, distance: Int) -> Numeral {
+  value = @value + distance
+  Numeral { value, width: max(@width, digit_count(value)) }
+}

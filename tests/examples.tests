@@ -93,3 +93,27 @@ test "the largest count that fits is exact" {
   expect most.count() == Int.max_value()
   expect most.union(parse("y")).count() fails TooManyNames {}
 }
+
+test "a set is written compactly" {
+  cases = [
+    ("rack[1-4]-node[01-32]", "rack[1-4]-node[01-32]"),
+    ("n[5-15],n[1-10],n[16]", "n[1-16]"),
+    ("n[7]", "n7"),
+    ("n[001-100],n[101-1200]", "n[001-1200]"),
+    ("n[01-12],n[1-3]", "n[1-3,01-12]"),
+    ("n[0-1000/10]", "n[0-1000/10]"),
+    ("n[1-8/7]", "n[1,8]"),
+    ("n[1-1000!3-1000/3]", "n[1-1000/3,2-998/3]"),
+    ("n[1-99/2],n[2-100/2]", "n[1-100]"),
+    ("n[9,00-81/81]", "n[9,00,81]"),
+    ("r[1-4]-n[1-8]!r2-n5", "r[1,3-4]-n[1-8],r2-n[1-4,6-8]"),
+    ("r[1-2]-n[1-2],r[3-4]-n1,r[3-4]-n2", "r[1-4]-n[1-2]"),
+    (`\ a b\,[1-2]\[\!\] \ `, `\ a b\,[1-2]\[\!\] \ `),
+    ("a!a", ""),
+  ]
+
+  for (written, expected) in cases {
+    expect "{parse(written)}" == expected
+    expect parse(expected) == parse(written)
+  }
+}
