@@ -29,6 +29,27 @@ pub fn Blocks.product(axes: [Numbers]) -> Blocks {
   blocks
 }
 
+// The points may repeat, and be in any order.
+pub fn Blocks.of_points(take points: List<List<Int>>) -> Blocks {
+  points.sort()
+  of_sorted_points(points, 0)
+}
+
+// The points agree on every axis before this one.
+fn of_sorted_points(points: [List<Int>], axis: Size) -> Blocks {
+  var ends_here = false, parts = List<Branch>()
+  for group in points.chunks_by(point => point.get(axis)) {
+    if group[0].get(axis) is some(number) {
+      rest = Frozen.of(of_sorted_points(group, axis + 1))
+      parts.push(Branch { numbers: Numbers([Run.single(number)]), rest })
+    } else {
+      ends_here = true
+    }
+  }
+
+  Blocks.new(ends_here, parts)
+}
+
 // Parts may only have a number in common if they have the same rest.
 fn Blocks.new(ends_here: Bool, take parts: List<Branch>) -> Blocks {
   parts.retain(part => not part.numbers.is_empty() and not part.rest.is_empty())

@@ -8,10 +8,17 @@ import ./blocks { Blocks, Operation }
 import ./index { Tally, tally }
 import ./parser { Term }
 import ./printer
-import ./spelling { Shape }
+import ./spelling { Parts, Shape }
 
 pub type ParseError = parser.ParseError
 pub type Problem = parser.Problem
+
+// The name at this index of a list is empty, and the notation has no way to write that.
+pub data EmptyName { index: Size }
+
+EmptyName is Shown {
+  fn text(self) -> Text { "the name at index {@index} is empty" }
+}
 
 // A count or a position doesn't fit in an Int.
 pub data TooManyNames {}
@@ -35,6 +42,21 @@ pub type NameSet {
 pub fn parse(text: Str) -> NameSet fails ParseError {
   terms = parser.parse(text)
   NameSet.of_terms(terms.included).subtract(NameSet.of_terms(terms.excluded))
+}
+
+// Makes a set of plain names, in which brackets and commas stand for themselves. Neither their
+// order nor any repeats affect the result. Its `text()` is the list in the notation.
+pub fn fold(names: [Str]) -> NameSet fails EmptyName {
+  var points = Map<Shape, List<List<Int>>>()
+  for index, name in names {
+    if name.is_empty() { fail EmptyName { index } }
+    Parts { shape, codes } = spelling.split(name)
+    points.get_or_insert(shape, []).push(codes)
+  }
+
+  NameSet.of_families(points.map((shape, alike) => {
+    Family { shape, blocks: Frozen.of(Blocks.of_points(alike)) }
+  }))
 }
 
 pub fn NameSet.empty() -> NameSet { NameSet.of_families([]) }

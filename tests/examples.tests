@@ -1,5 +1,5 @@
 // Worked examples, which see only what a user of the package does.
-import nameranges { NameSet, ParseError, TooManyNames, parse }
+import nameranges { EmptyName, NameSet, ParseError, TooManyNames, fold, parse }
 
 fn count(text: Str) -> Text { parse(text).big_count().decimal() }
 
@@ -116,4 +116,26 @@ test "a set is written compactly" {
     expect "{parse(written)}" == expected
     expect parse(expected) == parse(written)
   }
+}
+
+test "a list is folded" {
+  expect fold(["n3", "n1", "n2", "n2", "n7", "login"]).text() == "login,n[1-3,7]"
+  expect fold(["n09", "n10", "n1"]).text() == "n[1,09-10]"
+  expect fold(["f0.png", "f25.png", "f50.png", "f75.png", "f100.png"]).text() == "f[0-100/25].png"
+  expect fold(["a[1]", "b,c"]).text() == `a\[1\],b\,c`
+  expect fold([]).text() == ""
+  expect fold(["a", ""]) fails EmptyName { index: 1 }
+}
+
+test "folding an expanded set finds its blocks again" {
+  text = "rack[1-4]-node[01-32],rack5-node[01-31/2]"
+  expect fold(parse(text).names().list()).text() == text
+}
+
+test "names with very long or very many numbers are folded too" {
+  long = "1".repeat(40)
+  many = "1.".repeat(5_000)
+  names: List<Text> = ["{many}1", "{many}2", "x{long}-1", "x{long}-2", "x{long}2-1"]
+  expect parse(fold(names).text()).names().list() == names
+  expect fold(names[2..4]).text() == "x{long}-[1-2]"
 }
