@@ -1,0 +1,139 @@
+// Compares the package with a model that lists every name, and calls none of the package's code.
+import nameranges { NameSet, fold, parse }
+import random { Rng }
+
+// Some notation, and the strings that it stands for.
+type Sample { text: Text, names: Set<Text> }
+
+// Numbers are drawn near 10, 100 and the largest allowed, where their widths change.
+fn draw_range(edit rng: Rng) -> Sample {
+  (base, scale) = match rng.below(8) {
+    0 => (90, 1)
+    1 => (0, 9)
+    2 => (999_999_999_999_999_999 - 24 * 41_000_000_000_000_003, 41_000_000_000_000_003)
+    else => (0, 1)
+  }
+
+  width = [1, 1, 1, 2, 2, 3][rng.below(6)]
+  first = base + rng.below(12) * scale
+  last = first + rng.below(14) * scale
+  step = [1, 1, 1, 2, 2, 3, 4, 6][rng.below(8)] * scale
+  if rng.below(4) == 0 { return plain(first.zero_pad(width)) }
+
+  var names = Set<Text>()
+  for n in first..=last by step { names.add(n.zero_pad(width)) }
+  suffix = if step == 1 { "" } else { "/{step}" }
+  Sample { text: "{first.zero_pad(width)}-{last.zero_pad(width)}{suffix}", names }
+}
+
+fn plain(text: Str) -> Sample { Sample { text, names: Set.of([Text(text)]) } }
+
+fn draw_selection(edit rng: Rng, draw: fn(edit Rng) -> Sample) -> Sample {
+  var all = draw(edit rng)
+  for _ in 0..rng.below(4) {
+    more = draw(edit rng)
+    all = Sample { text: "{all.text},{more.text}", names: all.names.union(more.names) }
+  }
+
+  for _ in 0..rng.below(3) {
+    less = draw(edit rng)
+    all = Sample { text: "{all.text}!{less.text}", names: all.names.difference(less.names) }
+  }
+
+  all
+}
+
+fn draw_number(edit rng: Rng) -> Sample {
+  if rng.below(4) == 0 { return plain(rng.below(12).zero_pad(1 + rng.below(2))) }
+  inside = draw_selection(edit rng, draw_range)
+  Sample { text: "[{inside.text}]", names: inside.names }
+}
+
+fn draw_term(edit rng: Rng) -> Sample {
+  match rng.below(8) {
+    0 => plain("n")
+    1 => draw_number(edit rng)
+    2..=4 => followed_by(plain("n"), draw_number(edit rng))
+    else => followed_by(followed_by(draw_number(edit rng), plain("-")), draw_number(edit rng))
+  }
+}
+
+fn followed_by(a: Sample, b: Sample) -> Sample {
+  var names = Set<Text>()
+  for start in a.names {
+    for end in b.names { names.add("{start}{end}") }
+  }
+
+  Sample { text: a.text + b.text, names }
+}
+
+fn expect_same(set: NameSet, names: Set<Text>) {
+  listed = set.names().list()
+  expect Set.of(listed) == names and listed.size == names.size
+  expect set.count() == names.size and set.big_count().decimal() == "{names.size}"
+  expect set.is_empty() == names.is_empty()
+  for position, name in listed { expect set.has(name) and set.position_of(name) == position }
+
+  // The order depends only on the names, and the text reads back.
+  folded = fold(names.keys())
+  expect folded == set and folded.names().list() == listed
+  expect parse(folded.text()).names().list() == listed
+  expect parse(set.text()).names().list() == listed
+}
+
+test "a pattern has the names that its ranges spell" (seed: u64) {
+  var rng = random.new(seed)
+  sample = draw_selection(edit rng, draw_term)
+  set = parse(sample.text)
+  expect_same(set, sample.names)
+  for name in draw_term(edit rng).names {
+    expect set.has(name) == sample.names.has(name)
+    expect (set.position_of(name) is not none) == sample.names.has(name)
+  }
+}
+
+test "sets combine as their lists do" (seed: u64) {
+  var rng = random.new(seed)
+  a = draw_selection(edit rng, draw_term)
+  b = draw_selection(edit rng, draw_term)
+  (left, right) = (parse(a.text), parse(b.text))
+  expect_same(left.union(right), a.names.union(b.names))
+  expect_same(left.subtract(right), a.names.difference(b.names))
+  expect_same(left.intersection(right), a.names.intersection(b.names))
+  expect left.has_all(right) == a.names.has_all(b.names)
+  expect (left == right) == (a.names == b.names)
+  expect left.subtract(right).union(left.intersection(right)) == left
+}
+
+fn expect_round_trip(names: [Text]) {
+  text = fold(names).text()
+  expect parse(text).names().list().sorted() == Set.of(names).keys().sorted()
+  expect fold(names.reversed()).text() == text
+}
+
+test "any names survive folding" (names: List<Text>) {
+  expect_round_trip(names.filter(name => not name.is_empty()))
+}
+
+test "names that are full of the notation's own signs survive folding" (seed: u64) {
+  signs = ["[", "]", ",", "!", `\`, " ", "\t", "\r", "\n", "-", "/", "0", "1", "9".repeat(9), "é"]
+  var rng = random.new(seed), names = List<Text>()
+  for _ in 0..60 {
+    names.push(List.filled_by(1 + rng.below(5), _ => signs[rng.below(signs.size)]).join(""))
+  }
+
+  expect_round_trip(names)
+}
+
+test "every subset of some numbers around a change of width survives folding" {
+  set_time_limit(120s)
+  numbers = ["0", "6", "7", "8", "9", "00", "07", "08", "09", "10", "11", "12", "010"]
+  for subset in 0..1 << numbers.size {
+    var names = List<Text>()
+    for bit, number in numbers {
+      if (subset >> bit) % 2 == 1 { names.push(number) }
+    }
+
+    expect_round_trip(names)
+  }
+}
