@@ -1,0 +1,15 @@
+import system { FakeLog, FakeStdout }
+
+test "the plan leaves out what's busy or down" {
+  var stdout = FakeStdout.new()
+  code = with Console = edit stdout, Log = FakeLog.new() { main() }
+  expect code == 0
+  expect stdout.out.utf8_lossy().lines() == [
+    "down: rack[1-2]-node[05-06]",
+    "to reboot: login2,rack[1-2]-node[01-04,07-32],rack[3-4]-node07",
+    "that's 63 of 130 machines",
+    "start with login2",
+    "take care with rack3-node07, whose rack is in use",
+    "take care with rack4-node07, whose rack is in use",
+  ]
+}
