@@ -1,23 +1,43 @@
 // A set of numbers, kept as runs. This is one axis of a block.
-import ./run { Number, Run }
+part proofs/numbers
+
+import ./run { Number, Run, Step, are_disjoint, covers, divides, occurrences }
 
 // The runs are in order of their first members. They have no member in common, but they may
 // interleave, as 1-9/4 and 2-10/4 do.
 pub type Numbers { pub readonly runs: List<Run>, pub readonly size: Int }
+  claim are_disjoint(@runs) and @size == @runs.sum(run => run.size())
+
+pub spec fn Numbers.has(self, n: Int) -> Bool { covers(@runs, n) }
 
 // The runs may overlap, and be in any order.
 pub fn Numbers.new(take runs: List<Run>) -> Numbers {
+  claim every n: Int { result.has(n) == covers(old runs, n) }
+
   // Cutting a fine run out of a coarse one leaves few pieces, and the reverse can leave billions.
   runs.sort_by(run => (run.step, run.first))
   Numbers.of_disjoint(without_repeats(runs))
 }
 
 pub fn Numbers.union_of(sets: [Numbers]) -> Numbers {
-  if sets is [only] { only } else { Numbers.new(sets.flat_map(set => set.runs)) }
+  claim every n: Int { result.has(n) == sets.any(set => set.has(n)) }
+
+  if sets is [only] { return only }
+  var runs = List<Run>()
+  for at, set in sets {
+    invariant every n: Int { covers(runs, n) == sets[..at].any(seen => seen.has(n)) }
+
+    runs.extend(set.runs)
+  }
+
+  Numbers.new(runs)
 }
 
 // Cuts from each run the members of those before it.
 fn without_repeats(runs: [Run]) -> List<Run> {
+  claim every n: Int { occurrences(result, n) == Int(covers(runs, n)) }
+  claim terminates
+
   if runs.size <= 1 { return runs }
   half = runs.size / 2
   var earlier = without_repeats(runs[..half])
@@ -28,12 +48,18 @@ fn without_repeats(runs: [Run]) -> List<Run> {
 
 // Makes a set from runs that have no member in common, and joins those that form a longer run.
 fn Numbers.of_disjoint(take runs: List<Run>) -> Numbers {
+  proved require are_disjoint(runs)
+  claim every n: Int { result.has(n) == covers(old runs, n) }
+
   runs.sort_by_int(run => run.first)
   var joined = List<Run>(), start = 0
   while start < runs.size {
-    (end, last) = end_of_cluster(runs, start)
+    invariant 0 <= start <= runs.size
+    invariant every n: Int { occurrences(joined, n) == occurrences(runs[..start], n) }
+
+    end = end_of_cluster(runs, start)
     cluster = runs[start..end]
-    if as_one_run(cluster, last) is some(whole) {
+    if as_one_run(cluster) is some(whole) {
       push_joined(edit joined, whole)
     } else {
       joined.extend(cluster)
@@ -49,6 +75,8 @@ pub fn Numbers.is_empty(self) -> Bool { @runs.is_empty() }
 
 // The holes may overlap each other.
 pub fn Numbers.without(self, take holes: List<Run>) -> Numbers {
+  claim every n: Int { result.has(n) == (@has(n) and not covers(old holes, n)) }
+
   if holes.is_empty() { return self }
   holes.sort_by_int(hole => hole.first)
   Numbers.of_disjoint(carve(@runs, holes))
@@ -57,45 +85,118 @@ pub fn Numbers.without(self, take holes: List<Run>) -> Numbers {
 // Halves the holes again and again, and sets aside the runs that lie beyond each half. If the holes
 // are in order, that saves trying every run against every hole.
 fn carve(take runs: List<Run>, holes: [Run]) -> List<Run> {
-  low = holes.min_by(hole => hole.first)?.first else return runs
-  high = holes.max_by(hole => hole.last)?.last else return runs
+  claim every n: Int {
+    occurrences(result, n) == if covers(holes, n) { 0 } else { occurrences(old runs, n) }
+  }
+
+  claim terminates
+  decreases holes.size
+
+  (low, high) = span(holes) else return runs
   near = runs.filter(run => run.first <= high and low <= run.last)
   if near.is_empty() { return runs }
 
   runs.retain(run => not (run.first <= high and low <= run.last))
-  if holes is [hole] { return runs + near.flat_map(run => run.without(hole)) }
+  if holes is [hole] { return runs + cut_from_each(near, hole) }
   half = holes.size / 2
   runs + carve(carve(near, holes[..half]), holes[half..])
 }
 
+fn cut_from_each(runs: [Run], hole: Run) -> List<Run> {
+  claim every n: Int {
+    occurrences(result, n) == if hole.has(n) { 0 } else { occurrences(runs, n) }
+  }
+
+  var pieces = List<Run>()
+  for at, run in runs {
+    invariant every n: Int {
+      occurrences(pieces, n) == if hole.has(n) { 0 } else { occurrences(runs[..at], n) }
+    }
+
+    pieces.append(run.without(hole))
+  }
+
+  pieces
+}
+
+// Returns the smallest and largest members of the runs.
+fn span(runs: [Run]) -> (Number, Number)? {
+  claim (result is none) == runs.is_empty()
+  claim if result is some((low, high)) {
+    every run in runs { low <= run.first and run.last <= high }
+  }
+
+  (try runs.min_by(run => run.first)?.first, try runs.max_by(run => run.last)?.last)
+}
+
 // A cluster is a stretch of runs that interleave. This returns the index after the one that begins
-// at `start`, and its largest number.
-fn end_of_cluster(runs: [Run], start: Size) -> (Size, Number) {
+// at `start`.
+fn end_of_cluster(runs: [Run], start: Size) -> Size {
+  require start < runs.size
+  claim start < result <= runs.size
+
   var end = start + 1, last = runs[start].last
   while end < runs.size and runs[end].first < last {
     last = max(last, runs[end].last)
     end += 1
   }
 
-  (end, last)
+  end
 }
 
 // Returns the run that a cluster adds up to, if there is one, as 1-9/2 and 2-10/2 add up to 1-10.
-fn as_one_run(cluster: [Run], last: Number) -> Run? {
-  if cluster is [only] { return only }
-  first = cluster[0].first
-  var step = last - first
-  for run in cluster {
-    step = step.gcd(run.first - first)
-    if run.first < run.last { step = step.gcd(run.step) }
+fn as_one_run(cluster: [Run]) -> Run? {
+  proved require are_disjoint(cluster)
+  claim if result is some(whole) {
+    every n: Int { occurrences(cluster, n) == Int(whole.has(n)) }
   }
 
+  if cluster is [only] { return only }
+  (first, last) = try span(cluster)
+
   // This holds all of the cluster's members, so it holds nothing else if it's no larger.
+  step = common_step(cluster, first, last)
   whole = Run(first, last, step)
-  if whole.size() == cluster.sum(run => run.size()) { whole } else { none }
+  if whole.size() != cluster.sum(run => run.size()) { return none }
+  prove every n: Int {
+    if covers(cluster, n) { whole.has(n) }
+  } by {
+    members_lie_on(cluster, first, step, n)
+  }
+
+  prove every n: Int { occurrences(cluster, n) == Int(whole.has(n)) } by {
+    fills(cluster, whole, n)
+  }
+
+  whole
+}
+
+// Returns the largest step that leads from `first` to `last` through every member of the runs.
+fn common_step(runs: [Run], first: Number, last: Number) -> Step {
+  require first < last
+  claim every run in runs { lies_on(run, first, result) }
+
+  var step: Step = last - first
+  for at, run in runs {
+    invariant every seen in runs[..at] { lies_on(seen, first, step) }
+
+    finer = step.gcd((run.first - first).gcd(if run.first < run.last { run.step } else { 0 }))
+    prove lies_on(run, first, finer) by { lies_on_gcd(run, first, step) }
+    prove every seen in runs[..at] { lies_on(seen, first, finer) } by {
+      lies_on_finer(seen, first, step, finer)
+    }
+
+    step = finer
+  }
+
+  step
 }
 
 fn push_joined(edit runs: List<Run>, run: Run) {
+  claim every n: Int {
+    occurrences(runs, n) == occurrences(old runs, n) + Int(run.has(n))
+  }
+
   if runs.last() is some(previous) and previous.joined_to(run) is some(longer) {
     runs[runs.size - 1] = longer
   } else {

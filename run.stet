@@ -49,8 +49,23 @@ pub fn Run.within(self, low: Int, high: Int) -> Run? {
 // Returns one run with the members of both, if `next` carries on where this one stops. Two single
 // numbers only join if they're consecutive, or any scattered list would pair up.
 pub fn Run.joined_to(self, next: Run) -> Run? {
+  claim if result is some(longer) {
+    every n: Int { Int(longer.has(n)) == Int(@has(n)) + Int(next.has(n)) }
+  }
+
   step = if @first < @last { @step } else { next.step }
   if next.first != @last + step or (next.first < next.last and next.step != step) { return none }
+  prove every n: Int { divides(step, n - @first) == divides(step, n - next.first) } by {
+    add_multiples(step, @last - @first, step)
+    add_multiples(step, n - next.first, next.first - @first)
+  }
+
+  prove every n: Int {
+    if divides(step, n - @first) { not @last < n < next.first }
+  } by {
+    multiples_are_apart(step, @last - @first, n - @first)
+  }
+
   Run.new(@first, next.last, step)
 }
 
@@ -207,9 +222,15 @@ fn bezout(a: Step, b: Number) -> (Step, Int, Int) {
   (divisor, y, x - a / b * y)
 }
 
-spec fn divides(divisor: Int, n: Int) -> Bool { divisor > 0 and n % divisor == 0 }
+pub spec fn divides(divisor: Int, n: Int) -> Bool { divisor > 0 and n % divisor == 0 }
 
 pub spec fn is_in(run: Run?, n: Int) -> Bool { run is some(found) and found.has(n) }
 
 // How many of the runs have n as a member.
 pub spec fn occurrences(runs: [Run], n: Int) -> Int { runs.count(run => run.has(n)) }
+
+pub spec fn covers(runs: [Run], n: Int) -> Bool { occurrences(runs, n) > 0 }
+
+pub spec fn are_disjoint(runs: [Run]) -> Bool {
+  every n: Int { occurrences(runs, n) <= 1 }
+}

@@ -5,7 +5,7 @@ proof fn is_multiple(divisor: Int, factor: Int, n: Int) {
   claim divides(divisor, n)
 }
 
-proof fn add_multiples(divisor: Int, a: Int, b: Int) {
+pub proof fn add_multiples(divisor: Int, a: Int, b: Int) {
   require divides(divisor, b)
   claim divides(divisor, a + b) == divides(divisor, a)
 
@@ -13,14 +13,14 @@ proof fn add_multiples(divisor: Int, a: Int, b: Int) {
   if divides(divisor, a + b) { is_multiple(divisor, (a + b) / divisor - b / divisor, a) }
 }
 
-proof fn scale_multiple(divisor: Int, n: Int, factor: Int) {
+pub proof fn scale_multiple(divisor: Int, n: Int, factor: Int) {
   require divides(divisor, n)
   claim divides(divisor, n * factor)
 
   is_multiple(divisor, n / divisor * factor, n * factor)
 }
 
-proof fn divides_onward(a: Int, b: Int, c: Int) {
+pub proof fn divides_onward(a: Int, b: Int, c: Int) {
   require divides(a, b)
   claim if divides(b, c) { divides(a, c) }
 
@@ -148,6 +148,20 @@ proof fn lane_members(run: Run, holes: Run, offset: Int, first: Int, n: Int) {
 
     if (n - low) % holes.step == offset {
       is_multiple(holes.step, (n - low) / holes.step, n - low - offset)
+    }
+  }
+}
+
+// `count_below` is right: it starts at 0, goes up by one at each member, and ends at the size.
+pub proof fn count_below_counts(run: Run, n: Number) {
+  claim run.count_below(n + 1) == run.count_below(n) + Int(run.has(n))
+
+  if run.first < n <= run.last {
+    offset = n - 1 - run.first
+    if offset % run.step == run.step - 1 {
+      division_is_unique(offset + 1, run.step, offset / run.step + 1, 0)
+    } else {
+      division_is_unique(offset + 1, run.step, offset / run.step, offset % run.step + 1)
     }
   }
 }

@@ -1,0 +1,77 @@
+part of numbers
+
+// Whether a run's members are among those of the series that passes through `first` in steps of
+// `step`.
+spec fn lies_on(part: Run, first: Int, step: Int) -> Bool {
+  divides(step, part.first - first) and (part.first == part.last or divides(step, part.step))
+}
+
+pub spec fn members_below(runs: [Run], n: Int) -> Int { runs.sum(each => each.count_below(n)) }
+
+proof fn members_below_counts(runs: [Run], n: Number) {
+  claim members_below(runs, n + 1) == members_below(runs, n) + occurrences(runs, n)
+
+  prove every each in runs {
+    each.count_below(n + 1) == each.count_below(n) + Int(each.has(n))
+  } by {
+    run.count_below_counts(each, n)
+  }
+}
+
+// The members of `whole` that the runs lack can only add up as the limit rises.
+proof fn shortfall_grows(runs: [Run], whole: Run, low: Int, high: Int) {
+  require 0 <= low <= high <= 1 << 61, every n: Int { occurrences(runs, n) <= Int(whole.has(n)) }
+  claim whole.count_below(low) - members_below(runs, low)
+    <= whole.count_below(high) - members_below(runs, high)
+  decreases high - low
+
+  if low < high {
+    members_below_counts(runs, low)
+    run.count_below_counts(whole, low)
+    shortfall_grows(runs, whole, low + 1, high)
+  }
+}
+
+// Runs that lie inside `whole`, and have as many members as it does, have all of its members.
+proof fn fills(runs: [Run], whole: Run, n: Int) {
+  require every m: Int { occurrences(runs, m) <= Int(whole.has(m)) },
+    whole.size() == runs.sum(each => each.size())
+  require Int.min_value() <= n <= Int.max_value()
+  claim occurrences(runs, n) == Int(whole.has(n))
+
+  if whole.has(n) {
+    shortfall_grows(runs, whole, 0, n)
+    shortfall_grows(runs, whole, n + 1, 1 << 61)
+    members_below_counts(runs, n)
+    run.count_below_counts(whole, n)
+  }
+}
+
+proof fn lies_on_finer(part: Run, first: Int, step: Int, finer: Int) {
+  require lies_on(part, first, step), divides(finer, step)
+  claim lies_on(part, first, finer)
+
+  run.divides_onward(finer, step, part.first - first)
+  run.divides_onward(finer, step, part.step)
+}
+
+proof fn lies_on_gcd(part: Run, first: Number, step: Step) {
+  claim lies_on(
+    part,
+    first,
+    step.gcd((part.first - first).gcd(if part.first < part.last { part.step } else { 0 })),
+  )
+
+  own = (part.first - first).gcd(if part.first < part.last { part.step } else { 0 })
+  if own > 0 { lies_on_finer(part, first, own, step.gcd(own)) }
+}
+
+proof fn members_lie_on(runs: [Run], first: Int, step: Int, n: Int) {
+  require every each in runs { lies_on(each, first, step) }, Int.min_value() <= n <= Int.max_value()
+  claim if covers(runs, n) { divides(step, n - first) }
+
+  if runs.first_where(each => each.has(n)) is some(part) and part.first < part.last {
+    run.divides_onward(step, part.step, n - part.first)
+    run.add_multiples(step, n - part.first, part.first - first)
+  }
+}
