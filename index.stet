@@ -1,5 +1,7 @@
 // An interval tree over the runs of one axis. A search skips each part whose span it misses, so it
 // only visits the runs that reach across the numbers that it looks for.
+part proofs/index
+
 import ./run { Number, Run }
 
 // A number of points. It's exact if it fits in an Int, and `too_many` stands for every larger
@@ -14,16 +16,21 @@ pub data Entry { run: Run, branch: Size, weight: Tally }
 
 pub type Index = empty | leaf(Entry) | fork(Fork)
 
-// Every run under a fork lies between its `low` and its `high`.
 pub type Fork { low: Number, high: Number, weight: i128, left: Index, right: Index }
+  claim @low == min(@left.low(), @right.low()) and @high == max(@left.high(), @right.high())
+  claim @weight == @left.weight() + @right.weight()
 
-// No number may be in two entries.
 pub fn Index.new(take entries: List<Entry>) -> Index {
+  claim is_permutation(result.entries(), old entries)
+
   entries.sort_by_int(entry => entry.run.first)
   of_sorted(entries)
 }
 
 fn of_sorted(entries: [Entry]) -> Index {
+  claim result.entries() == entries
+  claim terminates
+
   if entries.is_empty() { return :empty }
   if entries is [only] { return :leaf(only) }
   half = entries.size / 2
@@ -61,6 +68,13 @@ pub fn Index.weight(self) -> i128 {
 
 // Returns the branch that has n, if one does.
 pub fn Index.find(self, n: Int) -> Size? {
+  claim if result is some(branch) {
+    leads_to(@entries(), n, branch)
+  } else {
+    every entry in @entries() { not entry.run.has(n) }
+  }
+
+  proof is_bounded(self)
   match self {
     :leaf(entry) if entry.run.has(n) => entry.branch
     :fork(fork) if fork.low <= n <= fork.high => fork.left.find(n) else fork.right.find(n)
@@ -70,6 +84,14 @@ pub fn Index.find(self, n: Int) -> Size? {
 
 // Adds to `found` the part of each entry that's also in `run`.
 pub fn Index.find_shared(self, run: Run, edit found: List<Entry>) {
+  claim every n: Int {
+    every branch: Size {
+      leads_to(found, n, branch)
+        == (leads_to(old found, n, branch) or (run.has(n) and leads_to(@entries(), n, branch)))
+    }
+  }
+
+  proof is_bounded(self)
   match self {
     :leaf(entry) => if entry.run.shared_with(run) is some(shared) {
       found.push(Entry { ..entry, run: shared })
@@ -84,6 +106,9 @@ pub fn Index.find_shared(self, run: Run, edit found: List<Entry>) {
 
 // The total weight of the numbers that are less than n.
 pub fn Index.weight_below(self, n: Int) -> i128 {
+  claim result == total_below(@entries(), n)
+
+  proof beyond_bounds(self, n)
   match self {
     :empty => 0
     :leaf(entry) => entry.weight * entry.run.count_below(n)
@@ -96,16 +121,26 @@ pub fn Index.weight_below(self, n: Int) -> i128 {
 // Lays the numbers out in order, each as wide as its weight, and returns the one at `position`.
 pub fn Index.number_at(self, position: i128) -> Number {
   require 0 <= position < @weight()
+  claim total_below(@entries(), result) <= position < total_below(@entries(), result + 1)
 
   match self {
-    :leaf(entry) => entry.run.first + Int(position / entry.weight) * entry.run.step
+    :leaf(entry) => {
+      proof position_in_run(entry, position)
+      entry.run.first + Int(position / entry.weight) * entry.run.step
+    }
     :fork(fork) if fork.left.high() < fork.right.low() => {
       passed = fork.left.weight()
-      if position < passed {
+      number = if position < passed {
         fork.left.number_at(position)
       } else {
         fork.right.number_at(position - passed)
       }
+
+      proof beyond_bounds(fork.left, number)
+      proof beyond_bounds(fork.left, number + 1)
+      proof beyond_bounds(fork.right, number)
+      proof beyond_bounds(fork.right, number + 1)
+      number
     }
     else => @search_for(position)
   }
@@ -113,11 +148,35 @@ pub fn Index.number_at(self, position: i128) -> Number {
 
 // Where runs interleave, neither side comes first, so this bisects the numbers themselves.
 fn Index.search_for(self, position: i128) -> Number {
+  require 0 <= position < @weight()
+  claim total_below(@entries(), result) <= position < total_below(@entries(), result + 1)
+
   var low = @low(), high = @high()
+  proof beyond_bounds(self, low)
+  proof beyond_bounds(self, high + 1)
   while low < high {
+    invariant low <= high
+    invariant total_below(@entries(), low) <= position < total_below(@entries(), high + 1)
+
     middle = high - (high - low) / 2
     if @weight_below(middle) <= position { low = middle } else { high = middle - 1 }
   }
 
   low
+}
+
+pub spec fn Index.entries(self) -> [Entry] {
+  match self {
+    :empty => []
+    :leaf(entry) => [entry]
+    :fork(fork) => fork.left.entries() + fork.right.entries()
+  }
+}
+
+pub spec fn leads_to(entries: [Entry], n: Int, branch: Int) -> Bool {
+  entries.count(entry => entry.branch == branch and entry.run.has(n)) > 0
+}
+
+pub spec fn total_below(entries: [Entry], n: Int) -> Int {
+  entries.sum(entry => entry.weight * entry.run.count_below(n))
 }

@@ -165,3 +165,18 @@ pub proof fn count_below_counts(run: Run, n: Number) {
     }
   }
 }
+
+pub proof fn member_at(run: Run, at: Int) {
+  require 0 <= at < run.size()
+  claim run.first + at * run.step <= run.last and run.has(run.first + at * run.step)
+  claim run.count_below(run.first + at * run.step) == at
+  claim run.count_below(run.first + at * run.step + 1) == at + 1
+
+  mul_monotonic(at, run.size() - 1, run.step)
+  division_is_unique(at * run.step, run.step, at, 0)
+  if at > 0 {
+    division_is_unique(at * run.step - 1, run.step, at - 1, run.step - 1)
+  }
+
+  count_below_counts(run, run.first + at * run.step)
+}

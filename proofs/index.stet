@@ -1,0 +1,38 @@
+part of index
+
+proof fn is_bounded(tree: Index) {
+  claim tree.low() <= tree.high()
+  claim every entry in tree.entries() {
+    tree.low() <= entry.run.first and entry.run.last <= tree.high()
+  }
+
+  if tree is :fork(fork) {
+    is_bounded(fork.left)
+    is_bounded(fork.right)
+  }
+}
+
+pub proof fn beyond_bounds(tree: Index, n: Int) {
+  require Int.min_value() <= n <= Int.max_value()
+  claim tree.low() <= tree.high()
+  claim if n <= tree.low() { total_below(tree.entries(), n) == 0 }
+  claim if n > tree.high() { total_below(tree.entries(), n) == tree.weight() }
+
+  if tree is :fork(fork) {
+    beyond_bounds(fork.left, n)
+    beyond_bounds(fork.right, n)
+  }
+}
+
+proof fn position_in_run(entry: Entry, position: Int) {
+  require 0 <= position < entry.weight * entry.run.size()
+  claim entry.weight > 0 and position / entry.weight < entry.run.size()
+  claim entry.run.has(entry.run.first + position / entry.weight * entry.run.step)
+  claim entry.run.count_below(entry.run.first + position / entry.weight * entry.run.step)
+    == position / entry.weight
+  claim entry.run.count_below(entry.run.first + position / entry.weight * entry.run.step + 1)
+    == position / entry.weight + 1
+
+  quotient_bound(position, entry.weight, entry.run.size())
+  run.member_at(entry.run, position / entry.weight)
+}
