@@ -3,10 +3,12 @@
 // A point is a list of numbers, one for each axis. Each branch has some numbers for the first axis,
 // and a tree for the axes that follow. So every path through the tree is a block, and as no two
 // branches have a number in common, no two blocks overlap.
+part combining
+
 import big
 import ./index { Entry, Index, Tally, tally }
 import ./numbers { Numbers }
-import ./run { Run }
+import ./run { Number, Run }
 
 pub data Branch { numbers: Numbers, rest: Frozen<Blocks> }
 
@@ -30,24 +32,20 @@ pub fn Blocks.product(axes: [Numbers]) -> Blocks {
 }
 
 // The points may repeat, and be in any order.
-pub fn Blocks.of_points(take points: List<List<Int>>) -> Blocks {
-  points.sort()
-  of_sorted_points(points, 0)
-}
-
-// The points agree on every axis before this one.
-fn of_sorted_points(points: [List<Int>], axis: Size) -> Blocks {
-  var ends_here = false, parts = List<Branch>()
-  for group in points.chunks_by(point => point.get(axis)) {
-    if group[0].get(axis) is some(number) {
-      rest = Frozen.of(of_sorted_points(group, axis + 1))
-      parts.push(Branch { numbers: Numbers([Run.single(number)]), rest })
-    } else {
+pub fn Blocks.of_points(points: [[Int]]) -> Blocks {
+  var ends_here = false, tails = Map<Number, List<[Int]>>()
+  for point in points {
+    if point.is_empty() {
       ends_here = true
+    } else {
+      tails.get_or_insert(point[0], []).push(point[1..])
     }
   }
 
-  Blocks.new(ends_here, parts)
+  Blocks.new(ends_here, tails.map((number, rest) => Branch {
+    numbers: Numbers([Run.single(number)]),
+    rest: Frozen.of(Blocks.of_points(rest)),
+  }))
 }
 
 // Parts may only have a number in common if they have the same rest.
@@ -111,77 +109,4 @@ pub fn Blocks.position_of(self, point: [Int]) -> Tally? {
   [number, ..] = point else return if @ends_here { 0 } else { none }
   within = try @branches[try @index.find(number)].rest.position_of(point[1..])
   tally(Int(@ends_here) + @index.weight_below(number) + within)
-}
-
-pub type Operation = union | subtraction | intersection
-
-// Whether the result has a point, given which of the two sets have it.
-pub table keeps(operation: Operation, in_left: Bool, in_right: Bool) -> Bool {
-  :union        | true | _     => true
-  :union        | _    | true  => true
-  :subtraction  | true | false => true
-  :intersection | true | true  => true
-  _             | _    | _     => false
-}
-
-// The numbers that a branch of the left set shares with a branch of the right one.
-type Overlap { left: Size, right: Size, numbers: Numbers }
-
-pub fn combine(operation: Operation, left: Blocks, right: Blocks) -> Blocks {
-  keeps_left = keeps(operation, true, false)
-  keeps_right = keeps(operation, false, true)
-  var left_holes = List.filled(left.branches.size, List<Run>())
-  var right_holes = List.filled(right.branches.size, List<Run>())
-  var parts = List<Branch>()
-  for overlap in overlaps(left, right) {
-    left_rest = left.branches[overlap.left].rest
-    right_rest = right.branches[overlap.right].rest
-    rest = Frozen.of(combine(operation, left_rest.value, right_rest.value))
-
-    // A branch is only cut where its rest changes, since cutting can turn one run into very many.
-    left_covers = keeps_left and rest == left_rest
-    right_covers = keeps_right and rest == right_rest
-    if not left_covers { left_holes[overlap.left].extend(overlap.numbers.runs) }
-    if not right_covers { right_holes[overlap.right].extend(overlap.numbers.runs) }
-    if not left_covers and not right_covers {
-      parts.push(Branch { numbers: overlap.numbers, rest })
-    }
-  }
-
-  if keeps_left { parts.append(with_holes(left.branches, left_holes)) }
-  if keeps_right { parts.append(with_holes(right.branches, right_holes)) }
-  Blocks.new(keeps(operation, left.ends_here, right.ends_here), parts)
-}
-
-// Returns one overlap for each pair of branches that have numbers in common.
-fn overlaps(left: Blocks, right: Blocks) -> List<Overlap> {
-  var found = List<Overlap>()
-  for at, branch in left.branches {
-    var shared = List<Entry>()
-    for run in branch.numbers.runs { right.index.find_shared(run, edit shared) }
-    for other, entries in shared.group_by(entry => entry.branch) {
-      found.push(Overlap {
-        left: at,
-        right: other,
-        numbers: Numbers(entries.map(entry => entry.run)),
-      })
-    }
-  }
-
-  found
-}
-
-fn with_holes(branches: [Branch], holes: [List<Run>]) -> List<Branch> {
-  List.filled_by(branches.size, at => Branch {
-    numbers: branches[at].numbers.without(holes[at]),
-    rest: branches[at].rest,
-  })
-}
-
-// Unites the sets by halves, since adding them one at a time would rebuild the tree for each.
-pub fn union_of(sets: [Blocks]) -> Blocks {
-  if sets.is_empty() { return Blocks.empty() }
-  if sets is [only] { return only }
-  half = sets.size / 2
-  combine(:union, union_of(sets[..half]), union_of(sets[half..]))
 }

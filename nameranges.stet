@@ -55,7 +55,7 @@ pub fn fold(names: [Str]) -> NameSet fails EmptyName {
   }
 
   NameSet.of_families(points.map((shape, alike) => {
-    Family { shape, blocks: Frozen.of(Blocks.of_points(alike)) }
+    Family { shape, blocks: Frozen.of(Blocks.of_points(alike.map(codes => codes[..]))) }
   }))
 }
 
