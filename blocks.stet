@@ -3,12 +3,12 @@
 // A point is a list of numbers, one for each axis. Each branch has some numbers for the first axis,
 // and a tree for the axes that follow. So every path through the tree is a block, and as no two
 // branches have a number in common, no two blocks overlap.
-part combining
+part combining, proofs/blocks
 
 import big
-import ./index { Entry, Index, Tally, tally }
+import ./index { Entry, Index, Tally, leads_to, tally, too_many, total_below }
 import ./numbers { Numbers }
-import ./run { Number, Run }
+import ./run { Run, covers, occurrences }
 
 pub data Branch { numbers: Numbers, rest: Frozen<Blocks> }
 
@@ -16,15 +16,40 @@ pub type Blocks {
   // Whether the set has the point with no axes, which is how every block ends.
   pub readonly ends_here: Bool,
   pub readonly branches: List<Branch>,
+
+  // The count, as far as positions need it.
+  pub readonly size: Tally,
   index: Index,
 }
+  claim @size == min(Int(@ends_here) + @index.weight(), too_many)
+  claim are_apart(@branches)
+  claim every branch in @branches { not branch.numbers.is_empty() and not branch.rest.is_empty() }
+  claim is_permutation(@index.entries(), entries_of(@branches))
 
-pub fn Blocks.empty() -> Blocks { Blocks { ends_here: false, branches: [], index: :empty } }
+// Whether the set has a point, by looking through every branch.
+pub spec fn Blocks.holds(self, point: [Int]) -> Bool {
+  decreases point.size
+
+  if point.is_empty() { return @ends_here }
+  any branch in @branches {
+    branch.numbers.has(point[0]) and branch.rest.holds(point[1..])
+  }
+}
+
+pub fn Blocks.empty() -> Blocks {
+  claim every point: List<Int> { not result.holds(point) }
+
+  Blocks { ends_here: false, branches: [], size: 0, index: :empty }
+}
 
 // Returns one block: every way to pick a number from each axis.
 pub fn Blocks.product(axes: [Numbers]) -> Blocks {
+  claim every point: List<Int> { result.holds(point) == fits(axes, point) }
+
   var blocks = Blocks.new(ends_here: true, [])
-  for numbers in reverse axes {
+  for at, numbers in reverse axes {
+    invariant every point: List<Int> { blocks.holds(point) == fits(axes[at..], point) }
+
     blocks = Blocks.new(ends_here: false, [Branch { numbers, rest: Frozen.of(blocks) }])
   }
 
@@ -33,50 +58,129 @@ pub fn Blocks.product(axes: [Numbers]) -> Blocks {
 
 // The points may repeat, and be in any order.
 pub fn Blocks.of_points(points: [[Int]]) -> Blocks {
-  var ends_here = false, tails = Map<Number, List<[Int]>>()
-  for point in points {
-    if point.is_empty() {
-      ends_here = true
-    } else {
-      tails.get_or_insert(point[0], []).push(point[1..])
+  claim every point: List<Int> { result.holds(point) == points.has(point[..]) }
+
+  groups = points.filter(point => point.size > 0).group_by(point => point[0])
+  var parts = List<Branch>()
+  for number, group in groups {
+    invariant every part in parts {
+      every n: Int {
+        if part.numbers.has(n) {
+          not _rest.has(n)
+            and every tail: List<Int> { part.rest.holds(tail) == has_point(points, n, tail) }
+        }
+      }
+    }
+
+    invariant are_apart(parts)
+    invariant every n, _ in groups {
+      _rest.has(n) or any part in parts { part.numbers.has(n) }
+    }
+
+    tails = group.map(point => point[1..])
+    rest = Frozen.of(Blocks.of_points(tails))
+    prove every tail: List<Int> { tails.has(tail[..]) == has_point(points, number, tail) }
+    parts.push(Branch { numbers: Numbers([Run.single(number)]), rest })
+  }
+
+  prove every point: List<Int> {
+    if point.size > 0 {
+      points.has(point[..]) == has_point(points, point[0], point[1..])
     }
   }
 
-  Blocks.new(ends_here, tails.map((number, rest) => Branch {
-    numbers: Numbers([Run.single(number)]),
-    rest: Frozen.of(Blocks.of_points(rest)),
-  }))
+  Blocks.new(points.any(point => point.is_empty()), parts)
 }
 
 // Parts may only have a number in common if they have the same rest.
 fn Blocks.new(ends_here: Bool, take parts: List<Branch>) -> Blocks {
-  parts.retain(part => not part.numbers.is_empty() and not part.rest.is_empty())
+  proved require agree(parts)
+  claim result.ends_here == ends_here
+  claim every point: List<Int> {
+    result.holds(point) == if point.is_empty() { ends_here } else { lead_to(old parts, point) }
+  }
+
   var branches = merge_alike(parts)
+  branches.retain(branch => not branch.numbers.is_empty() and not branch.rest.is_empty())
 
   // With a fixed order, equal sets usually have equal trees, which the level above can then merge.
   branches.sort_by_int(branch => branch.numbers.runs[0].first)
-  var entries = List<Entry>()
-  for at, branch in branches {
-    for run in branch.numbers.runs {
-      entries.push(Entry { run, branch: at, weight: branch.rest.size() })
+  prove are_apart(branches)
+  prove every n: Int {
+    every rest: Blocks {
+      offers(branches, n, rest) == (offers(old parts, n, rest) and not rest.is_empty())
     }
   }
 
-  Blocks { ends_here, branches, index: Index(entries) }
+  prove every point: List<Int> {
+    if not point.is_empty() { lead_to(branches, point) == lead_to(old parts, point) }
+  } by {
+    same_offers(branches, old parts, point)
+  }
+
+  index = index_of(branches)
+  Blocks { ends_here, branches, size: tally(Int(ends_here) + index.weight()), index }
+}
+
+fn index_of(branches: [Branch]) -> Index {
+  claim is_permutation(result.entries(), entries_of(branches))
+
+  var entries = List<Entry>()
+  for at, branch in branches {
+    invariant entries == entries_of(branches[..at])
+
+    entries.append(branch.entries(at))
+  }
+
+  Index(entries)
+}
+
+fn Branch.entries(self, at: Size) -> List<Entry> {
+  @numbers.runs.map(run => Entry { run, branch: at, weight: @rest.size })
 }
 
 // Makes one branch of all those that have the same rest.
 fn merge_alike(take parts: List<Branch>) -> List<Branch> {
+  claim every i in 0..result.size {
+    every j in 0..i { result[i].rest != result[j].rest }
+  }
+
+  claim every n: Int {
+    every rest: Blocks { offers(result, n, rest) == offers(old parts, n, rest) }
+  }
+
   if parts.size <= 1 { return parts }
-  var alike = Map<Frozen<Blocks>, List<Numbers>>()
-  for part in take parts { alike.get_or_insert(part.rest, []).push(part.numbers) }
-  alike.map((rest, sets) => Branch { numbers: Numbers.union_of(sets), rest })
+  groups = parts.group_by(part => part.rest)
+  var merged = List<Branch>()
+  for rest, group in groups {
+    invariant every branch in merged { groups.has(branch.rest) and not _rest.has(branch.rest) }
+    invariant every i in 0..merged.size {
+      every j in 0..i { merged[i].rest != merged[j].rest }
+    }
+
+    invariant every branch in merged {
+      every n: Int { branch.numbers.has(n) == offers(parts, n, branch.rest.value) }
+    }
+
+    invariant every key, _ in groups {
+      _rest.has(key) or any branch in merged { branch.rest == key }
+    }
+
+    sets = group.map(part => part.numbers)
+    prove every n: Int { sets.any(set => set.has(n)) == offers(parts, n, rest.value) }
+    merged.push(Branch { numbers: Numbers.union_of(sets), rest })
+  }
+
+  merged
 }
 
 pub fn Blocks.is_empty(self) -> Bool { not @ends_here and @branches.is_empty() }
 
 pub fn Blocks.has(self, point: [Int]) -> Bool {
+  claim result == @holds(point)
+
   [number, ..] = point else return @ends_here
+  proof index_leads(self, number)
   at = @index.find(number) else return false
   @branches[at].rest.has(point[1..])
 }
@@ -90,12 +194,9 @@ pub fn Blocks.count(self) -> big.Nat {
   total
 }
 
-// The count, as far as positions need it. Unlike `count`, this takes constant time.
-pub fn Blocks.size(self) -> Tally { tally(Int(@ends_here) + @index.weight()) }
-
 // Points are in order of their first number, then their second, and so on.
 pub fn Blocks.point_at(self, position: i128) -> List<Int> {
-  require 0 <= position < @size()
+  require 0 <= position < @size
 
   if @ends_here and position == 0 { return [] }
   offset = position - Int(@ends_here)

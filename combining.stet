@@ -17,37 +17,91 @@ pub table keeps(operation: Operation, in_left: Bool, in_right: Bool) -> Bool {
 type Overlap { left: Size, right: Size, outcome: Branch }
 
 pub fn combine(operation: Operation, left: Blocks, right: Blocks) -> Blocks {
+  claim every point: List<Int> {
+    result.holds(point) == keeps(operation, left.holds(point), right.holds(point))
+  }
+
   overlaps = find_overlaps(operation, left, right)
-  keeps_left = keeps(operation, true, false)
-  keeps_right = keeps(operation, false, true)
-
-  // A branch is only cut where its rest changes, since cutting can turn one run into very many. So
-  // an outcome needs no part of its own if it has the rest of a branch that stays.
-  var parts = List<Branch>()
-  for overlap in overlaps {
-    is_in_left = keeps_left and overlap.outcome.rest == left.branches[overlap.left].rest
-    is_in_right = keeps_right and overlap.outcome.rest == right.branches[overlap.right].rest
-    if not is_in_left and not is_in_right { parts.push(overlap.outcome) }
-  }
-
-  if keeps_left {
-    parts.append(unchanged(left.branches, overlaps.map(overlap => (overlap.left, overlap.outcome))))
-  }
-
-  if keeps_right {
-    parts.append(
-      unchanged(right.branches, overlaps.map(overlap => (overlap.right, overlap.outcome)))
-    )
+  parts = parts_of(operation, left, right, overlaps)
+  proof parts_agree(operation, left, right, overlaps, parts)
+  prove every point: List<Int> {
+    if not point.is_empty() {
+      lead_to(parts, point) == keeps(operation, left.holds(point), right.holds(point))
+    }
+  } by {
+    parts_combine(operation, left, right, overlaps, parts, point)
   }
 
   Blocks.new(keeps(operation, left.ends_here, right.ends_here), parts)
 }
 
+// A branch is only cut where its rest changes, since cutting can turn one run into very many. So an
+// outcome needs no part of its own if it has the rest of a branch that stays.
+fn parts_of(
+  operation: Operation,
+  left: Blocks,
+  right: Blocks,
+  overlaps: [Overlap],
+) -> List<Branch> {
+  proved require are_overlaps(operation, left, right, overlaps, left.branches.size)
+  claim every n: Int {
+    every rest: Blocks {
+      offers(result, n, rest) == should_offer(operation, left, right, overlaps, n, rest)
+    }
+  }
+
+  on_left = overlaps.map(overlap => (overlap.left, overlap.outcome))
+  on_right = overlaps.map(overlap => (overlap.right, overlap.outcome))
+  from_left = if keeps(operation, true, false) { unchanged(left.branches, on_left) } else { [] }
+  from_right = if keeps(operation, false, true) { unchanged(right.branches, on_right) } else { [] }
+  fresh = overlaps
+    .filter(overlap => needs_part(operation, left, right, overlap))
+    .map(overlap => overlap.outcome)
+  prove every n: Int {
+    every rest: Blocks {
+      offers(fresh + from_left + from_right, n, rest)
+        == should_offer(operation, left, right, overlaps, n, rest)
+    }
+  } by {
+    prove offers(fresh, n, rest) == any overlap in overlaps {
+      overlap.outcome.offers(n, rest) and needs_part(operation, left, right, overlap)
+    }
+
+    prove is_changed(on_left, n, rest) == leads_elsewhere(overlaps, n, rest)
+    prove is_changed(on_right, n, rest) == leads_elsewhere(overlaps, n, rest)
+    offers_join(fresh, from_left, n, rest)
+    offers_join(fresh + from_left, from_right, n, rest)
+    three_sources(operation, left, right, overlaps, n, rest)
+  }
+
+  fresh + from_left + from_right
+}
+
+fn needs_part(operation: Operation, left: Blocks, right: Blocks, overlap: Overlap) -> Bool {
+  rest = overlap.outcome.rest
+  is_in_left = keeps(operation, true, false) and rest == left.branches[overlap.left].rest
+  is_in_right = keeps(operation, false, true) and rest == right.branches[overlap.right].rest
+  not is_in_left and not is_in_right
+}
+
 // Returns one overlap for each pair of branches that have numbers in common.
 fn find_overlaps(operation: Operation, left: Blocks, right: Blocks) -> List<Overlap> {
+  claim are_overlaps(operation, left, right, result, left.branches.size)
+
   var overlaps = List<Overlap>()
   for at, branch in left.branches {
-    for (other, numbers) in right.shared_with(branch.numbers) {
+    invariant are_overlaps(operation, left, right, overlaps, at)
+
+    spec before = overlaps
+    shared = right.shared_with(branch.numbers)
+    for done, (other, numbers) in shared {
+      invariant overlaps.size == before.size + done and overlaps[..before.size] == before
+      invariant every k in 0..done {
+        overlaps[before.size + k].left == at and overlaps[before.size + k].right == shared[k].0
+      }
+
+      invariant every overlap in overlaps { is_overlap(operation, left, right, overlap) }
+
       rest = Frozen.of(combine(operation, branch.rest.value, right.branches[other].rest.value))
       overlaps.push(Overlap { left: at, right: other, outcome: Branch { numbers, rest } })
     }
@@ -58,28 +112,126 @@ fn find_overlaps(operation: Operation, left: Blocks, right: Blocks) -> List<Over
 
 // Returns the index of each branch that has some of the numbers, and the ones that it has.
 fn Blocks.shared_with(self, numbers: Numbers) -> List<(Size, Numbers)> {
+  claim every (at, part) in result {
+    at < @branches.size and every n: Int {
+      part.has(n) == (numbers.has(n) and @branches[at].numbers.has(n))
+    }
+  }
+
+  claim every at, branch in @branches {
+    every n: Int {
+      if numbers.has(n) and branch.numbers.has(n) {
+        any found in result { found.0 == at }
+      }
+    }
+  }
+
+  claim every i in 0..result.size {
+    every j in 0..i { result[i].0 != result[j].0 }
+  }
+
   var shared = List<Entry>()
-  for run in numbers.runs { @index.find_shared(run, edit shared) }
-  shared
-    .group_by(entry => entry.branch)
-    .map((at, entries) => (at, Numbers(entries.map(entry => entry.run))))
+  for done, run in numbers.runs {
+    invariant every n: Int {
+      every at: Size {
+        leads_to(shared, n, at)
+          == (covers(numbers.runs[..done], n) and leads_to(@index.entries(), n, at))
+      }
+    }
+
+    @index.find_shared(run, edit shared)
+  }
+
+  prove every n: Int {
+    every at: Size {
+      leads_to(shared, n, at)
+        == (numbers.has(n) and at < @branches.size and @branches[at].numbers.has(n))
+    }
+  } by {
+    index_leads(self, n)
+  }
+
+  groups = shared.group_by(entry => entry.branch)
+  prove every at, branch in @branches {
+    every n: Int {
+      if numbers.has(n) and branch.numbers.has(n) { groups.has(at) }
+    }
+  } by {
+    prove if numbers.has(n) and branch.numbers.has(n) { leads_to(shared, n, at) }
+  }
+
+  var found = List<(Size, Numbers)>()
+  for at, entries in groups {
+    invariant every (seen, part) in found {
+      groups.has(seen)
+        and not _rest.has(seen)
+        and seen < @branches.size
+        and every n: Int { part.has(n) == leads_to(shared, n, seen) }
+    }
+
+    invariant every i in 0..found.size {
+      every j in 0..i { found[i].0 != found[j].0 }
+    }
+
+    invariant every key, _ in groups {
+      _rest.has(key) or any pair in found { pair.0 == key }
+    }
+
+    runs = entries.map(entry => entry.run)
+    prove every n: Int { covers(runs, n) == leads_to(shared, n, at) }
+    prove covers(runs, runs[0].first)
+    found.push((at, Numbers(runs)))
+  }
+
+  found
 }
 
 // Cuts out of the branch at each index the numbers whose outcome has a different rest.
 fn unchanged(branches: [Branch], outcomes: [(Size, Branch)]) -> List<Branch> {
+  proved require are_apart(branches),
+    every (at, outcome) in outcomes {
+      at < branches.size and every n: Int {
+        if outcome.numbers.has(n) { branches[at].numbers.has(n) }
+      }
+    }
+
+  claim every n: Int {
+    every rest: Blocks {
+      offers(result, n, rest) == (offers(branches, n, rest) and not is_changed(outcomes, n, rest))
+    }
+  }
+
   var holes = List.filled(branches.size, List<Run>())
-  for (at, outcome) in outcomes {
+  for done, (at, outcome) in outcomes {
+    invariant holes.size == branches.size
+    invariant every i, branch in branches {
+      every n: Int {
+        covers(holes[i], n) == changes(outcomes[..done], i, branch, n)
+      }
+    }
+
     if outcome.rest != branches[at].rest { holes[at].extend(outcome.numbers.runs) }
   }
 
-  List.filled_by(branches.size, at => Branch {
+  left = List.filled_by(branches.size, at => Branch {
     numbers: branches[at].numbers.without(holes[at]),
     rest: branches[at].rest,
   })
+
+  prove every at, branch in branches {
+    left[at].rest == branch.rest and every n: Int {
+      left[at].numbers.has(n)
+        == (branch.numbers.has(n) and not is_changed(outcomes, n, branch.rest.value))
+    }
+  }
+
+  left
 }
 
 // Unites the sets by halves, since adding them one at a time would rebuild the tree for each.
 pub fn union_of(sets: [Blocks]) -> Blocks {
+  claim every point: List<Int> { result.holds(point) == sets.any(set => set.holds(point)) }
+
   if sets.is_empty() { return Blocks.empty() }
   if sets is [only] { return only }
   half = sets.size / 2

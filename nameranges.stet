@@ -72,7 +72,7 @@ fn NameSet.of_families(take families: List<Family>) -> NameSet {
   families.retain(family => not family.blocks.is_empty())
   families.sort_with((a, b) => a.shape < b.shape)
   var starts: List<Tally> = [0]
-  for at, family in families { starts.push(tally(starts[at] + family.blocks.size())) }
+  for at, family in families { starts.push(tally(starts[at] + family.blocks.size)) }
   NameSet { families, starts }
 }
 
