@@ -3,12 +3,12 @@
 // A point is a list of numbers, one for each axis. Each branch has some numbers for the first axis,
 // and a tree for the axes that follow. So every path through the tree is a block, and as no two
 // branches have a number in common, no two blocks overlap.
-part combining, proofs/blocks
+part combining, proofs/blocks, proofs/positions
 
 import big
 import ./index { Entry, Index, Tally, leads_to, tally, too_many, total_below }
 import ./numbers { Numbers }
-import ./run { Run, covers, occurrences }
+import ./run { Number, Run, covers, occurrences }
 
 pub data Branch { numbers: Numbers, rest: Frozen<Blocks> }
 
@@ -197,17 +197,38 @@ pub fn Blocks.count(self) -> big.Nat {
 // Points are in order of their first number, then their second, and so on.
 pub fn Blocks.point_at(self, position: i128) -> List<Int> {
   require 0 <= position < @size
+  claim @holds(result) and @rank(result) == position
 
   if @ends_here and position == 0 { return [] }
   offset = position - Int(@ends_here)
   number = @index.number_at(offset)
   at = @index.find(number) else panic("number_at returns a member")
-  [number] + @branches[at].rest.point_at(offset - @index.weight_below(number))
+  proof index_leads(self, number)
+  proof width_of_branch(self, at, number)
+  tail = @branches[at].rest.point_at(offset - @index.weight_below(number))
+  proof rank_through(self, at, [number] + tail)
+  [number] + tail
 }
 
 // Returns none if the set doesn't have the point.
 pub fn Blocks.position_of(self, point: [Int]) -> Tally? {
+  claim (result is not none) == @holds(point)
+  claim if result is some(position) { position == min(@rank(point), too_many) }
+
   [number, ..] = point else return if @ends_here { 0 } else { none }
-  within = try @branches[try @index.find(number)].rest.position_of(point[1..])
+  proof index_leads(self, number)
+  at = try @index.find(number)
+  proof rank_through(self, at, point)
+  proof total_is_bounded(self, number)
+  within = try @branches[at].rest.position_of(point[1..])
   tally(Int(@ends_here) + @index.weight_below(number) + within)
+}
+
+// How many points come before one that the set has. It's exact if it's less than `too_many`.
+pub spec fn Blocks.rank(self, point: [Int]) -> Int {
+  decreases point.size
+
+  if point.is_empty() { return 0 }
+  branch = @branches.first_where(each => each.numbers.has(point[0])) else return 0
+  Int(@ends_here) + total_below(@index.entries(), point[0]) + branch.rest.rank(point[1..])
 }
