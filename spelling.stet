@@ -2,6 +2,8 @@
 //
 // Each number is kept as a code, which is its digits with a 1 in front. So 1 is 11 and 01 is 101,
 // and the rest of the package keeps paddings apart without knowing about them.
+part proofs/spelling
+
 import ./run { Number, Run }
 
 // The most digits whose code fits in an Int. A longer string of digits is just text.
@@ -21,25 +23,45 @@ pub const digit = ascii_set("0123456789")
 
 // `room` is how many numbers may be taken out.
 pub fn split(name: Str, room: Int = max_numbers) -> Parts {
+  // Nothing is lost, so different names have different parts.
+  claim result.shape.size == result.codes.size + 1 and spelled(result.shape, result.codes) == name
+  claim every code in result.codes { code >= 1 }
+
   var shape = Shape(), codes = List<Int>(), text_start = 0, at = 0
   while at < name.size and codes.size < room {
+    invariant 0 <= text_start <= at <= name.size and shape.size == codes.size
+    invariant every code in codes { code >= 1 }
+    invariant spelled_up_to(shape, codes, codes.size) == name.bytes[..text_start]
+
     end = name.bytes.skip(at, digit)
     if 1 <= end - at <= max_digits {
+      spec (shape_before, codes_before) = (shape, codes)
       shape.push(name[text_start..at])
       codes.push(code_of(name.bytes[at..end]))
+      proof same_start(shape, codes, shape_before, codes_before, codes_before.size)
       text_start = end
     }
 
     at = max(end, at + 1)
   }
 
+  spec shape_before = shape
   shape.push(name[text_start..])
+  proof same_start(shape, codes, shape_before, codes, codes.size)
   Parts { shape, codes }
 }
 
 pub fn join(shape: Shape, codes: [Int]) -> Text {
+  claim if shape.size > codes.size and codes.all(code => code >= 1) {
+    result == spelled(shape, codes)
+  }
+
   var name = copy shape[0]
   for at, code in codes {
+    invariant if shape.size > codes.size and codes.all(each => each >= 1) {
+      name == spelled_up_to(shape, codes, at) + shape[at]
+    }
+
     name.add(digits_of(code))
     name.add(shape[at + 1])
   }
@@ -48,12 +70,25 @@ pub fn join(shape: Shape, codes: [Int]) -> Text {
 }
 
 fn code_of(digits: [u8]) -> Number {
+  proved require every byte in digits { byte is '0'..='9' }
+  claim result >= 1 and digits_in(result) == digits
+
   var code = 1
-  for byte in digits { code = code * 10 + (byte - '0') }
+  for at, byte in digits {
+    invariant code >= 1 and digits_in(code) == digits[..at]
+
+    code = code * 10 + (byte - '0')
+  }
+
   code
 }
 
-pub fn digits_of(code: Int) -> Text { "{code}"[1..] }
+fn digits_of(code: Int) -> Text {
+  claim if code >= 1 { result == digits_in(code) }
+
+  proof drops_first_digit(code)
+  "{code}"[1..]
+}
 
 // Returns the codes of some values that are padded to `min_width`, as one run for each width.
 pub fn codes_of(values: Run, min_width: Int) -> List<Run> {
@@ -104,4 +139,13 @@ pub fn Numeral.of_code(code: Int) -> Numeral {
 pub fn Numeral.plus(self, distance: Int) -> Numeral {
   value = @value + distance
   Numeral { value, width: max(@width, digit_count(value)) }
+}
+
+// The name that has these parts.
+pub spec fn spelled(shape: [Text], codes: [Int]) -> [u8] {
+  if shape.size <= codes.size {
+    []
+  } else {
+    spelled_up_to(shape, codes, codes.size) + shape[codes.size].bytes
+  }
 }

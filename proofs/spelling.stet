@@ -1,0 +1,42 @@
+part of spelling
+
+// A code's digits, without the first.
+spec fn digits_in(code: Int) -> [u8] {
+  if code < 10 { [] } else { digits_in(code / 10) + [u8('0' + code % 10)] }
+}
+
+// A name up to the end of its first `count` numbers.
+spec fn spelled_up_to(shape: [Text], codes: [Int], count: Int) -> [u8] {
+  if not 0 < count <= min(shape.size, codes.size) { return [] }
+  spelled_up_to(shape, codes, count - 1) + shape[count - 1].bytes + digits_in(codes[count - 1])
+}
+
+proof fn same_start(
+  shape: [Text],
+  codes: [Int],
+  other_shape: [Text],
+  other_codes: [Int],
+  count: Int,
+) {
+  require count <= shape.size,
+    count <= codes.size,
+    count <= other_shape.size,
+    count <= other_codes.size
+  require every at in 0..count {
+    shape[at] == other_shape[at] and codes[at] == other_codes[at]
+  }
+
+  claim spelled_up_to(shape, codes, count) == spelled_up_to(other_shape, other_codes, count)
+
+  if count > 0 {
+    same_start(shape, codes, other_shape, other_codes, count - 1)
+  }
+}
+
+proof fn drops_first_digit(code: Int) {
+  claim if code >= 1 {
+    signed_decimal(code).size > 0 and signed_decimal(code)[1..] == digits_in(code)
+  }
+
+  if code >= 10 { drops_first_digit(code / 10) }
+}
