@@ -4,11 +4,10 @@
 pub module
 
 import big
-import ./blocks { Blocks, Operation }
-import ./index { Tally, tally }
-import ./parser { Term }
+import ./families { Families }
+import ./parser
 import ./printer
-import ./spelling { Parts, Shape }
+import ./spelling
 
 pub type ParseError = parser.ParseError
 pub type Problem = parser.Problem
@@ -27,99 +26,51 @@ TooManyNames is Shown {
   fn text(self) -> Text { "the set has too many names to number with an Int" }
 }
 
-// The names that differ only in their numbers. Names from different families are never equal.
-type Family { shape: Shape, blocks: Frozen<Blocks> }
-
-pub type NameSet {
-  // These are in order of their shapes, and none is empty.
-  families: List<Family>,
-
-  // The position of each family's first name, and then the count.
-  starts: List<Tally>,
-}
+pub type NameSet { families: Families }
 
 // Reads a set, such as "login, node[01-32!07], gpu[0-14/2]". Blank text is the empty set.
 pub fn parse(text: Str) -> NameSet fails ParseError {
   terms = parser.parse(text)
-  NameSet.of_terms(terms.included).subtract(NameSet.of_terms(terms.excluded))
+  included = Families.of_terms(terms.included)
+  NameSet { families: families.combine(:subtraction, included, Families.of_terms(terms.excluded)) }
 }
 
 // Makes a set of plain names, in which brackets and commas stand for themselves. Neither their
 // order nor any repeats affect the result. Its `text()` is the list in the notation.
 pub fn fold(names: [Str]) -> NameSet fails EmptyName {
-  var points = Map<Shape, List<List<Int>>>()
-  for index, name in names {
-    if name.is_empty() { fail EmptyName { index } }
-    Parts { shape, codes } = spelling.split(name)
-    points.get_or_insert(shape, []).push(codes)
-  }
-
-  NameSet.of_families(points.map((shape, alike) => {
-    Family { shape, blocks: Frozen.of(Blocks.of_points(alike.map(codes => codes[..]))) }
-  }))
+  if names.find_where(name => name.is_empty()) is some(index) { fail EmptyName { index } }
+  NameSet { families: Families.of_names(names.map(name => spelling.split(name))) }
 }
 
-pub fn NameSet.empty() -> NameSet { NameSet.of_families([]) }
+pub fn NameSet.empty() -> NameSet { NameSet { families: Families.of_names([]) } }
 
-fn NameSet.of_terms(terms: [Term]) -> NameSet {
-  NameSet.of_families(terms.group_by(term => term.shape).map((shape, alike) => {
-    Family { shape, blocks: Frozen.of(blocks.union_of(alike.map(term => term.blocks))) }
-  }))
-}
-
-// No two of the families may have the same shape.
-fn NameSet.of_families(take families: List<Family>) -> NameSet {
-  families.retain(family => not family.blocks.is_empty())
-  families.sort_with((a, b) => a.shape < b.shape)
-  var starts: List<Tally> = [0]
-  for at, family in families { starts.push(tally(starts[at] + family.blocks.size)) }
-  NameSet { families, starts }
-}
-
-pub fn NameSet.is_empty(self) -> Bool { @families.is_empty() }
+pub fn NameSet.is_empty(self) -> Bool { @families.list.is_empty() }
 
 // `name` is one plain name, in which brackets and commas stand for themselves.
-pub fn NameSet.has(self, name: Str) -> Bool {
-  parts = spelling.split(name)
-  at = @find_family(parts.shape) else return false
-  @families[at].blocks.has(parts.codes)
-}
-
-fn NameSet.find_family(self, shape: Shape) -> Size? {
-  at = @families.partition_point(family => family.shape < shape)
-  if at < @families.size and @families[at].shape == shape { at } else { none }
-}
+pub fn NameSet.has(self, name: Str) -> Bool { @families.has(spelling.split(name)) }
 
 // Returns the number of distinct names. It fails if that's more than an Int holds.
 pub fn NameSet.count(self) -> Int fails TooManyNames {
-  Int.of(@starts[@families.size]) else fail TooManyNames {}
+  Int.of(@families.size()) else fail TooManyNames {}
 }
 
 // Returns the number of distinct names, however large it is.
-pub fn NameSet.big_count(self) -> big.Nat {
-  var total = big.Nat.zero()
-  for family in @families { total = total.add(family.blocks.count()) }
-  total
-}
+pub fn NameSet.big_count(self) -> big.Nat { @families.count() }
 
 // Returns the name at a position, counting from 0, or none if the set has no such position.
 //
 // Names are ordered by the text around their numbers, and then by each number from left to right.
 // A number with fewer digits comes first, so node9 is before node01, which is before node10.
 pub fn NameSet.name_at(self, position: Int) -> Text? {
-  if not 0 <= position < @starts[@families.size] { return none }
-  at = @starts.partition_point(start => start <= position) - 1
-  family = @families[at]
-  spelling.join(family.shape, family.blocks.point_at(position - @starts[at]))
+  if not 0 <= position < @families.size() { return none }
+  parts = @families.parts_at(position)
+  spelling.join(parts.shape, parts.codes)
 }
 
 // Returns a name's position, or none if it isn't in the set. It fails if the position is more than
 // an Int holds.
 pub fn NameSet.position_of(self, name: Str) -> Int? fails TooManyNames {
-  parts = spelling.split(name)
-  at = try @find_family(parts.shape)
-  within = try @families[at].blocks.position_of(parts.codes)
-  position = Int.of(@starts[at] + within) else fail TooManyNames {}
+  position = Int.of(try @families.position_of(spelling.split(name))) else fail TooManyNames {}
   position
 }
 
@@ -137,30 +88,18 @@ pub Names is Iterator {
 }
 
 // Returns the names that are in either set.
-pub fn NameSet.union(self, other: NameSet) -> NameSet { @combine(:union, other) }
+pub fn NameSet.union(self, other: NameSet) -> NameSet {
+  NameSet { families: families.combine(:union, @families, other.families) }
+}
 
 // Returns the names that are in this set and not in the other.
-pub fn NameSet.subtract(self, other: NameSet) -> NameSet { @combine(:subtraction, other) }
+pub fn NameSet.subtract(self, other: NameSet) -> NameSet {
+  NameSet { families: families.combine(:subtraction, @families, other.families) }
+}
 
 // Returns the names that are in both sets.
-pub fn NameSet.intersection(self, other: NameSet) -> NameSet { @combine(:intersection, other) }
-
-fn NameSet.combine(self, operation: Operation, other: NameSet) -> NameSet {
-  var families = List<Family>()
-  for family in @families {
-    if other.find_family(family.shape) is some(at) {
-      combined = blocks.combine(operation, family.blocks.value, other.families[at].blocks.value)
-      families.push(Family { shape: family.shape, blocks: Frozen.of(combined) })
-    } else if blocks.keeps(operation, true, false) {
-      families.push(family)
-    }
-  }
-
-  if blocks.keeps(operation, false, true) {
-    families.append(other.families.filter(family => @find_family(family.shape) is none))
-  }
-
-  NameSet.of_families(families)
+pub fn NameSet.intersection(self, other: NameSet) -> NameSet {
+  NameSet { families: families.combine(:intersection, @families, other.families) }
 }
 
 // Whether every name of the other set is in this one.
@@ -177,6 +116,6 @@ pub NameSet is Equal {
 pub NameSet is Shown {
   // Writes the set in the notation, with one term for each block. `parse` reads it back.
   fn text(self) -> Text {
-    @families.flat_map(family => printer.terms(family.shape, family.blocks.value)).join(",")
+    @families.list.flat_map(family => printer.terms(family.shape, family.blocks.value)).join(",")
   }
 }

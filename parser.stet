@@ -6,6 +6,7 @@
 //     range   = digits ["-" digits ["/" digits]]
 import scan { Scanner }
 import ./blocks { Blocks }
+import ./families { Family }
 import ./numbers { Numbers }
 import ./run { Run }
 import ./spelling { Numeral, Shape, digit, max_digits, max_numbers }
@@ -33,15 +34,12 @@ ParseError is Shown {
   fn text(self) -> Text { "{@problem.message} (at byte {@offset})" }
 }
 
-// One name with brackets, such as rack[1-4]-node[01-32].
-pub data Term { shape: Shape, blocks: Blocks }
-
 pub data Selection<T> { included: List<T>, excluded: List<T> }
 
 pub const blank = ascii_set(" \t\r\n")
 pub const special = ascii_set("[],!\\ \t\r\n")
 
-pub fn parse(text: Str) -> Selection<Term> fails ParseError {
+pub fn parse(text: Str) -> Selection<Family> fails ParseError {
   var input = scan.new(text)
   input.skip_while(blank)
   if input.is_at_end() { return Selection { included: [], excluded: [] } }
@@ -66,7 +64,8 @@ fn read_selection<T: Owned>(
   Selection { included, excluded }
 }
 
-fn read_term(edit input: Scanner) -> Term fails ParseError {
+// A term, such as rack[1-4]-node[01-32], is a family with one block.
+fn read_term(edit input: Scanner) -> Family fails ParseError {
   start = input.offset()
   var shape = Shape(), axes = List<Numbers>()
   loop {
@@ -87,7 +86,7 @@ fn read_term(edit input: Scanner) -> Term fails ParseError {
   }
 
   if input.offset() == start { fail problem_at(start, :missing_name) }
-  Term { shape, blocks: Blocks.product(axes) }
+  Family { shape, blocks: Frozen.of(Blocks.product(axes)) }
 }
 
 // Reads up to a bracket or the end of the term. White space is kept, except at the end of the term.

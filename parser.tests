@@ -1,4 +1,4 @@
-fn only_term(text: Str) -> Term {
+fn only_term(text: Str) -> Family {
   terms = parse(text)
   expect terms.included.size == 1 and terms.excluded.is_empty()
   terms.included[0]
