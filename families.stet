@@ -1,8 +1,10 @@
 // A set of names that have been split into their parts. The names that differ only in their numbers
 // are a family, and each family is one union of blocks.
+part proofs/families
+
 import big
 import ./blocks { Blocks, Operation, keeps }
-import ./index { Tally, tally }
+import ./index { Tally, tally, too_many }
 import ./spelling { Parts, Shape }
 
 pub data Family { shape: Shape, blocks: Frozen<Blocks> }
@@ -13,43 +15,109 @@ pub type Families {
   // The position of each family's first name, and then the count.
   starts: List<Tally>,
 }
+  claim every i in 0..@list.size {
+    every j in 0..i { @list[j].shape < @list[i].shape }
+  }
+  claim every family in @list { not family.blocks.is_empty() }
+  claim are_starts(@starts, @list)
 
-// No two of the families may have the same shape.
+// Whether the set has a name, by looking through every family.
+pub spec fn Families.holds(self, parts: Parts) -> Bool { is_among(@list, parts) }
+
+// How many names come before one that the set has. It's exact if it's less than `too_many`.
+pub spec fn Families.rank(self, parts: Parts) -> Int {
+  at = @list.find_where(family => family.shape == parts.shape) else return 0
+  @starts[at] + @list[at].blocks.rank(parts.codes)
+}
+
 fn Families.new(take list: List<Family>) -> Families {
+  proved require have_own_shapes(list)
+  claim every parts: Parts { result.holds(parts) == is_among(old list, parts) }
+
   list.retain(family => not family.blocks.is_empty())
+  prove is_strict_weak_order(list, (a, b) => a.shape < b.shape)
   list.sort_with((a, b) => a.shape < b.shape)
+  prove have_own_shapes(list)
+  prove every i in 0..list.size {
+    every j in 0..i { not list[i].shape < list[j].shape }
+  }
+
+  prove every i in 0..list.size {
+    every j in 0..i { list[j].shape < list[i].shape }
+  } by {
+    shapes_are_ordered(list[i].shape, list[j].shape)
+  }
+
   var starts: List<Tally> = [0]
-  for at, family in list { starts.push(tally(starts[at] + family.blocks.size)) }
+  for at, family in list {
+    invariant are_starts(starts, list[..at])
+
+    starts.push(tally(starts[at] + family.blocks.size))
+  }
+
   Families { list, starts }
 }
 
 // The terms may overlap.
 pub fn Families.of_terms(terms: [Family]) -> Families {
+  claim every parts: Parts { result.holds(parts) == is_among(terms, parts) }
+
+  groups = terms.group_by(term => term.shape)
   var list = List<Family>()
-  for shape, alike in terms.group_by(term => term.shape) {
+  for shape, alike in groups {
+    invariant have_own_shapes(list)
+    invariant every family in list { groups.has(family.shape) and not _rest.has(family.shape) }
+    invariant every parts: Parts {
+      is_among(list, parts) == (is_among(terms, parts) and not _rest.has(parts.shape))
+    }
+
     sets = alike.map(term => term.blocks.value)
-    list.push(Family { shape, blocks: Frozen.of(blocks.union_of(sets)) })
+    family = Family { shape, blocks: Frozen.of(blocks.union_of(sets)) }
+    prove every parts: Parts {
+      family.holds(parts) == (parts.shape == shape and is_among(terms, parts))
+    }
+
+    list.push(family)
   }
 
   Families.new(list)
 }
 
 pub fn Families.of_names(names: [Parts]) -> Families {
+  claim every parts: Parts { result.holds(parts) == names.has(parts) }
+
+  groups = names.group_by(parts => parts.shape)
   var list = List<Family>()
-  for shape, alike in names.group_by(parts => parts.shape) {
+  for shape, alike in groups {
+    invariant have_own_shapes(list)
+    invariant every family in list { groups.has(family.shape) and not _rest.has(family.shape) }
+    invariant every parts: Parts {
+      is_among(list, parts) == (names.has(parts) and not _rest.has(parts.shape))
+    }
+
     points = alike.map(parts => parts.codes[..])
-    list.push(Family { shape, blocks: Frozen.of(Blocks.of_points(points)) })
+    family = Family { shape, blocks: Frozen.of(Blocks.of_points(points)) }
+    prove every parts: Parts {
+      family.holds(parts) == (parts.shape == shape and names.has(parts))
+    }
+
+    list.push(family)
   }
 
   Families.new(list)
 }
 
 pub fn Families.has(self, parts: Parts) -> Bool {
+  claim result == @holds(parts)
+
   at = @find(parts.shape) else return false
   @list[at].blocks.has(parts.codes)
 }
 
 fn Families.find(self, shape: Shape) -> Size? {
+  claim every at, family in @list { (family.shape == shape) == (result == at) }
+  claim if result is some(at) { at < @list.size }
+
   at = @list.partition_point(family => family.shape < shape)
   if at < @list.size and @list[at].shape == shape { at } else { none }
 }
@@ -64,20 +132,45 @@ pub fn Families.count(self) -> big.Nat {
 
 pub fn Families.parts_at(self, position: Int) -> Parts {
   require 0 <= position < @size()
+  claim @holds(result) and @rank(result) == position
 
   at = @starts.partition_point(start => start <= position) - 1
   Parts { shape: @list[at].shape, codes: @list[at].blocks.point_at(position - @starts[at]) }
 }
 
 pub fn Families.position_of(self, parts: Parts) -> Tally? {
+  claim (result is not none) == @holds(parts)
+  claim if result is some(position) { position == min(@rank(parts), too_many) }
+
   at = try @find(parts.shape)
   tally(@starts[at] + try @list[at].blocks.position_of(parts.codes))
 }
 
 pub fn combine(operation: Operation, left: Families, right: Families) -> Families {
+  claim every parts: Parts {
+    result.holds(parts) == keeps(operation, left.holds(parts), right.holds(parts))
+  }
+
   var list = List<Family>()
-  for family in left.list {
+  for done, family in left.list {
+    invariant have_own_shapes(list)
+    invariant every made in list { has_shape(left.list[..done], made.shape) }
+    invariant every parts: Parts {
+      is_among(list, parts)
+        == (has_shape(left.list[..done], parts.shape)
+          and keeps(operation, left.holds(parts), right.holds(parts)))
+    }
+
+    prove not has_shape(left.list[..done], family.shape)
+    prove every parts: Parts {
+      if parts.shape == family.shape { left.holds(parts) == family.holds(parts) }
+    }
+
     if right.find(family.shape) is some(at) {
+      prove every parts: Parts {
+        if parts.shape == family.shape { right.holds(parts) == right.list[at].holds(parts) }
+      }
+
       combined = blocks.combine(operation, family.blocks.value, right.list[at].blocks.value)
       list.push(Family { shape: family.shape, blocks: Frozen.of(combined) })
     } else if keeps(operation, true, false) {
@@ -86,7 +179,20 @@ pub fn combine(operation: Operation, left: Families, right: Families) -> Familie
   }
 
   if keeps(operation, false, true) {
-    for family in right.list {
+    spec from_left = list
+    for done, family in right.list {
+      invariant have_own_shapes(list)
+      invariant every made in list {
+        has_shape(left.list, made.shape) or has_shape(right.list[..done], made.shape)
+      }
+
+      invariant every parts: Parts {
+        is_among(list, parts)
+          == (is_among(from_left, parts)
+            or (not has_shape(left.list, parts.shape) and is_among(right.list[..done], parts)))
+      }
+
+      prove not has_shape(right.list[..done], family.shape)
       if left.find(family.shape) is none { list.push(family) }
     }
   }
