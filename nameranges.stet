@@ -3,11 +3,13 @@
 
 pub module
 
+part proofs/laws
+
 import big
-import ./families { Families }
-import ./parser
+import ./families { Families, Family, is_among }
+import ./parser { Selection }
 import ./printer
-import ./spelling
+import ./spelling { Parts, split }
 
 pub type ParseError = parser.ParseError
 pub type Problem = parser.Problem
@@ -29,8 +31,15 @@ TooManyNames is Shown {
 pub type NameSet { families: Families }
 
 // Reads a set, such as "login, node[01-32!07], gpu[0-14/2]". Blank text is the empty set.
-pub fn parse(text: Str) -> NameSet fails ParseError {
-  terms = parser.parse(text)
+pub fn parse(text: Str) -> NameSet fails ParseError { NameSet.of_terms(parser.parse(text)) }
+
+fn NameSet.of_terms(terms: Selection<Family>) -> NameSet {
+  // However the terms overlap, a name is in the set if one includes it and none excludes it.
+  claim every parts: Parts {
+    result.families.holds(parts)
+      == (is_among(terms.included, parts) and not is_among(terms.excluded, parts))
+  }
+
   included = Families.of_terms(terms.included)
   NameSet { families: families.combine(:subtraction, included, Families.of_terms(terms.excluded)) }
 }
@@ -38,19 +47,49 @@ pub fn parse(text: Str) -> NameSet fails ParseError {
 // Makes a set of plain names, in which brackets and commas stand for themselves. Neither their
 // order nor any repeats affect the result. Its `text()` is the list in the notation.
 pub fn fold(names: [Str]) -> NameSet fails EmptyName {
+  claim fails == names.any(name => name.is_empty())
+  claim if succeeds {
+    every name: Text { result.has(name) == names.has(name) }
+  }
+
+  // Expanding the set gives only names from the list, and none of them twice.
+  claim every position: Int {
+    if succeeds and result.name_at(position) returns found and found is some(name) {
+      names.has(name) and if result.position_of(name) returns back { back == position }
+    }
+  }
+
   if names.find_where(name => name.is_empty()) is some(index) { fail EmptyName { index } }
-  NameSet { families: Families.of_names(names.map(name => spelling.split(name))) }
+  all_parts = names.map(name => split(name))
+  prove every parts in all_parts {
+    any name in names {
+      split(name) == parts and spelling.spelled(parts.shape, parts.codes) == name
+    }
+  }
+
+  NameSet { families: Families.of_names(all_parts) }
 }
 
-pub fn NameSet.empty() -> NameSet { NameSet { families: Families.of_names([]) } }
+pub fn NameSet.empty() -> NameSet {
+  claim every name: Text { not result.has(name) }
+
+  NameSet { families: Families.of_names([]) }
+}
 
 pub fn NameSet.is_empty(self) -> Bool { @families.list.is_empty() }
 
 // `name` is one plain name, in which brackets and commas stand for themselves.
-pub fn NameSet.has(self, name: Str) -> Bool { @families.has(spelling.split(name)) }
+pub fn NameSet.has(self, name: Str) -> Bool { @families.has(split(name)) }
 
 // Returns the number of distinct names. It fails if that's more than an Int holds.
 pub fn NameSet.count(self) -> Int fails TooManyNames {
+  claim if @name_at(Int.max_value()) returns name { fails == (name is not none) }
+  claim every position: Int {
+    if succeeds and @name_at(position) returns name {
+      (name is not none) == (0 <= position < result)
+    }
+  }
+
   Int.of(@families.size()) else fail TooManyNames {}
 }
 
@@ -70,7 +109,13 @@ pub fn NameSet.name_at(self, position: Int) -> Text? {
 // Returns a name's position, or none if it isn't in the set. It fails if the position is more than
 // an Int holds.
 pub fn NameSet.position_of(self, name: Str) -> Int? fails TooManyNames {
-  position = Int.of(try @families.position_of(spelling.split(name))) else fail TooManyNames {}
+  // Every name in the set is at a position, unless the count doesn't fit in an Int either.
+  claim if fails and @name_at(Int.max_value()) returns last { last is not none }
+  claim if succeeds { (result is not none) == @has(name) }
+  claim if succeeds and result is some(found) and @name_at(found) returns there { there == name }
+
+  proof is_at_its_rank(@families, split(name))
+  position = Int.of(try @families.position_of(split(name))) else fail TooManyNames {}
   position
 }
 
@@ -89,16 +134,22 @@ pub Names is Iterator {
 
 // Returns the names that are in either set.
 pub fn NameSet.union(self, other: NameSet) -> NameSet {
+  claim every name: Text { result.has(name) == (@has(name) or other.has(name)) }
+
   NameSet { families: families.combine(:union, @families, other.families) }
 }
 
 // Returns the names that are in this set and not in the other.
 pub fn NameSet.subtract(self, other: NameSet) -> NameSet {
+  claim every name: Text { result.has(name) == (@has(name) and not other.has(name)) }
+
   NameSet { families: families.combine(:subtraction, @families, other.families) }
 }
 
 // Returns the names that are in both sets.
 pub fn NameSet.intersection(self, other: NameSet) -> NameSet {
+  claim every name: Text { result.has(name) == (@has(name) and other.has(name)) }
+
   NameSet { families: families.combine(:intersection, @families, other.families) }
 }
 

@@ -1,0 +1,20 @@
+part of nameranges
+
+proof fn is_at_its_rank(set: Families, parts: Parts) {
+  claim if set.holds(parts) {
+    0 <= set.rank(parts) and (set.rank(parts) < set.size() or set.size() == 1 << 63)
+  }
+
+  claim every other: Parts {
+    if set.holds(parts)
+        and set.holds(other)
+        and set.rank(other) == set.rank(parts)
+        and set.rank(parts) < 1 << 63 {
+      other == parts
+    }
+  } by {
+    families.ranks_differ(set, other, parts)
+  }
+
+  if set.holds(parts) { families.rank_is_in_range(set, parts) }
+}
