@@ -78,6 +78,8 @@ pub fn Blocks.of_points(points: [[Int]]) -> Blocks {
     }
 
     tails = group.map(point => point[1..])
+
+    // allow(may-not-terminate): each level drops an axis, and a name has at most 128.
     rest = Frozen.of(Blocks.of_points(tails))
     prove every tail: List<Int> { tails.has(tail[..]) == has_point(points, number, tail) }
     parts.push(Branch { numbers: Numbers([Run.single(number)]), rest })

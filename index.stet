@@ -34,6 +34,8 @@ fn of_sorted(entries: [Entry]) -> Index {
   if entries.is_empty() { return :empty }
   if entries is [only] { return :leaf(only) }
   half = entries.size / 2
+
+  // allow(deep-input): each level halves the list.
   left = of_sorted(entries[..half])
   right = of_sorted(entries[half..])
   low = min(left.low(), right.low())

@@ -40,6 +40,8 @@ fn without_repeats(runs: [Run]) -> List<Run> {
 
   if runs.size <= 1 { return runs }
   half = runs.size / 2
+
+  // allow(deep-input): each level halves the list.
   var earlier = without_repeats(runs[..half])
   earlier.sort_by_int(run => run.first)
   later = carve(without_repeats(runs[half..]), earlier)

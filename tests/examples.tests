@@ -139,3 +139,12 @@ test "names with very long or very many numbers are folded too" {
   expect parse(fold(names).text()).names().list() == names
   expect fold(names[2..4]).text() == "x{long}-[1-2]"
 }
+
+test "names with as many numbers as can be in brackets are combined" {
+  all = parse("[0-1].".repeat(128))
+  zeros = "0.".repeat(128)
+  rest = all.subtract(fold([zeros]))
+  expect rest.big_count().decimal() == "340282366920938463463374607431768211455"  // 2^128 - 1
+  expect rest.name_at(0) == "0.".repeat(127) + "1."
+  expect parse("{rest},{zeros}").text() == all.text()
+}
