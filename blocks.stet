@@ -155,17 +155,9 @@ fn merge_alike(take parts: List<Branch>) -> List<Branch> {
   groups = parts.group_by(part => part.rest)
   var merged = List<Branch>()
   for rest, group in groups {
-    invariant every branch in merged { groups.has(branch.rest) and not _rest.has(branch.rest) }
-    invariant every i in 0..merged.size {
-      every j in 0..i { merged[i].rest != merged[j].rest }
-    }
-
+    // Each merged branch has exactly the numbers that led to its rest.
     invariant every branch in merged {
       every n: Int { branch.numbers.has(n) == offers(parts, n, branch.rest.value) }
-    }
-
-    invariant every key, _ in groups {
-      _rest.has(key) or any branch in merged { branch.rest == key }
     }
 
     sets = group.map(part => part.numbers)
@@ -208,7 +200,6 @@ pub fn Blocks.point_at(self, position: i128) -> List<Int> {
   proof index_leads(self, number)
   proof width_of_branch(self, at, number)
   tail = @branches[at].rest.point_at(offset - @index.weight_below(number))
-  proof rank_through(self, at, [number] + tail)
   [number] + tail
 }
 
@@ -221,7 +212,6 @@ pub fn Blocks.position_of(self, point: [Int]) -> Tally? {
   proof index_leads(self, number)
   at = try @index.find(number)
   proof rank_through(self, at, point)
-  proof total_is_bounded(self, number)
   within = try @branches[at].rest.position_of(point[1..])
   tally(Int(@ends_here) + @index.weight_below(number) + within)
 }

@@ -69,8 +69,6 @@ fn parts_of(
 
     prove is_changed(on_left, n, rest) == leads_elsewhere(overlaps, n, rest)
     prove is_changed(on_right, n, rest) == leads_elsewhere(overlaps, n, rest)
-    offers_join(fresh, from_left, n, rest)
-    offers_join(fresh + from_left, from_right, n, rest)
     three_sources(operation, left, right, overlaps, n, rest)
   }
 
@@ -162,21 +160,6 @@ fn Blocks.shared_with(self, numbers: Numbers) -> List<(Size, Numbers)> {
 
   var found = List<(Size, Numbers)>()
   for at, entries in groups {
-    invariant every (seen, part) in found {
-      groups.has(seen)
-        and not _rest.has(seen)
-        and seen < @branches.size
-        and every n: Int { part.has(n) == leads_to(shared, n, seen) }
-    }
-
-    invariant every i in 0..found.size {
-      every j in 0..i { found[i].0 != found[j].0 }
-    }
-
-    invariant every key, _ in groups {
-      _rest.has(key) or any pair in found { pair.0 == key }
-    }
-
     runs = entries.map(entry => entry.run)
     prove every n: Int { covers(runs, n) == leads_to(shared, n, at) }
     prove covers(runs, runs[0].first)
@@ -203,7 +186,6 @@ fn unchanged(branches: [Branch], outcomes: [(Size, Branch)]) -> List<Branch> {
 
   var holes = List.filled(branches.size, List<Run>())
   for done, (at, outcome) in outcomes {
-    invariant holes.size == branches.size
     invariant every i, branch in branches {
       every n: Int {
         covers(holes[i], n) == changes(outcomes[..done], i, branch, n)

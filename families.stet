@@ -37,23 +37,13 @@ fn Families.new(take list: List<Family>) -> Families {
   list.retain(family => not family.blocks.is_empty())
   prove is_strict_weak_order(list, (a, b) => a.shape < b.shape)
   list.sort_with((a, b) => a.shape < b.shape)
-  prove have_own_shapes(list)
-  prove every i in 0..list.size {
-    every j in 0..i { not list[i].shape < list[j].shape }
-  }
 
   prove every i in 0..list.size {
     every j in 0..i { list[j].shape < list[i].shape }
-  } by {
-    shapes_are_ordered(list[i].shape, list[j].shape)
   }
 
   var starts: List<Tally> = [0]
-  for at, family in list {
-    invariant are_starts(starts, list[..at])
-
-    starts.push(tally(starts[at] + family.blocks.size))
-  }
+  for at, family in list { starts.push(tally(starts[at] + family.blocks.size)) }
 
   Families { list, starts }
 }
@@ -65,12 +55,6 @@ pub fn Families.of_terms(terms: [Family]) -> Families {
   groups = terms.group_by(term => term.shape)
   var list = List<Family>()
   for shape, alike in groups {
-    invariant have_own_shapes(list)
-    invariant every family in list { groups.has(family.shape) and not _rest.has(family.shape) }
-    invariant every parts: Parts {
-      is_among(list, parts) == (is_among(terms, parts) and not _rest.has(parts.shape))
-    }
-
     sets = alike.map(term => term.blocks.value)
     family = Family { shape, blocks: Frozen.of(blocks.union_of(sets)) }
     prove every parts: Parts {
@@ -89,12 +73,6 @@ pub fn Families.of_names(names: [Parts]) -> Families {
   groups = names.group_by(parts => parts.shape)
   var list = List<Family>()
   for shape, alike in groups {
-    invariant have_own_shapes(list)
-    invariant every family in list { groups.has(family.shape) and not _rest.has(family.shape) }
-    invariant every parts: Parts {
-      is_among(list, parts) == (names.has(parts) and not _rest.has(parts.shape))
-    }
-
     points = alike.map(parts => parts.codes[..])
     family = Family { shape, blocks: Frozen.of(Blocks.of_points(points)) }
     prove every parts: Parts {
@@ -153,8 +131,6 @@ pub fn combine(operation: Operation, left: Families, right: Families) -> Familie
 
   var list = List<Family>()
   for done, family in left.list {
-    invariant have_own_shapes(list)
-    invariant every made in list { has_shape(left.list[..done], made.shape) }
     invariant every parts: Parts {
       is_among(list, parts)
         == (has_shape(left.list[..done], parts.shape)
@@ -167,10 +143,6 @@ pub fn combine(operation: Operation, left: Families, right: Families) -> Familie
     }
 
     if right.find(family.shape) is some(at) {
-      prove every parts: Parts {
-        if parts.shape == family.shape { right.holds(parts) == right.list[at].holds(parts) }
-      }
-
       combined = blocks.combine(operation, family.blocks.value, right.list[at].blocks.value)
       list.push(Family { shape: family.shape, blocks: Frozen.of(combined) })
     } else if keeps(operation, true, false) {

@@ -110,13 +110,7 @@ fn cut_from_each(runs: [Run], hole: Run) -> List<Run> {
   }
 
   var pieces = List<Run>()
-  for at, run in runs {
-    invariant every n: Int {
-      occurrences(pieces, n) == if hole.has(n) { 0 } else { occurrences(runs[..at], n) }
-    }
-
-    pieces.append(run.without(hole))
-  }
+  for run in runs { pieces.append(run.without(hole)) }
 
   pieces
 }
@@ -183,10 +177,6 @@ fn common_step(runs: [Run], first: Number, last: Number) -> Step {
     invariant every seen in runs[..at] { lies_on(seen, first, step) }
 
     finer = step.gcd((run.first - first).gcd(if run.first < run.last { run.step } else { 0 }))
-    prove lies_on(run, first, finer) by { lies_on_gcd(run, first, step) }
-    prove every seen in runs[..at] { lies_on(seen, first, finer) } by {
-      lies_on_finer(seen, first, step, finer)
-    }
 
     step = finer
   }

@@ -55,16 +55,7 @@ pub fn Run.joined_to(self, next: Run) -> Run? {
 
   step = if @first < @last { @step } else { next.step }
   if next.first != @last + step or (next.first < next.last and next.step != step) { return none }
-  prove every n: Int { divides(step, n - @first) == divides(step, n - next.first) } by {
-    add_multiples(step, @last - @first, step)
-    add_multiples(step, n - next.first, next.first - @first)
-  }
-
-  prove every n: Int {
-    if divides(step, n - @first) { not @last < n < next.first }
-  } by {
-    multiples_are_apart(step, @last - @first, n - @first)
-  }
+  prove every n: Int { divides(step, n - @first) == divides(step, n - next.first) }
 
   Run.new(@first, next.last, step)
 }
@@ -135,8 +126,6 @@ fn Run.lanes_beside(self, holes: Run) -> List<Run> {
   if @within(high, @last) is some(after) { pieces.push(after) }
   prove every n: Int {
     if @has(n) and n > low { divides(@step, (n - low) % holes.step) }
-  } by {
-    lane_of_member(self, holes, n)
   }
 
   while offset < holes.step {
@@ -156,12 +145,8 @@ fn Run.lanes_beside(self, holes: Run) -> List<Run> {
 
     prove every n: Int {
       if @has(n) and n > low { not offset < (n - low) % holes.step < offset + @step }
-    } by {
-      multiples_are_apart(@step, offset, (n - low) % holes.step)
     }
 
-    proof multiples_are_apart(@step, offset, holes.step)
-    proof add_multiples(@step, offset, @step)
     pieces.push(lane)
     offset += @step
   }
@@ -199,7 +184,6 @@ fn meetings(a: Run, b: Run, low: Number) -> (i128, i128)? {
   } by {
     do_meet(a.first, a.step, b.first, b.step, divisor, factor, other_factor, meeting)
     meet_again(a.first, a.step, b.first, b.step, divisor, factor, other_factor, meeting, n)
-    prove divides(period, first - meeting)
     add_multiples(period, n - first, first - meeting)
   }
 
@@ -217,8 +201,6 @@ fn bezout(a: Step, b: Number) -> (Step, Int, Int) {
 
   // allow(deep-input): Euclid's algorithm takes under 90 steps on numbers of this size.
   (divisor, x, y) = bezout(b, a % b)
-  proof scale_multiple(divisor, b, a / b)
-  proof add_multiples(divisor, a % b, b * (a / b))
   (divisor, y, x - a / b * y)
 }
 

@@ -30,15 +30,12 @@ pub fn split(name: Str, room: Int = max_numbers) -> Parts {
   var shape = Shape(), codes = List<Int>(), text_start = 0, at = 0
   while at < name.size and codes.size < room {
     invariant 0 <= text_start <= at <= name.size and shape.size == codes.size
-    invariant every code in codes { code >= 1 }
     invariant spelled_up_to(shape, codes, codes.size) == name.bytes[..text_start]
 
     end = name.bytes.skip(at, digit)
     if 1 <= end - at <= max_digits {
-      spec (shape_before, codes_before) = (shape, codes)
       shape.push(name[text_start..at])
       codes.push(code_of(name.bytes[at..end]))
-      proof same_start(shape, codes, shape_before, codes_before, codes_before.size)
       text_start = end
     }
 
@@ -74,11 +71,7 @@ fn code_of(digits: [u8]) -> Number {
   claim result >= 1 and digits_in(result) == digits
 
   var code = 1
-  for at, byte in digits {
-    invariant code >= 1 and digits_in(code) == digits[..at]
-
-    code = code * 10 + (byte - '0')
-  }
+  for byte in digits { code = code * 10 + (byte - '0') }
 
   code
 }

@@ -78,14 +78,6 @@ proof fn same_offers(a: [Branch], b: [Branch], point: List<Int>) {
   }
 
   claim lead_to(a, point) == lead_to(b, point)
-
-  prove every branch in a {
-    if branch.numbers.has(point[0]) { offers(a, point[0], branch.rest.value) }
-  }
-
-  prove every branch in b {
-    if branch.numbers.has(point[0]) { offers(b, point[0], branch.rest.value) }
-  }
 }
 
 spec fn is_overlap(operation: Operation, left: Blocks, right: Blocks, overlap: Overlap) -> Bool {
@@ -144,10 +136,6 @@ spec fn leads_elsewhere(overlaps: [Overlap], n: Int, rest: Blocks) -> Bool {
   }
 }
 
-proof fn offers_join(a: [Branch], b: [Branch], n: Int, rest: Blocks) {
-  claim offers(a + b, n, rest) == (offers(a, n, rest) or offers(b, n, rest))
-}
-
 proof fn three_sources(
   operation: Operation,
   left: Blocks,
@@ -168,12 +156,6 @@ proof fn three_sources(
       or (keeps(operation, false, true)
         and offers(right.branches, n, rest)
         and not leads_elsewhere(overlaps, n, rest)))
-
-  prove every x in overlaps {
-    every y in overlaps {
-      if x.outcome.numbers.has(n) and y.outcome.numbers.has(n) { x == y }
-    }
-  }
 }
 
 // Whichever part has a point's first number decides whether the point is there.
@@ -222,15 +204,7 @@ proof fn parts_agree(
       }
     }
   } by {
-    prove if a.numbers.has(n) { offers(parts, n, a.rest.value) }
-    prove if b.numbers.has(n) { offers(parts, n, b.rest.value) }
     one_outcome(operation, left, right, overlaps, n, a.rest.value, b.rest.value)
-  }
-
-  prove every part in parts {
-    every n: Int {
-      if part.numbers.has(n) { offers(parts, n, part.rest.value) }
-    }
   }
 }
 
@@ -257,11 +231,8 @@ proof fn parts_combine(
   if overlaps.first_where(overlap => overlap.outcome.numbers.has(n)) is some(overlap) {
     prove is_overlap(operation, left, right, overlap)
     prove offers(parts, n, overlap.outcome.rest.value)
-    decided_by(parts, overlap.outcome, point)
     decided_by(left.branches, left.branches[overlap.left], point)
     decided_by(right.branches, right.branches[overlap.right], point)
-    prove overlap.outcome.rest.holds(point[1..])
-      == keeps(operation, left.holds(point), right.holds(point))
   } else {
     prove not (left.holds(point) and right.holds(point))
     prove every part in parts {
@@ -275,10 +246,6 @@ proof fn parts_combine(
     prove every branch in right.branches {
       if branch.numbers.has(n) { offers(right.branches, n, branch.rest.value) }
     }
-
-    prove lead_to(parts, point)
-      == ((keeps(operation, true, false) and lead_to(left.branches, point))
-        or (keeps(operation, false, true) and lead_to(right.branches, point)))
   }
 }
 

@@ -52,8 +52,5 @@ pub proof fn ranks_differ(set: Families, a: Parts, b: Parts) {
   blocks.rank_is_in_range(set.list[j].blocks.value, b.codes)
   if i < j { starts_grow(set, i + 1, j) }
   if j < i { starts_grow(set, j + 1, i) }
-  prove i == j
   blocks.ranks_differ(set.list[i].blocks.value, a.codes, b.codes)
 }
-
-proof fn shapes_are_ordered(a: Shape, b: Shape) { claim a < b or b < a or a == b }

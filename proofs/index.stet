@@ -32,7 +32,4 @@ proof fn position_in_run(entry: Entry, position: Int) {
     == position / entry.weight
   claim entry.run.count_below(entry.run.first + position / entry.weight * entry.run.step + 1)
     == position / entry.weight + 1
-
-  quotient_bound(position, entry.weight, entry.run.size())
-  run.member_at(entry.run, position / entry.weight)
 }

@@ -13,8 +13,6 @@ proof fn members_below_counts(runs: [Run], n: Number) {
 
   prove every each in runs {
     each.count_below(n + 1) == each.count_below(n) + Int(each.has(n))
-  } by {
-    run.count_below_counts(each, n)
   }
 }
 
@@ -27,7 +25,6 @@ proof fn shortfall_grows(runs: [Run], whole: Run, low: Int, high: Int) {
 
   if low < high {
     members_below_counts(runs, low)
-    run.count_below_counts(whole, low)
     shortfall_grows(runs, whole, low + 1, high)
   }
 }
@@ -43,27 +40,7 @@ proof fn fills(runs: [Run], whole: Run, n: Int) {
     shortfall_grows(runs, whole, 0, n)
     shortfall_grows(runs, whole, n + 1, 1 << 61)
     members_below_counts(runs, n)
-    run.count_below_counts(whole, n)
   }
-}
-
-proof fn lies_on_finer(part: Run, first: Int, step: Int, finer: Int) {
-  require lies_on(part, first, step), divides(finer, step)
-  claim lies_on(part, first, finer)
-
-  run.divides_onward(finer, step, part.first - first)
-  run.divides_onward(finer, step, part.step)
-}
-
-proof fn lies_on_gcd(part: Run, first: Number, step: Step) {
-  claim lies_on(
-    part,
-    first,
-    step.gcd((part.first - first).gcd(if part.first < part.last { part.step } else { 0 })),
-  )
-
-  own = (part.first - first).gcd(if part.first < part.last { part.step } else { 0 })
-  if own > 0 { lies_on_finer(part, first, own, step.gcd(own)) }
 }
 
 proof fn members_lie_on(runs: [Run], first: Int, step: Int, n: Int) {

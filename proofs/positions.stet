@@ -19,27 +19,15 @@ proof fn total_grows(entries: [Entry], low: Int, high: Int) {
   claim total_below(entries, low) <= total_below(entries, high)
   decreases high - low
 
-  if low < high {
-    total_steps(entries, low)
-    total_grows(entries, low + 1, high)
-  }
+  if low < high { total_grows(entries, low + 1, high) }
 }
 
 proof fn total_is_bounded(tree: Blocks, n: Int) {
   require 0 <= n <= 1 << 61
   claim 0 <= total_below(tree.index.entries(), n) <= tree.index.weight()
 
-  index.beyond_bounds(tree.index, 0)
   index.beyond_bounds(tree.index, 1 << 61)
-  total_grows(tree.index.entries(), 0, n)
   total_grows(tree.index.entries(), n, 1 << 61)
-}
-
-proof fn weight_of_runs(runs: [Run], at: Size, weight: Tally, n: Number) {
-  claim weight_at(runs.map(each => Entry { run: each, branch: at, weight }), n)
-    == occurrences(runs, n) * weight
-
-  if runs.size > 0 { weight_of_runs(runs[..runs.size - 1], at, weight, n) }
 }
 
 proof fn weight_of_branches(branches: [Branch], n: Number) {
@@ -47,10 +35,7 @@ proof fn weight_of_branches(branches: [Branch], n: Number) {
   claim weight_at(entries_of(branches), n)
     == branches.sum(branch => if branch.numbers.has(n) { branch.rest.size } else { 0 })
 
-  if branches.last() is some(last) {
-    weight_of_branches(branches[..branches.size - 1], n)
-    weight_of_runs(last.numbers.runs, branches.size - 1, last.rest.size, n)
-  }
+  if branches.last() is some(last) { weight_of_branches(branches[..branches.size - 1], n) }
 }
 
 // A number takes as many positions as its branch's rest has points.
@@ -88,7 +73,6 @@ pub proof fn rank_is_in_range(tree: Blocks, point: [Int]) {
       and tree.branches.find_where(branch => branch.numbers.has(point[0])) is some(at) {
     rank_through(tree, at, point)
     width_of_branch(tree, at, point[0])
-    total_is_bounded(tree, point[0])
     total_is_bounded(tree, point[0] + 1)
     rank_is_in_range(tree.branches[at].rest.value, point[1..])
   }
@@ -104,7 +88,6 @@ pub proof fn ranks_differ(tree: Blocks, a: [Int], b: [Int]) {
   if a.size > 0 and b.size > 0 {
     if a[0] < b[0] { total_grows(tree.index.entries(), a[0] + 1, b[0]) }
     if b[0] < a[0] { total_grows(tree.index.entries(), b[0] + 1, a[0]) }
-    prove a[0] == b[0]
     if tree.branches.find_where(branch => branch.numbers.has(a[0])) is some(at) {
       rank_through(tree, at, a)
       rank_through(tree, at, b)
