@@ -4,6 +4,8 @@
 - **How are steps and exclusions written?** The spec doesn't say. A step is `[1-9/2]`, and an exclusion is `[1-9!5]` or `node[1-9]!node5`.
 - **Does `[1-9!5,7]` hold 7?** People read it both ways, and a wrong guess touches a machine that was meant to be left out. So a comma after an exclusion is refused.
 - **What order do positions follow?** One that depends only on the names, and never on how the set was written.
+- **How long can a number be?** The spec sets no limit. In brackets it's 18 digits, which is what fits in an Int along with its padding, and only a name's first 128 numbers can be in brackets. Any other digits are plain text, so every name can still be folded.
+- **Is the empty string a name?** No. Blank text is the empty set, so `fold` refuses an empty name.
 
 ## Rules that must always hold
 1. The count is the number of distinct names, even where written ranges overlap.
@@ -13,3 +15,13 @@
 5. Every name is at exactly one position, from 0 to one less than the count.
 6. A bracket that touches another digit is refused.
 7. Only expanding a set lists its names. A trillion names in one range cost about as much as ten.
+
+## Other rules
+- A folded list's text doesn't depend on the list's order or repeats. Equal sets that were made in other ways may be written differently, so compare sets and not their texts.
+- A set's text has no exclusions, and its terms never overlap.
+- A step is written only for three or more numbers, so it's `[1,8]` but `[1-15/7]`.
+- A range's last number needn't be on its step: `[1-8/3]` is 1, 4 and 7.
+- A range keeps its padding until the numbers outgrow it: `[01-100]` ends with 99 and 100.
+- An empty term, as in `a,,b` or `a,`, is refused. So is a line break inside a name, and a backslash before an ordinary character.
+- Only ASCII digits are numbers, and names are compared byte by byte, so case matters.
+- A set with more names than an Int can count still works. Only `count`, and `position_of` for a name that far in, fail.
