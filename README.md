@@ -55,7 +55,7 @@ These are refused, with a `ParseError` that gives the `problem` and its byte `of
 Names are ordered by the text around their numbers, and then by each number from the left. Fewer digits come first, so the order is node9, node01, node10.
 
 ## What it costs
-The cost follows the number of ranges and blocks, and not of names. A million scattered names are folded, written, parsed or subtracted in under a second, and a lookup among them takes about 2 µs. Each operation builds a new set, so fold a list once, and don't add its names one at a time.
+The cost follows the number of ranges and blocks, and not of names. A million scattered names take about a second to fold, and less to write, parse or subtract, and a lookup among them takes about 2 µs. Each operation builds a new set, so fold a list once, and don't add its names one at a time.
 
 Two things multiply the ranges. Excluding every nth number leaves n - 1 interleaved ranges, or one for each gap if that's fewer, and combining two such sets takes about n² steps. Blocks that overlap on many axes are cut into many smaller ones. So a short pattern can be made to use a great deal of time and memory, and one from a stranger needs `tasks.isolated` with limits.
 
