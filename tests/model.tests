@@ -67,12 +67,36 @@ fn followed_by(a: Sample, b: Sample) -> Sample {
   Sample { text: a.text + b.text, names }
 }
 
+// The README's order: by the texts around the numbers, and then by each number from the left, with
+// fewer digits first. Over 18 digits are text, and no name that's drawn here has 128 numbers.
+fn sort_key(name: Str) -> (List<List<u8>>, List<(Int, List<u8>)>) {
+  var texts: List<List<u8>> = [[]], numbers = List<(Int, List<u8>)>()
+  for chunk in name.bytes.chunks_by(byte => byte.is_digit()) {
+    if chunk[0].is_digit() and chunk.size <= 18 {
+      numbers.push((chunk.size, chunk))
+      texts.push([])
+    } else {
+      texts[texts.size - 1].extend(chunk)
+    }
+  }
+
+  (texts, numbers)
+}
+
+fn in_order(names: Set<Text>) -> List<Text> {
+  names.map(name => (sort_key(name), name)).sorted().map(((_, name)) => name)
+}
+
 fn expect_same(set: NameSet, names: Set<Text>) {
-  listed = set.names().list()
-  expect Set.of(listed) == names and listed.size == names.size
+  listed = in_order(names)
+  expect set.names().list() == listed
   expect set.count() == names.size and set.big_count().decimal() == "{names.size}"
   expect set.is_empty() == names.is_empty()
-  for position, name in listed { expect set.has(name) and set.position_of(name) == position }
+  for position, name in listed {
+    expect set.has(name) and set.position_of(name) == position and set.name_at(position) == name
+  }
+
+  expect set.name_at(listed.size) is none
 
   // The order depends only on the names, and the text reads back.
   folded = fold(names.keys())
@@ -105,9 +129,14 @@ test "sets combine as their lists do" (seed: u64) {
   expect left.subtract(right).union(left.intersection(right)) == left
 }
 
+test "the model's order is the README's" {
+  names: List<Text> = ["9", "a", "a9", "a01", "a10", "a1-2", "a1-10", "a2-1", "a1b", "a-", "b"]
+  expect in_order(Set.of(names.reversed())) == names
+}
+
 fn expect_round_trip(names: [Text]) {
   text = fold(names).text()
-  expect parse(text).names().list().sorted() == Set.of(names).keys().sorted()
+  expect parse(text).names().list() == in_order(Set.of(names))
   expect fold(names.reversed()).text() == text
 }
 
