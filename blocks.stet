@@ -3,10 +3,11 @@
 // A point is a list of numbers, one for each axis. Each branch has some numbers for the first axis,
 // and a tree for the axes that follow. So every path through the tree is a block, and as no two
 // branches have a number in common, no two blocks overlap.
-part combining, proofs/blocks, proofs/positions
+part combining, expanding, proofs/blocks, proofs/positions
 
 import big
 import ./index { Entry, Index, Tally, leads_to, tally, too_many, total_below }
+import ./merge { Merge }
 import ./numbers { Numbers }
 import ./run { Number, Run, covers, occurrences }
 
@@ -120,12 +121,12 @@ fn Blocks.new(ends_here: Bool, take parts: List<Branch>) -> Blocks {
     same_offers(branches, old parts, point)
   }
 
-  index = index_of(branches)
+  index = Index(list_entries(branches))
   Blocks { ends_here, branches, size: tally(Int(ends_here) + index.weight()), index }
 }
 
-fn index_of(branches: [Branch]) -> Index {
-  claim is_permutation(result.entries(), entries_of(branches))
+fn list_entries(branches: [Branch]) -> List<Entry> {
+  claim result == entries_of(branches)
 
   var entries = List<Entry>()
   for at, branch in branches {
@@ -134,7 +135,7 @@ fn index_of(branches: [Branch]) -> Index {
     entries.append(branch.entries(at))
   }
 
-  Index(entries)
+  entries
 }
 
 fn Branch.entries(self, at: Size) -> List<Entry> {

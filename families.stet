@@ -3,7 +3,7 @@
 part proofs/families
 
 import big
-import ./blocks { Blocks, Operation, keeps }
+import ./blocks { Blocks, Operation, Points, keeps }
 import ./index { Tally, tally, too_many }
 import ./spelling { Parts, Shape }
 
@@ -122,6 +122,25 @@ pub fn Families.position_of(self, parts: Parts) -> Tally? {
 
   at = try @find(parts.shape)
   tally(@starts[at] + try @list[at].blocks.position_of(parts.codes))
+}
+
+// Visits a set's names in order. `points` has what's left of the family at `at`, if there is one.
+pub type Members { set: read Families, at: Size, points: Points }
+
+pub fn Families.members(self) -> Members { Members { set: self, at: 0, points: @points_of(0) } }
+
+fn Families.points_of(self, at: Size) -> Points {
+  Points(if at < @list.size { @list[at].blocks } else { Frozen.of(Blocks.empty()) })
+}
+
+pub fn Members.next(edit self) -> Parts? {
+  while @at < @set.list.size {
+    if @points.next() is some(codes) { return Parts { shape: @set.list[@at].shape, codes } }
+    @at += 1
+    @points = @set.points_of(@at)
+  }
+
+  none
 }
 
 pub fn combine(operation: Operation, left: Families, right: Families) -> Families {

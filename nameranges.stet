@@ -6,7 +6,7 @@ pub module
 part proofs/laws
 
 import big
-import ./families { Families, Family, is_among }
+import ./families { Families, Family, Members, is_among }
 import ./parser { Selection }
 import ./printer
 import ./spelling { Parts, split }
@@ -120,15 +120,14 @@ pub fn NameSet.position_of(self, name: Str) -> Int? fails TooManyNames {
 }
 
 // Expands the set, one name at a time and in order of position.
-pub fn NameSet.names(self) -> Names { Names { set: self, position: 0 } }
+pub fn NameSet.names(self) -> Names { Names { members: @families.members() } }
 
-pub type Names { set: read NameSet, position: Int }
+pub type Names { members: Members }
 
 pub Names is Iterator {
   fn next(edit self) -> Text? {
-    name = try @set.name_at(@position)
-    @position += 1
-    name
+    parts = try @members.next()
+    spelling.join(parts.shape, parts.codes)
   }
 }
 

@@ -79,6 +79,26 @@ test "positions work among a trillion interleaved names" {
   expect frames.position_of("f900000000002") == 600_000_000_001
 }
 
+test "expanding doesn't search interleaved ranges again for each name" {
+  var expected = 0
+  for name in parse("f[1-100000!300-100000/300]").names() {
+    expected += if (expected + 1) % 300 == 0 { 2 } else { 1 }
+    expect name == "f{expected}"
+  }
+
+  expect expected == 100_000
+}
+
+test "expanding starts at once on a huge set, and stays at its end on a small one" {
+  huge = parse("[0-999999999999]-[0-999999999999]-[5-999999999999]")
+  expect huge.names().get(1) == "0-0-6"
+
+  small = parse("a,b1")
+  var names = small.names()
+  expect names.next() == "a" and names.next() == "b1"
+  expect names.next() is none and names.next() is none
+}
+
 test "a set too large for an Int still has its first positions" {
   huge = parse("a,b[0-999999999999]-[0-999999999999]-[0-999999999999],c")
   expect huge.count() fails TooManyNames {}
