@@ -1,8 +1,11 @@
-// Runs large and awkward sets through every call, checks the answers, and prints the times.
+// Runs large and awkward sets through every call, and checks the answers and the times. Each time
+// is judged against other work in the same run, so that a slow machine passes too.
 import nameranges { NameSet, fold, parse }
 import random
+import tasks
 
 const size = 200_000
+const top = 999_999_999_999_999_999
 
 data Wrong { what: Text }
 
@@ -10,35 +13,52 @@ fn check(is_right: Bool, what: Str) {
   if not is_right { fail Wrong { what } }
 }
 
-fn timed<T: Owned, E>(what: Str, work: fn() -> T fails E) -> T {
+// The best of three, since the machine may be busy for a moment.
+fn time_of<E>(work: fn() fails E) -> Duration {
+  var best = forever
+  for _ in 0..3 {
+    start = Clock.monotonic()
+    work()
+    best = min(best, Clock.monotonic() - start)
+  }
+
+  best
+}
+
+fn judge(what: Str, took: Duration, limit: Duration) {
+  Console.print("  {what}: {took.ms()} ms, of {limit.ms()} allowed")
+  check(took <= limit, "{what} is too slow")
+}
+
+fn timed<T: Owned, E>(what: Str, limit: Duration, work: fn() -> T fails E) -> T {
   start = Clock.monotonic()
   answer = work()
-  Console.print("  {what}: {(Clock.monotonic() - start).ms()} ms")
+  judge(what, Clock.monotonic() - start, limit)
   answer
 }
 
-fn exercise(title: Str, names: [Text], cover: Str) {
+fn exercise(title: Str, names: [Text], cover: Str, limit: Duration) {
   Console.print(title)
   distinct = Set.of(names)
-  set = timed("fold", () => fold(names))
+  set = timed("fold", limit, () => fold(names))
   check(set.count() == distinct.size, "count")
-  text = timed("write", () => set.text())
-  check(timed("parse {text.size} bytes", () => parse(text)) == set, "round trip")
-  check(timed("has", () => names.all(name => set.has(name))), "has")
-  check(timed("expand", () => set.names().all(name => distinct.has(name))), "expand")
+  text = timed("write", limit, () => set.text())
+  check(timed("parse {text.size} bytes", limit, () => parse(text)) == set, "round trip")
+  check(timed("has", limit, () => names.all(name => set.has(name))), "has")
+  check(timed("expand", limit, () => set.names().all(name => distinct.has(name))), "expand")
 
   all = parse(cover)
-  rest = timed("subtract", () => all.subtract(set))
-  check(timed("intersect", () => rest.intersection(set)).is_empty(), "subtraction")
-  check(timed("unite", () => rest.union(set)) == all.union(set), "union")
+  rest = timed("subtract", limit, () => all.subtract(set))
+  check(timed("intersect", limit, () => rest.intersection(set)).is_empty(), "subtraction")
+  check(timed("unite", limit, () => rest.union(set)) == all.union(set), "union")
 }
 
-fn exercise_steps(text: Str, count: Int) {
+fn exercise_steps(text: Str, count: Int, limit: Duration) {
   Console.print(text)
-  set = timed("parse", () => parse(text))
+  set = timed("parse", limit, () => parse(text))
   check(set.count() == count, "count")
-  check(timed("round trip", () => parse(set.text()) == set), "round trip")
-  check(timed("1,000 positions", () => has_positions(set)), "positions")
+  check(timed("round trip", limit, () => parse(set.text()) == set), "round trip")
+  check(timed("1,000 positions", limit, () => has_positions(set)), "positions")
 }
 
 fn has_positions(set: NameSet) -> Bool {
@@ -48,23 +68,74 @@ fn has_positions(set: NameSet) -> Bool {
   )
 }
 
+// Makes every call but expanding, on ranges that end at `last`.
+fn use_ranges(last: Int) {
+  for _ in 0..200 {
+    (all, some_of_them) = (parse("n[1-{last}]"), parse("n[1-{last}/3!4]"))
+    rest = all.subtract(some_of_them)
+    check(rest.count() == last - (last + 2) / 3 + 1 and rest.has("n4"), "count")
+    check(rest.name_at(rest.count() - 1) is some(name) and rest.position_of(name) != 0, "position")
+    check(rest.intersection(some_of_them).is_empty() and all.has_all(rest), "subtraction")
+    check(parse(rest.union(some_of_them).text()) == all, "union")
+  }
+}
+
+fn exercise_range_sizes() {
+  // A range has a run for each width of number, so a trillion takes about four times as long.
+  Console.print("a long range, against a short one")
+  ten = time_of(() => use_ranges(10))
+  judge("a trillion names", time_of(() => use_ranges(1_000_000_000_000)), ten * 20)
+  judge("18 digits", time_of(() => use_ranges(top)), ten * 40)
+}
+
+fn expand(text: Str, count: Int) { check(parse(text).names().count() == count, "expand {text}") }
+
+fn exercise_expanding() {
+  Console.print("expanding a million names, against f[1-1000000]")
+  limit = time_of(() => expand("f[1-1000000]", 1_000_000)) * 10
+  cases = [("f[1-1000000!900-1000000/900]", 998_889), ("[1-10000!90-10000/90]-[1-101]", 998_789)]
+  for (text, count) in cases { judge(text, time_of(() => expand(text, count)), limit) }
+}
+
+// This pattern needs a billion ranges. The README says to read a stranger's pattern in this way.
+fn exercise_hostile_pattern() {
+  limits = tasks.Limits { cpu: :total(1s), memory: 64 << 20 }
+  _ = tasks.isolated(
+    limits,
+    () => parse("f[1-{top}!1000000000-{top}/1000000000]"),
+  ) catch tasks.StopReport(report) {
+    Console.print("every billionth name left out: {report}")
+    return
+  }
+
+  fail Wrong { what: "a billion ranges fit now, so mend what README.md and NOTES.md say" }
+}
+
 fn main() {
+  exercise_range_sizes()
+  exercise_expanding()
+  exercise_hostile_pattern()
+
+  // Each call below takes up to 25 times as long as listing and sorting the names. One that
+  // became quadratic would take thousands of times as long.
+  listing = time_of(() => _ = List.filled_by(size, i => "n{i * 7919 % size}").sorted())
+  limit = listing * 200
+
   var rng = random.new(1)
   scattered = List.filled_by(size, _ => "n{rng.below(size * 10)}")
-  exercise("scattered numbers", scattered, "n[0-999999999999]")
-  exercise("scattered numbers, against a step", scattered, "n[0-999999999999/2]")
+  exercise("scattered numbers", scattered, "n[0-999999999999]", limit)
+  exercise("scattered numbers, against a step", scattered, "n[0-999999999999/2]", limit)
 
   racks = List.filled_by(size, _ => "r{rng.below(size / 20)}-n{rng.below(40).zero_pad(2)}")
-  exercise("racks that all differ", racks, "r[0-999999]-n[00-99]")
+  exercise("racks that all differ", racks, "r[0-999999]-n[00-99]", limit)
 
   hosts = List.filled_by(size, _ => "10.{rng.below(16)}.{rng.below(256)}.{rng.below(256)}")
-  exercise("addresses", hosts, "10.[0-255].[0-255].[0-255]")
+  exercise("addresses", hosts, "10.[0-255].[0-255].[0-255]", limit)
 
   hashes = List.filled_by(size / 10, _ => rng.below(1 << 60).hex(15))
-  exercise("names with nothing in common", hashes, "a")
+  exercise("names with nothing in common", hashes, "a", limit)
 
-  top = 999_999_999_999_999_999
-  exercise_steps("f[1-{top}!25-{top}/25]", top - top / 25)
-  exercise_steps("f[1-{top}!1000-{top}/1000]", top - top / 1000)
-  exercise_steps("[0-1].".repeat(60) + "!" + "0.".repeat(60), (1 << 60) - 1)
+  exercise_steps("f[1-{top}!25-{top}/25]", top - top / 25, limit)
+  exercise_steps("f[1-{top}!1000-{top}/1000]", top - top / 1000, limit)
+  exercise_steps("[0-1].".repeat(60) + "!" + "0.".repeat(60), (1 << 60) - 1, limit)
 }
