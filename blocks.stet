@@ -3,7 +3,7 @@
 // A point is a list of numbers, one for each axis. Each branch has some numbers for the first axis,
 // and a tree for the axes that follow. So every path through the tree is a block, and as no two
 // branches have a number in common, no two blocks overlap.
-part combining, expanding, proofs/blocks, proofs/positions
+part combining, expanding, proofs/blocks, proofs/counting, proofs/positions
 
 import big
 import ./index { Entry, Index, Tally, leads_to, tally, too_many, total_below }
@@ -21,7 +21,11 @@ pub type Blocks {
   // The count, as far as positions need it.
   pub readonly size: Tally,
   index: Index,
+
+  // The most axes that a point has, which is how deep any recursion over the tree goes.
+  depth: u8,
 }
+  claim every branch in @branches { branch.rest.depth < @depth }
   claim @size == min(Int(@ends_here) + @index.weight(), too_many)
   claim are_apart(@branches)
   claim every branch in @branches { not branch.numbers.is_empty() and not branch.rest.is_empty() }
@@ -40,7 +44,7 @@ pub spec fn Blocks.holds(self, point: [Int]) -> Bool {
 pub fn Blocks.empty() -> Blocks {
   claim every point: List<Int> { not result.holds(point) }
 
-  Blocks { ends_here: false, branches: [], size: 0, index: :empty }
+  Blocks { ends_here: false, branches: [], size: 0, index: :empty, depth: 0 }
 }
 
 // Returns one block: every way to pick a number from each axis.
@@ -122,7 +126,13 @@ fn Blocks.new(ends_here: Bool, take parts: List<Branch>) -> Blocks {
   }
 
   index = Index(list_entries(branches))
-  Blocks { ends_here, branches, size: tally(Int(ends_here) + index.weight()), index }
+  depth = if branches.max_by(branch => branch.rest.depth) is some(deepest) {
+    deepest.rest.depth + 1
+  } else {
+    0
+  }
+
+  Blocks { ends_here, branches, size: tally(Int(ends_here) + index.weight()), index, depth }
 }
 
 fn list_entries(branches: [Branch]) -> List<Entry> {
@@ -180,7 +190,15 @@ pub fn Blocks.has(self, point: [Int]) -> Bool {
   @branches[at].rest.has(point[1..])
 }
 
+pub spec fn Blocks.exact_count(self) -> Int {
+  claim result >= 0
+
+  Int(@ends_here) + @branches.sum(branch => branch.numbers.size * branch.rest.exact_count())
+}
+
 pub fn Blocks.count(self) -> big.Nat {
+  claim result.value() == @exact_count()
+
   var total = big.Nat.from_u64(u64(Int(@ends_here)))
   for branch in @branches {
     total = total.add(big.Nat.from_u64(u64(branch.numbers.size)).mul(branch.rest.count()))

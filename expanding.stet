@@ -23,6 +23,7 @@ pub fn Points.next(edit self) -> List<Int>? {
     return []
   }
 
+  // allow(may-not-terminate): the tails have one axis fewer, and a name has at most 128.
   if edit @tails is some(tails) and tails.next() is some(tail) { return [@number] + tail }
   (number, at) = try @later.next()
   var tails = Points(@tree.branches[at].rest)

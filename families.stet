@@ -103,6 +103,8 @@ fn Families.find(self, shape: Shape) -> Size? {
 pub fn Families.size(self) -> Tally { @starts[@list.size] }
 
 pub fn Families.count(self) -> big.Nat {
+  claim result.value() == count_of(@list)
+
   var total = big.Nat.zero()
   for family in @list { total = total.add(family.blocks.count()) }
   total

@@ -6,7 +6,7 @@ pub module
 part proofs/laws
 
 import big
-import ./families { Families, Family, Members, is_among }
+import ./families { Families, Family, Members, count_of, is_among, is_within }
 import ./parser { Selection }
 import ./printer
 import ./spelling { Parts, split }
@@ -76,7 +76,14 @@ pub fn NameSet.empty() -> NameSet {
   NameSet { families: Families.of_names([]) }
 }
 
-pub fn NameSet.is_empty(self) -> Bool { @families.list.is_empty() }
+pub fn NameSet.is_empty(self) -> Bool {
+  claim every name: Text { not (result and @has(name)) }
+  claim if @name_at(0) returns first { result == (first is none) }
+  claim if @big_count() returns count { result == (count.value() == 0) }
+
+  proof families.size_is_count(@families)
+  @families.list.is_empty()
+}
 
 // `name` is one plain name, in which brackets and commas stand for themselves.
 pub fn NameSet.has(self, name: Str) -> Bool { @families.has(split(name)) }
@@ -94,7 +101,13 @@ pub fn NameSet.count(self) -> Int fails TooManyNames {
 }
 
 // Returns the number of distinct names, however large it is.
-pub fn NameSet.big_count(self) -> big.Nat { @families.count() }
+pub fn NameSet.big_count(self) -> big.Nat {
+  claim result.value() == count_of(@families.list)
+  claim if result.value() <= Int.max_value() { @count() == result.value() } else { @count() fails }
+
+  proof families.size_is_count(@families)
+  @families.count()
+}
 
 // Returns the name at a position, counting from 0, or none if the set has no such position.
 //
@@ -154,13 +167,28 @@ pub fn NameSet.intersection(self, other: NameSet) -> NameSet {
 
 // Whether every name of the other set is in this one.
 pub fn NameSet.has_all(self, other: NameSet) -> Bool {
+  claim result == is_within(other.families.list, @families.list)
+  claim every name: Text {
+    if result and other.has(name) { @has(name) }
+  }
+
   // Subtracting would do, but it can cut a run into many pieces, and intersecting never does.
-  @intersection(other).big_count() == other.big_count()
+  both = families.combine(:intersection, @families, other.families)
+  proof sizes_compare(both, other.families)
+  both.count() == other.big_count()
 }
 
 // Two sets are equal if they have the same names, however they were written.
 pub NameSet is Equal {
-  fn equals(self, other: NameSet) -> Bool { @big_count() == other.big_count() and @has_all(other) }
+  fn equals(self, other: NameSet) -> Bool {
+    claim result == every parts: Parts { @families.holds(parts) == other.families.holds(parts) }
+    claim every name: Text {
+      if result { @has(name) == other.has(name) }
+    }
+
+    proof sizes_compare(other.families, @families)
+    @big_count() == other.big_count() and @has_all(other)
+  }
 }
 
 pub NameSet is Shown {

@@ -54,3 +54,87 @@ pub proof fn ranks_differ(set: Families, a: Parts, b: Parts) {
   if j < i { starts_grow(set, j + 1, i) }
   blocks.ranks_differ(set.list[i].blocks.value, a.codes, b.codes)
 }
+
+pub spec fn count_of(list: [Family]) -> Int { list.sum(family => family.blocks.exact_count()) }
+
+proof fn starts_are_counts(set: Families, end: Int) {
+  require 0 <= end <= set.list.size
+  claim set.starts[end] == min(count_of(set.list[..end]), too_many)
+
+  if end > 0 {
+    starts_are_counts(set, end - 1)
+    blocks.size_is_count(set.list[end - 1].blocks.value)
+  }
+}
+
+pub proof fn size_is_count(set: Families) {
+  claim set.size() == min(count_of(set.list), too_many)
+  claim set.list.is_empty() == (count_of(set.list) == 0)
+
+  starts_are_counts(set, set.list.size)
+  if set.list.last() is some(last) { blocks.is_inhabited(last.blocks.value) }
+}
+
+pub spec fn is_within(a: [Family], b: [Family]) -> Bool {
+  every parts: Parts {
+    if is_among(a, parts) { is_among(b, parts) }
+  }
+}
+
+// A part of a set is no larger than the set, and is only as large if it's all of it.
+pub proof fn part_is_smaller(part: Families, whole: Families) {
+  require is_within(part.list, whole.list)
+  claim count_of(part.list) <= count_of(whole.list)
+  claim if count_of(part.list) == count_of(whole.list) { is_within(whole.list, part.list) }
+
+  prove every family in part.list {
+    any other in whole.list { family.is_within(other) }
+  } by {
+    has_counterpart(family, part, whole)
+  }
+
+  counterparts_are_larger(part.list, whole.list)
+}
+
+spec fn Family.is_within(self, other: Family) -> Bool {
+  @shape == other.shape and blocks.is_within(@blocks.value, other.blocks.value)
+}
+
+proof fn has_counterpart(family: Family, part: Families, whole: Families) {
+  require is_within(part.list, whole.list), part.list.has(family)
+  claim any other in whole.list { family.is_within(other) }
+
+  blocks.is_inhabited(family.blocks.value)
+  prove every point: List<Int> {
+    if family.blocks.holds(point) {
+      is_among(whole.list, Parts { shape: family.shape, codes: point })
+    }
+  } by {
+    prove is_among(part.list, Parts { shape: family.shape, codes: point })
+  }
+
+  prove is_among(whole.list, Parts { shape: family.shape, codes: family.blocks.some_point() })
+  if whole.list.first_where(other => other.shape == family.shape) is some(other) {
+    prove family.is_within(other)
+  }
+}
+
+proof fn counterparts_are_larger(part: [Family], whole: [Family]) {
+  require have_own_shapes(part), every family in whole { not family.blocks.is_empty() }
+  require every family in part {
+    any other in whole { family.is_within(other) }
+  }
+
+  claim count_of(part) <= count_of(whole)
+  claim if count_of(part) == count_of(whole) { is_within(whole, part) }
+  decreases part.size
+
+  if part.last() is some(last) {
+    at = whole.find_where(other => last.is_within(other)) else return
+    blocks.part_is_smaller(last.blocks.value, whole[at].blocks.value)
+    sum_without(whole, at, family => family.blocks.exact_count())
+    counterparts_are_larger(part[..part.size - 1], whole.without(at))
+  } else if whole.last() is some(last) {
+    blocks.is_inhabited(last.blocks.value)
+  }
+}

@@ -8,7 +8,7 @@ spec fn lies_on(part: Run, first: Int, step: Int) -> Bool {
 
 pub spec fn members_below(runs: [Run], n: Int) -> Int { runs.sum(each => each.count_below(n)) }
 
-proof fn members_below_counts(runs: [Run], n: Number) {
+pub proof fn members_below_counts(runs: [Run], n: Number) {
   claim members_below(runs, n + 1) == members_below(runs, n) + occurrences(runs, n)
 
   prove every each in runs {

@@ -108,6 +108,13 @@ test "a set too large for an Int still has its first positions" {
   expect huge.position_of("c") fails TooManyNames {}
 }
 
+test "sets too large for an Int are told apart by one name" {
+  huge = parse("[0-999999999999]-[0-999999999999]")
+  (a, b) = (huge.subtract(parse("1-2")), huge.subtract(parse("2-1")))
+  expect huge.has_all(a) and not a.has_all(huge) and not a.has_all(b)
+  expect a != huge and a != b and a.union(b) == huge
+}
+
 test "the largest count that fits is exact" {
   most = parse("[0-9223371]-[0-999999999999],x[1-36854775807]")
   expect most.count() == Int.max_value()
