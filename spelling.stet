@@ -2,7 +2,7 @@
 //
 // Each number is kept as a code, which is its digits with a 1 in front. So 1 is 11 and 01 is 101,
 // and the rest of the package keeps paddings apart without knowing about them.
-part proofs/spelling
+part proofs/spelling, proofs/splitting
 
 import ./run { Number, Run }
 
@@ -26,13 +26,27 @@ pub fn split(name: Str, room: Int = max_numbers) -> Parts {
   // Nothing is lost, so different names have different parts.
   claim result.shape.size == result.codes.size + 1 and spelled(result.shape, result.codes) == name
   claim every code in result.codes { code >= 1 }
+  claim if room >= 0 { are_parts(result.shape, result.codes, room) }
 
   var shape = Shape(), codes = List<Int>(), text_start = 0, at = 0
   while at < name.size and codes.size < room {
     invariant 0 <= text_start <= at <= name.size and shape.size == codes.size
     invariant spelled_up_to(shape, codes, codes.size) == name.bytes[..text_start]
 
+    invariant codes.size <= room or codes.size == 0
+    invariant every code in codes { is_code(code) }
+    invariant every i, text in shape {
+      is_gap(text.bytes, i > 0, true) and numbers_in(text.bytes) == 0
+    }
+
+    invariant numbers_in(name.bytes[text_start..at]) == 0
+    invariant not (ends_with_digit(name.bytes[..at]) and starts_with_digit(name.bytes[at..]))
+    invariant if codes.size > 0 {
+      ends_with_digit(name.bytes[..text_start]) and not starts_with_digit(name.bytes[text_start..])
+    }
+
     end = name.bytes.skip(at, digit)
+    proof passes_over(name.bytes, text_start, at)
     if 1 <= end - at <= max_digits {
       shape.push(name[text_start..at])
       codes.push(code_of(name.bytes[at..end]))
@@ -68,10 +82,14 @@ pub fn join(shape: Shape, codes: [Int]) -> Text {
 
 fn code_of(digits: [u8]) -> Number {
   proved require every byte in digits { byte is '0'..='9' }
-  claim result >= 1 and digits_in(result) == digits
+  claim result >= 1 and digits_in(result) == digits and result < 2 * pow10(digits.size)
 
   var code = 1
-  for byte in digits { code = code * 10 + (byte - '0') }
+  for at, byte in digits {
+    invariant 1 <= code < 2 * pow10(at) and digits_in(code) == digits[..at]
+
+    code = code * 10 + (byte - '0')
+  }
 
   code
 }
@@ -141,4 +159,28 @@ pub spec fn spelled(shape: [Text], codes: [Int]) -> [u8] {
   } else {
     spelled_up_to(shape, codes, codes.size) + shape[codes.size].bytes
   }
+}
+
+// Whether these are parts that `split` could give. Others may spell the same name, as "node1" and 0
+// spell node10.
+pub spec fn are_parts(shape: [Text], codes: [Int], room: Int) -> Bool {
+  shape.size == codes.size + 1 and is_shape(shape, room) and every code in codes { is_code(code) }
+}
+
+pub spec fn is_shape(shape: [Text], room: Int) -> Bool {
+  1 <= shape.size <= room + 1 and every at, text in shape {
+    is_gap(text.bytes, at > 0, at < shape.size - 1) and (at == room or numbers_in(text.bytes) == 0)
+  }
+}
+
+// Whether a text keeps the numbers beside it from running into other digits.
+pub spec fn is_gap(text: [u8], is_after_number: Bool, is_before_number: Bool) -> Bool {
+  not (is_after_number and starts_with_digit(text))
+    and not (is_before_number and ends_with_digit(text))
+    and not (is_after_number and is_before_number and text.is_empty())
+}
+
+// Whether this is a 1 and then the digits of a number.
+pub spec fn is_code(code: Int) -> Bool {
+  1 <= digits_in(code).size <= max_digits and code < 2 * pow10(digits_in(code).size)
 }

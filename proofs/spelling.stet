@@ -1,7 +1,9 @@
 part of spelling
 
 // A code's digits, without the first.
-spec fn digits_in(code: Int) -> [u8] {
+pub spec fn digits_in(code: Int) -> [u8] {
+  claim every byte in result { digit.has(byte) }
+
   if code < 10 { [] } else { digits_in(code / 10) + [u8('0' + code % 10)] }
 }
 
