@@ -7,9 +7,13 @@
 import scan { Scanner }
 import ./blocks { Blocks }
 import ./families { Family }
+import ./notation {
+  after_blanks, after_digits, after_sign, any_has, are_valid, bracket_at, is_next, leading_digits,
+  range_at, ranges_at,
+}
 import ./numbers { Numbers }
-import ./run { Run }
-import ./spelling { Numeral, Shape, digit, max_digits, max_numbers }
+import ./run { Run, covers }
+import ./spelling { Numeral, Shape, digit, digits_in, is_code, is_number, max_digits, max_numbers }
 
 pub table Problem       | message: Str {
   missing_name          | "expected a name"
@@ -43,25 +47,28 @@ pub fn parse(text: Str) -> Selection<Family> fails ParseError {
   var input = scan.new(text)
   input.skip_while(blank)
   if input.is_at_end() { return Selection { included: [], excluded: [] } }
-  terms = read_selection(edit input, read_term)
+  included = [read_term(edit input)] + read_terms(edit input, ",")
+  excluded = read_terms(edit input, "!")
+  refuse_comma(input)
 
   // A term only ends at a comma, a !, a closing bracket or the end of the text.
   if not input.is_at_end() { fail problem_at(input.offset(), :unopened_bracket) }
+  Selection { included, excluded }
+}
+
+// Reads each term that has `sign` before it.
+fn read_terms(edit input: Scanner, sign: Str) -> List<Family> fails ParseError {
+  proved require sign.size == 1
+
+  var terms = List<Family>()
+  while eat_sign(edit input, sign) { terms.push(read_term(edit input)) }
   terms
 }
 
-fn read_selection<T: Owned>(
-  edit input: Scanner,
-  read_item: fn(edit Scanner) -> T fails ParseError,
-) -> Selection<T> fails ParseError {
-  var included: List<T> = [read_item(edit input)], excluded = List<T>()
-  while eat_sign(edit input, ",") { included.push(read_item(edit input)) }
-  while eat_sign(edit input, "!") { excluded.push(read_item(edit input)) }
-
-  // Some would read [1-9!5,7] as leaving 7 out and some as putting it in, and a wrong guess could
-  // send a command to a machine that was meant to be spared.
+// Some would read [1-9!5,7] as leaving 7 out and some as putting it in, and a wrong guess could
+// send a command to a machine that was meant to be spared.
+fn refuse_comma(input: Scanner) fails ParseError {
   if input.peek_byte() == ',' { fail problem_at(input.offset(), :comma_after_exclusion) }
-  Selection { included, excluded }
 }
 
 // A term, such as rack[1-4]-node[01-32], is a family with one block.
@@ -119,12 +126,69 @@ fn read_escape(edit input: Scanner) -> Char fails ParseError {
 
 // Reads from after an opening bracket to after the closing one.
 fn read_bracket(edit input: Scanner) -> Numbers fails ParseError {
-  ranges = read_selection(edit input, read_range)
+  spec bracket = bracket_at(old input.rest)
+  claim succeeds == bracket.is_valid()
+  claim if succeeds {
+    input.rest == bracket.rest() and every code: Int {
+      result.has(code) == (is_code(code) and bracket.has(digits_in(code)))
+    }
+  }
+
+  included = read_range(edit input) + read_ranges(edit input, ",")
+  excluded = read_ranges(edit input, "!")
+  refuse_comma(input)
   if not input.eat("]") { fail problem_at(input.offset(), :unclosed_bracket) }
-  Numbers(ranges.included.flat_map(runs => runs)).without(ranges.excluded.flat_map(runs => runs))
+  Numbers(included).without(excluded)
+}
+
+// Reads each range that has `sign` before it.
+fn read_ranges(edit input: Scanner, sign: Str) -> List<Run> fails ParseError {
+  proved require sign.size == 1
+  spec ranges = ranges_at(old input.rest, sign[0])
+  claim succeeds == are_valid(ranges.list)
+  claim if succeeds {
+    input.rest == ranges.rest and every code: Int {
+      covers(result, code) == (is_code(code) and any_has(ranges.list, digits_in(code)))
+    }
+  }
+
+  var runs = List<Run>()
+  while eat_sign(edit input, sign) {
+    spec left = ranges_at(input.rest, sign[0])
+
+    invariant left.rest == ranges.rest and are_valid(left.list) == are_valid(ranges.list)
+    invariant every code: Int {
+      (is_code(code) and any_has(ranges.list, digits_in(code)))
+        == (covers(runs, code) or (is_code(code) and any_has(left.list, digits_in(code))))
+    }
+
+    invariant every code: Int {
+      if covers(runs, code) { is_code(code) }
+    }
+
+    runs.append(read_range(edit input))
+  }
+
+  runs
 }
 
 fn read_range(edit input: Scanner) -> List<Run> fails ParseError {
+  spec range = range_at(old input.rest)
+  claim succeeds == range.is_valid()
+  claim if succeeds { input.rest == range.rest }
+  claim every code: Int {
+    if succeeds {
+      covers(result, code) == (is_code(code) and range.has(digits_in(code)))
+    }
+  } by {
+    if is_code(code) { notation.range_by_codes(range, code) }
+  }
+
+  proof if is_number(range.first) { notation.padding_by_value(range, range.first) }
+  proof if is_number(range.first) and is_number(range.last) {
+    notation.padding_by_value(range, range.last)
+  }
+
   start = input.offset()
   first = read_numeral(edit input)
   if not eat_sign(edit input, "-") {
@@ -143,9 +207,19 @@ fn read_range(edit input: Scanner) -> List<Run> fails ParseError {
 }
 
 fn read_numeral(edit input: Scanner) -> Numeral fails ParseError {
+  spec number = leading_digits(old input.rest)
+  claim succeeds == is_number(number)
+  claim if succeeds {
+    result.value == notation.value(number)
+      and result.width == number.size
+      and input.rest == after_blanks(after_digits(old input.rest))
+  }
+
   start = input.offset()
   digits = input.eat_while(digit)
   if digits.size > max_digits { fail problem_at(start, :too_many_digits) }
+  prove digits.bytes == number
+  proof if is_number(number) { notation.reads_as_int(number) }
   value = digits.to_int() else fail problem_at(start, :missing_number)
   input.skip_while(blank)
   Numeral { value, width: digits.size }
@@ -153,6 +227,10 @@ fn read_numeral(edit input: Scanner) -> Numeral fails ParseError {
 
 // If `sign` is next, this skips it and the white space after it.
 fn eat_sign(edit input: Scanner, sign: Str) -> Bool {
+  proved require sign.size == 1
+  claim result == is_next(old input.rest, sign[0])
+  claim input.rest == if result { after_sign(old input.rest) } else { old input.rest }
+
   if not input.eat(sign) { return false }
   input.skip_while(blank)
   true

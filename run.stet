@@ -46,6 +46,12 @@ pub fn Run.within(self, low: Int, high: Int) -> Run? {
   Run.new(first, min(high, @last), @step)
 }
 
+pub fn Run.shifted(self, distance: Number) -> Run {
+  claim every n: Int { result.has(n) == (n >= distance and @has(n - distance)) }
+
+  Run { first: @first + distance, last: @last + distance, step: @step }
+}
+
 // Returns one run with the members of both, if `next` carries on where this one stops. Two single
 // numbers only join if they're consecutive, or any scattered list would pair up.
 pub fn Run.joined_to(self, next: Run) -> Run? {

@@ -4,7 +4,7 @@
 // and the rest of the package keeps paddings apart without knowing about them.
 part proofs/spelling, proofs/splitting
 
-import ./run { Number, Run }
+import ./run { Number, Run, covers, is_in }
 
 // The most digits whose code fits in an Int. A longer string of digits is just text.
 pub const max_digits = 18
@@ -103,15 +103,57 @@ fn digits_of(code: Int) -> Text {
 
 // Returns the codes of some values that are padded to `min_width`, as one run for each width.
 pub fn codes_of(values: Run, min_width: Int) -> List<Run> {
+  proved require 1 <= min_width <= max_digits, values.last < pow10(max_digits)
+  claim every code: Int { covers(result, code) == is_code_of(code, values, min_width) }
+
   var runs = List<Run>(), low = 0, limit = 10.pow(min_width)
+  spec var width = min_width
   loop {
-    if values.within(low, limit - 1) is some(part) {
-      runs.push(Run(limit + part.first, limit + part.last, part.step))
+    invariant min_width <= width <= max_digits and limit == pow10(width)
+    invariant low == if width == min_width { 0 } else { pow10(width - 1) }
+    invariant every code: Int {
+      covers(runs, code) == (is_code_of(code, values, min_width) and digits_in(code).size < width)
+    }
+
+    spec before = runs
+    if codes_between(values, low, limit) is some(codes) { runs.push(codes) }
+    prove every code: Int {
+      covers(runs, code) == (is_code_of(code, values, min_width) and digits_in(code).size <= width)
+    } by {
+      width_by_size(code, width)
+    }
+
+    prove every code: Int {
+      if limit > values.last and is_code_of(code, values, min_width) {
+        digits_in(code).size <= width
+      }
+    } by {
+      powers_grow(width, digits_in(code).size - 1)
     }
 
     if limit > values.last { return runs }
     (low, limit) = (limit, limit * 10)
+    spec width += 1
   }
+}
+
+// Returns the codes of the values from `low` to below `limit`, which is a power of ten.
+fn codes_between(values: Run, low: Number, limit: Number) -> Run? {
+  claim every code: Int {
+    is_in(result, code) == (limit + low <= code < 2 * limit and values.has(code - limit))
+  }
+
+  part = values.within(low, limit - 1)
+  prove every code: Int {
+    (code >= limit and is_in(part, code - limit))
+      == (limit + low <= code < 2 * limit and values.has(code - limit))
+  } by {
+    if code >= limit {
+      prove is_in(part, code - limit) == (values.has(code - limit) and low <= code - limit < limit)
+    }
+  }
+
+  (try part).shifted(limit)
 }
 
 // A run of codes may happen to cross from one width to another, as 9 and 00-81/81 do in steps
@@ -129,8 +171,15 @@ pub fn split_by_width(codes: Run) -> List<Run> {
 fn width_of(code: Int) -> Int { digit_count(code) - 1 }
 
 fn digit_count(value: Int) -> Int {
+  claim result == digits_in(value).size + 1
+
   var count = 1, rest = value
-  while rest >= 10 { (count, rest) = (count + 1, rest / 10) }
+  while rest >= 10 {
+    invariant count + digits_in(rest).size == 1 + digits_in(value).size
+
+    (count, rest) = (count + 1, rest / 10)
+  }
+
   count
 }
 
@@ -148,6 +197,15 @@ pub fn Numeral.of_code(code: Int) -> Numeral {
 
 // Counts on as a range does, keeping the padding until the number outgrows it.
 pub fn Numeral.plus(self, distance: Int) -> Numeral {
+  claim result.value == @value + distance
+  claim every width: Int {
+    if @width >= 1 and result.value >= 0 {
+      (result.width == width) == is_padded(result.value, width, @width)
+    }
+  } by {
+    padded_width(@value + distance, width, @width)
+  }
+
   value = @value + distance
   Numeral { value, width: max(@width, digit_count(value)) }
 }
@@ -183,4 +241,19 @@ pub spec fn is_gap(text: [u8], is_after_number: Bool, is_before_number: Bool) ->
 // Whether this is a 1 and then the digits of a number.
 pub spec fn is_code(code: Int) -> Bool {
   1 <= digits_in(code).size <= max_digits and code < 2 * pow10(digits_in(code).size)
+}
+
+pub spec fn value_in(code: Int) -> Int { code - pow10(digits_in(code).size) }
+
+// Whether a value takes `width` digits when it's padded to `min_width`.
+pub spec fn is_padded(value: Int, width: Int, min_width: Int) -> Bool {
+  0 <= value < pow10(width)
+    and (width == min_width or (width > min_width and value >= pow10(width - 1)))
+}
+
+pub spec fn is_code_of(code: Int, values: Run, min_width: Int) -> Bool {
+  is_code(code)
+    and values.first <= value_in(code) <= values.last
+    and (value_in(code) - values.first) % values.step == 0
+    and is_padded(value_in(code), digits_in(code).size, min_width)
 }

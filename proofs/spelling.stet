@@ -42,3 +42,31 @@ proof fn drops_first_digit(code: Int) {
 
   if code >= 10 { drops_first_digit(code / 10) }
 }
+
+pub proof fn powers_grow(low: Int, high: Int) {
+  claim if low <= high { pow10(low) <= pow10(high) }
+  decreases max(high - low, 0)
+
+  if low < high { powers_grow(low, high - 1) }
+}
+
+pub proof fn width_by_size(code: Int, width: Int) {
+  claim if code >= 1 and width >= 0 {
+    (digits_in(code).size == width) == (pow10(width) <= code < 10 * pow10(width))
+  }
+
+  claim if code >= 1 and width >= 0 { (digits_in(code).size < width) == (code < pow10(width)) }
+
+  if code >= 1 { value_of_code(code) }
+  powers_grow(width + 1, digits_in(code).size)
+  powers_grow(digits_in(code).size + 1, width)
+}
+
+proof fn padded_width(value: Int, width: Int, min_width: Int) {
+  claim if min_width >= 1 and value >= 0 {
+    is_padded(value, width, min_width) == (width == max(min_width, digits_in(value).size + 1))
+  }
+
+  width_by_size(value, width)
+  width_by_size(value, width - 1)
+}
