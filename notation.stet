@@ -2,9 +2,13 @@
 // notation as spec functions, which never run. The parser and the printer are proved against it.
 part proofs/notation
 
-import ./spelling { digit, is_number }
+import ./spelling {
+  Parts, are_parts, spelled, digit, ends_with_digit, is_number, max_numbers, numbers_in,
+  starts_with_digit,
+}
 
 const white_space = ascii_set(" \t\r\n")
+const escapable = ascii_set("[],!\\ \t\r\n")
 
 pub spec fn is_next(text: [u8], sign: u8) -> Bool { text.size > 0 and text[0] == sign }
 
@@ -97,4 +101,62 @@ pub spec fn any_has(ranges: [Range], number: [u8]) -> Bool {
 
 pub spec fn Bracket.has(self, number: [u8]) -> Bool {
   is_number(number) and any_has(@included, number) and not any_has(@excluded, number)
+}
+
+pub spec fn ends_term(text: [u8]) -> Bool { text.is_empty() or text[0] is ',' | '!' }
+
+// Some text as it appears in names, and what follows it in the pattern.
+pub spec data Literal { text: List<u8>, rest: List<u8> }
+
+// Reads up to the end of the term, a bracket, a line break or a backslash that escapes nothing.
+pub spec fn literal_at(text: [u8]) -> Literal {
+  claim result.text.size + result.rest.size <= text.size
+  claim ends_term(result.rest) or result.rest[0] is '[' | ']' | '\\' | '\r' | '\n'
+  decreases text.size
+
+  if ends_term(after_blanks(text)) { return Literal { text: [], rest: after_blanks(text) } }
+  is_escape = text[0] == '\\' and text.size > 1 and escapable.has(text[1])
+  if text[0] is '[' | ']' | '\\' | '\r' | '\n' and not is_escape {
+    return Literal { text: [], rest: text }
+  }
+
+  at = Int(is_escape)
+  more = literal_at(text[at + 1..])
+  Literal { text: [text[at]] + more.text, rest: more.rest }
+}
+
+// Returns what follows a term, or none if it isn't valid. `room` is how many more numbers the name
+// can have before brackets are refused.
+pub spec fn after_term(text: [u8], room: Int) -> [u8]? {
+  claim if result is some(rest) { rest.size <= text.size and ends_term(rest) }
+  decreases text.size
+
+  literal = literal_at(text)
+  if ends_term(literal.rest) { return literal.rest }
+  bracket = bracket_at(after_sign(literal.rest))
+  if not is_next(literal.rest, '[') or not bracket.is_valid() { return none }
+
+  // A bracket can't touch a digit or another bracket.
+  if ends_with_digit(literal.text) or starts_with_digit(bracket.rest()) { return none }
+  if is_next(bracket.rest(), '[') or numbers_in(literal.text) >= room { return none }
+  after_term(bracket.rest(), room - numbers_in(literal.text) - 1)
+}
+
+// Whether the name is the term's text, with one of each bracket's numbers in place of the bracket.
+pub spec fn term_has(text: [u8], name: [u8]) -> Bool {
+  decreases text.size
+
+  literal = literal_at(text)
+  if not is_next(literal.rest, '[') { return name == literal.text }
+  if not literal.text.is_prefix_of(name) { return false }
+  (bracket, tail) = (bracket_at(after_sign(literal.rest)), name[literal.text.size..])
+  bracket.has(leading_digits(tail)) and term_has(bracket.rest(), after_digits(tail))
+}
+
+// Returns what follows a term that's valid and isn't empty.
+pub spec fn after_whole_term(text: [u8]) -> [u8]? {
+  claim if result is some(rest) { rest.size < text.size and ends_term(rest) }
+
+  rest = try after_term(text, max_numbers)
+  if rest.size < text.size { rest } else { none }
 }

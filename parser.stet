@@ -4,16 +4,21 @@
 //     term    = (text | bracket) {text | bracket}
 //     bracket = "[" range {"," range} {"!" range} "]"
 //     range   = digits ["-" digits ["/" digits]]
+part proofs/parser
+
 import scan { Scanner }
-import ./blocks { Blocks }
+import ./blocks { Blocks, fits }
 import ./families { Family }
 import ./notation {
-  after_blanks, after_digits, after_sign, any_has, are_valid, bracket_at, is_next, leading_digits,
-  range_at, ranges_at,
+  after_blanks, after_digits, after_sign, after_term, after_whole_term, ends_term, literal_at,
+  term_has, any_has, are_valid, bracket_at, is_next, leading_digits, range_at, ranges_at,
 }
 import ./numbers { Numbers }
 import ./run { Run, covers }
-import ./spelling { Numeral, Shape, digit, digits_in, is_code, is_number, max_digits, max_numbers }
+import ./spelling {
+  Numeral, Parts, Shape, are_parts, ends_with_digit, spelled, starts_with_digit, digit, digits_in,
+  is_code, is_number, max_digits, max_numbers,
+}
 
 pub table Problem       | message: Str {
   missing_name          | "expected a name"
@@ -50,9 +55,6 @@ pub fn parse(text: Str) -> Selection<Family> fails ParseError {
   included = [read_term(edit input)] + read_terms(edit input, ",")
   excluded = read_terms(edit input, "!")
   refuse_comma(input)
-
-  // A term only ends at a comma, a !, a closing bracket or the end of the text.
-  if not input.is_at_end() { fail problem_at(input.offset(), :unopened_bracket) }
   Selection { included, excluded }
 }
 
@@ -73,47 +75,119 @@ fn refuse_comma(input: Scanner) fails ParseError {
 
 // A term, such as rack[1-4]-node[01-32], is a family with one block.
 fn read_term(edit input: Scanner) -> Family fails ParseError {
+  spec term = old input.rest
+  claim succeeds == (after_whole_term(term) is not none)
+  claim if succeeds { after_whole_term(term) == input.rest.bytes }
+  claim every parts: Parts {
+    if succeeds {
+      result.holds(parts) == (parts.is_name() and term_has(term, parts.name()))
+    }
+  }
+
   start = input.offset()
   var shape = Shape(), axes = List<Numbers>()
   loop {
+    invariant is_start(shape, axes) and (axes.is_empty() or is_apart(input.rest))
+    invariant input.rest.size <= term.size
+    invariant after_term(term, max_numbers) == after_term(input.rest, max_numbers - axes.size)
+    invariant every parts: Parts {
+      if parts.is_name() {
+        term_has(term, parts.name()) == goes_on(parts, shape, axes, input.rest)
+      }
+    }
+
+    spec (rest, shape_before, axes_before) = (input.rest, shape, axes)
+
     // A number outside brackets is an axis too, so that rack1 is seen to overlap rack[1-4].
     text = read_text(edit input)
-    parts = spelling.split(text, room: max_numbers - axes.size)
-    shape.extend(parts.shape)
-    for code in parts.codes { axes.push(Numbers([Run.single(code)])) }
+    found = spelling.split(text, room: max_numbers - axes.size)
+    proof spelling.numbers_are_counted(found.shape, found.codes, max_numbers - axes.size)
+    singles = singles_of(found.codes)
+    shape.extend(found.shape)
+    axes.extend(singles)
 
     opening = input.offset()
-    if not eat_sign(edit input, "[") { break }
+    if not eat_sign(edit input, "[") {
+      prove every parts: Parts {
+        (parts.shape == shape and fits(axes, parts.codes))
+          == (parts.is_name() and term_has(term, parts.name()))
+      } by {
+        passes_end(parts, shape_before, axes_before, rest, found, singles)
+      }
+
+      break
+    }
+
     if axes.size == max_numbers { fail problem_at(opening, :too_many_numbers) }
 
     // The names of node1[0-9] would also be node[10-19], and those of [1-11][1-11] would repeat.
     if text.bytes.last() is '0'..='9' { fail problem_at(opening, :touches_digit) }
-    axes.push(read_bracket(edit input))
+    numbers = read_bracket(edit input)
     if input.peek_byte() is '0'..='9' | '[' { fail problem_at(input.offset() - 1, :touches_digit) }
+    proof stays_split(shape_before, axes_before, rest, found, singles, numbers)
+    prove every parts: Parts {
+      if parts.is_name() {
+        term_has(term, parts.name()) == goes_on(parts, shape, axes + [numbers], input.rest)
+      }
+    } by {
+      passes_bracket(parts, shape_before, axes_before, rest, found, singles, numbers)
+    }
+
+    axes.push(numbers)
   }
 
   if input.offset() == start { fail problem_at(start, :missing_name) }
+  if input.peek_byte() == ']' { fail problem_at(input.offset(), :unopened_bracket) }
   Family { shape, blocks: Frozen.of(Blocks.product(axes)) }
+}
+
+fn singles_of(codes: [Int]) -> List<Numbers> {
+  claim are_singles(result, codes)
+
+  codes.map(code => Numbers([Run.single(code)]))
 }
 
 // Reads up to a bracket or the end of the term. White space is kept, except at the end of the term.
 fn read_text(edit input: Scanner) -> Text fails ParseError {
+  spec literal = literal_at(old input.rest)
+  claim succeeds == (ends_term(literal.rest) or literal.rest[0] is '[' | ']')
+  claim if succeeds { result == literal.text and input.rest == literal.rest }
+
   var text = ""
   loop {
+    invariant literal.text == text.bytes + literal_at(input.rest).text
+      and literal.rest == literal_at(input.rest).rest
+
+    spec before = input.rest
     text.add(input.eat_until_one_of(special))
+    proof notation.keeps_plain(before, before.size - input.rest.size)
+    spec at_gap = input.rest
+    prove literal.text == text.bytes + literal_at(at_gap).text
+      and literal.rest == literal_at(at_gap).rest
     at = input.offset()
     gap = input.eat_while(blank)
+    prove input.rest == after_blanks(at_gap)
     if input.peek_byte() is none | ',' | '!' { return text }
+    proof notation.keeps_gap(at_gap)
 
     // A list with a name on each line would otherwise be taken for one long name.
     if gap.has('\n') or gap.has('\r') { fail problem_at(at, :line_break_in_name) }
     text.add(gap)
+    prove literal.text == text.bytes + literal_at(input.rest).text
+      and literal.rest == literal_at(input.rest).rest
     if input.peek_byte() is '[' | ']' { return text }
     if input.peek_byte() == '\\' { text.push_char(read_escape(edit input)) }
   }
 }
 
 fn read_escape(edit input: Scanner) -> Char fails ParseError {
+  proved require is_next(input.rest, '\\')
+  spec rest = old input.rest
+  claim succeeds == (rest.size > 1 and special.has(rest[1]))
+  claim if succeeds {
+    Int(result) == rest[1] and input.rest.bytes == rest.bytes[2..]
+  }
+
   at = input.offset()
   _ = input.next()
 

@@ -225,6 +225,10 @@ pub spec fn are_parts(shape: [Text], codes: [Int], room: Int) -> Bool {
   shape.size == codes.size + 1 and is_shape(shape, room) and every code in codes { is_code(code) }
 }
 
+pub spec fn Parts.is_name(self) -> Bool { are_parts(@shape, @codes, max_numbers) }
+
+pub spec fn Parts.name(self) -> [u8] { spelled(@shape, @codes) }
+
 pub spec fn is_shape(shape: [Text], room: Int) -> Bool {
   1 <= shape.size <= room + 1 and every at, text in shape {
     is_gap(text.bytes, at > 0, at < shape.size - 1) and (at == room or numbers_in(text.bytes) == 0)

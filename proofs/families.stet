@@ -1,6 +1,6 @@
 part of families
 
-spec fn Family.holds(self, parts: Parts) -> Bool {
+pub spec fn Family.holds(self, parts: Parts) -> Bool {
   @shape == parts.shape and @blocks.holds(parts.codes)
 }
 

@@ -41,3 +41,106 @@ pub proof fn reads_as_int(number: [u8]) {
   first_digit_counts(number)
   spelling.powers_grow(number.size, 18)
 }
+
+// Bytes that stand for themselves, and that don't run up to the end of the term, are kept.
+pub proof fn keeps_plain(text: [u8], count: Int) {
+  require 0 <= count <= text.size,
+    every byte in text[..count] { not escapable.has(byte) or byte is ' ' | '\t' }
+  require count == 0
+    or not white_space.has(text[count - 1])
+    or not ends_term(after_blanks(text[count..]))
+  claim literal_at(text).text == text[..count] + literal_at(text[count..]).text
+  claim literal_at(text).rest == literal_at(text[count..]).rest
+  claim count == 0 or not ends_term(after_blanks(text))
+  decreases count
+
+  if count > 0 {
+    keeps_plain(text[1..], count - 1)
+    skips_one(text)
+  }
+}
+
+pub proof fn skips_one(text: [u8]) {
+  require text.size > 0
+  claim after_blanks(text) == if white_space.has(text[0]) { after_blanks(text[1..]) } else { text }
+
+  if white_space.has(text[0]) {
+    prove text.skip(0, white_space) == 1 + text[1..].skip(0, white_space)
+  }
+}
+
+// White space inside a name is kept, unless it has a line break.
+pub proof fn keeps_gap(text: [u8]) {
+  require not ends_term(after_blanks(text))
+
+  spec gap = text[..text.skip(0, white_space)]
+  claim if gap.has('\n') or gap.has('\r') {
+    is_next(literal_at(text).rest, '\n') or is_next(literal_at(text).rest, '\r')
+  } else {
+    literal_at(text).text == gap + literal_at(after_blanks(text)).text
+      and literal_at(text).rest == literal_at(after_blanks(text)).rest
+  }
+
+  decreases text.size
+
+  skips_one(text)
+  if white_space.has(text[0]) {
+    keeps_gap(text[1..])
+    prove gap == [text[0]] + text[1..][..text[1..].skip(0, white_space)]
+  }
+}
+
+// How a bracket's numbers and the text before it show in the parts of a name.
+pub proof fn up_to_bracket(text: [u8], shape: [Text], codes: [Int], room: Int, before: Parts) {
+  spec literal = literal_at(text)
+  spec bracket = bracket_at(after_sign(literal.rest))
+  spec count = before.codes.size
+
+  require are_parts(shape, codes, room), are_parts(before.shape, before.codes, room), count < room
+  require spelled(before.shape, before.codes) == literal.text,
+    is_next(literal.rest, '['),
+    not ends_with_digit(literal.text)
+
+  claim term_has(text, spelled(shape, codes))
+    == (codes.size > count
+      and shape[..count + 1] == before.shape
+      and codes[..count] == before.codes
+      and bracket.has(spelling.digits_in(codes[count]))
+      and term_has(bracket.rest(), spelled(shape[count + 1..], codes[count + 1..])))
+
+  name = spelled(shape, codes)
+  if codes.size > count and shape[..count + 1] == before.shape and codes[..count] == before.codes {
+    spelling.cut_at_number(shape, codes, room, count)
+    number_comes_next(
+      text,
+      spelling.digits_in(codes[count]),
+      spelled(shape[count + 1..], codes[count + 1..]),
+    )
+  } else if literal.text.is_prefix_of(name)
+      and is_number(leading_digits(name[literal.text.size..])) {
+    tail = name[literal.text.size..]
+    spelling.next_number(
+      shape,
+      codes,
+      room,
+      before.shape,
+      before.codes,
+      leading_digits(tail),
+      after_digits(tail),
+    )
+  }
+}
+
+pub proof fn number_comes_next(text: [u8], number: [u8], rest: [u8]) {
+  spec literal = literal_at(text)
+  spec bracket = bracket_at(after_sign(literal.rest))
+
+  require is_next(literal.rest, '['), is_number(number), not starts_with_digit(rest)
+
+  claim term_has(text, literal.text + number + rest)
+    == (bracket.has(number) and term_has(bracket.rest(), rest))
+
+  spelling.number_is_found(number, rest)
+  prove (literal.text + number + rest)[literal.text.size..] == number + rest
+  prove leading_digits(number + rest) == number and after_digits(number + rest) == rest
+}

@@ -195,3 +195,71 @@ pub proof fn codes_differ(a: Int, b: Int) {
   value_of_code(a)
   value_of_code(b)
 }
+
+pub proof fn cut_at_number(shape: [Text], codes: [Int], room: Int, at: Int) {
+  require are_parts(shape, codes, room), 0 <= at < codes.size
+  claim spelled(shape, codes)
+    == spelled(shape[..at + 1], codes[..at])
+      + digits_in(codes[at])
+      + spelled(shape[at + 1..], codes[at + 1..])
+  claim is_number(digits_in(codes[at]))
+    and not starts_with_digit(spelled(shape[at + 1..], codes[at + 1..]))
+  decreases at
+
+  peel(shape, codes, room)
+  spelled_from_front(shape[..at + 1], codes[..at])
+  if at > 0 { cut_at_number(shape[1..], codes[1..], room - 1, at - 1) }
+}
+
+// Where a name has a number after some text, its parts begin with that text's parts.
+pub proof fn next_number(
+  shape: [Text],
+  codes: [Int],
+  room: Int,
+  text_shape: [Text],
+  text_codes: [Int],
+  number: [u8],
+  rest: [u8],
+) {
+  require are_parts(shape, codes, room),
+    are_parts(text_shape, text_codes, room),
+    text_codes.size < room
+  require not ends_with_digit(spelled(text_shape, text_codes)),
+    is_number(number),
+    not starts_with_digit(rest)
+  require spelled(shape, codes) == spelled(text_shape, text_codes) + number + rest
+  claim codes.size > text_codes.size
+    and shape[..text_shape.size] == text_shape
+    and codes[..text_codes.size] == text_codes
+  decreases text_codes.size
+
+  peel(shape, codes, room)
+  peel(text_shape, text_codes, room)
+  if text_codes.is_empty() {
+    first_number(shape, codes, room, text_shape[0].bytes, number, rest)
+  } else {
+    more = spelled(text_shape[1..], text_codes[1..])
+    prove more.size > 0 and not ends_with_digit(more)
+    first_number(
+      shape,
+      codes,
+      room,
+      text_shape[0].bytes,
+      digits_in(text_codes[0]),
+      more + number + rest,
+    )
+    codes_differ(codes[0], text_codes[0])
+    next_number(shape[1..], codes[1..], room - 1, text_shape[1..], text_codes[1..], number, rest)
+  }
+}
+
+// A name's ends show in its first and last texts.
+pub proof fn ends_show(shape: [Text], codes: [Int], room: Int) {
+  require are_parts(shape, codes, room)
+
+  spec name = spelled(shape, codes)
+  claim if not starts_with_digit(name) { is_gap(shape[0].bytes, true, codes.size > 0) }
+  claim if not ends_with_digit(name) { is_gap(shape[codes.size].bytes, codes.size > 0, true) }
+
+  peel(shape, codes, room)
+}
