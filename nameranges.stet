@@ -7,6 +7,7 @@ part proofs/laws
 
 import big
 import ./families { Families, Family, Members, count_of, is_among, is_within }
+import ./notation { is_pattern, pattern_has }
 import ./parser { Selection }
 import ./printer
 import ./spelling { Parts, split }
@@ -29,11 +30,27 @@ TooManyNames is Shown {
 }
 
 pub type NameSet { families: Families }
+  // Each name is kept as `split` gives it, so none can be there twice in different parts.
+  claim every parts: Parts {
+    if @families.holds(parts) { parts.is_name() }
+  }
 
 // Reads a set, such as "login, node[01-32!07], gpu[0-14/2]". Blank text is the empty set.
-pub fn parse(text: Str) -> NameSet fails ParseError { NameSet.of_terms(parser.parse(text)) }
+pub fn parse(text: Str) -> NameSet fails ParseError {
+  // It accepts just the patterns that notation.stet defines, and gives just their names.
+  claim succeeds == is_pattern(text)
+  claim every name: Text {
+    if succeeds { result.has(name) == pattern_has(text, name) }
+  }
+
+  NameSet.of_terms(parser.parse(text))
+}
 
 fn NameSet.of_terms(terms: Selection<Family>) -> NameSet {
+  proved require every parts: Parts {
+    if is_among(terms.included, parts) and not is_among(terms.excluded, parts) { parts.is_name() }
+  }
+
   // However the terms overlap, a name is in the set if one includes it and none excludes it.
   claim every parts: Parts {
     result.families.holds(parts)
@@ -114,9 +131,29 @@ pub fn NameSet.big_count(self) -> big.Nat {
 // Names are ordered by the text around their numbers, and then by each number from left to right.
 // A number with fewer digits comes first, so node9 is before node01, which is before node10.
 pub fn NameSet.name_at(self, position: Int) -> Text? {
+  claim (result is not none) == (0 <= position < @families.size())
+  claim if result is some(name) { @has(name) and is_at(@families, name, position) }
+  claim if result is some(name) and @position_of(name) returns back { back == position }
+
   if not 0 <= position < @families.size() { return none }
   parts = @families.parts_at(position)
+  proof splits_back(parts)
   spelling.join(parts.shape, parts.codes)
+}
+
+// No name is counted twice.
+pub proof fn positions_differ(set: NameSet, a: Int, b: Int) {
+  claim if set.name_at(a) returns some(name) and set.name_at(b) returns some(other) and a != b {
+    name != other
+  }
+
+  prove every x: Parts {
+    every y: Parts {
+      if x.is_name() and y.is_name() and x.name() == y.name() { x == y }
+    }
+  } by {
+    splits_back(x)
+  }
 }
 
 // Returns a name's position, or none if it isn't in the set. It fails if the position is more than
@@ -170,6 +207,13 @@ pub fn NameSet.has_all(self, other: NameSet) -> Bool {
   claim result == is_within(other.families.list, @families.list)
   claim every name: Text {
     if result and other.has(name) { @has(name) }
+  }
+
+  // If it says no, there's a name that shows why.
+  claim if not result and other.subtract(self) returns extra and extra.name_at(0) returns first {
+    first is some(name) and other.has(name) and not @has(name)
+  } by {
+    if other.subtract(self) returns extra { families.size_is_count(extra.families) }
   }
 
   // Subtracting would do, but it can cut a run into many pieces, and intersecting never does.

@@ -160,3 +160,37 @@ pub spec fn after_whole_term(text: [u8]) -> [u8]? {
   rest = try after_term(text, max_numbers)
   if rest.size < text.size { rest } else { none }
 }
+
+// Returns what follows {sign term}, or none if one of those terms isn't valid.
+pub spec fn after_terms(text: [u8], sign: u8) -> [u8]? {
+  claim if result is some(rest) and ends_term(text) { ends_term(rest) and not is_next(rest, sign) }
+  decreases text.size
+
+  if not is_next(text, sign) { return text }
+  after_terms(try after_whole_term(after_sign(text)), sign)
+}
+
+// Whether one of the terms in {sign term} has the name.
+pub spec fn terms_have(text: [u8], sign: u8, name: [u8]) -> Bool {
+  decreases text.size
+
+  if not is_next(text, sign) { return false }
+  rest = after_whole_term(after_sign(text)) else return false
+  term_has(after_sign(text), name) or terms_have(rest, sign, name)
+}
+
+// pattern = [term {"," term} {"!" term}]
+pub spec fn is_pattern(text: [u8]) -> Bool {
+  if after_blanks(text).is_empty() { return true }
+  more = after_whole_term(after_blanks(text)) else return false
+  less = after_terms(more, ',') else return false
+  after_terms(less, '!') is some(rest) and rest.is_empty()
+}
+
+// A pattern has a name if a term before the first ! has it, and no term after that does.
+pub spec fn pattern_has(text: [u8], name: [u8]) -> Bool {
+  more = after_whole_term(after_blanks(text)) else return false
+  less = after_terms(more, ',') else return false
+  (term_has(after_blanks(text), name) or terms_have(more, ',', name))
+    and not terms_have(less, '!', name)
+}

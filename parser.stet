@@ -8,10 +8,11 @@ part proofs/parser
 
 import scan { Scanner }
 import ./blocks { Blocks, fits }
-import ./families { Family }
+import ./families { Family, is_among }
 import ./notation {
-  after_blanks, after_digits, after_sign, after_term, after_whole_term, ends_term, literal_at,
-  term_has, any_has, are_valid, bracket_at, is_next, leading_digits, range_at, ranges_at,
+  after_blanks, after_digits, after_sign, after_term, after_terms, is_pattern, pattern_has,
+  terms_have, after_whole_term, ends_term, literal_at, term_has, any_has, are_valid, bracket_at,
+  is_next, leading_digits, range_at, ranges_at,
 }
 import ./numbers { Numbers }
 import ./run { Run, covers }
@@ -49,6 +50,14 @@ pub const blank = ascii_set(" \t\r\n")
 pub const special = ascii_set("[],!\\ \t\r\n")
 
 pub fn parse(text: Str) -> Selection<Family> fails ParseError {
+  claim succeeds == is_pattern(text)
+  claim every parts: Parts {
+    if succeeds {
+      (is_among(result.included, parts) and not is_among(result.excluded, parts))
+        == (parts.is_name() and pattern_has(text, parts.name()))
+    }
+  }
+
   var input = scan.new(text)
   input.skip_while(blank)
   if input.is_at_end() { return Selection { included: [], excluded: [] } }
@@ -61,9 +70,27 @@ pub fn parse(text: Str) -> Selection<Family> fails ParseError {
 // Reads each term that has `sign` before it.
 fn read_terms(edit input: Scanner, sign: Str) -> List<Family> fails ParseError {
   proved require sign.size == 1
+  spec start = old input.rest
+  claim succeeds == (after_terms(start, sign[0]) is not none)
+  claim if succeeds { after_terms(start, sign[0]) == input.rest.bytes }
+  claim every parts: Parts {
+    if succeeds {
+      is_among(result, parts) == (parts.is_name() and terms_have(start, sign[0], parts.name()))
+    }
+  }
 
   var terms = List<Family>()
-  while eat_sign(edit input, sign) { terms.push(read_term(edit input)) }
+  while eat_sign(edit input, sign) {
+    invariant after_terms(start, sign[0]) == after_terms(input.rest, sign[0])
+    invariant every parts: Parts {
+      (parts.is_name() and terms_have(start, sign[0], parts.name()))
+        == (is_among(terms, parts)
+          or (parts.is_name() and terms_have(input.rest, sign[0], parts.name())))
+    }
+
+    terms.push(read_term(edit input))
+  }
+
   terms
 }
 

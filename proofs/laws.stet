@@ -35,3 +35,21 @@ proof fn sizes_compare(part: Families, whole: Families) {
     if is_within(whole.list, part.list) { families.part_is_smaller(whole, part) }
   }
 }
+
+proof fn splits_back(parts: Parts) {
+  require parts.is_name()
+  claim every code in parts.codes { code >= 1 }
+  claim every other: Parts {
+    if other.is_name() and other.name() == parts.name() { other == parts }
+  } by {
+    spelling.one_way_to_split(
+      other.shape, other.codes, parts.shape, parts.codes, spelling.max_numbers,
+    )
+  }
+}
+
+spec fn is_at(set: Families, name: [u8], position: Int) -> Bool {
+  any parts: Parts {
+    set.holds(parts) and parts.name() == name and set.rank(parts) == position
+  }
+}
