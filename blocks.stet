@@ -243,3 +243,11 @@ pub spec fn Blocks.rank(self, point: [Int]) -> Int {
   branch = @branches.first_where(each => each.numbers.has(point[0])) else return 0
   Int(@ends_here) + total_below(@index.entries(), point[0]) + branch.rest.rank(point[1..])
 }
+
+// Whether a comes before b, going by the first number in which they differ.
+pub spec fn is_less(a: [Int], b: [Int]) -> Bool {
+  decreases a.size
+
+  if a.is_empty() or b.is_empty() { return a.size < b.size }
+  if a[0] == b[0] { is_less(a[1..], b[1..]) } else { a[0] < b[0] }
+}

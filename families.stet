@@ -30,6 +30,11 @@ pub spec fn Families.rank(self, parts: Parts) -> Int {
   @starts[at] + @list[at].blocks.rank(parts.codes)
 }
 
+// Names are in order of the text around their numbers, and then of each number from the left.
+pub spec fn comes_before(a: Parts, b: Parts) -> Bool {
+  if a.shape == b.shape { blocks.is_less(a.codes, b.codes) } else { a.shape < b.shape }
+}
+
 fn Families.new(take list: List<Family>) -> Families {
   proved require have_own_shapes(list)
   claim every parts: Parts { result.holds(parts) == is_among(old list, parts) }

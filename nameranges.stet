@@ -6,7 +6,7 @@ pub module
 part proofs/laws
 
 import big
-import ./families { Families, Family, Members, count_of, is_among, is_within }
+import ./families { Families, Family, Members, comes_before, count_of, is_among, is_within }
 import ./notation { is_pattern, pattern_has }
 import ./parser { Selection }
 import ./printer
@@ -154,6 +154,15 @@ pub proof fn positions_differ(set: NameSet, a: Int, b: Int) {
   } by {
     splits_back(x)
   }
+}
+
+// Which of two names comes first depends only on them, and not on the set.
+pub proof fn positions_are_in_order(set: NameSet, a: Str, b: Str) {
+  claim if set.position_of(a) returns some(i) and set.position_of(b) returns some(j) {
+    if split(a) returns x and split(b) returns y { (i < j) == comes_before(x, y) }
+  }
+
+  ranks_follow_names(set.families)
 }
 
 // Returns a name's position, or none if it isn't in the set. It fails if the position is more than

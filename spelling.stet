@@ -247,6 +247,24 @@ pub spec fn is_code(code: Int) -> Bool {
   1 <= digits_in(code).size <= max_digits and code < 2 * pow10(digits_in(code).size)
 }
 
+// Codes put the number with fewer digits first, and otherwise the one with the smaller value.
+pub proof fn codes_are_in_order(a: Int, b: Int) {
+  require is_code(a), is_code(b)
+
+  spec (x, y) = (digits_in(a), digits_in(b))
+  claim (a < b)
+    == if x.size == y.size {
+      value_of_digits(x, 10) < value_of_digits(y, 10)
+    } else {
+      x.size < y.size
+    }
+
+  value_of_code(a)
+  value_of_code(b)
+  width_by_size(a, y.size)
+  width_by_size(b, x.size)
+}
+
 pub spec fn value_in(code: Int) -> Int { code - pow10(digits_in(code).size) }
 
 // Whether a value takes `width` digits when it's padded to `min_width`.

@@ -138,3 +138,24 @@ proof fn counterparts_are_larger(part: [Family], whole: [Family]) {
     blocks.is_inhabited(last.blocks.value)
   }
 }
+
+pub proof fn ranks_are_in_order(set: Families, a: Parts, b: Parts) {
+  require set.holds(a), set.holds(b), set.rank(a) < too_many, set.rank(b) < too_many
+  claim comes_before(a, b) == (set.rank(a) < set.rank(b))
+
+  i = set.list.find_where(family => family.shape == a.shape) else return
+  j = set.list.find_where(family => family.shape == b.shape) else return
+  tree = set.list[i].blocks.value
+  blocks.rank_is_in_range(tree, a.codes)
+  blocks.rank_is_in_range(set.list[j].blocks.value, b.codes)
+  blocks.one_is_less(a.codes, b.codes)
+  if i < j {
+    starts_grow(set, i + 1, j)
+  } else if j < i {
+    starts_grow(set, j + 1, i)
+  } else if blocks.is_less(a.codes, b.codes) {
+    blocks.ranks_are_in_order(tree, a.codes, b.codes)
+  } else if blocks.is_less(b.codes, a.codes) {
+    blocks.ranks_are_in_order(tree, b.codes, a.codes)
+  }
+}

@@ -53,3 +53,15 @@ spec fn is_at(set: Families, name: [u8], position: Int) -> Bool {
     set.holds(parts) and parts.name() == name and set.rank(parts) == position
   }
 }
+
+proof fn ranks_follow_names(set: Families) {
+  claim every a: Parts {
+    every b: Parts {
+      if set.holds(a) and set.holds(b) and set.rank(a) < 1 << 63 and set.rank(b) < 1 << 63 {
+        comes_before(a, b) == (set.rank(a) < set.rank(b))
+      }
+    }
+  } by {
+    families.ranks_are_in_order(set, a, b)
+  }
+}

@@ -111,3 +111,29 @@ proof fn rank_is_in_branch(tree: Blocks, point: [Int]) {
     rank_is_in_range(tree.branches[at].rest.value, point[1..])
   }
 }
+
+pub proof fn ranks_are_in_order(tree: Blocks, a: [Int], b: [Int]) {
+  require tree.holds(a), tree.holds(b), is_less(a, b), tree.rank(b) < too_many
+  claim tree.rank(a) < tree.rank(b)
+  decreases a.size
+
+  rank_is_in_branch(tree, b)
+  if a.size > 0 and tree.branches.find_where(branch => branch.numbers.has(a[0])) is some(at) {
+    rank_through(tree, at, a)
+    total_is_bounded(tree, a[0])
+    if a[0] < b[0] {
+      width_of_branch(tree, at, a[0])
+      total_grows(tree.index.entries(), a[0] + 1, b[0])
+      rank_is_in_range(tree.branches[at].rest.value, a[1..])
+    } else {
+      rank_through(tree, at, b)
+      ranks_are_in_order(tree.branches[at].rest.value, a[1..], b[1..])
+    }
+  }
+}
+
+pub proof fn one_is_less(a: [Int], b: [Int]) {
+  claim Int(is_less(a, b)) + Int(a == b) + Int(is_less(b, a)) == 1
+
+  if a.size > 0 and b.size > 0 { one_is_less(a[1..], b[1..]) }
+}
