@@ -6,7 +6,7 @@
 part combining, expanding, proofs/blocks, proofs/counting, proofs/positions
 
 import big
-import ./index { Entry, Index, Tally, leads_to, tally, too_many, total_below }
+import ./index { Entry, Index, Tally, leads_to, tally, times_led, too_many, total_below }
 import ./merge { Merge }
 import ./numbers { Numbers }
 import ./run { Number, Run, covers, occurrences }

@@ -134,14 +134,41 @@ pub fn Families.position_of(self, parts: Parts) -> Tally? {
 // Visits a set's names in order. `points` has what's left of the family at `at`, if there is one.
 pub type Members { set: read Families, at: Size, points: Points }
 
-pub fn Families.members(self) -> Members { Members { set: self, at: 0, points: @points_of(0) } }
+// Whether a name is still to come.
+pub spec fn Members.awaits(self, parts: Parts) -> Bool {
+  if @at >= @set.list.size { return false }
+  (parts.shape == @set.list[@at].shape and @points.awaits(parts.codes))
+    or is_among(@set.list[@at + 1..], parts)
+}
+
+pub fn Families.members(self) -> Members {
+  claim every parts: Parts { result.awaits(parts) == @holds(parts) }
+
+  Members { set: self, at: 0, points: @points_of(0) }
+}
 
 fn Families.points_of(self, at: Size) -> Points {
+  claim every point: List<Int> {
+    result.awaits(point) == (at < @list.size and @list[at].blocks.holds(point))
+  }
+
   Points(if at < @list.size { @list[at].blocks } else { Frozen.of(Blocks.empty()) })
 }
 
 pub fn Members.next(edit self) -> Parts? {
+  claim if result is some(found) { (old self).awaits(found) }
+  claim every parts: Parts {
+    if result is some(found) {
+      @awaits(parts) == ((old self).awaits(parts) and parts != found)
+        and (comes_before(found, parts) or not @awaits(parts))
+    } else {
+      not @awaits(parts) and not (old self).awaits(parts)
+    }
+  }
+
   while @at < @set.list.size {
+    invariant every parts: Parts { @awaits(parts) == (old self).awaits(parts) }
+
     if @points.next() is some(codes) { return Parts { shape: @set.list[@at].shape, codes } }
     @at += 1
     @points = @set.points_of(@at)

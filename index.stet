@@ -175,6 +175,10 @@ pub spec fn Index.entries(self) -> [Entry] {
   }
 }
 
+pub spec fn times_led(entries: [Entry], n: Int, branch: Int) -> Int {
+  entries.count(entry => entry.branch == branch and entry.run.has(n))
+}
+
 pub spec fn leads_to(entries: [Entry], n: Int, branch: Int) -> Bool {
   entries.count(entry => entry.branch == branch and entry.run.has(n)) > 0
 }

@@ -147,13 +147,7 @@ pub proof fn positions_differ(set: NameSet, a: Int, b: Int) {
     name != other
   }
 
-  prove every x: Parts {
-    every y: Parts {
-      if x.is_name() and y.is_name() and x.name() == y.name() { x == y }
-    }
-  } by {
-    splits_back(x)
-  }
+  names_differ()
 }
 
 // Which of two names comes first depends only on them, and not on the set.
@@ -179,13 +173,40 @@ pub fn NameSet.position_of(self, name: Str) -> Int? fails TooManyNames {
 }
 
 // Expands the set, one name at a time and in order of position.
-pub fn NameSet.names(self) -> Names { Names { members: @families.members() } }
+pub fn NameSet.names(self) -> Names {
+  claim every name: Text { result.awaits(name) == @has(name) }
+
+  proof names_differ()
+  Names { members: @families.members() }
+}
 
 pub type Names { members: Members }
+  claim every parts: Parts {
+    if @members.awaits(parts) { parts.is_name() }
+  }
+
+// Whether a name is still to come.
+pub spec fn Names.awaits(self, name: [u8]) -> Bool {
+  any parts: Parts { @members.awaits(parts) and parts.name() == name }
+}
 
 pub Names is Iterator {
   fn next(edit self) -> Text? {
+    // It gives each name once and in order, and only stops when none is left.
+    claim if result is some(name) { (old self).awaits(name) }
+    claim every name: Text {
+      @awaits(name) == ((old self).awaits(name) and result != name)
+    }
+
+    claim every name: Text {
+      if @awaits(name) and split(name) returns later {
+        result is some(given) and if split(given) returns sooner { comes_before(sooner, later) }
+      }
+    }
+
+    proof names_differ()
     parts = try @members.next()
+    proof splits_back(parts)
     spelling.join(parts.shape, parts.codes)
   }
 }

@@ -275,3 +275,11 @@ proof fn one_outcome(
 spec fn has_point(points: [[Int]], first: Int, tail: [Int]) -> Bool {
   any point in points { point.size > 0 and point[0] == first and point[1..] == tail }
 }
+
+proof fn entries_lead_once(branches: [Branch], n: Int, at: Int) {
+  require branches.size <= 1 << 56, Int.min_value() <= n <= Int.max_value()
+  claim times_led(entries_of(branches), n, at)
+    == Int(0 <= at < branches.size and branches[at].numbers.has(n))
+
+  if branches.size > 0 { entries_lead_once(branches[..branches.size - 1], n, at) }
+}

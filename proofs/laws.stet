@@ -65,3 +65,13 @@ proof fn ranks_follow_names(set: Families) {
     families.ranks_are_in_order(set, a, b)
   }
 }
+
+proof fn names_differ() {
+  claim every a: Parts {
+    every b: Parts {
+      if a.is_name() and b.is_name() and a.name() == b.name() { a == b }
+    }
+  } by {
+    splits_back(a)
+  }
+}
