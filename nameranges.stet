@@ -268,6 +268,12 @@ pub NameSet is Equal {
 pub NameSet is Shown {
   // Writes the set in the notation, with one term for each block. `parse` reads it back.
   fn text(self) -> Text {
-    @families.list.flat_map(family => printer.terms(family.shape, family.blocks.value)).join(",")
+    var terms = List<Text>()
+    for family in @families.list {
+      proof family_has_shape(self, family)
+      terms.append(printer.terms(family.shape, family.blocks.value))
+    }
+
+    terms.join(",")
   }
 }

@@ -1,26 +1,39 @@
 // Writes blocks in the notation that the parser reads.
-import ./blocks { Blocks }
+part proofs/ranges, proofs/terms
+
+import ./blocks { Blocks, Branch }
 import ./numbers { Numbers }
 import ./parser { special }
-import ./spelling { Numeral, Shape }
+import ./run { Run, covers, divides }
+import ./spelling {
+  Numeral, Shape, are_parts, digits_in, is_code, max_digits, max_numbers, value_in, width_at,
+}
+
+// A shape's texts, as they're written in a term.
+type Template { texts: List<Text>, shape: ProofOnly<Shape> }
+  claim @texts.size == @shape.size
 
 // Returns one term for each block.
-pub fn terms(shape: Shape, blocks: Blocks) -> List<Text> {
-  var texts = List<Text>()
-  for at, text in shape {
-    texts.push(escaped(text, is_first: at == 0, is_last: at == shape.size - 1))
-  }
+pub fn terms(shape: Shape, tree: Blocks) -> List<Text> {
+  proved require has_shape(tree, shape, max_numbers)
 
+  texts = List.filled_by(
+    shape.size,
+    at => escaped(shape[at], is_first: at == 0, is_last: at == shape.size - 1),
+  )
   var found = List<Text>()
-  add_terms(edit found, "", texts, blocks)
+  Template { texts, shape: proof_only(shape) }.add_terms(edit found, "", 0, tree)
   found
 }
 
-// `start` is what the axes above have written, and `texts` is the rest of the shape.
-fn add_terms(edit found: List<Text>, start: Str, texts: [Text], blocks: Blocks) {
-  if blocks.ends_here { found.push("{start}{texts[0]}") }
-  for branch in blocks.branches {
-    add_terms(edit found, "{start}{texts[0]}{axis(branch.numbers)}", texts[1..], branch.rest.value)
+// `start` is what the axes before `at` have written.
+fn Template.add_terms(self, edit found: List<Text>, start: Str, at: Size, tree: Blocks) {
+  proved require at <= @shape.size, has_shape(tree, @shape[at..], max_numbers - at)
+
+  if tree.ends_here { found.push("{start}{@texts[at]}") }
+  for branch in tree.branches {
+    proof branch_has_shape(tree, @shape[at..], max_numbers - at, branch)
+    @add_terms(edit found, "{start}{@texts[at]}{axis(branch.numbers)}", at + 1, branch.rest.value)
   }
 }
 
@@ -37,6 +50,8 @@ fn escaped(text: Str, is_first: Bool, is_last: Bool) -> Text {
 }
 
 fn axis(numbers: Numbers) -> Text {
+  proved require are_codes(numbers)
+
   list = ranges_of(numbers).map(range => range.text()).join(",")
   if numbers.size == 1 { list } else { "[{list}]" }
 }
@@ -53,14 +68,28 @@ fn Range.text(self) -> Text {
 }
 
 fn ranges_of(numbers: Numbers) -> List<Range> {
+  proved require are_codes(numbers)
+  claim are_valid(result) and every code: Int { any_has(result, code) == numbers.has(code) }
+
   // For each number that would carry a range on, this has that range's index.
   var ranges = List<Range>(), awaited = Map<Numeral, Size>()
-  for piece in pieces_of(numbers) {
+  pieces = pieces_of(numbers)
+  for done, piece in pieces {
+    invariant are_valid(ranges)
+    invariant every code: Int { any_has(ranges, code) == any_has(pieces[..done], code) }
+    invariant every next, open in awaited {
+      open < ranges.size
+        and not ranges[open].is_single()
+        and follows(next, ranges[open].last, ranges[open].step)
+    }
+
     var at = ranges.size
     if awaited.get(piece.first) is some(open)
         and (piece.is_single() or piece.step == ranges[open].step) {
       at = open
+      spec shorter = ranges[at]
       ranges[at].last = piece.last
+      proof joins(ranges[at], shorter, piece)
       _ = awaited.swap_remove(piece.first)
     } else {
       ranges.push(absorb_singles(edit ranges, piece))
@@ -76,7 +105,15 @@ fn ranges_of(numbers: Numbers) -> List<Range> {
 // Takes from the end of `ranges` the single numbers that lead up to `piece`, and returns it with
 // them. It takes three single numbers to make a step, since any two are evenly spaced.
 fn absorb_singles(edit ranges: List<Range>, piece: Range) -> Range {
+  proved require are_valid(ranges), piece.is_valid()
+  claim result.is_valid() and ranges.is_prefix_of(old ranges)
+  claim every at, range in old ranges { at < ranges.size or range.is_single() }
+  claim every code: Int {
+    (any_has(ranges, code) or result.has(code)) == (any_has(old ranges, code) or piece.has(code))
+  }
+
   if ranges is [.., b] and b.is_single() and b.first.plus(piece.step) == piece.first {
+    proof joins(Range { ..piece, first: b.first }, b, piece)
     _ = ranges.pop()
     return Range { ..piece, first: b.first }
   }
@@ -84,6 +121,9 @@ fn absorb_singles(edit ranges: List<Range>, piece: Range) -> Range {
   if ranges is [.., a, b] and a.is_single() and b.is_single() and piece.is_single() {
     step = b.first.value - a.first.value
     if step > 0 and a.first.plus(step) == b.first and b.first.plus(step) == piece.first {
+      spec pair = Range { first: a.first, last: b.last, step }
+      proof joins(pair, a, b)
+      proof joins(Range { ..pair, last: piece.last }, pair, piece)
       ranges.truncate(ranges.size - 2)
       return Range { first: a.first, last: piece.last, step }
     }
@@ -94,11 +134,38 @@ fn absorb_singles(edit ranges: List<Range>, piece: Range) -> Range {
 
 // Returns the runs as ranges of one width each, in order.
 fn pieces_of(numbers: Numbers) -> List<Range> {
-  var runs = numbers.runs.flat_map(spelling.split_by_width)
+  proved require are_codes(numbers)
+  claim are_valid(result) and every code: Int { any_has(result, code) == numbers.has(code) }
+
+  var runs = List<Run>()
+  for done, run in numbers.runs {
+    invariant every part in runs { is_one_width(part) }
+    invariant every code: Int { covers(runs, code) == covers(numbers.runs[..done], code) }
+
+    prove every code: Int {
+      if run.has(code) { numbers.has(code) }
+    }
+
+    parts = spelling.split_by_width(run)
+    prove every part in parts { part.has(part.first) and part.has(part.last) }
+    runs.append(parts)
+  }
+
   runs.sort_by_int(run => run.first)
-  runs.map(run => Range {
-    first: Numeral.of_code(run.first),
-    last: Numeral.of_code(run.last),
-    step: run.step,
-  })
+  runs.map(Range.of_codes)
+}
+
+fn Range.of_codes(codes: Run) -> Range {
+  claim if is_one_width(codes) {
+    result.is_valid() and every code: Int { result.has(code) == codes.has(code) }
+  }
+
+  piece = Range {
+    first: Numeral.of_code(codes.first),
+    last: Numeral.of_code(codes.last),
+    step: codes.step,
+  }
+
+  proof if is_one_width(codes) { piece_has_codes(piece, codes) }
+  piece
 }

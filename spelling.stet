@@ -159,10 +159,46 @@ fn codes_between(values: Run, low: Number, limit: Number) -> Run? {
 // A run of codes may happen to cross from one width to another, as 9 and 00-81/81 do in steps
 // of 81.
 pub fn split_by_width(codes: Run) -> List<Run> {
+  claim every n: Int {
+    if is_code(n) { covers(result, n) == codes.has(n) }
+  }
+
+  claim every part in result {
+    digits_in(part.first).size == digits_in(part.last).size and every n: Int {
+      if part.has(n) { codes.has(n) }
+    }
+  }
+
+  prove every n: Int {
+    if codes.has(n) {
+      digits_in(codes.first).size <= digits_in(n).size <= digits_in(codes.last).size
+    }
+  } by {
+    widths_grow(codes.first, n)
+    widths_grow(n, codes.last)
+  }
+
+  proof widths_grow(codes.first, codes.last)
   var runs = List<Run>()
-  for width in width_of(codes.first)..=width_of(codes.last) {
+  for width in width_of(codes.first)..width_of(codes.last) + 1 {
+    invariant every n: Int {
+      if is_code(n) {
+        covers(runs, n) == (codes.has(n) and digits_in(n).size < width)
+      }
+    }
+
     lowest = 10.pow(width)
-    if codes.within(lowest, 2 * lowest - 1) is some(part) { runs.push(part) }
+    prove lowest == pow10(width)
+    prove every n: Int {
+      if n >= 1 { (digits_in(n).size == width) == (lowest <= n < 10 * lowest) }
+    } by {
+      width_by_size(n, width)
+    }
+
+    if codes.within(lowest, 2 * lowest - 1) is some(part) {
+      prove part.has(part.first) and part.has(part.last)
+      runs.push(part)
+    }
   }
 
   runs
@@ -191,13 +227,16 @@ pub Numeral is Shown {
 }
 
 pub fn Numeral.of_code(code: Int) -> Numeral {
+  claim result.value == value_in(code) and result.width == digits_in(code).size
+
   width = width_of(code)
+  prove 10.power(width) == pow10(width)
   Numeral { value: code - 10.pow(width), width }
 }
 
 // Counts on as a range does, keeping the padding until the number outgrows it.
 pub fn Numeral.plus(self, distance: Int) -> Numeral {
-  claim result.value == @value + distance
+  claim result.value == @value + distance and result.width == width_at(@width, result.value)
   claim every width: Int {
     if @width >= 1 and result.value >= 0 {
       (result.width == width) == is_padded(result.value, width, @width)
@@ -266,6 +305,10 @@ pub proof fn codes_are_in_order(a: Int, b: Int) {
 }
 
 pub spec fn value_in(code: Int) -> Int { code - pow10(digits_in(code).size) }
+
+pub spec fn width_at(min_width: Int, value: Int) -> Int {
+  max(min_width, digits_in(value).size + 1)
+}
 
 // Whether a value takes `width` digits when it's padded to `min_width`.
 pub spec fn is_padded(value: Int, width: Int, min_width: Int) -> Bool {

@@ -75,3 +75,16 @@ proof fn names_differ() {
     splits_back(a)
   }
 }
+
+proof fn family_has_shape(set: NameSet, family: Family) {
+  require set.families.list.has(family)
+  claim printer.has_shape(family.blocks.value, family.shape, spelling.max_numbers)
+
+  prove every codes: List<Int> {
+    if family.blocks.holds(codes) {
+      spelling.are_parts(family.shape, codes, spelling.max_numbers)
+    }
+  } by {
+    prove set.families.holds(Parts { shape: family.shape, codes })
+  }
+}

@@ -62,11 +62,17 @@ pub proof fn width_by_size(code: Int, width: Int) {
   powers_grow(digits_in(code).size + 1, width)
 }
 
-proof fn padded_width(value: Int, width: Int, min_width: Int) {
+pub proof fn padded_width(value: Int, width: Int, min_width: Int) {
   claim if min_width >= 1 and value >= 0 {
     is_padded(value, width, min_width) == (width == max(min_width, digits_in(value).size + 1))
   }
 
   width_by_size(value, width)
   width_by_size(value, width - 1)
+}
+
+pub proof fn widths_grow(low: Int, high: Int) {
+  claim if low <= high { digits_in(low).size <= digits_in(high).size }
+
+  if 10 <= low <= high { widths_grow(low / 10, high / 10) }
 }
