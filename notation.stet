@@ -1,6 +1,6 @@
 // Defines which texts are patterns, and which names each one stands for. This is the README's
 // notation as spec functions, which never run. The parser and the printer are proved against it.
-part proofs/notation
+part proofs/appending, proofs/notation
 
 import ./spelling {
   Parts, are_parts, spelled, digit, ends_with_digit, is_number, max_numbers, numbers_in,

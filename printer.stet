@@ -1,12 +1,14 @@
 // Writes blocks in the notation that the parser reads.
-part proofs/ranges, proofs/terms
+part proofs/brackets, proofs/ranges, proofs/terms
 
 import ./blocks { Blocks, Branch }
+import ./notation { after_sign, bracket_at, is_next, range_at, ranges_at }
 import ./numbers { Numbers }
 import ./parser { special }
 import ./run { Run, covers, divides }
 import ./spelling {
-  Numeral, Shape, are_parts, digits_in, is_code, max_digits, max_numbers, value_in, width_at,
+  Numeral, Shape, are_parts, digits_in, is_code, is_number, starts_with_digit, max_digits,
+  max_numbers, value_in, width_at,
 }
 
 // A shape's texts, as they're written in a term.
@@ -51,9 +53,35 @@ fn escaped(text: Str, is_first: Bool, is_last: Bool) -> Text {
 
 fn axis(numbers: Numbers) -> Text {
   proved require are_codes(numbers)
+  proved require not numbers.is_empty()
+  claim is_axis(result, numbers)
 
-  list = ranges_of(numbers).map(range => range.text()).join(",")
-  if numbers.size == 1 { list } else { "[{list}]" }
+  prove numbers.has(numbers.runs[0].first)
+  if numbers.runs is [only] and only.first == only.last {
+    prove every code: Int {
+      if is_code(code) and digits_in(code) == digits_in(only.first) { code == only.first }
+    } by {
+      spelling.codes_differ(code, only.first)
+    }
+
+    return spelling.digits_of(only.first)
+  }
+
+  ranges = ranges_of(numbers)
+  texts = ranges.map(range => range.text())
+  prove any_has(ranges, numbers.runs[0].first) and are_written(texts, ranges)
+  proof reads_bracket(texts, ranges, numbers.runs[0].first)
+  text = "[{texts.join(",")}]"
+  prove text.bytes == ['['] + texts.join(",") + [']']
+  prove every code: Int {
+    if is_code(code) {
+      numbers.has(code) == bracket_at(after_sign(text)).has(digits_in(code))
+    }
+  } by {
+    reads_bracket(texts, ranges, code)
+  }
+
+  text
 }
 
 // Unlike a run of codes, a range can go on to numbers with more digits, as 8-120 does.
@@ -62,6 +90,8 @@ type Range { first: Numeral, last: Numeral, step: Int }
 fn Range.is_single(self) -> Bool { @first == @last }
 
 fn Range.text(self) -> Text {
+  claim result == @written()
+
   if @is_single() { return "{@first}" }
   if @step == 1 { return "{@first}-{@last}" }
   if @first.plus(@step) == @last { "{@first},{@last}" } else { "{@first}-{@last}/{@step}" }

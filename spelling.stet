@@ -94,7 +94,7 @@ fn code_of(digits: [u8]) -> Number {
   code
 }
 
-fn digits_of(code: Int) -> Text {
+pub fn digits_of(code: Int) -> Text {
   claim if code >= 1 { result == digits_in(code) }
 
   proof drops_first_digit(code)

@@ -144,3 +144,35 @@ pub proof fn number_comes_next(text: [u8], number: [u8], rest: [u8]) {
   prove (literal.text + number + rest)[literal.text.size..] == number + rest
   prove leading_digits(number + rest) == number and after_digits(number + rest) == rest
 }
+
+proof fn finds_number(number: [u8], rest: [u8]) {
+  require is_number(number), rest.size > 0, rest[0] is ',' | ']' | '-' | '/'
+  claim leading_digits(number + rest) == number
+    and after_blanks(after_digits(number + rest)) == rest
+  claim every sign: u8 { after_sign([sign] + (number + rest)) == number + rest } by {
+    prove ([sign] + (number + rest))[1..] == number + rest
+  }
+
+  spelling.number_is_found(number, rest)
+}
+
+// Each of the three ways to write a range is read as it was written.
+pub proof fn finds_range(first: [u8], last: [u8], step: [u8], rest: [u8]) {
+  require is_number(first),
+    is_number(last),
+    is_number(step),
+    is_next(rest, ',') or is_next(rest, ']')
+  claim range_at(first + rest) == Range { first, last: first, step: ['1'], rest }
+  claim range_at(first + ['-'] + last + rest) == Range { first, last, step: ['1'], rest }
+  claim range_at(first + ['-'] + last + ['/'] + step + rest) == Range { first, last, step, rest }
+
+  slash = ['/'] + (step + rest)
+  finds_number(first, rest)
+  finds_number(first, ['-'] + (last + rest))
+  finds_number(last, rest)
+  finds_number(first, ['-'] + (last + slash))
+  finds_number(last, slash)
+  finds_number(step, rest)
+  prove first + ['-'] + last + rest == first + (['-'] + (last + rest))
+  prove first + ['-'] + last + ['/'] + step + rest == first + (['-'] + (last + slash))
+}

@@ -76,3 +76,22 @@ pub proof fn widths_grow(low: Int, high: Int) {
 
   if 10 <= low <= high { widths_grow(low / 10, high / 10) }
 }
+
+pub proof fn padded_number(value: Int, width: Int) {
+  require value >= 0
+
+  spec text = zero_padded(value, width)
+  claim text.size == width_at(width, value) and every byte in text { digit.has(byte) }
+  claim value_of_digits(text, 10) == value
+
+  decimal_digits(value)
+  int_reads_back(value, width)
+}
+
+proof fn decimal_digits(value: Int) {
+  require value >= 0
+  claim signed_decimal(value).size == digits_in(value).size + 1
+  claim every byte in signed_decimal(value) { digit.has(byte) }
+
+  if value >= 10 { decimal_digits(value / 10) }
+}

@@ -1,0 +1,132 @@
+// Shows that a whole bracket or term is read in the same way whatever comes after it, so that the
+// printer can put them together.
+part of notation
+
+proof fn skips_alike(text: [u8], more: [u8]) {
+  claim if after_blanks(text).size > 0 { after_blanks(text + more) == after_blanks(text) + more }
+  claim if after_sign(text).size > 0 { after_sign(text + more) == after_sign(text) + more }
+  claim if after_digits(text).size > 0 {
+    after_digits(text + more) == after_digits(text) + more
+      and leading_digits(text + more) == leading_digits(text)
+  }
+
+  stops_alike(text, more, white_space)
+  stops_alike(text, more, digit)
+  if text.size > 0 {
+    stops_alike(text[1..], more, white_space)
+    prove (text + more)[1..] == text[1..] + more
+  }
+}
+
+proof fn stops_alike(text: [u8], more: [u8], set: AsciiSet) {
+  claim if text.skip(0, set) < text.size { (text + more).skip(0, set) == text.skip(0, set) }
+}
+
+proof fn range_stays(text: [u8], more: [u8]) {
+  spec (alone, followed) = (range_at(text), range_at(text + more))
+
+  require alone.rest.size > 0
+
+  claim followed.first == alone.first
+    and followed.last == alone.last
+    and followed.step == alone.step
+  claim followed.rest == alone.rest + more
+
+  dash = after_blanks(after_digits(text))
+  slash = after_blanks(after_digits(after_sign(dash)))
+  number_stays(text, more)
+  skips_alike(dash, more)
+  number_stays(after_sign(dash), more)
+  skips_alike(slash, more)
+  number_stays(after_sign(slash), more)
+}
+
+proof fn number_stays(text: [u8], more: [u8]) {
+  claim if after_blanks(after_digits(text)).size > 0 {
+    leading_digits(text + more) == leading_digits(text)
+      and after_blanks(after_digits(text + more)) == after_blanks(after_digits(text)) + more
+  }
+
+  skips_alike(text, more)
+  skips_alike(after_digits(text), more)
+}
+
+proof fn ranges_stay(text: [u8], sign: u8, more: [u8], number: [u8]) {
+  spec (alone, followed) = (ranges_at(text, sign), ranges_at(text + more, sign))
+
+  require alone.rest.size > 0
+
+  claim followed.rest == alone.rest + more and are_valid(followed.list) == are_valid(alone.list)
+  claim any_has(followed.list, number) == any_has(alone.list, number)
+
+  decreases text.size
+
+  if is_next(text, sign) {
+    skips_alike(text, more)
+    range_stays(after_sign(text), more)
+    ranges_stay(range_at(after_sign(text)).rest, sign, more, number)
+  }
+}
+
+pub proof fn bracket_stays(text: [u8], more: [u8], number: [u8]) {
+  spec (alone, followed) = (bracket_at(after_sign(text)), bracket_at(after_sign(text + more)))
+
+  require alone.is_valid()
+
+  claim followed.is_valid()
+    and followed.rest() == alone.rest() + more
+    and followed.has(number) == alone.has(number)
+
+  first = range_at(after_sign(text))
+  skips_alike(text, more)
+  range_stays(after_sign(text), more)
+  ranges_stay(first.rest, ',', more, number)
+  ranges_stay(ranges_at(first.rest, ',').rest, '!', more, number)
+}
+
+proof fn literal_stays(text: [u8], more: [u8]) {
+  require ends_term(more), literal_at(text).rest.is_empty() or is_next(literal_at(text).rest, '[')
+  claim literal_at(text + more).text == literal_at(text).text
+  claim literal_at(text + more).rest == literal_at(text).rest + more
+  decreases text.size
+
+  ends_alike(text, more)
+  if not ends_term(after_blanks(text)) and text[0] != '[' {
+    at = Int(text[0] == '\\')
+    prove at < text.size and (text + more)[at + 1..] == text[at + 1..] + more
+    literal_stays(text[at + 1..], more)
+  }
+}
+
+proof fn ends_alike(text: [u8], more: [u8]) {
+  require ends_term(more)
+  claim after_blanks(text + more) == after_blanks(text) + more
+
+  skips_alike(text, more)
+  prove (text + more).skip(0, white_space) == text.skip(0, white_space)
+}
+
+pub proof fn term_stays(text: [u8], room: Int, more: [u8], name: [u8]) {
+  require is_term(text, room), ends_term(more)
+  claim after_term(text + more, room) == more
+    and term_has(text + more, name) == term_has(text, name)
+  decreases text.size
+
+  literal = literal_at(text)
+  literal_stays(text, more)
+  if is_next(literal.rest, '[') {
+    tail = name[min(literal.text.size, name.size)..]
+    bracket_stays(literal.rest, more, leading_digits(tail))
+    term_stays(
+      bracket_at(after_sign(literal.rest)).rest(),
+      room - numbers_in(literal.text) - 1,
+      more,
+      after_digits(tail),
+    )
+  }
+}
+
+// Whether all of the text is one term, or the end of one.
+pub spec fn is_term(text: [u8], room: Int) -> Bool {
+  after_term(text, room) is some(rest) and rest.is_empty()
+}
