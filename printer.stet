@@ -2,22 +2,38 @@
 part proofs/brackets, proofs/ranges, proofs/terms
 
 import ./blocks { Blocks, Branch }
-import ./notation { after_sign, bracket_at, is_next, range_at, ranges_at }
+import ./notation {
+  after_blanks, after_sign, ends_term, is_term, literal_at, term_has, bracket_at, is_next, range_at,
+  ranges_at,
+}
 import ./numbers { Numbers }
 import ./parser { special }
 import ./run { Run, covers, divides }
 import ./spelling {
-  Numeral, Shape, are_parts, digits_in, is_code, is_number, starts_with_digit, max_digits,
-  max_numbers, value_in, width_at,
+  Numeral, Parts, Shape, numbers_in, spelled, are_parts, digits_in, is_code, is_number,
+  starts_with_digit, max_digits, max_numbers, value_in, width_at,
 }
 
 // A shape's texts, as they're written in a term.
 type Template { texts: List<Text>, shape: ProofOnly<Shape> }
-  claim @texts.size == @shape.size
+  claim @texts.size == @shape.size and every text in @shape { text.size <= Size.max_items() }
+  claim every at, text in @texts {
+    text.bytes == with_escapes(@shape[at].bytes, at == 0, at == @shape.size - 1)
+  }
 
 // Returns one term for each block.
 pub fn terms(shape: Shape, tree: Blocks) -> List<Text> {
   proved require has_shape(tree, shape, max_numbers)
+  claim every term in result {
+    is_term(term, max_numbers) and after_blanks(term) == term.bytes
+  }
+
+  claim every parts: Parts {
+    if parts.is_name() {
+      result.any(term => term_has(term, parts.name()))
+        == (parts.shape == shape and tree.holds(parts.codes))
+    }
+  }
 
   texts = List.filled_by(
     shape.size,
@@ -30,19 +46,66 @@ pub fn terms(shape: Shape, tree: Blocks) -> List<Text> {
 
 // `start` is what the axes before `at` have written.
 fn Template.add_terms(self, edit found: List<Text>, start: Str, at: Size, tree: Blocks) {
+  spec shape = @shape[min(at, @shape.size)..]
+  spec room = max_numbers - at
+  spec known = old found.size
   proved require at <= @shape.size, has_shape(tree, @shape[at..], max_numbers - at)
+  proved require at == 0 or spelling.is_shape(@shape, max_numbers)
+  claim (old found).is_prefix_of(found) and are_endings(found[known..], start, at)
+  claim spell(found[known..], start.size, shape, room, tree)
 
-  if tree.ends_here { found.push("{start}{@texts[at]}") }
-  for branch in tree.branches {
-    proof branch_has_shape(tree, @shape[at..], max_numbers - at, branch)
-    @add_terms(edit found, "{start}{@texts[at]}{axis(branch.numbers)}", at + 1, branch.rest.value)
+  if tree.ends_here {
+    prove are_parts(shape, [], room)
+    proof ends_here(@texts[at], shape, at, [], shape)
+    prove every parts: Parts {
+      if are_parts(parts.shape, parts.codes, room) {
+        term_has(@texts[at], parts.name()) == (parts.shape == shape and parts.codes.is_empty())
+      }
+    } by {
+      ends_here(@texts[at], shape, at, parts.codes, parts.shape)
+    }
+
+    found.push("{start}{@texts[at]}")
+    prove found[known].bytes[start.size..] == @texts[at].bytes
+  }
+
+  for done, branch in tree.branches {
+    invariant (old found).is_prefix_of(found) and are_endings(found[known..], start, at)
+    invariant every parts: Parts {
+      if are_parts(parts.shape, parts.codes, room) {
+        endings_have(found[known..], start.size, parts.name())
+          == (parts.shape == shape
+            and ((tree.ends_here and parts.codes.is_empty())
+              or any each in tree.branches[..done] { branch_has(each, parts.codes) }))
+      }
+    }
+
+    proof branch_has_shape(tree, shape, room, branch)
+    spec before = found
+    numbers = axis(branch.numbers)
+    @add_terms(edit found, "{start}{@texts[at]}{numbers}", at + 1, branch.rest.value)
+    proof branch_is_written(
+      found[before.size..],
+      start,
+      @texts[at].bytes + numbers.bytes,
+      shape,
+      at,
+      numbers,
+      branch,
+    )
+    prove found[known..] == before[known..] + found[before.size..]
   }
 }
 
 // The parser keeps a space or a tab unless it's at either end of the name.
 fn escaped(text: Str, is_first: Bool, is_last: Bool) -> Text {
+  claim result == with_escapes(text, is_first, is_last)
+
   var out = List<u8>()
   for at, byte in text.bytes {
+    invariant out + with_escapes(text.bytes[at..], is_first and at == 0, is_last)
+      == with_escapes(text, is_first, is_last)
+
     is_at_edge = (is_first and at == 0) or (is_last and at == text.size - 1)
     if special.has(byte) and (is_at_edge or byte is not ' ' | '\t') { out.push('\\') }
     out.push(byte)
