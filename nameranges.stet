@@ -32,7 +32,7 @@ TooManyNames is Shown {
 pub type NameSet { families: Families }
   // Each name is kept as `split` gives it, so none can be there twice in different parts.
   claim every parts: Parts {
-    if @families.holds(parts) { parts.is_name() }
+    if @families.holds(parts) { parts.is_name() and parts.name().size > 0 }
   }
 
 // Reads a set, such as "login, node[01-32!07], gpu[0-14/2]". Blank text is the empty set.
@@ -43,12 +43,21 @@ pub fn parse(text: Str) -> NameSet fails ParseError {
     if succeeds { result.has(name) == pattern_has(text, name) }
   }
 
+  claim every parts: Parts {
+    if succeeds {
+      result.families.holds(parts) == (parts.is_name() and pattern_has(text, parts.name()))
+    }
+  }
+
+  proof notation.no_name_is_empty(text)
   NameSet.of_terms(parser.parse(text))
 }
 
 fn NameSet.of_terms(terms: Selection<Family>) -> NameSet {
   proved require every parts: Parts {
-    if is_among(terms.included, parts) and not is_among(terms.excluded, parts) { parts.is_name() }
+    if is_among(terms.included, parts) and not is_among(terms.excluded, parts) {
+      parts.is_name() and parts.name().size > 0
+    }
   }
 
   // However the terms overlap, a name is in the set if one includes it and none excludes it.
@@ -268,12 +277,51 @@ pub NameSet is Equal {
 pub NameSet is Shown {
   // Writes the set in the notation, with one term for each block. `parse` reads it back.
   fn text(self) -> Text {
+    // It's a pattern, so `parse` never refuses it, and it has just the set's names.
+    claim is_pattern(result)
+    claim every name: Text { pattern_has(result, name) == @has(name) }
+    claim if parse(result) returns back {
+      every parts: Parts { back.families.holds(parts) == @families.holds(parts) }
+    }
+
     var terms = List<Text>()
-    for family in @families.list {
+    for done, family in @families.list {
+      invariant notation.are_terms(terms)
+      invariant every parts: Parts {
+        if parts.is_name() {
+          notation.any_term_has(terms, parts.name()) == is_among(@families.list[..done], parts)
+        }
+      }
+
       proof family_has_shape(self, family)
-      terms.append(printer.terms(family.shape, family.blocks.value))
+      more = printer.terms(family.shape, family.blocks.value)
+      proof none_is_empty(self, family, more)
+      terms.append(more)
+    }
+
+    proof notation.terms_make_pattern(terms, [])
+    prove every parts: Parts {
+      @families.holds(parts) == (parts.is_name() and pattern_has(terms.join(","), parts.name()))
+    } by {
+      notation.terms_make_pattern(terms, parts.name())
     }
 
     terms.join(",")
+  }
+}
+
+// A set's text reads back as the same set.
+pub proof fn text_reads_back(set: NameSet) {
+  claim if set.text() returns text
+      and parse(text) returns back
+      and back.equals(set) returns is_same {
+    is_same
+  }
+}
+
+// So folding a list, and reading the text that it gives, yields just the names in the list.
+pub proof fn folding_reads_back(names: [Str], name: Str) {
+  claim if fold(names) returns set and set.text() returns text and parse(text) returns back {
+    if back.has(name) returns is_there { is_there == names.has(name) }
   }
 }

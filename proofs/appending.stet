@@ -130,3 +130,46 @@ pub proof fn term_stays(text: [u8], room: Int, more: [u8], name: [u8]) {
 pub spec fn is_term(text: [u8], room: Int) -> Bool {
   after_term(text, room) is some(rest) and rest.is_empty()
 }
+
+pub spec fn are_terms(terms: [Text]) -> Bool {
+  every term in terms {
+    term.size > 0 and is_term(term, max_numbers) and after_blanks(term) == term.bytes
+  }
+}
+
+pub spec fn any_term_has(terms: [Text], name: [u8]) -> Bool {
+  any term in terms { term_has(term, name) }
+}
+
+proof fn list_is_read(terms: [Text], more: [u8], name: [u8]) {
+  spec text = [','] + terms.join(",") + more
+
+  require terms.size > 0, are_terms(terms), ends_term(more)
+
+  claim after_terms(text, ',') == after_terms(more, ',')
+  claim terms_have(text, ',', name) == (any_term_has(terms, name) or terms_have(more, ',', name))
+
+  decreases terms.size
+
+  end = terms.size - 1
+  last = [','] + terms[end].bytes + more
+  term_stays(terms[end], max_numbers, more, name)
+  skips_alike(terms[end], more)
+  prove last[1..] == terms[end].bytes + more and after_sign(last) == terms[end].bytes + more
+  if end > 0 {
+    list_is_read(terms[..end], last, name)
+    prove text == [','] + terms[..end].join(",") + last
+  }
+}
+
+// Terms with commas between them are a pattern, which has the names that any of them has.
+pub proof fn terms_make_pattern(terms: [Text], name: [u8]) {
+  require are_terms(terms)
+  claim is_pattern(terms.join(","))
+    and pattern_has(terms.join(","), name) == any_term_has(terms, name)
+
+  if terms.size > 0 {
+    list_is_read(terms, [], name)
+    prove after_sign([','] + terms.join(",") + []) == after_blanks(terms.join(","))
+  }
+}

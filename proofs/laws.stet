@@ -88,3 +88,18 @@ proof fn family_has_shape(set: NameSet, family: Family) {
     prove set.families.holds(Parts { shape: family.shape, codes })
   }
 }
+
+proof fn none_is_empty(set: NameSet, family: Family, terms: [Text]) {
+  require set.families.list.has(family)
+  require every parts: Parts {
+    if parts.is_name() and terms.any(term => notation.term_has(term, parts.name())) {
+      family.holds(parts)
+    }
+  }
+
+  claim every term in terms { term.size > 0 }
+
+  nameless = Parts { shape: [""], codes: [] }
+  prove nameless.is_name() and nameless.name().is_empty() and not set.families.holds(nameless)
+  prove notation.term_has([], [])
+}

@@ -176,3 +176,28 @@ pub proof fn finds_range(first: [u8], last: [u8], step: [u8], rest: [u8]) {
   prove first + ['-'] + last + rest == first + (['-'] + (last + rest))
   prove first + ['-'] + last + ['/'] + step + rest == first + (['-'] + (last + slash))
 }
+
+pub proof fn no_name_is_empty(text: [u8]) {
+  claim not pattern_has(text, [])
+
+  if after_whole_term(after_blanks(text)) is some(more) {
+    term_has_text(text)
+    terms_have_text(more)
+  }
+}
+
+proof fn term_has_text(text: [u8]) {
+  claim after_whole_term(after_blanks(text)) is none or not term_has(after_blanks(text), [])
+
+  if after_blanks(text).size > 0 { skips_one(after_blanks(text)) }
+}
+
+proof fn terms_have_text(text: [u8]) {
+  claim not terms_have(text, ',', [])
+  decreases text.size
+
+  if is_next(text, ',') and after_whole_term(after_sign(text)) is some(rest) {
+    term_has_text(text[1..])
+    terms_have_text(rest)
+  }
+}
