@@ -86,6 +86,12 @@ pub fn Run.shared_with(self, other: Run) -> Run? {
 pub fn Run.without(self, other: Run) -> List<Run> {
   claim every n: Int { occurrences(result, n) == Int(@has(n) and not other.has(n)) }
 
+  // The pieces are limited both by how many holes there are and by how far apart they are.
+  claim if @shared_with(other) returns shared {
+    result.size
+      <= if shared is some(holes) { max(2, 1 + min(holes.size(), holes.step / @step)) } else { 1 }
+  }
+
   holes = @shared_with(other) else return [self]
   if holes.first == holes.last { return @gaps_around(holes) }
 
@@ -97,11 +103,12 @@ pub fn Run.without(self, other: Run) -> List<Run> {
 // 201-300.
 fn Run.gaps_around(self, holes: Run) -> List<Run> {
   claim every n: Int { occurrences(result, n) == Int(@has(n) and not holes.has(n)) }
+  claim result.size <= holes.size() + 1
 
   var pieces = List<Run>(), hole: Int = holes.first
   if @within(@first, hole - 1) is some(before) { pieces.push(before) }
   while hole < holes.last {
-    invariant holes.has(hole)
+    invariant holes.has(hole) and pieces.size <= 1 + (hole - holes.first) / holes.step
     invariant every n: Int {
       occurrences(pieces, n) == Int(n <= hole and @has(n) and not holes.has(n))
     }
@@ -122,6 +129,7 @@ fn Run.lanes_beside(self, holes: Run) -> List<Run> {
     @has(holes.last),
     divides(@step, holes.step)
   claim every n: Int { occurrences(result, n) == Int(@has(n) and not holes.has(n)) }
+  claim result.size <= holes.step / @step + 1
 
   // The lanes reach as far as they can on both sides, which often leaves nothing before or after
   // them.
@@ -136,6 +144,7 @@ fn Run.lanes_beside(self, holes: Run) -> List<Run> {
 
   while offset < holes.step {
     invariant @step <= offset <= holes.step and divides(@step, offset)
+    invariant pieces.size <= 1 + offset / @step
     invariant every n: Int {
       occurrences(pieces, n)
         == Int(@has(n) and (n <= low or n >= high or 0 < (n - low) % holes.step < offset))
