@@ -103,6 +103,22 @@ fn expect_same(set: NameSet, names: Set<Text>) {
   expect folded == set and folded.names().list() == listed
   expect parse(folded.text()).names().list() == listed
   expect parse(set.text()).names().list() == listed
+  expect_plain_text(set.text(), names.size)
+}
+
+// The text has no exclusions, and its terms have no name in common. No name here has a comma.
+fn expect_plain_text(text: Str, count: Int) {
+  var terms: List<Text> = [""], is_inside = false
+  for char in text.chars {
+    if char is '[' | ']' { is_inside = char == '[' }
+    if char == ',' and not is_inside {
+      terms.push("")
+    } else {
+      terms[terms.size - 1].push_char(char)
+    }
+  }
+
+  expect not text.has('!') and terms.sum(term => parse(term).count()) == count
 }
 
 test "a pattern has the names that its ranges spell" (seed: u64) {
