@@ -113,12 +113,6 @@ fn Blocks.new(ends_here: Bool, take parts: List<Branch>) -> Blocks {
   // With a fixed order, equal sets usually have equal trees, which the level above can then merge.
   branches.sort_by_int(branch => branch.numbers.runs[0].first)
   prove are_apart(branches)
-  prove every n: Int {
-    every rest: Blocks {
-      offers(branches, n, rest) == (offers(old parts, n, rest) and not rest.is_empty())
-    }
-  }
-
   prove every point: List<Int> {
     if not point.is_empty() { lead_to(branches, point) == lead_to(old parts, point) }
   } by {
@@ -139,11 +133,7 @@ fn list_entries(branches: [Branch]) -> List<Entry> {
   claim result == entries_of(branches)
 
   var entries = List<Entry>()
-  for at, branch in branches {
-    invariant entries == entries_of(branches[..at])
-
-    entries.append(branch.entries(at))
-  }
+  for at, branch in branches { entries.append(branch.entries(at)) }
 
   entries
 }
@@ -217,7 +207,6 @@ pub fn Blocks.point_at(self, position: i128) -> List<Int> {
   number = @index.number_at(offset)
   at = @index.find(number) else panic("number_at returns a member")
   proof index_leads(self, number)
-  proof width_of_branch(self, at, number)
   tail = @branches[at].rest.point_at(offset - @index.weight_below(number))
   [number] + tail
 }

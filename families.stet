@@ -43,10 +43,6 @@ fn Families.new(take list: List<Family>) -> Families {
   prove is_strict_weak_order(list, (a, b) => a.shape < b.shape)
   list.sort_with((a, b) => a.shape < b.shape)
 
-  prove every i in 0..list.size {
-    every j in 0..i { list[j].shape < list[i].shape }
-  }
-
   var starts: List<Tally> = [0]
   for at, family in list { starts.push(tally(starts[at] + family.blocks.size)) }
 

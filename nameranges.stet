@@ -286,14 +286,12 @@ pub NameSet is Shown {
 
     var terms = List<Text>()
     for done, family in @families.list {
-      invariant notation.are_terms(terms)
       invariant every parts: Parts {
         if parts.is_name() {
           notation.any_term_has(terms, parts.name()) == is_among(@families.list[..done], parts)
         }
       }
 
-      proof family_has_shape(self, family)
       more = printer.terms(family.shape, family.blocks.value)
       proof none_is_empty(self, family, more)
       terms.append(more)
@@ -302,8 +300,6 @@ pub NameSet is Shown {
     proof notation.terms_make_pattern(terms, [])
     prove every parts: Parts {
       @families.holds(parts) == (parts.is_name() and pattern_has(terms.join(","), parts.name()))
-    } by {
-      notation.terms_make_pattern(terms, parts.name())
     }
 
     terms.join(",")

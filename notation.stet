@@ -3,7 +3,7 @@
 part proofs/appending, proofs/notation
 
 import ./spelling {
-  Parts, are_parts, spelled, digit, ends_with_digit, is_number, max_numbers, numbers_in,
+  Parts, are_parts, digit, ends_with_digit, is_number, max_numbers, numbers_in, spelled,
   starts_with_digit,
 }
 

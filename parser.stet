@@ -10,15 +10,15 @@ import scan { Scanner }
 import ./blocks { Blocks, fits }
 import ./families { Family, is_among }
 import ./notation {
-  after_blanks, after_digits, after_sign, after_term, after_terms, is_pattern, pattern_has,
-  terms_have, after_whole_term, ends_term, literal_at, term_has, any_has, are_valid, bracket_at,
-  is_next, leading_digits, range_at, ranges_at,
+  after_blanks, after_digits, after_sign, after_term, after_terms, after_whole_term, any_has,
+  are_valid, bracket_at, ends_term, is_next, is_pattern, leading_digits, literal_at, pattern_has,
+  range_at, ranges_at, term_has, terms_have,
 }
 import ./numbers { Numbers }
 import ./run { Run, covers }
 import ./spelling {
-  Numeral, Parts, Shape, are_parts, ends_with_digit, spelled, starts_with_digit, digit, digits_in,
-  is_code, is_number, max_digits, max_numbers,
+  Numeral, Parts, Shape, are_parts, digit, digits_in, ends_with_digit, is_code, is_number,
+  max_digits, max_numbers, spelled, starts_with_digit,
 }
 
 pub table Problem       | message: Str {
@@ -114,8 +114,8 @@ fn read_term(edit input: Scanner) -> Family fails ParseError {
   start = input.offset()
   var shape = Shape(), axes = List<Numbers>()
   loop {
+    // What has been read is split as its names will be, since no number runs into another digit.
     invariant is_start(shape, axes) and (axes.is_empty() or is_apart(input.rest))
-    invariant input.rest.size <= term.size
     invariant after_term(term, max_numbers) == after_term(input.rest, max_numbers - axes.size)
     invariant every parts: Parts {
       if parts.is_name() {
@@ -263,10 +263,6 @@ fn read_ranges(edit input: Scanner, sign: Str) -> List<Run> fails ParseError {
         == (covers(runs, code) or (is_code(code) and any_has(left.list, digits_in(code))))
     }
 
-    invariant every code: Int {
-      if covers(runs, code) { is_code(code) }
-    }
-
     runs.append(read_range(edit input))
   }
 
@@ -319,7 +315,6 @@ fn read_numeral(edit input: Scanner) -> Numeral fails ParseError {
   start = input.offset()
   digits = input.eat_while(digit)
   if digits.size > max_digits { fail problem_at(start, :too_many_digits) }
-  prove digits.bytes == number
   proof if is_number(number) { notation.reads_as_int(number) }
   value = digits.to_int() else fail problem_at(start, :missing_number)
   input.skip_while(blank)

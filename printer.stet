@@ -3,15 +3,15 @@ part proofs/brackets, proofs/ranges, proofs/terms
 
 import ./blocks { Blocks, Branch }
 import ./notation {
-  after_blanks, after_sign, ends_term, is_term, literal_at, term_has, bracket_at, is_next, range_at,
-  ranges_at,
+  after_blanks, after_sign, bracket_at, ends_term, is_next, is_term, literal_at, range_at,
+  ranges_at, term_has,
 }
 import ./numbers { Numbers }
 import ./parser { special }
 import ./run { Run, covers, divides }
 import ./spelling {
-  Numeral, Parts, Shape, numbers_in, spelled, are_parts, digits_in, is_code, is_number,
-  starts_with_digit, max_digits, max_numbers, value_in, width_at,
+  Numeral, Parts, Shape, are_parts, digits_in, is_code, is_number, max_digits, max_numbers,
+  numbers_in, spelled, starts_with_digit, value_in, width_at,
 }
 
 // A shape's texts, as they're written in a term.
@@ -55,7 +55,6 @@ fn Template.add_terms(self, edit found: List<Text>, start: Str, at: Size, tree: 
   claim spell(found[known..], start.size, shape, room, tree)
 
   if tree.ends_here {
-    prove are_parts(shape, [], room)
     proof ends_here(@texts[at], shape, at, [], shape)
     prove every parts: Parts {
       if are_parts(parts.shape, parts.codes, room) {
@@ -66,11 +65,9 @@ fn Template.add_terms(self, edit found: List<Text>, start: Str, at: Size, tree: 
     }
 
     found.push("{start}{@texts[at]}")
-    prove found[known].bytes[start.size..] == @texts[at].bytes
   }
 
   for done, branch in tree.branches {
-    invariant (old found).is_prefix_of(found) and are_endings(found[known..], start, at)
     invariant every parts: Parts {
       if are_parts(parts.shape, parts.codes, room) {
         endings_have(found[known..], start.size, parts.name())
@@ -93,7 +90,6 @@ fn Template.add_terms(self, edit found: List<Text>, start: Str, at: Size, tree: 
       numbers,
       branch,
     )
-    prove found[known..] == before[known..] + found[before.size..]
   }
 }
 
@@ -132,10 +128,8 @@ fn axis(numbers: Numbers) -> Text {
 
   ranges = ranges_of(numbers)
   texts = ranges.map(range => range.text())
-  prove any_has(ranges, numbers.runs[0].first) and are_written(texts, ranges)
   proof reads_bracket(texts, ranges, numbers.runs[0].first)
   text = "[{texts.join(",")}]"
-  prove text.bytes == ['['] + texts.join(",") + [']']
   prove every code: Int {
     if is_code(code) {
       numbers.has(code) == bracket_at(after_sign(text)).has(digits_in(code))
@@ -215,6 +209,8 @@ fn absorb_singles(edit ranges: List<Range>, piece: Range) -> Range {
     step = b.first.value - a.first.value
     if step > 0 and a.first.plus(step) == b.first and b.first.plus(step) == piece.first {
       spec pair = Range { first: a.first, last: b.last, step }
+
+      // The first two make a range, and the third carries it on.
       proof joins(pair, a, b)
       proof joins(Range { ..pair, last: piece.last }, pair, piece)
       ranges.truncate(ranges.size - 2)
@@ -240,7 +236,6 @@ fn pieces_of(numbers: Numbers) -> List<Range> {
     }
 
     parts = spelling.split_by_width(run)
-    prove every part in parts { part.has(part.first) and part.has(part.last) }
     runs.append(parts)
   }
 

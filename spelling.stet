@@ -33,14 +33,14 @@ pub fn split(name: Str, room: Int = max_numbers) -> Parts {
     invariant 0 <= text_start <= at <= name.size and shape.size == codes.size
     invariant spelled_up_to(shape, codes, codes.size) == name.bytes[..text_start]
 
-    invariant codes.size <= room or codes.size == 0
     invariant every code in codes { is_code(code) }
     invariant every i, text in shape {
       is_gap(text.bytes, i > 0, true) and numbers_in(text.bytes) == 0
     }
 
-    invariant numbers_in(name.bytes[text_start..at]) == 0
+    // It never stops partway through some digits, so it passes over no number.
     invariant not (ends_with_digit(name.bytes[..at]) and starts_with_digit(name.bytes[at..]))
+    invariant numbers_in(name.bytes[text_start..at]) == 0
     invariant if codes.size > 0 {
       ends_with_digit(name.bytes[..text_start]) and not starts_with_digit(name.bytes[text_start..])
     }
@@ -85,11 +85,7 @@ fn code_of(digits: [u8]) -> Number {
   claim result >= 1 and digits_in(result) == digits and result < 2 * pow10(digits.size)
 
   var code = 1
-  for at, byte in digits {
-    invariant 1 <= code < 2 * pow10(at) and digits_in(code) == digits[..at]
-
-    code = code * 10 + (byte - '0')
-  }
+  for byte in digits { code = code * 10 + (byte - '0') }
 
   code
 }
@@ -147,10 +143,6 @@ fn codes_between(values: Run, low: Number, limit: Number) -> Run? {
   prove every code: Int {
     (code >= limit and is_in(part, code - limit))
       == (limit + low <= code < 2 * limit and values.has(code - limit))
-  } by {
-    if code >= limit {
-      prove is_in(part, code - limit) == (values.has(code - limit) and low <= code - limit < limit)
-    }
   }
 
   (try part).shifted(limit)
@@ -178,7 +170,6 @@ pub fn split_by_width(codes: Run) -> List<Run> {
     widths_grow(n, codes.last)
   }
 
-  proof widths_grow(codes.first, codes.last)
   var runs = List<Run>()
   for width in width_of(codes.first)..width_of(codes.last) + 1 {
     invariant every n: Int {
@@ -210,11 +201,7 @@ fn digit_count(value: Int) -> Int {
   claim result == digits_in(value).size + 1
 
   var count = 1, rest = value
-  while rest >= 10 {
-    invariant count + digits_in(rest).size == 1 + digits_in(value).size
-
-    (count, rest) = (count + 1, rest / 10)
-  }
+  while rest >= 10 { (count, rest) = (count + 1, rest / 10) }
 
   count
 }
@@ -300,8 +287,6 @@ pub proof fn codes_are_in_order(a: Int, b: Int) {
 
   value_of_code(a)
   value_of_code(b)
-  width_by_size(a, y.size)
-  width_by_size(b, x.size)
 }
 
 pub spec fn value_in(code: Int) -> Int { code - pow10(digits_in(code).size) }

@@ -9,17 +9,6 @@ proof fn skips_alike(text: [u8], more: [u8]) {
     after_digits(text + more) == after_digits(text) + more
       and leading_digits(text + more) == leading_digits(text)
   }
-
-  stops_alike(text, more, white_space)
-  stops_alike(text, more, digit)
-  if text.size > 0 {
-    stops_alike(text[1..], more, white_space)
-    prove (text + more)[1..] == text[1..] + more
-  }
-}
-
-proof fn stops_alike(text: [u8], more: [u8], set: AsciiSet) {
-  claim if text.skip(0, set) < text.size { (text + more).skip(0, set) == text.skip(0, set) }
 }
 
 proof fn range_stays(text: [u8], more: [u8]) {
@@ -46,9 +35,6 @@ proof fn number_stays(text: [u8], more: [u8]) {
     leading_digits(text + more) == leading_digits(text)
       and after_blanks(after_digits(text + more)) == after_blanks(after_digits(text)) + more
   }
-
-  skips_alike(text, more)
-  skips_alike(after_digits(text), more)
 }
 
 proof fn ranges_stay(text: [u8], sign: u8, more: [u8], number: [u8]) {
@@ -90,20 +76,10 @@ proof fn literal_stays(text: [u8], more: [u8]) {
   claim literal_at(text + more).rest == literal_at(text).rest + more
   decreases text.size
 
-  ends_alike(text, more)
   if not ends_term(after_blanks(text)) and text[0] != '[' {
     at = Int(text[0] == '\\')
-    prove at < text.size and (text + more)[at + 1..] == text[at + 1..] + more
     literal_stays(text[at + 1..], more)
   }
-}
-
-proof fn ends_alike(text: [u8], more: [u8]) {
-  require ends_term(more)
-  claim after_blanks(text + more) == after_blanks(text) + more
-
-  skips_alike(text, more)
-  prove (text + more).skip(0, white_space) == text.skip(0, white_space)
 }
 
 pub proof fn term_stays(text: [u8], room: Int, more: [u8], name: [u8]) {
@@ -155,7 +131,6 @@ proof fn list_is_read(terms: [Text], more: [u8], name: [u8]) {
   last = [','] + terms[end].bytes + more
   term_stays(terms[end], max_numbers, more, name)
   skips_alike(terms[end], more)
-  prove last[1..] == terms[end].bytes + more and after_sign(last) == terms[end].bytes + more
   if end > 0 {
     list_is_read(terms[..end], last, name)
     prove text == [','] + terms[..end].join(",") + last
@@ -168,8 +143,5 @@ pub proof fn terms_make_pattern(terms: [Text], name: [u8]) {
   claim is_pattern(terms.join(","))
     and pattern_has(terms.join(","), name) == any_term_has(terms, name)
 
-  if terms.size > 0 {
-    list_is_read(terms, [], name)
-    prove after_sign([','] + terms.join(",") + []) == after_blanks(terms.join(","))
-  }
+  if terms.size > 0 { list_is_read(terms, [], name) }
 }

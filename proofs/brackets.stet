@@ -32,10 +32,8 @@ proof fn reads_range(range: Range, tail: [u8], code: Int) {
     reads_single(range, tail, code)
   } else if range.step != 1 and follows(range.last, range.first, range.step) {
     (a, b) = (Range { ..range, last: range.first }, Range { ..range, first: range.last })
-    joins(range, a, b)
     reads_single(b, tail, code)
     reads_single(a, [','] + last + tail, code)
-    reads_on(first, last, tail, code, a.has(code), b.has(code))
   } else {
     step = zero_padded(range.step, 1)
     spelling.padded_number(range.first.value, range.first.width)
@@ -74,18 +72,13 @@ proof fn reads_one(range: Range, text: [u8], tail: [u8], code: Int) {
   spelling.padded_number(range.last.value, range.last.width)
   notation.padding_by_value(found, found.last)
   spelling.padded_width(range.last.value, range.last.width, range.first.width)
-  prove found.is_valid()
   notation.range_by_codes(found, code)
-  spelling.padded_width(value_in(code), digits_in(code).size, range.first.width)
-  prove found.has(digits_in(code)) == range.has(code)
   prove ([','] + text + tail)[1..] == text + tail and after_sign([','] + text + tail) == text + tail
 }
 
 proof fn reads_on(a: [u8], b: [u8], tail: [u8], code: Int, in_a: Bool, in_b: Bool) {
   require reads_as(a, [','] + b + tail, code, in_a), reads_as(b, tail, code, in_b)
   claim reads_as(a + [','] + b, tail, code, in_a or in_b)
-
-  prove [','] + (a + [','] + b) + tail == [','] + a + ([','] + b + tail)
 }
 
 spec fn are_written(texts: [Text], ranges: [Range]) -> Bool {
@@ -127,7 +120,6 @@ proof fn reads_bracket(texts: [Text], ranges: [Range], code: Int) {
 
   list = texts.join(",")
   reads_list(texts, ranges, [']'], code)
-  prove (['['] + list + [']'])[1..] == list + [']'] and ([','] + list + [']'])[1..] == list + [']']
   prove after_sign(['['] + list + [']']) == after_sign([','] + list + [']'])
   prove bracket.included == ranges_at([','] + list + [']'], ',').list
 }

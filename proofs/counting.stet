@@ -121,7 +121,6 @@ pub proof fn is_shallow(tree: Blocks, point: [Int]) {
 
   if point.size > 0
       and tree.branches.find_where(branch => branch.numbers.has(point[0])) is some(at) {
-    rank_through(tree, at, point)
     is_shallow(tree.branches[at].rest.value, point[1..])
   }
 }
@@ -149,11 +148,6 @@ pub proof fn part_is_smaller(part: Blocks, whole: Blocks) {
   count_ends(whole)
   part_is_smaller_below(part, whole, 1 << 61)
   prove if part.holds([]) { whole.holds([]) }
-  prove every point: List<Int> {
-    if whole.holds(point) and point.size > 0 { point[0] < 1 << 61 }
-  } by {
-    is_shallow(whole, point)
-  }
 }
 
 proof fn part_is_smaller_below(part: Blocks, whole: Blocks, end: Int) {
@@ -165,8 +159,6 @@ proof fn part_is_smaller_below(part: Blocks, whole: Blocks, end: Int) {
 
   decreases (Int(part.depth), end)
 
-  count_ends(part)
-  count_ends(whole)
   n = Number.of(end - 1) else return
   part_is_smaller_below(part, whole, n)
   (inner, outer) = (part.after(n), whole.after(n))
@@ -194,8 +186,5 @@ proof fn rests_are_within(part: Blocks, whole: Blocks, n: Number) {
     if tails.holds(tail) { whole.holds([n] + tail) }
   } by {
     is_shallow(tails, tail)
-    prove part.holds([n] + tail)
   }
-
-  prove whole.holds([n] + tails.some_point())
 }

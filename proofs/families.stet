@@ -113,7 +113,6 @@ proof fn has_counterpart(family: Family, part: Families, whole: Families) {
     prove is_among(part.list, Parts { shape: family.shape, codes: point })
   }
 
-  prove is_among(whole.list, Parts { shape: family.shape, codes: family.blocks.some_point() })
   if whole.list.first_where(other => other.shape == family.shape) is some(other) {
     prove family.is_within(other)
   }
@@ -132,7 +131,6 @@ proof fn counterparts_are_larger(part: [Family], whole: [Family]) {
   if part.last() is some(last) {
     at = whole.find_where(other => last.is_within(other)) else return
     blocks.part_is_smaller(last.blocks.value, whole[at].blocks.value)
-    sum_without(whole, at, family => family.blocks.exact_count())
     counterparts_are_larger(part[..part.size - 1], whole.without(at))
   } else if whole.last() is some(last) {
     blocks.is_inhabited(last.blocks.value)

@@ -76,19 +76,6 @@ proof fn names_differ() {
   }
 }
 
-proof fn family_has_shape(set: NameSet, family: Family) {
-  require set.families.list.has(family)
-  claim printer.has_shape(family.blocks.value, family.shape, spelling.max_numbers)
-
-  prove every codes: List<Int> {
-    if family.blocks.holds(codes) {
-      spelling.are_parts(family.shape, codes, spelling.max_numbers)
-    }
-  } by {
-    prove set.families.holds(Parts { shape: family.shape, codes })
-  }
-}
-
 proof fn none_is_empty(set: NameSet, family: Family, terms: [Text]) {
   require set.families.list.has(family)
   require every parts: Parts {

@@ -7,7 +7,6 @@ pub proof fn padding_by_value(range: Range, number: [u8]) {
   claim range.pads(number) == spelling.is_padded(value(number), number.size, range.first.size)
 
   first_digit_counts(number)
-  spelling.powers_grow(number.size, 18)
 }
 
 proof fn first_digit_counts(number: [u8]) {
@@ -39,7 +38,6 @@ pub proof fn reads_as_int(number: [u8]) {
   claim parsed_int(number) == value(number) and 0 <= value(number) < 1_000_000_000_000_000_000
 
   first_digit_counts(number)
-  spelling.powers_grow(number.size, 18)
 }
 
 // Bytes that stand for themselves, and that don't run up to the end of the term, are kept.
@@ -54,19 +52,12 @@ pub proof fn keeps_plain(text: [u8], count: Int) {
   claim count == 0 or not ends_term(after_blanks(text))
   decreases count
 
-  if count > 0 {
-    keeps_plain(text[1..], count - 1)
-    skips_one(text)
-  }
+  if count > 0 { keeps_plain(text[1..], count - 1) }
 }
 
 pub proof fn skips_one(text: [u8]) {
   require text.size > 0
   claim after_blanks(text) == if white_space.has(text[0]) { after_blanks(text[1..]) } else { text }
-
-  if white_space.has(text[0]) {
-    prove text.skip(0, white_space) == 1 + text[1..].skip(0, white_space)
-  }
 }
 
 // White space inside a name is kept, unless it has a line break.
@@ -83,11 +74,7 @@ pub proof fn keeps_gap(text: [u8]) {
 
   decreases text.size
 
-  skips_one(text)
-  if white_space.has(text[0]) {
-    keeps_gap(text[1..])
-    prove gap == [text[0]] + text[1..][..text[1..].skip(0, white_space)]
-  }
+  if white_space.has(text[0]) { keeps_gap(text[1..]) }
 }
 
 // How a bracket's numbers and the text before it show in the parts of a name.
@@ -139,21 +126,13 @@ pub proof fn number_comes_next(text: [u8], number: [u8], rest: [u8]) {
 
   claim term_has(text, literal.text + number + rest)
     == (bracket.has(number) and term_has(bracket.rest(), rest))
-
-  spelling.number_is_found(number, rest)
-  prove (literal.text + number + rest)[literal.text.size..] == number + rest
-  prove leading_digits(number + rest) == number and after_digits(number + rest) == rest
 }
 
 proof fn finds_number(number: [u8], rest: [u8]) {
   require is_number(number), rest.size > 0, rest[0] is ',' | ']' | '-' | '/'
   claim leading_digits(number + rest) == number
     and after_blanks(after_digits(number + rest)) == rest
-  claim every sign: u8 { after_sign([sign] + (number + rest)) == number + rest } by {
-    prove ([sign] + (number + rest))[1..] == number + rest
-  }
-
-  spelling.number_is_found(number, rest)
+  claim every sign: u8 { after_sign([sign] + (number + rest)) == number + rest }
 }
 
 // Each of the three ways to write a range is read as it was written.
@@ -180,16 +159,7 @@ pub proof fn finds_range(first: [u8], last: [u8], step: [u8], rest: [u8]) {
 pub proof fn no_name_is_empty(text: [u8]) {
   claim not pattern_has(text, [])
 
-  if after_whole_term(after_blanks(text)) is some(more) {
-    term_has_text(text)
-    terms_have_text(more)
-  }
-}
-
-proof fn term_has_text(text: [u8]) {
-  claim after_whole_term(after_blanks(text)) is none or not term_has(after_blanks(text), [])
-
-  if after_blanks(text).size > 0 { skips_one(after_blanks(text)) }
+  if after_whole_term(after_blanks(text)) is some(more) { terms_have_text(more) }
 }
 
 proof fn terms_have_text(text: [u8]) {
@@ -197,7 +167,6 @@ proof fn terms_have_text(text: [u8]) {
   decreases text.size
 
   if is_next(text, ',') and after_whole_term(after_sign(text)) is some(rest) {
-    term_has_text(text[1..])
     terms_have_text(rest)
   }
 }

@@ -40,18 +40,6 @@ spec fn splits_literal(found: Parts, rest: [u8], axes: [Numbers]) -> Bool {
 
 spec fn is_apart(rest: [u8]) -> Bool { not starts_with_digit(rest) and not is_next(rest, '[') }
 
-proof fn suffix_is_split(parts: Parts, count: Int) {
-  require parts.is_name(), 0 <= count <= parts.codes.size
-  claim are_parts(parts.shape[count..], parts.codes[count..], max_numbers - count)
-}
-
-proof fn fits_in_two(axes: [Numbers], more: [Numbers], point: [Int]) {
-  claim fits(axes + more, point)
-    == (axes.size <= point.size
-      and fits(axes, point[..axes.size])
-      and fits(more, point[axes.size..]))
-}
-
 proof fn fits_singles(singles: [Numbers], codes: [Int], point: [Int]) {
   require are_singles(singles, codes), every n in codes { Int.min_value() <= n <= Int.max_value() }
   require every n in point { Int.min_value() <= n <= Int.max_value() }
@@ -86,7 +74,6 @@ proof fn passes_bracket(
 
   (count, end) = (axes.size, axes.size + singles.size)
   if count <= parts.codes.size {
-    suffix_is_split(parts, count)
     notation.up_to_bracket(
       rest,
       parts.shape[count..],
@@ -96,14 +83,7 @@ proof fn passes_bracket(
     )
   }
 
-  if end < parts.codes.size {
-    fits_in_two(axes + singles, [numbers], parts.codes[..end + 1])
-    fits_in_two(axes, singles, parts.codes[..end])
-    fits_singles(singles, found.codes, parts.codes[count..end])
-    prove (parts.shape[..end + 1] == shape + found.shape)
-      == (parts.shape[..count] == shape and parts.shape[count..end + 1] == found.shape)
-    prove fits([numbers], parts.codes[end..end + 1]) == bracket.has(digits_in(parts.codes[end]))
-  }
+  if end < parts.codes.size { fits_singles(singles, found.codes, parts.codes[count..end]) }
 }
 
 proof fn stays_split(
@@ -128,14 +108,6 @@ proof fn stays_split(
   claim is_start(shape + found.shape, axes + singles + [numbers])
 
   spelling.ends_show(found.shape, found.codes, max_numbers - axes.size)
-  spelling.peel(found.shape, found.codes, max_numbers - axes.size)
-  prove if axes.size > 0 {
-    not starts_with_digit(literal_at(rest).text) and literal_at(rest).text.size > 0
-  }
-
-  prove every at, text in found.shape {
-    spelling.is_gap(text.bytes, axes.size + at > 0, true) and spelling.numbers_in(text.bytes) == 0
-  }
 }
 
 proof fn ends_split(shape: [Text], axes: [Numbers], rest: [u8], found: Parts) {
@@ -145,7 +117,6 @@ proof fn ends_split(shape: [Text], axes: [Numbers], rest: [u8], found: Parts) {
   claim spelling.is_shape(shape + found.shape, max_numbers)
 
   spelling.ends_show(found.shape, found.codes, max_numbers - axes.size)
-  prove if axes.size > 0 { not starts_with_digit(literal_at(rest).text) }
 }
 
 proof fn passes_end(
@@ -166,15 +137,7 @@ proof fn passes_end(
 
   count = axes.size
   ends_split(shape, axes, rest, found)
-  fits_in_two(axes, singles, parts.codes)
-  if count <= parts.codes.size { fits_singles(singles, found.codes, parts.codes[count..]) }
-  if parts.shape == shape + found.shape and fits(axes + singles, parts.codes) {
-    prove are_codes(axes + singles)
-    prove every at, code in parts.codes { is_code(code) }
-    prove parts.is_name()
-    prove parts.shape[count..] == found.shape
-  } else if parts.is_name() and goes_on(parts, shape, axes, rest) {
-    suffix_is_split(parts, count)
+  if parts.is_name() and goes_on(parts, shape, axes, rest) {
     spelling.one_way_to_split(
       parts.shape[count..],
       parts.codes[count..],

@@ -51,11 +51,9 @@ proof fn joins(whole: Range, a: Range, b: Range) {
   claim every code: Int { whole.has(code) == (a.has(code) or b.has(code)) } by {
     spelling.widths_grow(a.last.value, value_in(code))
     spelling.widths_grow(b.first.value, value_in(code))
-    series_join(a.first.value, a.last.value, b.last.value, whole.step, value_in(code))
   }
 
   spelling.widths_grow(a.last.value, b.last.value)
-  spelling.width_by_size(b.last.value, max_digits)
   series_join(a.first.value, a.last.value, b.last.value, whole.step, b.last.value)
 }
 
@@ -63,9 +61,6 @@ proof fn series_join(first: Int, middle: Int, last: Int, step: Int, n: Int) {
   require first <= middle < last, divides(step, middle - first), middle + step <= last
   claim divides(step, n - first) == divides(step, n - (middle + step))
   claim if middle < n < middle + step { not divides(step, n - first) }
-
-  run.add_multiples(step, n - middle, middle - first)
-  run.add_multiples(step, n - (middle + step), step)
 }
 
 spec fn is_one_width(codes: Run) -> Bool {
@@ -87,7 +82,6 @@ proof fn piece_has_codes(piece: Range, codes: Run) {
   claim every code: Int { piece.has(code) == codes.has(code) } by {
     spelling.width_by_size(code, piece.first.width)
     spelling.width_by_size(value_in(code), piece.first.width)
-    spelling.width_by_size(codes.first, piece.first.width)
   }
 
   spelling.width_by_size(codes.first, piece.first.width)

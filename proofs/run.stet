@@ -18,7 +18,6 @@ proof fn never_meet(a: Int, s: Int, b: Int, t: Int, divisor: Int, n: Int) {
   claim not (divides(s, n - a) and divides(t, n - b))
 
   divides_onward(divisor, s, n - a)
-  if divides(t, n - b) { add_multiples(divisor, b - a, n - b) }
 }
 
 proof fn do_meet(a: Int, s: Int, b: Int, t: Int, divisor: Int, x: Int, y: Int, meeting: Int) {

@@ -56,10 +56,6 @@ pub proof fn width_by_size(code: Int, width: Int) {
   }
 
   claim if code >= 1 and width >= 0 { (digits_in(code).size < width) == (code < pow10(width)) }
-
-  if code >= 1 { value_of_code(code) }
-  powers_grow(width + 1, digits_in(code).size)
-  powers_grow(digits_in(code).size + 1, width)
 }
 
 pub proof fn padded_width(value: Int, width: Int, min_width: Int) {
@@ -68,7 +64,6 @@ pub proof fn padded_width(value: Int, width: Int, min_width: Int) {
   }
 
   width_by_size(value, width)
-  width_by_size(value, width - 1)
 }
 
 pub proof fn widths_grow(low: Int, high: Int) {
@@ -85,7 +80,6 @@ pub proof fn padded_number(value: Int, width: Int) {
   claim value_of_digits(text, 10) == value
 
   decimal_digits(value)
-  int_reads_back(value, width)
 }
 
 proof fn decimal_digits(value: Int) {

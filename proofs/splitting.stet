@@ -26,8 +26,6 @@ pub proof fn numbers_add_up(a: [u8], b: [u8]) {
 
   if a.size > 0 {
     end = a.skip(0, digit)
-    prove (a + b).skip(0, digit) == end
-    prove (a + b)[max(end, 1)..] == a[max(end, 1)..] + b
     numbers_add_up(a[max(end, 1)..], b)
   }
 }
@@ -47,8 +45,6 @@ proof fn passes_over(name: [u8], start: Int, at: Int) {
   }
 
   end = max(name.skip(at, digit), at + 1)
-  prove name[at..end].skip(0, digit) == name.skip(at, digit) - at
-  prove name[start..end] == name[start..at] + name[at..end]
   numbers_add_up(name[start..at], name[at..end])
 }
 
@@ -84,7 +80,6 @@ pub proof fn peel(shape: [Text], codes: [Int], room: Int) {
   }
 
   spelled_from_front(shape, codes)
-  if codes.size > 0 { spelled_from_front(shape[1..], codes[1..]) }
 }
 
 // Where a name's first number comes after `text`, its parts begin with those two.
@@ -106,14 +101,9 @@ pub proof fn first_number(
 
   peel(shape, codes, room)
   numbers_add_up(text, number + rest)
-  number_is_found(number, rest)
-  prove codes.size > 0
   (other, other_rest) = (digits_in(codes[0]), spelled(shape[1..], codes[1..]))
   no_sooner(text, number, rest, shape[0].bytes, other + other_rest)
   no_sooner(shape[0].bytes, other, other_rest, text, number + rest)
-  prove text == shape[0].bytes
-  prove number + rest == other + other_rest
-  number_is_found(other, other_rest)
 }
 
 proof fn no_sooner(text: [u8], number: [u8], rest: [u8], other: [u8], other_rest: [u8]) {
@@ -124,12 +114,8 @@ proof fn no_sooner(text: [u8], number: [u8], rest: [u8], other: [u8], other_rest
   claim other.size <= text.size
 
   if other.size > text.size {
-    prove other[other.size - 1] == (text + number + rest)[other.size - 1]
-    prove other.size > text.size + number.size
     more = rest[..other.size - text.size - number.size]
-    prove other == text + (number + more)
     numbers_add_up(text, number + more)
-    number_is_found(number, more)
   }
 }
 
@@ -142,7 +128,6 @@ pub proof fn numbers_are_counted(shape: [Text], codes: [Int], room: Int) {
   if codes.size > 0 {
     (number, rest) = (digits_in(codes[0]), spelled(shape[1..], codes[1..]))
     numbers_add_up(shape[0].bytes, number + rest)
-    number_is_found(number, rest)
     numbers_are_counted(shape[1..], codes[1..], room - 1)
   }
 }
@@ -159,10 +144,8 @@ pub proof fn one_way_to_split(
   claim shape == other_shape and codes == other_codes
   decreases codes.size
 
-  numbers_are_counted(shape, codes, room)
   numbers_are_counted(other_shape, other_codes, room)
   peel(shape, codes, room)
-  peel(other_shape, other_codes, room)
   if codes.size > 0 {
     first_number(
       other_shape,
@@ -206,7 +189,6 @@ pub proof fn cut_at_number(shape: [Text], codes: [Int], room: Int, at: Int) {
     and not starts_with_digit(spelled(shape[at + 1..], codes[at + 1..]))
   decreases at
 
-  peel(shape, codes, room)
   spelled_from_front(shape[..at + 1], codes[..at])
   if at > 0 { cut_at_number(shape[1..], codes[1..], room - 1, at - 1) }
 }
@@ -234,12 +216,10 @@ pub proof fn next_number(
   decreases text_codes.size
 
   peel(shape, codes, room)
-  peel(text_shape, text_codes, room)
   if text_codes.is_empty() {
     first_number(shape, codes, room, text_shape[0].bytes, number, rest)
   } else {
     more = spelled(text_shape[1..], text_codes[1..])
-    prove more.size > 0 and not ends_with_digit(more)
     first_number(
       shape,
       codes,
@@ -260,6 +240,4 @@ pub proof fn ends_show(shape: [Text], codes: [Int], room: Int) {
   spec name = spelled(shape, codes)
   claim if not starts_with_digit(name) { is_gap(shape[0].bytes, true, codes.size > 0) }
   claim if not ends_with_digit(name) { is_gap(shape[codes.size].bytes, codes.size > 0, true) }
-
-  peel(shape, codes, room)
 }

@@ -15,7 +15,6 @@ proof fn branch_has_shape(tree: Blocks, shape: [Text], room: Int, branch: Branch
 
   blocks.is_inhabited(branch.rest.value)
   first = branch.numbers.runs[0].first
-  prove branch.numbers.has(first)
   point_has_shape(tree, shape, room, branch, first, branch.rest.some_point())
   prove every n: Int {
     if branch.numbers.has(n) { is_code(n) }
@@ -48,11 +47,7 @@ proof fn point_has_shape(
     and is_code(n)
     and are_parts(shape[1..], tail, room - 1)
 
-  prove tree.holds([n] + tail)
-
   blocks.is_shallow(tree, [n] + tail)
-  prove are_parts(shape, [n] + tail, room)
-  spelling.peel(shape, [n] + tail, room)
 }
 
 spec fn with_escapes(text: [u8], is_first: Bool, is_last: Bool) -> [u8] {
@@ -112,7 +107,6 @@ proof fn ends_here(text: [u8], shape: [Text], at: Int, codes: [Int], parts_shape
   }
 
   reads_escapes(shape[0].bytes, at == 0, true, [])
-  spelling.peel(shape, [], max_numbers - at)
   if are_parts(parts_shape, codes, max_numbers - at)
       and spelled(parts_shape, codes) == shape[0].bytes {
     spelling.one_way_to_split(parts_shape, codes, shape, [], max_numbers - at)
@@ -163,7 +157,6 @@ proof fn number_is_literal(number: [u8], ending: [u8]) {
     and (literal.text.size > 0 or not is_next(literal.rest, '['))
 
   notation.keeps_plain(number + ending, number.size)
-  prove (number + ending)[number.size..] == ending
 }
 
 proof fn piece_has(
@@ -187,7 +180,6 @@ proof fn piece_has(
   (term, name, room) = (piece + ending, parts.name(), max_numbers - at)
   reads_escapes(text.bytes, at == 0, false, axis_text + ending)
   prove term == with_escapes(text.bytes, at == 0, false) + (axis_text + ending)
-  spelling.peel(parts.shape, parts.codes, room)
   if is_number(axis_text) {
     start = text.bytes + axis_text
     number_is_literal(axis_text, ending)
@@ -203,10 +195,6 @@ proof fn piece_has(
         axis_text,
         name[start.size..],
       )
-    } else if parts.codes.size > 0 and parts.shape[0] == text and numbers.has(parts.codes[0]) {
-      prove digits_in(parts.codes[0]) == axis_text
-      prove start.is_prefix_of(name)
-        and name[start.size..] == spelled(parts.shape[1..], parts.codes[1..])
     }
   } else {
     notation.skips_one(axis_text + ending)
@@ -220,13 +208,6 @@ proof fn starts_with_text(term: [u8], start: [u8], ending: [u8], name: [u8]) {
   require literal_at(term).text == start + literal_at(ending).text,
     literal_at(term).rest == literal_at(ending).rest
   claim term_has(term, name) == (start.is_prefix_of(name) and term_has(ending, name[start.size..]))
-
-  more = literal_at(ending).text
-  prove (start + more).is_prefix_of(name)
-    == (start.is_prefix_of(name) and more.is_prefix_of(name[start.size..]))
-  if (start + more).is_prefix_of(name) {
-    prove name[start.size..][more.size..] == name[(start + more).size..]
-  }
 }
 
 // Whether each term is `start` and then an ending.
@@ -283,7 +264,6 @@ proof fn branch_is_written(
   } by {
     ending = term.bytes[start.size + piece.size..]
     piece_is_valid(piece, shape[0], at, axis_text, branch.numbers, ending)
-    prove term.bytes[start.size..] == piece + ending
   }
 }
 
@@ -320,13 +300,7 @@ proof fn branch_has_name(
         and term_has(term.bytes[from..], spelled(parts.shape[1..], parts.codes[1..])))
   } by {
     piece_has(piece, shape[0], at, axis_text, branch.numbers, term.bytes[from..], parts)
-    prove term.bytes[start.size..] == piece + term.bytes[from..]
   }
 
-  if parts.codes.size > 0 {
-    others = Parts { shape: parts.shape[1..], codes: parts.codes[1..] }
-    spelling.peel(parts.shape, parts.codes, max_numbers - at)
-    prove endings_have(terms, from, others.name())
-      == (others.shape == shape[1..] and branch.rest.holds(others.codes))
-  }
+  if parts.codes.size > 0 { spelling.peel(parts.shape, parts.codes, max_numbers - at) }
 }
