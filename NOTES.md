@@ -1,6 +1,7 @@
 # Notes
 
 ## Open questions about the spec
+- **Should a pattern that needs too many ranges be refused?** Rule 7 doesn't hold for an exclusion with a large step. `f[1-999999999999999999!1000000000-999999999999999999/1000000000]` lists no names, but it needs a billion ranges and runs out of memory. To keep it small, a set and its text would have to hold exclusions. To refuse it wherever it comes up, `union` and `subtract` would have to be able to fail, at a limit that the spec doesn't give. For now a caller sets its own limits, as the README shows.
 - **How are steps and exclusions written?** The spec doesn't say. A step is `[1-9/2]`, and an exclusion is `[1-9!5]` or `node[1-9]!node5`.
 - **Does `[1-9!5,7]` hold 7?** People read it both ways, and a wrong guess touches a machine that was meant to be left out. So a comma after an exclusion is refused.
 - **What order do positions follow?** One that depends only on the names, and never on how the set was written.
@@ -14,7 +15,8 @@
 4. A union, a subtraction or an exclusion never loses a name that should stay, and never keeps one that should go.
 5. Every name is at exactly one position, from 0 to one less than the count.
 6. A bracket that touches another digit is refused.
-7. Only expanding a set lists its names. A trillion names in one range cost about as much as ten.
+7. Only expanding a set lists its names. A trillion names in one range cost about as much as ten. A set that's cut into many ranges costs as much as those ranges do, and a step can cut it into billions (see the first question).
+8. A set's text reads back as the same set.
 
 ## Other rules
 - A folded list's text doesn't depend on the list's order or repeats. Equal sets that were made in other ways may be written differently, so compare sets and not their texts.

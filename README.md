@@ -55,21 +55,35 @@ These are refused, with a `ParseError` that gives the `problem` and its byte `of
 Names are ordered by the text around their numbers, and then by each number from the left. Fewer digits come first, so the order is node9, node01, node10.
 
 ## What it costs
-The cost follows the number of ranges and blocks, and not of names. A million scattered names take about a second to fold, and less to write, parse or subtract, and a lookup among them takes about 2 µs. Each operation builds a new set, so fold a list once, and don't add its names one at a time.
+The cost follows the number of ranges and blocks, and not of names. A million scattered names take about a second to fold, and less to write, parse or subtract, and a lookup among them takes about 2 µs. `names()` gives a million names in about 0.15 seconds, even where ranges interleave. Each operation builds a new set, so fold a list once, and don't add its names one at a time.
 
-Two things multiply the ranges. Excluding every nth number leaves n - 1 interleaved ranges, or one for each gap if that's fewer, and combining two such sets takes about n² steps. Blocks that overlap on many axes are cut into many smaller ones. So a short pattern can be made to use a great deal of time and memory, and one from a stranger needs `tasks.isolated` with limits.
+**A short pattern can need very many ranges.**
+- Excluding every nth number leaves n - 1 interleaved ranges, or one for each gap if that's fewer. So does a subtraction, or a union of ranges whose steps only sometimes meet. `f[1-999999999999999999!1000000000-999999999999999999/1000000000]` needs a billion, and runs out of memory.
+- Among n interleaved ranges, `has` and `position_of` take about n steps, and `name_at` up to 60 times that, or 0.5 ms for n = 1,000. So expand a set by `names()`, and not by asking for each position. Combining or comparing two such sets takes about n² steps, and so does parsing one's text.
+- Blocks that overlap on many axes are cut into many smaller ones.
+
+The package sets no limit, so set your own around all the calls on a pattern from a stranger:
+```stet
+limits = tasks.Limits { cpu: :total(1s), memory: 64 << 20 }
+count = tasks.isolated(limits, () => nameranges.parse(text).count())  // It may fail with a StopReport.
+```
 
 ## What's proved
-These hold for every call that returns:
-- A union, a subtraction or an intersection has exactly the names that it should, whatever the steps and overlaps.
-- A folded set has exactly the names in the list, so node01 never stands in for node1. Its positions give each of those names once, and no others.
-- Every name in any set is at a position below its `count()`, `name_at` gives it back from there, and every position below the count has a name.
-- Once a pattern's terms have been read, the set has just what one of them includes and none excludes.
+These hold for every call that returns or fails. The claims are in nameranges.stet.
+- **Reading.** `parse` accepts exactly the valid patterns, so it refuses every bracket that touches a digit. The set has exactly the names that the pattern spells, with their padding. "Valid" and "spells" are defined in notation.stet.
+- **Writing.** A set's text is a valid pattern, and reads back as an equal set.
+- **Folding.** A folded set has exactly the names in the list, so node01 never stands in for node1. So does the set that's read back from its text.
+- **Combining.** A union, a subtraction or an intersection has exactly the names that it should, whatever the steps and overlaps.
+- **Counting.** Every position below `count()` has a name of the set, no two have the same one, and every name is at one of them. `position_of` undoes `name_at`. `big_count` equals `count`, and `count` fails just when that's more than an Int holds.
+- **Comparing.** `has_all`, `==` and `is_empty` go exactly by the names, however many there are.
+- **Order.** Positions follow the order above, and `names()` gives every name once, in that same order.
 
-These are only tested, by examples and against a model that lists every name:
-- Reading and writing the notation, which includes what's refused, and that a set's text reads back.
-- That each position of a parsed set spells a different name, which is in the set. So for a parsed set, it's proved that the count misses no name, and tested that it counts none twice.
-- `big_count`, `has_all`, `is_empty`, `==`, the `names()` iterator and the order of names.
+These are only tested:
+- That notation.stet says what this page does. The tests compare `parse` with a second reader, on every short text and on patterns with slips in them. The limits of 18 digits and 128 numbers are constants that the code and the claims share, so only examples check their values.
+- Which `problem` and `offset` a refusal gives.
+- That a set's text is short, has no exclusions and has no terms that overlap, and that a folded list's text doesn't depend on its order.
+- The exact value of a `big_count` that doesn't fit in an Int.
 - That no call panics or runs forever. Indexes and arithmetic that aren't proved safe are checked as they run.
+- Time and memory. All that's proved is a limit on the pieces that one range is cut into by one other. test/scale.stet runs large sets through the calls, and fails if one is far slower than plain work on the same machine. It also shows that limits like those above stop the pattern of a billion ranges.
 
-test/scale.stet runs large sets through the calls, and prints the times.
+tests/model.tests also compares every call with a model that lists and sorts the names itself.
