@@ -1,5 +1,6 @@
 // Worked examples, which see only what a user of the package does.
 import nameranges { EmptyName, NameSet, ParseError, TooManyNames, fold, parse }
+import tasks
 
 fn count(text: Str) -> Text { parse(text).big_count().decimal() }
 
@@ -45,6 +46,13 @@ test "huge ranges with steps are never listed" {
   expect count("n[6-{top}/6],n[10-{top}/10]") == "{top / 6 + top / 10 - top / 30}"
   expect count("a[0-{top}]b[0-{top}]!a5b5") == "9".repeat(36)
   expect parse("n[1-{top}!7-{top}/7]").has("n700000000000000001")
+}
+
+test "a sparse exclusion costs nothing beside a denser one that covers it" {
+  top = 999_999_999_999_999_999
+  (sparse, even) = ("0-{top}/1000000000", "0-{top}/2")
+  text = "f[0-{top}!{each("{sparse}!{even}", "{even}!{sparse}")}]"
+  expect tasks.isolated(tasks.Limits { memory: 64 << 20 }, () => "{parse(text)}") == "f[1-{top}/2]"
 }
 
 test "an error says what's wrong and where" {
