@@ -1,0 +1,44 @@
+// Cuts huge ranges down to a few simple ones. Whichever exclusion is written first, or starts
+// first, that has to take little memory.
+import nameranges { NameSet, parse }
+import random { Rng }
+import tasks
+
+// Every number here has 18 digits.
+const bottom = 100_000_000_000_000_000
+const top = 999_999_999_999_999_999
+
+// Tries both ways to take ranges out of another.
+fn expect_left(whole: Str, holes: [Text], expected: NameSet) {
+  limits = tasks.Limits { memory: 16 << 20 }
+  for text in ["[{whole}!{holes.join("!")}]", "[{whole}]![{holes.join(",")}]"] {
+    expect tasks.isolated(limits, () => parse(text)) == expected
+  }
+}
+
+fn draw_huge(edit rng: Rng) -> Int { 1_000_000 + rng.below(1_000_000_000) }
+
+test "a sparse exclusion inside a dense one adds next to nothing" (seed: u64) {
+  var rng = random.new(seed)
+  (start, step) = (bottom + 10.pow(12) + rng.below(1_000), 1 + rng.below(6))
+  dense = "{start}-{top}/{step}"
+
+  // The sparse one has just its first number outside.
+  stride = step * draw_huge(edit rng)
+  var holes: List<Text> = [dense, "{start - stride}-{top}/{stride}"]
+  rng.shuffle(edit holes)
+  expect_left("{bottom}-{top}", holes, parse("[{bottom}-{top}!{dense}!{start - stride}]"))
+}
+
+test "exclusions that each take half of what's left leave one range" (seed: u64) {
+  var rng = random.new(seed)
+
+  // The more zero bits that `kept` ends with, the sparser the exclusion that starts first.
+  (kept, halvings) = (rng.below(1 << 30) << rng.below(30), 20 + rng.below(11))
+  var holes =
+    List.filled_by(halvings, at => "{bottom + (kept + (1 << at)) % (2 << at)}-{top}/{2 << at}")
+
+  rng.shuffle(edit holes)
+  step = 1 << halvings
+  expect_left("{bottom}-{top}", holes, parse("[{bottom + kept % step}-{top}/{step}]"))
+}
