@@ -80,7 +80,12 @@ pub fn Numbers.without(self, take holes: List<Run>) -> Numbers {
   claim every n: Int { result.has(n) == (@has(n) and not covers(old holes, n)) }
 
   if holes.is_empty() { return self }
+  (low, high) = span(@runs) else return self
+
+  // A sparse hole can leave a billion pieces that a larger one would then take out, so the larger
+  // go first. Those of about the same size stay in order, which `carve` needs to be quick.
   holes.sort_by_int(hole => hole.first)
+  holes.sort_by_int(hole => -(hole.within(low, high)?.size() else 0).bit_width())
   Numbers.of_disjoint(carve(@runs, holes))
 }
 

@@ -42,3 +42,16 @@ test "exclusions that each take half of what's left leave one range" (seed: u64)
   step = 1 << halvings
   expect_left("{bottom}-{top}", holes, parse("[{bottom + kept % step}-{top}/{step}]"))
 }
+
+test "single numbers don't multiply the ranges that a step leaves" {
+  singles = List.filled_by(1_000, at => "{bottom + (at + 1) * 10.pow(14) + at}")
+  stepped = "{bottom}-{top}/1000"
+  expected = parse("[{bottom}-{top}!{stepped}]![{singles.join(",")}]")
+  expect_left("{bottom}-{top}", singles + [stepped], expected)
+}
+
+test "an exclusion is only as large as its part inside the range" {
+  whole = "{bottom}-{bottom + 10.pow(12)}"
+  text = "[{whole}!{whole}!{[997, 991, 983].map(step => "{bottom + 1}-{top}/{step}").join("!")}]"
+  expect tasks.isolated(tasks.Limits { memory: 16 << 20 }, () => parse(text)).is_empty()
+}
