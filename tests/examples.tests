@@ -87,6 +87,12 @@ test "positions work among a trillion interleaved names" {
   expect frames.position_of("f900000000002") == 600_000_000_001
 }
 
+test "a set without every 40,000th name is compared without trying each pair of its ranges" {
+  frames = parse("f[1000000000-9999999999!1000000000-9999999999/40000]")
+  expect frames.union(parse("f1000000000")).count() == frames.count() + 1
+  expect parse(frames.text()) == frames
+}
+
 test "expanding doesn't search interleaved ranges again for each name" {
   var expected = 0
   for name in parse("f[1-100000!300-100000/300]").names() {
