@@ -68,6 +68,36 @@ fn has_positions(set: NameSet) -> Bool {
   )
 }
 
+// The pattern makes thousands of interleaved ranges. A call that tried each pair of them would take
+// hundreds of times as long as making them.
+fn exercise_interleaved(whole: Str, holes: Str) {
+  text = "f[{whole}!{holes}]"
+  Console.print(text)
+  limit = time_of(() => _ = parse(text)) * 50
+  (set, all) = (parse(text), parse("f[{whole}]"))
+  (written, rest) = (set.text(), all.subtract(set))
+  first = rest.name_at(0) else panic("the holes leave some names out")
+  one = fold([first])
+  names = List.filled_by(20_000, i => "f{top / 2 + i}")
+
+  judge("read back", time_of(() => check(parse(written) == set, "round trip")), limit)
+  judge("has_all", time_of(() => check(all.has_all(set), "has_all")), limit)
+  judge("add a name", time_of(() => check(set.union(one).has(first), "union")), limit)
+  judge("subtract", time_of(() => check(set.subtract(set).is_empty(), "subtraction")), limit)
+  judge("complement", time_of(() => check(all.subtract(rest) == set, "complement")), limit)
+  judge("has", time_of(() => check(names.count(name => set.has(name)) > 0, "has")), limit)
+}
+
+fn exercise_interleaving() {
+  var rng = random.new(2)
+  range = "{top / 10 + 1}-{top}"
+  (large, small) = (10_000 + rng.below(5_000), 100 + rng.below(20))
+  exercise_interleaved(range, "{range}/{large}")
+  exercise_interleaved("{range}/7", "{range}/{large * 7}")
+  exercise_interleaved("{range}/{large + 1}", "{range}/{large}")
+  exercise_interleaved(range, "{range}/{small}!{range}/{small + 1}")
+}
+
 // Makes every call but expanding, on ranges that end at `last`.
 fn use_ranges(last: Int) {
   for _ in 0..200 {
@@ -115,6 +145,7 @@ fn main() {
   exercise_range_sizes()
   exercise_expanding()
   exercise_hostile_pattern()
+  exercise_interleaving()
 
   // Each call below takes up to 25 times as long as listing and sorting the names. One that
   // became quadratic would take thousands of times as long.
