@@ -1,7 +1,8 @@
-// An interval tree over the runs of one axis. A search skips each part whose span it misses, so it
-// only visits the runs that reach across the numbers that it looks for.
+// An interval tree over the runs of one axis. A search skips each part whose reach it misses, so it
+// only visits the runs that come near the numbers that it looks for.
 part proofs/index
 
+import ./reach { Reach }
 import ./run { Number, Run }
 
 // A number of points. It's exact if it fits in an Int, and `too_many` stands for every larger
@@ -16,8 +17,12 @@ pub data Entry { run: Run, branch: Size, weight: Tally }
 
 pub type Index = empty | leaf(Entry) | fork(Fork)
 
-pub type Fork { low: Number, high: Number, weight: i128, left: Index, right: Index }
-  claim @low == min(@left.low(), @right.low()) and @high == max(@left.high(), @right.high())
+pub type Fork { reach: Reach, weight: i128, left: Index, right: Index }
+  claim @reach.low == min(@left.low(), @right.low())
+  claim @reach.high == max(@left.high(), @right.high())
+  claim every n: Int {
+    if @left.reach().has(n) or @right.reach().has(n) { @reach.has(n) }
+  }
   claim @weight == @left.weight() + @right.weight()
 
 pub fn Index.new(take entries: List<Entry>) -> Index {
@@ -38,26 +43,21 @@ fn of_sorted(entries: [Entry]) -> Index {
   // allow(deep-input): each level halves the list.
   left = of_sorted(entries[..half])
   right = of_sorted(entries[half..])
-  low = min(left.low(), right.low())
-  high = max(left.high(), right.high())
-  :fork(Fork { low, high, weight: left.weight() + right.weight(), left, right })
+  reach = left.reach().joined_to(right.reach())
+  :fork(Fork { reach, weight: left.weight() + right.weight(), left, right })
 }
 
-fn Index.low(self) -> Number {
+fn Index.reach(self) -> Reach {
   match self {
-    :empty => 0
-    :leaf(entry) => entry.run.first
-    :fork(fork) => fork.low
+    :empty => Reach.of(Run.single(0))
+    :leaf(entry) => Reach.of(entry.run)
+    :fork(fork) => fork.reach
   }
 }
 
-fn Index.high(self) -> Number {
-  match self {
-    :empty => 0
-    :leaf(entry) => entry.run.last
-    :fork(fork) => fork.high
-  }
-}
+fn Index.low(self) -> Number { @reach().low }
+
+fn Index.high(self) -> Number { @reach().high }
 
 // The total weight of all the numbers.
 pub fn Index.weight(self) -> i128 {
@@ -79,7 +79,7 @@ pub fn Index.find(self, n: Int) -> Size? {
   proof is_bounded(self)
   match self {
     :leaf(entry) if entry.run.has(n) => entry.branch
-    :fork(fork) if fork.low <= n <= fork.high => fork.left.find(n) else fork.right.find(n)
+    :fork(fork) if fork.reach.has(n) => fork.left.find(n) else fork.right.find(n)
     else => none
   }
 }
@@ -98,7 +98,7 @@ pub fn Index.find_shared(self, run: Run, edit found: List<Entry>) {
     :leaf(entry) => if entry.run.shared_with(run) is some(shared) {
       found.push(Entry { ..entry, run: shared })
     }
-    :fork(fork) => if fork.low <= run.last and run.first <= fork.high {
+    :fork(fork) => if fork.reach.may_meet(run) {
       fork.left.find_shared(run, edit found)
       fork.right.find_shared(run, edit found)
     }
@@ -114,8 +114,8 @@ pub fn Index.weight_below(self, n: Int) -> i128 {
   match self {
     :empty => 0
     :leaf(entry) => entry.weight * entry.run.count_below(n)
-    :fork(fork) if n <= fork.low => 0
-    :fork(fork) if n > fork.high => fork.weight
+    :fork(fork) if n <= fork.reach.low => 0
+    :fork(fork) if n > fork.reach.high => fork.weight
     :fork(fork) => fork.left.weight_below(n) + fork.right.weight_below(n)
   }
 }

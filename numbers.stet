@@ -1,6 +1,7 @@
 // A set of numbers, kept as runs. This is one axis of a block.
 part proofs/numbers
 
+import ./reach { Reach }
 import ./run { Number, Run, Step, are_disjoint, covers, divides, occurrences }
 
 // The runs are in order of their first members. They have no member in common, but they may
@@ -89,8 +90,8 @@ pub fn Numbers.without(self, take holes: List<Run>) -> Numbers {
   Numbers.of_disjoint(carve(@runs, holes))
 }
 
-// Halves the holes again and again, and sets aside the runs that lie beyond each half. If the holes
-// are in order, that saves trying every run against every hole.
+// Halves the holes again and again, and sets aside the runs that each half can't reach. If the
+// holes are in order, that saves trying every run against every hole.
 fn carve(take runs: List<Run>, holes: [Run]) -> List<Run> {
   claim every n: Int {
     occurrences(result, n) == if covers(holes, n) { 0 } else { occurrences(old runs, n) }
@@ -99,11 +100,11 @@ fn carve(take runs: List<Run>, holes: [Run]) -> List<Run> {
   claim terminates
   decreases holes.size
 
-  (low, high) = span(holes) else return runs
-  near = runs.filter(run => run.first <= high and low <= run.last)
+  reach = Reach.of_all(holes) else return runs
+  near = runs.filter(run => reach.may_meet(run))
   if near.is_empty() { return runs }
 
-  runs.retain(run => not (run.first <= high and low <= run.last))
+  runs.retain(run => not reach.may_meet(run))
   if holes is [hole] { return runs + cut_from_each(near, hole) }
   half = holes.size / 2
   runs + carve(carve(near, holes[..half]), holes[half..])

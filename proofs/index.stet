@@ -1,9 +1,10 @@
 part of index
 
 proof fn is_bounded(tree: Index) {
-  claim tree.low() <= tree.high()
   claim every entry in tree.entries() {
-    tree.low() <= entry.run.first and entry.run.last <= tree.high()
+    every n: Int {
+      if entry.run.has(n) { tree.reach().has(n) }
+    }
   }
 
   if tree is :fork(fork) {

@@ -27,7 +27,7 @@ proof fn do_meet(a: Int, s: Int, b: Int, t: Int, divisor: Int, x: Int, y: Int, m
   claim divides(s, meeting - a) and divides(t, meeting - b)
 }
 
-spec fn floor_remainder(n: Int, d: Int) -> Int {
+pub spec fn floor_remainder(n: Int, d: Int) -> Int {
   if d <= 0 { 0 } else if n % d < 0 { n % d + d } else { n % d }
 }
 
