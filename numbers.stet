@@ -82,12 +82,26 @@ pub fn Numbers.without(self, take holes: List<Run>) -> Numbers {
 
   if holes.is_empty() { return self }
   (low, high) = span(@runs) else return self
+  Numbers.of_disjoint(carve(@runs, in_cutting_order(holes, low, high)))
+}
 
-  // A sparse hole can leave a billion pieces that a larger one would then take out, so the larger
-  // go first. Those of about the same size stay in order, which `carve` needs to be quick.
+// A sparse hole can leave a billion pieces that a larger one would then take out. So where holes
+// interleave, those with the most members from `low` to `high` go first. Otherwise they stay in
+// order, which `carve` needs to be quick.
+fn in_cutting_order(take holes: List<Run>, low: Number, high: Number) -> List<Run> {
+  claim is_permutation(result, old holes)
+
   holes.sort_by_int(hole => hole.first)
-  holes.sort_by_int(hole => -(hole.within(low, high)?.size() else 0).bit_width())
-  Numbers.of_disjoint(carve(@runs, holes))
+  var start = 0
+  while start < holes.size {
+    invariant 0 <= start <= holes.size and is_permutation(holes, old holes)
+
+    end = end_of_cluster(holes, start)
+    holes[start..end].sort_by_int(hole => -(hole.within(low, high)?.size() else 0).bit_width())
+    start = end
+  }
+
+  holes
 }
 
 // Halves the holes again and again, and sets aside the runs that each half can't reach. If the

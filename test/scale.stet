@@ -98,6 +98,19 @@ fn exercise_interleaving() {
   exercise_interleaved(range, "{range}/{small}!{range}/{small + 1}")
 }
 
+// Returns a pattern with many exclusions that don't overlap, of up to 2^`most_bits` numbers each.
+fn with_gaps(most_bits: Int) -> Text {
+  var rng = random.new(3)
+  gaps = List.filled_by(size / 2, i => "{i << 40}-{(i << 40) + (1 << rng.below(most_bits))}")
+  "f[0-{top}!{gaps.join("!")}]"
+}
+
+fn exercise_mixed_sizes() {
+  Console.print("exclusions of many sizes, against those of one")
+  (alike, mixed) = (with_gaps(1), with_gaps(40))
+  judge("parse", time_of(() => _ = parse(mixed)), time_of(() => _ = parse(alike)) * 4)
+}
+
 // Makes every call but expanding, on ranges that end at `last`.
 fn use_ranges(last: Int) {
   for _ in 0..200 {
@@ -146,6 +159,7 @@ fn main() {
   exercise_expanding()
   exercise_hostile_pattern()
   exercise_interleaving()
+  exercise_mixed_sizes()
 
   // Each call below takes up to 25 times as long as listing and sorting the names. One that
   // became quadratic would take thousands of times as long.
