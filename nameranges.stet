@@ -176,9 +176,21 @@ pub fn NameSet.position_of(self, name: Str) -> Int? fails TooManyNames {
   claim if succeeds { (result is not none) == @has(name) }
   claim if succeeds and result is some(found) and @name_at(found) returns there { there == name }
 
+  // However large the set is, it only fails for one of its names that's too far in.
+  claim if split(name) returns parts {
+    fails == (@families.holds(parts) and @families.rank(parts) > Int.max_value())
+  }
+
   proof is_at_its_rank(@families, split(name))
   position = Int.of(try @families.position_of(split(name))) else fail TooManyNames {}
   position
+}
+
+// So a name that `name_at` gives is always found again, even in a set that `count` fails on.
+pub proof fn position_of_undoes_name_at(set: NameSet, position: Int) {
+  claim if set.name_at(position) returns some(name) { not (set.position_of(name) fails) }
+
+  names_differ()
 }
 
 // Expands the set, one name at a time and in order of position.
