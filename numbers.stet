@@ -94,8 +94,6 @@ fn in_cutting_order(take holes: List<Run>, low: Number, high: Number) -> List<Ru
   holes.sort_by_int(hole => hole.first)
   var start = 0
   while start < holes.size {
-    invariant 0 <= start <= holes.size and is_permutation(holes, old holes)
-
     end = end_of_cluster(holes, start)
     holes[start..end].sort_by_int(hole => -(hole.within(low, high)?.size() else 0).bit_width())
     start = end

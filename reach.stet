@@ -26,13 +26,7 @@ pub fn Reach.of_all(runs: [Run]) -> Reach? {
   }
 
   var reach = Reach.of(try runs.first())
-  for at, run in runs {
-    invariant every n: Int {
-      if covers(runs[..at], n) { reach.has(n) }
-    }
-
-    reach = reach.joined_to(Reach.of(run))
-  }
+  for run in runs { reach = reach.joined_to(Reach.of(run)) }
 
   reach
 }

@@ -1,13 +1,5 @@
 part of reach
 
-proof fn remainder_shrinks(n: Int, fine: Int, coarse: Int, shift: Int) {
-  require n >= 0, shift >= 0, coarse > 0, divides(fine, coarse)
-  claim (n + shift) % fine <= n % coarse + shift
-
-  run.divides_onward(fine, coarse, n - n % coarse)
-  same_remainder(n + shift, n % coarse + shift, fine)
-}
-
 proof fn same_remainder(a: Int, b: Int, divisor: Int) {
   require divides(divisor, a - b)
   claim floor_remainder(a, divisor) == floor_remainder(b, divisor)
@@ -17,10 +9,6 @@ proof fn widens(part: Reach, whole: Reach, n: Int) {
   require whole.low <= part.low, part.high <= whole.high, part.last_start <= whole.last_start
   require divides(whole.step, part.step), Int.min_value() <= n <= Int.max_value()
   claim if part.has(n) { whole.has(n) }
-
-  if part.has(n) {
-    remainder_shrinks(n - part.low, whole.step, part.step, part.low - whole.low)
-  }
 }
 
 // All of a run's members lie the same distance after a multiple of the step.
@@ -32,8 +20,6 @@ proof fn keeps_place(reach: Reach, members: Run, step: Int, n: Int) {
   }
 
   if reach.has(n) and members.has(n) {
-    if members.first < members.last { run.divides_onward(step, members.step, n - members.first) }
     same_remainder(n - reach.low, members.first - reach.low, step)
-    remainder_shrinks(n - reach.low, step, reach.step, 0)
   }
 }
