@@ -1,7 +1,9 @@
 # Notes
 
 ## Open questions about the spec
-- **Should a pattern that needs too many ranges be refused?** Rule 7 doesn't hold for an exclusion with a large step. `f[1-999999999999999999!1000000000-999999999999999999/1000000000]` lists no names, but it needs a billion ranges and runs out of memory. To keep it small, a set and its text would have to hold exclusions. To refuse it wherever it comes up, `union` and `subtract` would have to be able to fail, at a limit that the spec doesn't give. For now a caller sets its own limits, as the README shows.
+- **Should a pattern that needs too many ranges be refused?** Rule 7 doesn't hold for an exclusion with a large step. `f[1-999999999999999999!1000000000-999999999999999999/1000000000]` lists no names, but it needs a billion ranges and runs out of memory. Nor does it hold for a union of several large steps, even one that's only made on the way to a small answer, or for terms that overlap on many axes. Sets that held exclusions would cure the first of those, but not the others. To refuse all three, `parse`, `union`, `subtract` and `intersection` would have to be able to fail, at a limit that the spec doesn't give. For now a caller sets its own limits, as the README shows.
+- **Should an exclusion with the wrong padding be refused?** `node[01-09!5]` leaves nothing out, since 5 isn't 05, so a machine that was meant to be spared stays in. It's accepted, because padding matters and an exclusion may name what isn't there. The alternative is to refuse one whose padding matches nothing in its bracket.
+- **Is a slow position acceptable among interleaved ranges?** With every nth name left out, `name_at` and `position_of` take time in proportion to n. They could be made quick for a single step, at the cost of a more intricate index.
 - **How are steps and exclusions written?** The spec doesn't say. A step is `[1-9/2]`, and an exclusion is `[1-9!5]` or `node[1-9]!node5`.
 - **Does `[1-9!5,7]` hold 7?** People read it both ways, and a wrong guess touches a machine that was meant to be left out. So a comma after an exclusion is refused.
 - **What order do positions follow?** One that depends only on the names, and never on how the set was written.
@@ -15,7 +17,7 @@
 4. A union, a subtraction or an exclusion never loses a name that should stay, and never keeps one that should go.
 5. Every name is at exactly one position, from 0 to one less than the count.
 6. A bracket that touches another digit is refused.
-7. Only expanding a set lists its names. A trillion names in one range cost about as much as ten. A set that's cut into many ranges costs as much as those ranges do, and a step can cut it into billions (see the first question).
+7. Only expanding a set lists its names. A trillion names in one range cost about as much as ten. A set that's cut into many ranges costs as much as those ranges do, and steps or overlapping blocks can cut it into billions, even on the way to a small answer (see the first question).
 8. A set's text reads back as the same set.
 
 ## Other rules

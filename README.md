@@ -59,8 +59,10 @@ The cost follows the number of ranges and blocks, and not of names. A million sc
 
 **A short pattern can need very many ranges.**
 - Excluding every nth number leaves n - 1 interleaved ranges, or one for each gap if that's fewer. So does a subtraction, or a union of ranges whose steps only sometimes meet. `f[1-999999999999999999!1000000000-999999999999999999/1000000000]` needs a billion, and runs out of memory.
-- Among n interleaved ranges, `has` and `position_of` take about n steps, and `name_at` up to 60 times that, or 0.5 ms for n = 1,000. So expand a set by `names()`, and not by asking for each position. Combining or comparing two such sets takes about n² steps, and so does parsing one's text.
-- Blocks that overlap on many axes are cut into many smaller ones.
+- Among n interleaved ranges, `position_of` takes about n steps, and `name_at` up to 60 times that, or 0.5 ms for n = 1,000. So expand a set by `names()`, and not by asking for each position.
+- The ranges that one step leaves are quick to search, compare and read back: 100,000 of them take under a second. Where two sets have unrelated steps, or many scattered names are taken out as well, combining or comparing n ranges with m takes up to n × m steps.
+- Ranges are united before anything is taken out of them, and so are the terms after a `!`. That can be costly even if the answer is small, as with three steps of about 10,000 over 18 digits in `n[1-10] ! n[…/10007] ! n[…/10009] ! n[…/10037]`. Inside one bracket, the same exclusions cost nothing.
+- Blocks that overlap on some axes are cut into smaller ones. With many axes, each term can double their number, so a pattern of 4 KB can take seconds, and its text 30 MB.
 
 The package sets no limit, so set your own around all the calls on a pattern from a stranger:
 ```stet
@@ -74,7 +76,7 @@ These hold for every call that returns or fails. The claims are in nameranges.st
 - **Writing.** A set's text is a valid pattern, and reads back as an equal set.
 - **Folding.** A folded set has exactly the names in the list, so node01 never stands in for node1. So does the set that's read back from its text.
 - **Combining.** A union, a subtraction or an intersection has exactly the names that it should, whatever the steps and overlaps.
-- **Counting.** Every position below `count()` has a name of the set, no two have the same one, and every name is at one of them. `position_of` undoes `name_at`. `big_count` equals `count`, and `count` fails just when that's more than an Int holds.
+- **Counting.** Every position below `count()` has a name of the set, no two have the same one, and every name is at one of them. `position_of` undoes `name_at`, and only fails for a name of the set whose position doesn't fit in an Int. `big_count` equals `count`, and `count` fails just when that's more than an Int holds.
 - **Comparing.** `has_all`, `==` and `is_empty` go exactly by the names, however many there are.
 - **Order.** Positions follow the order above, and `names()` gives every name once, in that same order.
 
@@ -83,7 +85,7 @@ These are only tested:
 - Which `problem` and `offset` a refusal gives.
 - That a set's text is short, has no exclusions and has no terms that overlap, and that a folded list's text doesn't depend on its order.
 - The exact value of a `big_count` that doesn't fit in an Int.
-- That no call panics or runs forever. Indexes and arithmetic that aren't proved safe are checked as they run.
-- Time and memory. All that's proved is a limit on the pieces that one range is cut into by one other. test/scale.stet runs large sets through the calls, and fails if one is far slower than plain work on the same machine. It also shows that limits like those above stop the pattern of a billion ranges.
+- That no call panics or runs forever. Indexes and arithmetic that aren't proved safe are checked as they run, and tests/extremes.tests tries them on ends and steps of every size.
+- Time and memory. All that's proved is a limit on the pieces that one range is cut into by one other. test/scale.stet runs large sets through the calls, and fails if one is far slower than plain work on the same machine. It also shows that limits like those above stop the pattern of a billion ranges. tests/cutting.tests checks that a sparse exclusion takes little memory where denser ones cover it.
 
 tests/model.tests also compares every call with a model that lists and sorts the names itself.
