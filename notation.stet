@@ -92,7 +92,24 @@ pub spec fn are_valid(ranges: [Range]) -> Bool {
 }
 
 pub spec fn Bracket.is_valid(self) -> Bool {
-  are_valid(@included) and are_valid(@excluded) and is_next(@closing, ']')
+  are_valid(@included) and are_valid(@excluded) and is_next(@closing, ']') and not @is_mispadded()
+}
+
+// Whether it excludes a number that it includes only with other padding.
+pub spec fn Bracket.is_mispadded(self) -> Bool {
+  any number: List<u8> {
+    any other: List<u8> {
+      are_alike(number, other)
+        and any_has(@excluded, number)
+        and not any_has(@included, number)
+        and any_has(@included, other)
+    }
+  }
+}
+
+// Whether these are numbers of the same value.
+pub spec fn are_alike(a: [u8], b: [u8]) -> Bool {
+  is_number(a) and is_number(b) and value(a) == value(b)
 }
 
 pub spec fn any_has(ranges: [Range], number: [u8]) -> Bool {

@@ -68,6 +68,13 @@ pub proof fn bracket_stays(text: [u8], more: [u8], number: [u8]) {
   range_stays(after_sign(text), more)
   ranges_stay(first.rest, ',', more, number)
   ranges_stay(ranges_at(first.rest, ',').rest, '!', more, number)
+  prove every each: List<u8> {
+    any_has(followed.included, each) == any_has(alone.included, each)
+      and any_has(followed.excluded, each) == any_has(alone.excluded, each)
+  } by {
+    ranges_stay(first.rest, ',', more, each)
+    ranges_stay(ranges_at(first.rest, ',').rest, '!', more, each)
+  }
 }
 
 proof fn literal_stays(text: [u8], more: [u8]) {

@@ -85,13 +85,38 @@ fn range_of(text: Str) -> Range fails Refused {
   Range { first, last, step, width }
 }
 
+fn Range.has(self, number: Str) -> Bool {
+  number.to_int() is some(n)
+    and @first <= n <= @last
+    and (n - @first) % @step == 0
+    and n.zero_pad(@width) == number
+}
+
+fn bracket_of(text: Str) -> Choice<Range> fails Refused {
+  bracket = choice_of(text, range_of)
+  for less in bracket.excluded {
+    for more in bracket.included {
+      // A value that fills both widths is written alike by both.
+      last = min(min(less.last, more.last), 10.pow(max(less.width, more.width) - 1) - 1)
+      for n in max(less.first, more.first)..=last {
+        written = n.zero_pad(less.width)
+        if less.has(written) and more.has(n.zero_pad(more.width)) {
+          refuse_if(not bracket.included.any(range => range.has(written)))
+        }
+      }
+    }
+  }
+
+  bracket
+}
+
 fn term_of(text: Str) -> Term fails Refused {
   refuse_if(text.is_empty())
   pieces = text.split('[').list()
   var texts: List<Text> = [pieces[0]], brackets = List<Choice<Range>>()
   for piece in pieces[1..] {
     (inside, after) = piece.cut(']')
-    brackets.push(choice_of(inside, range_of))
+    brackets.push(bracket_of(inside))
     texts.push(after else fail Refused {})
   }
 
