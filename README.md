@@ -32,13 +32,16 @@ demo/main.stet is a longer example.
 | `rack[1-4]-node[1-8] ! rack2-node[5-8]` | the terms before the first `!`, without those after it |
 | `take\[[1-2]\]\, final` | `take[1], final` and `take[2], final`. A backslash escapes `[ ] , ! \` and white space |
 
-Padding matters in an exclusion too, so `node[01-09!5]` leaves nothing out. Spaces inside a name are part of it, and those around it are dropped.
+Spaces inside a name are part of it, and those around it are dropped.
 
 These are refused, with a `ParseError` that gives the `problem` and its byte `offset`:
 - a bracket that touches a digit or another bracket, as in `node1[0-9]` or `[1-2][1-2]`
 - a comma after an exclusion, as in `[1-9!5,7]`. Write `[1-9!5!7]` or `[1-9,7!5]`
+- an exclusion that has a number which its bracket includes only with other padding, as in `[01-09!5]` or `[001-128!4-128/4]`. Write `[01-09!05]`. An exclusion may name a value that the bracket doesn't include at all, as in `[01-09!12]`
 - a range that runs backward, has a step of 0, or whose ends are padded differently, as in `[1-010]`
 - in brackets, a number of over 18 digits, or one that comes after a name's 128th. Outside brackets, those are plain text
+
+**Padding is only checked inside one bracket.** Whole terms and `subtract` go by names, and node5 isn't node05. So `node[01-09]!node5` is accepted, and leaves nothing out.
 
 ## The calls
 | Call | What it gives |

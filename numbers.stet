@@ -185,6 +185,11 @@ fn as_one_run(cluster: [Run]) -> Run? {
   whole
 }
 
+// Whether some parts of a run, which have no member in common, are all of it.
+pub fn is_filled_by(whole: Run, parts: [Run]) -> Bool {
+  whole.size() == parts.sum(part => part.size())
+}
+
 // Returns the largest step that leads from `first` to `last` through every member of the runs.
 fn common_step(runs: [Run], first: Number, last: Number) -> Step {
   require first < last

@@ -15,6 +15,7 @@ import ./notation {
   range_at, ranges_at, term_has, terms_have,
 }
 import ./numbers { Numbers }
+import ./padding
 import ./run { Run, covers }
 import ./spelling {
   Numeral, Parts, Shape, are_parts, digit, digits_in, ends_with_digit, is_code, is_number,
@@ -35,6 +36,7 @@ pub table Problem       | message: Str {
   line_break_in_name    | "expected a comma between the lines"
   too_many_digits       | "a number in brackets can have at most 18 digits"
   too_many_numbers      | "only the first 128 numbers of a name can be in brackets"
+  mispadded_exclusion   | "the exclusion is padded differently from the numbers that it would leave out"
 }
 
 // `offset` counts bytes from the start of the text.
@@ -235,25 +237,35 @@ fn read_bracket(edit input: Scanner) -> Numbers fails ParseError {
     }
   }
 
-  included = read_range(edit input) + read_ranges(edit input, ",")
+  included = read_range(edit input) + read_ranges(edit input, ",").runs
   excluded = read_ranges(edit input, "!")
   refuse_comma(input)
   if not input.eat("]") { fail problem_at(input.offset(), :unclosed_bracket) }
-  Numbers(included).without(excluded)
+  numbers = Numbers(included)
+
+  // [01-09!5] would leave in a machine that was meant to be spared, and it's unsafe to guess which.
+  if padding.find_mispadded(included, numbers, excluded.runs) is some(at) {
+    fail problem_at(excluded.offsets[at], :mispadded_exclusion)
+  }
+
+  numbers.without(excluded.runs)
 }
 
+// Each run has the offset of the range that it came from.
+type PlacedRuns { runs: List<Run>, offsets: List<Size> }
+
 // Reads each range that has `sign` before it.
-fn read_ranges(edit input: Scanner, sign: Str) -> List<Run> fails ParseError {
+fn read_ranges(edit input: Scanner, sign: Str) -> PlacedRuns fails ParseError {
   proved require sign.size == 1
   spec ranges = ranges_at(old input.rest, sign[0])
   claim succeeds == are_valid(ranges.list)
   claim if succeeds {
     input.rest == ranges.rest and every code: Int {
-      covers(result, code) == (is_code(code) and any_has(ranges.list, digits_in(code)))
+      covers(result.runs, code) == (is_code(code) and any_has(ranges.list, digits_in(code)))
     }
   }
 
-  var runs = List<Run>()
+  var runs = List<Run>(), offsets = List<Size>()
   while eat_sign(edit input, sign) {
     spec left = ranges_at(input.rest, sign[0])
 
@@ -263,10 +275,12 @@ fn read_ranges(edit input: Scanner, sign: Str) -> List<Run> fails ParseError {
         == (covers(runs, code) or (is_code(code) and any_has(left.list, digits_in(code))))
     }
 
+    start = input.offset()
     runs.append(read_range(edit input))
+    offsets.grow_to(runs.size, start)
   }
 
-  runs
+  PlacedRuns { runs, offsets }
 }
 
 fn read_range(edit input: Scanner) -> List<Run> fails ParseError {

@@ -134,7 +134,7 @@ pub fn codes_of(values: Run, min_width: Int) -> List<Run> {
 }
 
 // Returns the codes of the values from `low` to below `limit`, which is a power of ten.
-fn codes_between(values: Run, low: Number, limit: Number) -> Run? {
+pub fn codes_between(values: Run, low: Number, limit: Number) -> Run? {
   claim every code: Int {
     is_in(result, code) == (limit + low <= code < 2 * limit and values.has(code - limit))
   }
@@ -193,6 +193,14 @@ pub fn split_by_width(codes: Run) -> List<Run> {
   }
 
   runs
+}
+
+// Returns the values of some codes, whatever their padding.
+pub fn values_of(codes: Run) -> List<Run> {
+  split_by_width(codes).map(part => {
+    lowest = 10.pow(width_of(part.first))
+    Run(part.first - lowest, part.last - lowest, part.step)
+  })
 }
 
 fn width_of(code: Int) -> Int { digit_count(code) - 1 }

@@ -1,6 +1,6 @@
 // Compares the package with lists of names, on ranges whose ends and steps are of any size. The
 // proofs only cover calls that return, so this is what looks for an overflow.
-import nameranges { NameSet, parse }
+import nameranges { NameSet, ParseError, parse }
 import random { Rng }
 
 const top = 999_999_999_999_999_999
@@ -24,12 +24,20 @@ fn draw_range(edit rng: Rng, shared: Int) -> Sample {
   Sample { text: "{first.zero_pad(width)}-{last.zero_pad(width)}/{step}", names }
 }
 
-fn draw_bracket(edit rng: Rng, shared: Int) -> Sample {
+// An exclusion with the wrong padding has to be refused, and is then written as a term.
+fn draw_pattern(edit rng: Rng, shared: Int) -> Sample {
   (a, b) = (draw_range(edit rng, shared), draw_range(edit rng, shared))
-  both = Sample { text: "{a.text},{b.text}", names: a.names.union(b.names) }
+  both = Sample { text: "[{a.text},{b.text}]", names: a.names.union(b.names) }
   if rng.below(2) == 0 { return both }
   less = draw_range(edit rng, shared)
-  Sample { text: "{both.text}!{less.text}", names: both.names.difference(less.names) }
+  (text, names) = ("[{a.text},{b.text}!{less.text}]", both.names.difference(less.names))
+  absent = less.names.difference(both.names)
+  if not absent.any(x => both.names.any(y => x.to_int() == y.to_int())) {
+    return Sample { text, names }
+  }
+
+  expect parse(text) fails ParseError { problem: :mispadded_exclusion, .. }
+  Sample { text: "{both.text}![{less.text}]", names }
 }
 
 fn expect_same(set: NameSet, names: Set<Text>) {
@@ -43,8 +51,8 @@ fn expect_same(set: NameSet, names: Set<Text>) {
 test "ranges with ends and steps of any size combine as their lists do" (seed: u64) {
   var rng = random.new(seed)
   shared = draw_number(edit rng)
-  (a, b) = (draw_bracket(edit rng, shared), draw_bracket(edit rng, shared))
-  (left, right) = (parse("[{a.text}]"), parse("[{b.text}]"))
+  (a, b) = (draw_pattern(edit rng, shared), draw_pattern(edit rng, shared))
+  (left, right) = (parse(a.text), parse(b.text))
   expect_same(left.union(right), a.names.union(b.names))
   expect_same(left.subtract(right), a.names.difference(b.names))
   expect_same(left.intersection(right), a.names.intersection(b.names))

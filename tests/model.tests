@@ -1,5 +1,5 @@
 // Compares the package with a model that lists every name, and calls none of the package's code.
-import nameranges { NameSet, fold, parse }
+import nameranges { NameSet, ParseError, fold, parse }
 import random { Rng }
 
 // Some notation, and the strings that it stands for.
@@ -28,24 +28,47 @@ fn draw_range(edit rng: Rng) -> Sample {
 
 fn plain(text: Str) -> Sample { Sample { text, names: Set.of([Text(text)]) } }
 
-fn draw_selection(edit rng: Rng, draw: fn(edit Rng) -> Sample) -> Sample {
+fn draw_list(edit rng: Rng, draw: fn(edit Rng) -> Sample) -> Sample {
   var all = draw(edit rng)
   for _ in 0..rng.below(4) {
     more = draw(edit rng)
     all = Sample { text: "{all.text},{more.text}", names: all.names.union(more.names) }
   }
 
-  for _ in 0..rng.below(3) {
-    less = draw(edit rng)
-    all = Sample { text: "{all.text}!{less.text}", names: all.names.difference(less.names) }
-  }
-
   all
+}
+
+fn excluding(all: Sample, less: Sample) -> Sample {
+  Sample { text: "{all.text}!{less.text}", names: all.names.difference(less.names) }
+}
+
+fn draw_pattern(edit rng: Rng) -> Sample {
+  var all = draw_list(edit rng, draw_term)
+  for _ in 0..rng.below(3) { all = excluding(all, draw_term(edit rng)) }
+  all
+}
+
+// Draws again until it has an exclusion that's allowed, and expects the others to be refused.
+fn draw_exclusion(edit rng: Rng, included: Sample) -> Sample {
+  loop {
+    less = draw_range(edit rng)
+    absent = less.names.difference(included.names)
+    if not absent.any(a => included.names.any(b => a.to_int() == b.to_int())) { return less }
+    expect parse("[{included.text}!{less.text}]") fails ParseError {
+      problem: :mispadded_exclusion,
+      ..,
+    }
+  }
 }
 
 fn draw_number(edit rng: Rng) -> Sample {
   if rng.below(4) == 0 { return plain(rng.below(12).zero_pad(1 + rng.below(2))) }
-  inside = draw_selection(edit rng, draw_range)
+  included = draw_list(edit rng, draw_range)
+  var inside = included
+  for _ in 0..rng.below(3) {
+    inside = excluding(inside, draw_exclusion(edit rng, included))
+  }
+
   Sample { text: "[{inside.text}]", names: inside.names }
 }
 
@@ -123,7 +146,7 @@ fn expect_plain_text(text: Str, count: Int) {
 
 test "a pattern has the names that its ranges spell" (seed: u64) {
   var rng = random.new(seed)
-  sample = draw_selection(edit rng, draw_term)
+  sample = draw_pattern(edit rng)
   set = parse(sample.text)
   expect_same(set, sample.names)
   for name in draw_term(edit rng).names {
@@ -134,8 +157,8 @@ test "a pattern has the names that its ranges spell" (seed: u64) {
 
 test "sets combine as their lists do" (seed: u64) {
   var rng = random.new(seed)
-  a = draw_selection(edit rng, draw_term)
-  b = draw_selection(edit rng, draw_term)
+  a = draw_pattern(edit rng)
+  b = draw_pattern(edit rng)
   (left, right) = (parse(a.text), parse(b.text))
   expect_same(left.union(right), a.names.union(b.names))
   expect_same(left.subtract(right), a.names.difference(b.names))

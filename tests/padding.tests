@@ -4,7 +4,9 @@ import random { Rng }
 
 const top = 999_999_999_999_999_999
 
-fn expect_refused(text: Str, offset: Size) { expect parse(text) fails ParseError { offset, .. } }
+fn expect_refused(text: Str, offset: Size) {
+  expect parse(text) fails ParseError { problem: :mispadded_exclusion, offset }
+}
 
 test "an exclusion is refused if the bracket has one of its numbers only with other padding" {
   expect_refused("node[01-09!5]", 11)
@@ -18,6 +20,11 @@ test "the first such exclusion is reported, whatever the others leave out" {
   expect_refused("node[01-09! 07 ! 5]", 17)
   expect_refused("node[01-09!05!5]", 14)
   expect_refused("node[01-09!7!5]", 11)
+}
+
+test "the refusal says what's wrong" {
+  expect "{ParseError { problem: :mispadded_exclusion, offset: 11 }}"
+    == "the exclusion is padded differently from the numbers that it would leave out (at byte 11)"
 }
 
 test "a bracket in an excluded term is refused too" {
@@ -39,6 +46,7 @@ test "whole terms and subtractions go by names" {
 }
 
 test "the padding of a huge range is checked without listing it" {
+  expect_refused("f[000000000000000001-{top}!5-{top}/1000000000]", 40)
   expect parse("f[100000000000000000-{top}!5-{top}/2]").count() == 450_000_000_000_000_000
 }
 
