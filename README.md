@@ -75,7 +75,7 @@ count = tasks.isolated(limits, () => nameranges.parse(text).count())  // It may 
 
 ## What's proved
 These hold for every call that returns or fails. The claims are in nameranges.stet.
-- **Reading.** `parse` accepts exactly the valid patterns, so it refuses every bracket that touches a digit. The set has exactly the names that the pattern spells, with their padding. "Valid" and "spells" are defined in notation.stet.
+- **Reading.** `parse` accepts exactly the valid patterns, so it refuses every bracket that touches a digit, and every one that excludes a number which it includes only with other padding. The set has exactly the names that the pattern spells, with their padding. "Valid" and "spells" are defined in notation.stet.
 - **Writing.** A set's text is a valid pattern, and reads back as an equal set.
 - **Folding.** A folded set has exactly the names in the list, so node01 never stands in for node1. So does the set that's read back from its text.
 - **Combining.** A union, a subtraction or an intersection has exactly the names that it should, whatever the steps and overlaps.

@@ -93,6 +93,11 @@ pub fn Index.find_shared(self, run: Run, edit found: List<Entry>) {
     }
   }
 
+  claim every n: Int {
+    times_in(found, n)
+      == times_in(old found, n) + if run.has(n) { times_in(@entries(), n) } else { 0 }
+  }
+
   proof is_bounded(self)
   match self {
     :leaf(entry) => if entry.run.shared_with(run) is some(shared) {
@@ -174,6 +179,8 @@ pub spec fn Index.entries(self) -> [Entry] {
     :fork(fork) => fork.left.entries() + fork.right.entries()
   }
 }
+
+pub spec fn times_in(entries: [Entry], n: Int) -> Int { entries.count(entry => entry.run.has(n)) }
 
 pub spec fn times_led(entries: [Entry], n: Int, branch: Int) -> Int {
   entries.count(entry => entry.branch == branch and entry.run.has(n))

@@ -187,6 +187,12 @@ fn as_one_run(cluster: [Run]) -> Run? {
 
 // Whether some parts of a run, which have no member in common, are all of it.
 pub fn is_filled_by(whole: Run, parts: [Run]) -> Bool {
+  proved require every n: Int { occurrences(parts, n) <= Int(whole.has(n)) }
+  claim result == every n: Int {
+    if whole.has(n) { covers(parts, n) }
+  }
+
+  proof sizes_tell(parts, whole)
   whole.size() == parts.sum(part => part.size())
 }
 

@@ -2,19 +2,37 @@
 //
 // Uniting or subtracting runs can cut them into billions of pieces, so this only intersects them,
 // and counts.
+part proofs/padding
+
 import ./index { Entry, Index }
 import ./numbers { Numbers, is_filled_by }
 import ./reach { Reach }
-import ./run { Number, Run }
-import ./spelling { codes_between, max_digits, values_of }
+import ./run { Number, Run, covers, is_in, occurrences }
+import ./spelling { codes_between, digits_in, has_value, is_code, max_digits, value_in, values_of }
 
 // Returns the index of the first such run in `excluded`. `numbers` has the members of `included`.
 pub fn find_mispadded(included: [Run], numbers: Numbers, excluded: [Run]) -> Size? {
+  proved require every n: Int { numbers.has(n) == covers(included, n) }
+  claim (result is not none) == any_mispadded(included, excluded)
+
   if excluded.is_empty() { return none }
-  (values, present) = (merged(included.flat_map(values_of)), index_of(numbers.runs))
+  (values, present) = (merged(values_of(included)), index_of(numbers.runs))
   var suspects = List<Run>()
   for width in 1..max_digits + 1 {
-    suspects.append(suspects_among(values, present, excluded, 10.pow(width)))
+    invariant every code: Int {
+      if covers(suspects, code) { is_code(code) and covers(values, value_in(code)) }
+    }
+
+    invariant every code: Int {
+      if covers(excluded, code) and is_mispadded(included, code) and digits_in(code).size < width {
+        covers(suspects, code)
+      }
+    }
+
+    limit = 10.pow(width)
+    prove limit == pow10(width)
+    proof spelling.codes_with_width(width)
+    suspects.append(suspects_among(values, present, excluded, limit))
   }
 
   if suspects.is_empty() { return none }
@@ -24,34 +42,108 @@ pub fn find_mispadded(included: [Run], numbers: Numbers, excluded: [Run]) -> Siz
 // Pads the included values to the width whose codes start at `limit`. Returns the runs that the
 // exclusions of that width might meet, apart from those that are present in full.
 fn suspects_among(values: [Run], present: Index, excluded: [Run], limit: Number) -> List<Run> {
-  reach = Reach.of_all(excluded.filter_map(run => run.within(limit, 2 * limit - 1))) else return []
-  values
-    .filter_map(run => (try codes_between(run, 0, limit)).within(reach.low, reach.high))
-    .filter(run => not has_all(present, run))
+  proved require has_no_repeats(present)
+  claim every code: Int {
+    if covers(result, code) { limit <= code < 2 * limit and covers(values, code - limit) }
+  }
+
+  claim every code: Int {
+    if limit <= code < 2 * limit and covers(values, code - limit) and covers(excluded, code) {
+      covers(result, code) or times_in(present, code) > 0
+    }
+  }
+
+  reach = Reach.of_all(all_within(excluded, limit, 2 * limit - 1)) else return []
+  padded = values.filter_map(run => codes_between(run, 0, limit))
+  prove every code: Int {
+    covers(padded, code) == (limit <= code < 2 * limit and covers(values, code - limit))
+  }
+
+  near = all_within(padded, reach.low, reach.high)
+  prove every code: Int {
+    if covers(padded, code) and covers(excluded, code) { covers(near, code) }
+  }
+
+  var suspects = List<Run>()
+  for at, run in near {
+    invariant every code: Int {
+      if covers(suspects, code) { covers(near, code) }
+    }
+
+    invariant every code: Int {
+      if covers(near[..at], code) { covers(suspects, code) or times_in(present, code) > 0 }
+    }
+
+    if not has_all(present, run) { suspects.push(run) }
+  }
+
+  suspects
+}
+
+fn all_within(runs: [Run], low: Int, high: Int) -> List<Run> {
+  claim every n: Int { covers(result, n) == (covers(runs, n) and low <= n <= high) }
+
+  runs.filter_map(run => run.within(low, high))
 }
 
 // Halves the list, since trying its runs one by one would check their overlaps again and again.
 fn find_first(excluded: [Run], suspects: [Run], present: Index) -> Size? {
+  proved require has_no_repeats(present)
+  claim (result is not none) == any n: Int { is_absent_from(present, excluded, suspects, n) }
+  claim terminates
+
   if not share_absent(merged(excluded), suspects, present) { return none }
   if excluded.size == 1 { return 0 }
   half = excluded.size / 2
+
+  // allow(deep-input): each level halves the list.
   if find_first(excluded[..half], suspects, present) is some(at) { return at }
   half + try find_first(excluded[half..], suspects, present)
 }
 
 // Whether both lists have a number that isn't present.
 fn share_absent(a: [Run], b: [Run], present: Index) -> Bool {
+  proved require has_no_repeats(present)
+  claim result == any n: Int { is_absent_from(present, a, b, n) }
+
   // A long list is mostly of short runs, which are the quickest to look up.
   (shorter, longer) = if a.size <= b.size { (a, b) } else { (b, a) }
-  index = index_of(shorter)
-  longer.any(run => parts_in(index, run).any(part => not has_all(present, part)))
+  tree = index_of(shorter)
+  for at, run in longer {
+    invariant every n: Int { not is_absent_from(present, longer[..at], shorter, n) }
+
+    parts = parts_in(tree, run)
+    prove every n: Int { covers(parts, n) == (run.has(n) and covers(shorter, n)) }
+    if parts.any(part => not has_all(present, part)) {
+      prove any n: Int { covers(parts, n) and times_in(present, n) == 0 }
+      prove any n: Int { is_absent_from(present, longer, shorter, n) }
+      return true
+    }
+  }
+
+  false
 }
 
-fn has_all(present: Index, run: Run) -> Bool { is_filled_by(run, parts_in(present, run)) }
+fn has_all(present: Index, run: Run) -> Bool {
+  proved require has_no_repeats(present)
+  claim result == every n: Int {
+    if run.has(n) { times_in(present, n) > 0 }
+  }
 
-fn index_of(runs: [Run]) -> Index { Index(runs.map(run => Entry { run, branch: 0, weight: 1 })) }
+  is_filled_by(run, parts_in(present, run))
+}
+
+fn index_of(runs: [Run]) -> Index {
+  claim every n: Int { times_in(result, n) == occurrences(runs, n) }
+
+  Index(runs.map(run => Entry { run, branch: 0, weight: 1 }))
+}
 
 fn parts_in(index: Index, run: Run) -> List<Run> {
+  claim every n: Int {
+    occurrences(result, n) == if run.has(n) { times_in(index, n) } else { 0 }
+  }
+
   var found = List<Entry>()
   index.find_shared(run, edit found)
   found.map(entry => entry.run)
@@ -59,9 +151,13 @@ fn parts_in(index: Index, run: Run) -> List<Run> {
 
 // Makes one run of those that overlap and have the same step. Others may still overlap.
 fn merged(take runs: List<Run>) -> List<Run> {
+  claim every n: Int { covers(result, n) == covers(old runs, n) }
+
   runs.sort_by(run => (run.step, run.first % run.step, run.first))
   var kept = List<Run>()
-  for run in runs {
+  for at, run in runs {
+    invariant every n: Int { covers(kept, n) == covers(runs[..at], n) }
+
     if kept.last() is some(previous) and previous.step == run.step and previous.has(run.first) {
       kept[kept.size - 1] = Run(previous.first, max(previous.last, run.last), run.step)
     } else {

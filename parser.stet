@@ -242,6 +242,7 @@ fn read_bracket(edit input: Scanner) -> Numbers fails ParseError {
   refuse_comma(input)
   if not input.eat("]") { fail problem_at(input.offset(), :unclosed_bracket) }
   numbers = Numbers(included)
+  proof padding_by_codes(bracket, included, excluded.runs)
 
   // [01-09!5] would leave in a machine that was meant to be spared, and it's unsafe to guess which.
   if padding.find_mispadded(included, numbers, excluded.runs) is some(at) {

@@ -52,6 +52,12 @@ pub fn Run.shifted(self, distance: Number) -> Run {
   Run { first: @first + distance, last: @last + distance, step: @step }
 }
 
+pub fn Run.lowered(self, distance: Number) -> Run {
+  claim every n: Int { result.has(n) == (0 <= n <= @last and @has(n + distance)) }
+
+  Run { first: @first - distance, last: @last - distance, step: @step }
+}
+
 // Returns one run with the members of both, if `next` carries on where this one stops. Two single
 // numbers only join if they're consecutive, or any scattered list would pair up.
 pub fn Run.joined_to(self, next: Run) -> Run? {

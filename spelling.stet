@@ -196,11 +196,54 @@ pub fn split_by_width(codes: Run) -> List<Run> {
 }
 
 // Returns the values of some codes, whatever their padding.
-pub fn values_of(codes: Run) -> List<Run> {
-  split_by_width(codes).map(part => {
-    lowest = 10.pow(width_of(part.first))
-    Run(part.first - lowest, part.last - lowest, part.step)
-  })
+pub fn values_of(codes: [Run]) -> List<Run> {
+  claim every value: Int { covers(result, value) == has_value(codes, value) }
+
+  var values = List<Run>()
+  for width in 1..max_digits + 1 {
+    invariant every code: Int {
+      if is_code(code) and covers(codes, code) and digits_in(code).size < width {
+        covers(values, value_in(code))
+      }
+    }
+
+    invariant every value: Int {
+      if covers(values, value) { has_value(codes, value) }
+    }
+
+    limit = 10.pow(width)
+    proof codes_with_width(width)
+    prove limit == pow10(width)
+    more = codes.filter_map(run => values_between(run, limit))
+    prove every value: Int {
+      covers(more, value) == (0 <= value < limit and covers(codes, limit + value))
+    }
+
+    prove every value: Int {
+      if covers(more, value) { has_value(codes, value) }
+    } by {
+      prove is_code(limit + value) and value_in(limit + value) == value
+    }
+
+    values.append(more)
+  }
+
+  values
+}
+
+// Returns the values of the codes whose first digit stands for `limit`.
+fn values_between(codes: Run, limit: Number) -> Run? {
+  claim every value: Int {
+    is_in(result, value) == (0 <= value < limit and codes.has(limit + value))
+  }
+
+  part = codes.within(limit, 2 * limit - 1)
+  prove every value: Int {
+    (0 <= value < limit and is_in(part, limit + value))
+      == (0 <= value < limit and codes.has(limit + value))
+  }
+
+  (try part).lowered(limit)
 }
 
 fn width_of(code: Int) -> Int { digit_count(code) - 1 }
@@ -298,6 +341,12 @@ pub proof fn codes_are_in_order(a: Int, b: Int) {
 }
 
 pub spec fn value_in(code: Int) -> Int { code - pow10(digits_in(code).size) }
+
+pub spec fn has_value(codes: [Run], value: Int) -> Bool {
+  any code: Int {
+    is_code(code) and covers(codes, code) and value_in(code) == value
+  }
+}
 
 pub spec fn width_at(min_width: Int, value: Int) -> Int {
   max(min_width, digits_in(value).size + 1)

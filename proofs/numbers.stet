@@ -52,3 +52,28 @@ proof fn members_lie_on(runs: [Run], first: Int, step: Int, n: Int) {
     run.add_multiples(step, n - part.first, part.first - first)
   }
 }
+
+// Runs that lie inside `whole` have all of its members just when they have as many.
+proof fn sizes_tell(runs: [Run], whole: Run) {
+  require every m: Int { occurrences(runs, m) <= Int(whole.has(m)) }
+  claim (whole.size() == runs.sum(each => each.size())) == every n: Int {
+    if whole.has(n) { covers(runs, n) }
+  }
+
+  if whole.size() == runs.sum(each => each.size()) {
+    prove every n: Int { occurrences(runs, n) == Int(whole.has(n)) } by { fills(runs, whole, n) }
+  } else if every n: Int { occurrences(runs, n) == Int(whole.has(n)) } {
+    no_shortfall(runs, whole, 1 << 61)
+  }
+}
+
+proof fn no_shortfall(runs: [Run], whole: Run, limit: Int) {
+  require 0 <= limit <= 1 << 61, every n: Int { occurrences(runs, n) == Int(whole.has(n)) }
+  claim whole.count_below(limit) == members_below(runs, limit)
+  decreases limit
+
+  if limit > 0 {
+    members_below_counts(runs, limit - 1)
+    no_shortfall(runs, whole, limit - 1)
+  }
+}

@@ -147,3 +147,42 @@ proof fn passes_end(
     )
   }
 }
+
+spec fn are_codes_of(runs: [Run], ranges: [notation.Range]) -> Bool {
+  every code: Int {
+    covers(runs, code) == (is_code(code) and any_has(ranges, digits_in(code)))
+  }
+}
+
+// A bracket's padding is wrong just when that of its codes is.
+proof fn padding_by_codes(bracket: notation.Bracket, included: [Run], excluded: [Run]) {
+  require are_codes_of(included, bracket.included), are_codes_of(excluded, bracket.excluded)
+  claim bracket.is_mispadded() == padding.any_mispadded(included, excluded)
+
+  prove every number: List<u8> {
+    every other: List<u8> {
+      if notation.are_alike(number, other)
+          and any_has(bracket.excluded, number)
+          and not any_has(bracket.included, number)
+          and any_has(bracket.included, other) {
+        padding.any_mispadded(included, excluded)
+      }
+    }
+  } by {
+    (code, twin) = (spelling.code_for(number), spelling.code_for(other))
+    spelling.number_has_code(number)
+    spelling.number_has_code(other)
+    spelling.powers_grow(number.size, max_digits)
+    spelling.powers_grow(other.size, max_digits)
+    prove covers(included, twin) and spelling.value_in(twin) == spelling.value_in(code)
+    prove covers(excluded, code) and padding.is_mispadded(included, code)
+  }
+
+  prove every code: Int {
+    if is_code(code) {
+      is_number(digits_in(code)) and notation.value(digits_in(code)) == spelling.value_in(code)
+    }
+  } by {
+    spelling.value_of_code(code)
+  }
+}

@@ -58,6 +58,15 @@ pub proof fn width_by_size(code: Int, width: Int) {
   claim if code >= 1 and width >= 0 { (digits_in(code).size < width) == (code < pow10(width)) }
 }
 
+pub proof fn codes_with_width(width: Int) {
+  require 1 <= width <= max_digits
+  claim every code: Int {
+    (pow10(width) <= code < 2 * pow10(width)) == (is_code(code) and digits_in(code).size == width)
+  } by {
+    width_by_size(code, width)
+  }
+}
+
 pub proof fn padded_width(value: Int, width: Int, min_width: Int) {
   claim if min_width >= 1 and value >= 0 {
     is_padded(value, width, min_width) == (width == max(min_width, digits_in(value).size + 1))

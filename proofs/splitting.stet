@@ -171,6 +171,16 @@ pub proof fn value_of_code(code: Int) {
   if code >= 10 { value_of_code(code / 10) }
 }
 
+pub spec fn code_for(number: [u8]) -> Int { pow10(number.size) + value_of_digits(number, 10) }
+
+pub proof fn number_has_code(number: [u8]) {
+  require every byte in number { digit.has(byte) }
+  claim pow10(number.size) <= code_for(number) < 2 * pow10(number.size)
+  claim digits_in(code_for(number)) == number
+
+  if number.size > 0 { number_has_code(number[..number.size - 1]) }
+}
+
 pub proof fn codes_differ(a: Int, b: Int) {
   require is_code(a), is_code(b), digits_in(a) == digits_in(b)
   claim a == b
