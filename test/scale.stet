@@ -111,6 +111,33 @@ fn exercise_mixed_sizes() {
   judge("parse", time_of(() => _ = parse(mixed)), time_of(() => _ = parse(alike)) * 4)
 }
 
+// Checking each exclusion against each range would take hundreds of times as long as reading them.
+fn exercise_padding() {
+  Console.print("exclusions beside other padding, against reading both lists apart")
+  var rng = random.new(4)
+  odd = List.filled_by(size / 4, _ => rng.below(5_000_000) * 2 + 1)
+  (plain, padded) = (odd.map(n => "{n}"), odd.map(n => n.zero_pad(8)))
+  nested = List.filled_by(size / 4, i => "{i * 2}-{10_000_000 - i}")
+  lanes = List.filled_by(1_000, i => "{i * 2}-9999999/2000")
+  cases: List<(Str, List<Text>, List<Text>)> = [
+    ("single numbers", plain + padded, plain),
+    ("ranges that overlap", plain + padded, nested),
+    ("ranges that overlap, and miss", padded, nested.map(range => "{range}/2")),
+    ("interleaved ranges that miss", padded, lanes),
+    (
+      "single numbers that miss",
+      List.filled_by(1_000, i => "{(i * 2).zero_pad(8)}-09999999/2000"),
+      plain,
+    ),
+  ]
+
+  for (title, included, excluded) in cases {
+    apart = "a[{included.join(",")}],b[{excluded.join(",")}]"
+    text = "n[{included.join(",")}!{excluded.join("!")}]"
+    judge(title, time_of(() => _ = parse(text)), time_of(() => _ = parse(apart)) * 10)
+  }
+}
+
 // Makes every call but expanding, on ranges that end at `last`.
 fn use_ranges(last: Int) {
   for _ in 0..200 {
@@ -160,6 +187,7 @@ fn main() {
   exercise_hostile_pattern()
   exercise_interleaving()
   exercise_mixed_sizes()
+  exercise_padding()
 
   // Each call below takes up to 25 times as long as listing and sorting the names. One that
   // became quadratic would take thousands of times as long.
