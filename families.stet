@@ -68,6 +68,22 @@ pub fn Families.of_terms(terms: [Family]) -> Families {
   Families.new(list)
 }
 
+// The terms may overlap.
+pub fn Families.without(self, terms: [Family]) -> Families {
+  claim every parts: Parts {
+    result.holds(parts) == (@holds(parts) and not is_among(terms, parts))
+  }
+
+  groups = terms.group_by(term => term.shape)
+  Families.new(@list.map(family => {
+    alike = groups.get(family.shape) else return family
+    Family {
+      ..family,
+      blocks: Frozen.of(family.blocks.without(alike.map(term => term.blocks.value))),
+    }
+  }))
+}
+
 pub fn Families.of_names(names: [Parts]) -> Families {
   claim every parts: Parts { result.holds(parts) == names.has(parts) }
 

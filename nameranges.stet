@@ -66,8 +66,7 @@ fn NameSet.of_terms(terms: Selection<Family>) -> NameSet {
       == (is_among(terms.included, parts) and not is_among(terms.excluded, parts))
   }
 
-  included = Families.of_terms(terms.included)
-  NameSet { families: families.combine(:subtraction, included, Families.of_terms(terms.excluded)) }
+  NameSet { families: Families.of_terms(terms.included).without(terms.excluded) }
 }
 
 // Makes a set of plain names, in which brackets and commas stand for themselves. Neither their
