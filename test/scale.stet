@@ -138,6 +138,44 @@ fn exercise_padding() {
   }
 }
 
+// A pass over the list for each term would take about a hundred times as long as reading it, and
+// uniting the terms with large steps would never end.
+fn exercise_terms(included: Str, cases: [(Str, List<Text>)]) {
+  limit = time_of(() => _ = parse(included)) * 20
+  for (title, terms) in cases {
+    text = "{included}!{terms.join("!")}"
+    judge(title, time_of(() => _ = parse(text)), limit)
+  }
+}
+
+fn exercise_wide_terms() {
+  Console.print("wide excluded terms, against reading the list that they're taken from")
+  var rng = random.new(5)
+  numbers = List.filled_by(size / 4, _ => "{rng.below(10_000_000)}")
+  exercise_terms("n[{numbers.join(",")}]", [
+    ("ranges", List.filled_by(500, i => "n[{i}-{9_000_000 - i}]")),
+    ("one step", List.filled_by(500, i => "n[{i}-{top}/2000]")),
+    ("large steps", List.filled_by(20, i => "n[0-{top}/{10_007 + i}]")),
+    ("large steps elsewhere", List.filled_by(500, i => "n[10000000-{top}/{101 + i}]")),
+  ])
+
+  racks = List.filled_by(size / 20, _ => "r{rng.below(2_000)}n{rng.below(40)}")
+  exercise_terms(racks.join(","), [
+    ("columns", List.filled_by(500, i => "r[0-{top}]n{i % 30}")),
+    ("overlapping blocks", List.filled_by(500, i => "r[{i}-{top}]n[{i % 10}-{i % 20 + 10}]")),
+  ])
+}
+
+fn exercise_many_terms() {
+  Console.print("a term for each excluded name, against including them")
+  var rng = random.new(6)
+  names = List.filled_by(size, _ => "n{rng.below(10_000_000)}")
+  (included, text) = (names.join(","), "n[0-9999999]!{names.join("!")}")
+  left = 10_000_000 - Set.of(names).size
+  limit = time_of(() => _ = parse(included)) * 5
+  check(timed("parse", limit, () => parse(text)).count() == left, "count")
+}
+
 // Makes every call but expanding, on ranges that end at `last`.
 fn use_ranges(last: Int) {
   for _ in 0..200 {
@@ -188,6 +226,8 @@ fn main() {
   exercise_interleaving()
   exercise_mixed_sizes()
   exercise_padding()
+  exercise_wide_terms()
+  exercise_many_terms()
 
   // Each call below takes up to 25 times as long as listing and sorting the names. One that
   // became quadratic would take thousands of times as long.
