@@ -30,7 +30,17 @@ fn Blocks.holes_of(self, terms: [Blocks], pass: Int) -> Holes {
 
   if terms.size <= 1 { return Holes { blocks: union_of(terms), is_trimmed: false } }
   half = terms.size / 2
-  (a, b) = (@holes_of(terms[..half], pass), @holes_of(terms[half..], pass))
+  a = @holes_of(terms[..half], pass)
+
+  // If the set's runs are short, cutting them is cheap. So once half of its points are excluded,
+  // the other terms only pass over what's left.
+  if a.is_trimmed and @size <= steps_per_run * pass and a.blocks.size >= @size / 2 {
+    left = combine(:subtraction, self, a.blocks)
+    b = left.trim(left.holes_of(terms[half..], left.run_count()))
+    return Holes { blocks: combine(:union, a.blocks, b), is_trimmed: true }
+  }
+
+  b = @holes_of(terms[half..], pass)
   if not a.is_trimmed and not b.is_trimmed {
     var budget = min(pass, steps_per_run * terms.sum(term => term.run_count()))
     if affords_union(edit budget, a.blocks, b.blocks) {

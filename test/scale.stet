@@ -138,10 +138,10 @@ fn exercise_padding() {
   }
 }
 
-// A pass over the list for each term would take about a hundred times as long as reading it, and
+// A pass over the list for each term would take hundreds of times as long as reading it, and
 // uniting the terms with large steps would never end.
-fn exercise_terms(included: Str, cases: [(Str, List<Text>)]) {
-  limit = time_of(() => _ = parse(included)) * 20
+fn exercise_terms(included: Str, cases: [(Str, List<Text>)], times: Int = 20) {
+  limit = time_of(() => _ = parse(included)) * times
   for (title, terms) in cases {
     text = "{included}!{terms.join("!")}"
     judge(title, time_of(() => _ = parse(text)), limit)
@@ -158,6 +158,10 @@ fn exercise_wide_terms() {
     ("large steps", List.filled_by(20, i => "n[0-{top}/{10_007 + i}]")),
     ("large steps elsewhere", List.filled_by(500, i => "n[10000000-{top}/{101 + i}]")),
   ])
+
+  // These are costly to unite, and take about 15 times as long as the list before they use it up.
+  small = List.filled_by(500, i => "n[{i}-{top}/{2 + rng.below(11)}]")
+  exercise_terms("n[{numbers.join(",")}]", [("small steps", small)], times: 80)
 
   racks = List.filled_by(size / 20, _ => "r{rng.below(2_000)}n{rng.below(40)}")
   exercise_terms(racks.join(","), [
