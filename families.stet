@@ -75,13 +75,26 @@ pub fn Families.without(self, terms: [Family]) -> Families {
   }
 
   groups = terms.group_by(term => term.shape)
-  Families.new(@list.map(family => {
-    alike = groups.get(family.shape) else return family
-    Family {
-      ..family,
-      blocks: Frozen.of(family.blocks.without(alike.map(term => term.blocks.value))),
+  var list = List<Family>()
+  for done, family in @list {
+    invariant list.size == done and every at, made in list { made.shape == @list[at].shape }
+    invariant every parts: Parts {
+      is_among(list, parts) == (is_among(@list[..done], parts) and not is_among(terms, parts))
     }
-  }))
+
+    var left = family
+    if groups.get(family.shape) is some(alike) {
+      left.blocks = Frozen.of(family.blocks.without(alike.map(term => term.blocks.value)))
+    }
+
+    prove every parts: Parts {
+      left.holds(parts) == (family.holds(parts) and not is_among(terms, parts))
+    }
+
+    list.push(left)
+  }
+
+  Families.new(list)
 }
 
 pub fn Families.of_names(names: [Parts]) -> Families {
