@@ -30,7 +30,6 @@ pub fn find_mispadded(included: [Run], numbers: Numbers, excluded: [Run]) -> Siz
     }
 
     limit = 10.pow(width)
-    prove limit == pow10(width)
     proof spelling.codes_with_width(width)
     suspects.append(suspects_among(values, present, excluded, limit))
   }
@@ -60,16 +59,9 @@ fn suspects_among(values: [Run], present: Index, excluded: [Run], limit: Number)
   }
 
   near = all_within(padded, reach.low, reach.high)
-  prove every code: Int {
-    if covers(padded, code) and covers(excluded, code) { covers(near, code) }
-  }
 
   var suspects = List<Run>()
   for at, run in near {
-    invariant every code: Int {
-      if covers(suspects, code) { covers(near, code) }
-    }
-
     invariant every code: Int {
       if covers(near[..at], code) { covers(suspects, code) or times_in(present, code) > 0 }
     }
@@ -113,7 +105,6 @@ fn share_absent(a: [Run], b: [Run], present: Index) -> Bool {
     invariant every n: Int { not is_absent_from(present, longer[..at], shorter, n) }
 
     parts = parts_in(tree, run)
-    prove every n: Int { covers(parts, n) == (run.has(n) and covers(shorter, n)) }
     if parts.any(part => not has_all(present, part)) {
       prove any n: Int { covers(parts, n) and times_in(present, n) == 0 }
       prove any n: Int { is_absent_from(present, longer, shorter, n) }

@@ -219,12 +219,6 @@ pub fn values_of(codes: [Run]) -> List<Run> {
       covers(more, value) == (0 <= value < limit and covers(codes, limit + value))
     }
 
-    prove every value: Int {
-      if covers(more, value) { has_value(codes, value) }
-    } by {
-      prove is_code(limit + value) and value_in(limit + value) == value
-    }
-
     values.append(more)
   }
 

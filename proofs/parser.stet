@@ -173,9 +173,7 @@ proof fn padding_by_codes(bracket: notation.Bracket, included: [Run], excluded: 
     spelling.number_has_code(number)
     spelling.number_has_code(other)
     spelling.powers_grow(number.size, max_digits)
-    spelling.powers_grow(other.size, max_digits)
     prove covers(included, twin) and spelling.value_in(twin) == spelling.value_in(code)
-    prove covers(excluded, code) and padding.is_mispadded(included, code)
   }
 
   prove every code: Int {

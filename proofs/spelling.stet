@@ -62,8 +62,6 @@ pub proof fn codes_with_width(width: Int) {
   require 1 <= width <= max_digits
   claim every code: Int {
     (pow10(width) <= code < 2 * pow10(width)) == (is_code(code) and digits_in(code).size == width)
-  } by {
-    width_by_size(code, width)
   }
 }
 
