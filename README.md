@@ -64,10 +64,12 @@ The cost follows the number of ranges and blocks, and not of names. A million sc
 - Excluding every nth number leaves n - 1 interleaved ranges, or one for each gap if that's fewer. So does a subtraction, or a union of ranges whose steps only sometimes meet. `f[1-999999999999999999!1000000000-999999999999999999/1000000000]` needs a billion, and runs out of memory.
 - Among n interleaved ranges, `position_of` takes about n steps, and `name_at` up to 60 times that, or 0.5 ms for n = 1,000. So expand a set by `names()`, and not by asking for each position.
 - The ranges that one step leaves are quick to search, compare and read back: 100,000 of them take under a second. Where two sets have unrelated steps, or many scattered names are taken out as well, combining or comparing n ranges with m takes up to n × m steps.
-- Ranges are united before anything is taken out of them, and so are the terms after a `!`. That can be costly even if the answer is small, as with three steps of about 10,000 over 18 digits in `n[1-10] ! n[…/10007] ! n[…/10009] ! n[…/10037]`. Inside one bracket, the same exclusions cost nothing.
+- What's included is united before anything is taken out of it. That can be costly even if the answer is small, as with three steps of about 10,000 over 18 digits in `n[…/10007], n[…/10009], n[…/10037] ! n[11-…]`. The terms after a `!` are united too, and can cost as much where they overlap on included names.
 - Blocks that overlap on some axes are cut into smaller ones. With many axes, each term can double their number, so a pattern of 4 KB can take seconds, and its text 30 MB.
 
-The package sets no limit, so set your own around all the calls on a pattern from a stranger:
+How excluded terms overlap outside the included names adds next to nothing, on any axis. So a large end is a cheap way to say "however far it goes", as in `f[1-5000] ! f[0-999999999999/1001] ! f[0-999999999999/997]`. Wide terms with unrelated steps may each take a pass over the included ranges, and so may a bracket's exclusions over its ranges with other padding.
+
+Nothing is refused for its cost. The package sets no limit, so set your own around all the calls on a pattern from a stranger:
 ```stet
 limits = tasks.Limits { cpu: :total(1s), memory: 64 << 20 }
 count = tasks.isolated(limits, () => nameranges.parse(text).count())  // It may fail with a StopReport.
@@ -85,10 +87,10 @@ These hold for every call that returns or fails. The claims are in nameranges.st
 
 These are only tested:
 - That notation.stet says what this page does. The tests compare `parse` with a second reader, on every short text and on patterns with slips in them. The limits of 18 digits and 128 numbers are constants that the code and the claims share, so only examples check their values.
-- Which `problem` and `offset` a refusal gives.
+- Which `problem` and `offset` a refusal gives, and so that the first wrongly padded exclusion is the one reported.
 - That a set's text is short, has no exclusions and has no terms that overlap, and that a folded list's text doesn't depend on its order.
 - The exact value of a `big_count` that doesn't fit in an Int.
 - That no call panics or runs forever. Indexes and arithmetic that aren't proved safe are checked as they run, and tests/extremes.tests tries them on ends and steps of every size.
-- Time and memory. All that's proved is a limit on the pieces that one range is cut into by one other. test/scale.stet runs large sets through the calls, and fails if one is far slower than plain work on the same machine. It also shows that limits like those above stop the pattern of a billion ranges. tests/cutting.tests checks that a sparse exclusion takes little memory where denser ones cover it.
+- Time and memory. All that's proved is a limit on the pieces that one range is cut into by one other. test/scale.stet runs large sets through the calls, and fails if one is far slower than plain work on the same machine. It also shows that limits like those above stop the pattern of a billion ranges. tests/cutting.tests checks that a sparse exclusion takes little memory where denser ones cover it, and tests/selecting.tests that excluded terms do, however they overlap outside the included names.
 
 tests/model.tests also compares every call with a model that lists and sorts the names itself.
