@@ -1,7 +1,7 @@
 # Notes
 
 ## Open questions about the spec
-None.
+- **Is a few times slower acceptable for many unrelated steps against a long list?** Each such exclusion may take a pass over the included ranges, to check its padding or to trim it to the included names. With 100,000 scattered names, 1,000 such exclusions in a bracket with other padding take about 1 s, and 1,000 such terms about 6 s.
 
 ## Rules that must always hold
 1. The count is the number of distinct names, even where written ranges overlap.
