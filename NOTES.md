@@ -1,7 +1,7 @@
 # Notes
 
 ## Open questions about the spec
-- **Is a few times slower acceptable for many unrelated steps against a long list?** Each such exclusion may take a pass over the included ranges, to check its padding or to trim it to the included names. With 100,000 scattered names, 1,000 such exclusions in a bracket with other padding take about 1 s, and 1,000 such terms about 6 s.
+None.
 
 ## Rules that must always hold
 1. The count is the number of distinct names, even where written ranges overlap.
@@ -13,10 +13,14 @@
 7. Only expanding a set lists its names. A trillion names in one range cost about as much as ten. A set that's cut into many ranges costs as much as those ranges do, and steps or overlapping blocks can cut it into billions. That can happen on the way to a small answer, but only within one term, among the included terms, or where excluded terms overlap on included names. How excluded terms overlap anywhere else adds next to nothing.
 8. A set's text reads back as the same set.
 9. A bracket is always refused if it excludes a number that it includes only with other padding.
+10. Every name of a set is in exactly one batch, one share and one wave, and no part has any other name.
+11. No wave has more than the limit from one group.
+12. Cutting never lists the names. Its cost follows the ranges and blocks, and not the names or groups, and no batch or wave takes a pass over the whole set.
 
 ## Other rules
 - Nothing is refused for its cost. The calls stay exact, and a caller sets limits as the README shows.
-- Among n interleaved ranges, `name_at` and `position_of` may take time in proportion to n.
+- Among n interleaved ranges, `name_at`, `position_of` and a cut may take time in proportion to n.
+- Each of many exclusions with unrelated steps may take a pass over a long list of included ranges.
 - A step is written `[1-9/2]`, and an exclusion `[1-9!5]` or `node[1-9]!node5`. A comma after an exclusion is refused, since people read `[1-9!5,7]` both ways.
 - The order of positions depends only on the names, and never on how the set was written.
 - A number in brackets has at most 18 digits, and only a name's first 128 numbers can be in brackets. Any other digits are plain text, so every name can still be folded.
@@ -29,4 +33,7 @@
 - An empty term, as in `a,,b` or `a,`, is refused. So is a line break inside a name, and a backslash before an ordinary character.
 - A wrongly padded exclusion is judged against all the numbers before the bracket's first `!`, whatever the other exclusions leave out. The offset is the first digit of the first such exclusion.
 - Only ASCII digits are numbers, and names are compared byte by byte, so case matters.
-- A set with more names than an Int can count still works. Only `count`, and `position_of` for a name that far in, fail.
+- A set with more names than an Int can count still works. Only `count`, `share`, and `position_of` for a name that far in, fail. Batches and waves go on past that position.
+- Equal sets give equal slices, batches, shares and waves, since all go by the order of positions.
+- A wrong argument to a cut fails at the call, even for the empty set, and before a share fails for too many names. If both are wrong, the error names a slice's start, the number of shares, or the depth.
+- A group goes by the text up to the end of its last number, whatever follows. So at depth 1, rack1, rack1x and rack1-node07 are all in the group rack1.
