@@ -3,7 +3,7 @@
 part proofs/families
 
 import big
-import ./blocks { Blocks, Operation, Points, keeps }
+import ./blocks { Blocks, Operation, Points, Remainder, keeps }
 import ./index { Tally, tally, too_many }
 import ./spelling { Parts, Shape }
 
@@ -200,6 +200,37 @@ pub fn Members.next(edit self) -> Parts? {
   }
 
   none
+}
+
+// Cuts a set's names off in order. `left` has what's left of the family at `at`, if there is one.
+pub type Cursor { set: read Families, at: Size, left: Remainder }
+
+pub fn Families.cursor_at(self, position: Int) -> Cursor {
+  require position >= 0
+
+  at = @starts.partition_point(start => start <= position) - 1
+  var left = @remainder_of(at)
+  left.skip(Int(position - @starts[at]))
+  Cursor { set: self, at, left }
+}
+
+fn Families.remainder_of(self, at: Size) -> Remainder {
+  Remainder(if at < @list.size { @list[at].blocks } else { Frozen.of(Blocks.empty()) })
+}
+
+// Takes out the next `count` names, or all that are left if that's fewer.
+pub fn Cursor.cut_off(edit self, count: Int) -> Families {
+  require count >= 0
+
+  var list = List<Family>(), room = count
+  while room > 0 and @at < @set.list.size {
+    list.push(Family { shape: @set.list[@at].shape, blocks: @left.cut_off(edit room) })
+    if not @left.is_empty() { break }
+    @at += 1
+    @left = @set.remainder_of(@at)
+  }
+
+  Families.new(list)
 }
 
 pub fn combine(operation: Operation, left: Families, right: Families) -> Families {

@@ -29,6 +29,18 @@ TooManyNames is Shown {
   fn text(self) -> Text { "the set has too many names to number with an Int" }
 }
 
+// An argument that a set can't be cut by, with the value that it was given.
+pub data BadArgument { argument: Argument, value: Int }
+
+pub table Argument | rule: Str {
+  start            | "a slice's start can't be negative"
+  end              | "a slice's end can't be before its start"
+}
+
+BadArgument is Shown {
+  fn text(self) -> Text { "{@argument.rule}, but it's {@value}" }
+}
+
 pub type NameSet { families: Families }
   // Each name is kept as `split` gives it, so none can be there twice in different parts.
   claim every parts: Parts {
@@ -229,6 +241,16 @@ pub Names is Iterator {
     proof splits_back(parts)
     spelling.join(parts.shape, parts.codes)
   }
+}
+
+// Returns the names from position `start` up to, but not including, position `end`. Positions past
+// the last name add nothing.
+pub fn NameSet.slice(self, start: Int, end: Int) -> NameSet fails BadArgument {
+  if start < 0 { fail BadArgument { argument: :start, value: start } }
+  if end < start { fail BadArgument { argument: :end, value: end } }
+
+  var cursor = @families.cursor_at(start)
+  NameSet { families: cursor.cut_off(end - start) }
 }
 
 // Returns the names that are in either set.

@@ -205,3 +205,21 @@ test "every subset of some numbers around a change of width survives folding" {
     expect_round_trip(names)
   }
 }
+
+// A part is an ordinary set, whose text reads back.
+fn expect_part(part: NameSet, names: [Text]) {
+  expect part.names().list() == names and part.count() == names.size
+  expect parse(part.text()) == part
+  expect_plain_text(part.text(), names.size)
+}
+
+test "a slice has the names at its positions" (seed: u64) {
+  var rng = random.new(seed)
+  sample = draw_pattern(edit rng)
+  (set, listed) = (parse(sample.text), in_order(sample.names))
+  for _ in 0..10 {
+    start = rng.below(listed.size + 3)
+    end = start + rng.below([3, 20, listed.size + 3][rng.below(3)])
+    expect_part(set.slice(start, end), listed[min(start, listed.size)..min(end, listed.size)])
+  }
+}
