@@ -35,6 +35,8 @@ pub data BadArgument { argument: Argument, value: Int }
 pub table Argument | rule: Str {
   start            | "a slice's start can't be negative"
   end              | "a slice's end can't be before its start"
+  number           | "a share's number has to be from 0 to one less than the number of shares"
+  shares           | "the number of shares has to be at least 1"
 }
 
 BadArgument is Shown {
@@ -251,6 +253,22 @@ pub fn NameSet.slice(self, start: Int, end: Int) -> NameSet fails BadArgument {
 
   var cursor = @families.cursor_at(start)
   NameSet { families: cursor.cut_off(end - start) }
+}
+
+// Returns one of some consecutive slices that cover the set, counting from 0. Their sizes differ by
+// one at most, and the larger ones come first. It fails with TooManyNames if `count` does.
+pub fn NameSet.share(self, number: Int, shares: Int) -> NameSet fails BadArgument | TooManyNames {
+  if shares < 1 { fail BadArgument { argument: :shares, value: shares } }
+  if not 0 <= number < shares { fail BadArgument { argument: :number, value: number } }
+
+  count = @count()
+  @slice(share_start(number, shares, count), share_start(number + 1, shares, count))
+}
+
+fn share_start(number: Int, shares: Int, count: Int) -> Int {
+  require shares >= 1
+
+  number * (count / shares) + min(number, count % shares)
 }
 
 // Returns the names that are in either set.

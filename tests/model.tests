@@ -223,3 +223,16 @@ test "a slice has the names at its positions" (seed: u64) {
     expect_part(set.slice(start, end), listed[min(start, listed.size)..min(end, listed.size)])
   }
 }
+
+test "shares are what dealing the names out would give, in size" (seed: u64) {
+  var rng = random.new(seed)
+  sample = draw_pattern(edit rng)
+  (set, listed) = (parse(sample.text), in_order(sample.names))
+  shares = 1 + rng.below(12)
+  var sizes = List.filled(shares, 0), start = 0
+  for position in 0..listed.size { sizes[position % shares] += 1 }
+  for number, size in sizes {
+    expect_part(set.share(number, shares), listed[start..start + size])
+    start += size
+  }
+}

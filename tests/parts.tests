@@ -1,5 +1,5 @@
 // Worked examples of cutting a set into parts. T stands for 18 nines.
-import nameranges { BadArgument, NameSet, parse }
+import nameranges { BadArgument, NameSet, TooManyNames, parse }
 
 const most = Int.max_value()
 
@@ -32,7 +32,38 @@ test "a slice with a wrong argument fails" {
   expect whole.slice(-1, -2) fails BadArgument { argument: :start, .. }
 }
 
-fn message(cut: fn() fails BadArgument) -> Text {
+fn all_shares(text: Str, shares: Int) -> List<NameSet> {
+  List.filled_by(shares, number => set(text).share(number, shares))
+}
+
+fn sets(texts: [Str]) -> List<NameSet> { texts.map(text => set(text)) }
+
+test "the larger shares come first" {
+  expect all_shares("f[01-10].exr", 4)
+    == sets(["f[01-03].exr", "f[04-06].exr", "f[07-08].exr", "f[09-10].exr"])
+  expect all_shares("n[1-2]", 3) == sets(["n1", "n2", ""])
+  expect all_shares("", 2) == sets(["", ""])
+}
+
+test "a worker gets its share without making the others" {
+  expect set("f[0-T]").share(6, 7) == set("f[857142857142857143-T]")
+  expect set("f[0-T]").share(most - 1, most).is_empty()
+
+  largest = set("r[0-8]n[0-T],r9n[0-223372036854775806]")
+  expect largest.count() == most and largest.share(0, 1) == largest
+  expect largest.share(most - 1, most) == set("r9n223372036854775806")
+  expect largest.union(set("z")).share(0, 1) fails TooManyNames {}
+  expect set("r[0-T]n[0-T]").share(0, 2) fails TooManyNames {}
+}
+
+test "a share with a wrong argument fails" {
+  whole = set(each("n[1-9]", "", "r[0-T]n[0-T]"))
+  expect whole.share(0, 0) fails BadArgument { argument: :shares, value: 0 }
+  expect whole.share(3, 3) fails BadArgument { argument: :number, value: 3 }
+  expect whole.share(-1, 3) fails BadArgument { argument: :number, value: -1 }
+}
+
+fn message(cut: fn() fails BadArgument | TooManyNames) -> Text {
   cut() catch e { return "{e}" }
   "accepted"
 }
@@ -42,4 +73,8 @@ test "a message says which argument is wrong" {
   expect message(() => _ = nodes.slice(-1, 3)) == "a slice's start can't be negative, but it's -1"
   expect message(() => _ = nodes.slice(4, 3))
     == "a slice's end can't be before its start, but it's 3"
+  expect message(() => _ = nodes.share(0, 0))
+    == "the number of shares has to be at least 1, but it's 0"
+  expect message(() => _ = nodes.share(3, 3))
+    == "a share's number has to be from 0 to one less than the number of shares, but it's 3"
 }
