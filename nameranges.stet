@@ -6,7 +6,7 @@ pub module
 part proofs/laws
 
 import big
-import ./families { Families, Family, Members, comes_before, count_of, is_among, is_within }
+import ./families { Cursor, Families, Family, Members, comes_before, count_of, is_among, is_within }
 import ./notation { is_pattern, pattern_has }
 import ./parser { Selection }
 import ./printer
@@ -35,6 +35,7 @@ pub data BadArgument { argument: Argument, value: Int }
 pub table Argument | rule: Str {
   start            | "a slice's start can't be negative"
   end              | "a slice's end can't be before its start"
+  size             | "a batch's size has to be at least 1"
   number           | "a share's number has to be from 0 to one less than the number of shares"
   shares           | "the number of shares has to be at least 1"
 }
@@ -253,6 +254,22 @@ pub fn NameSet.slice(self, start: Int, end: Int) -> NameSet fails BadArgument {
 
   var cursor = @families.cursor_at(start)
   NameSet { families: cursor.cut_off(end - start) }
+}
+
+// Cuts the set into consecutive slices of `size` names, one at a time. Only the last may be
+// smaller, and none is empty.
+pub fn NameSet.batches(self, size: Int) -> Batches fails BadArgument {
+  if size < 1 { fail BadArgument { argument: :size, value: size } }
+  Batches { cursor: @families.cursor_at(0), size }
+}
+
+pub type Batches { cursor: Cursor, size: Int } where size >= 1
+
+pub Batches is Iterator {
+  fn next(edit self) -> NameSet? {
+    batch = NameSet { families: @cursor.cut_off(@size) }
+    if batch.is_empty() { none } else { batch }
+  }
 }
 
 // Returns one of some consecutive slices that cover the set, counting from 0. Their sizes differ by

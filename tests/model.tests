@@ -236,3 +236,19 @@ test "shares are what dealing the names out would give, in size" (seed: u64) {
     start += size
   }
 }
+
+fn expect_parts(parts: [NameSet], lists: [List<Text>]) {
+  expect parts.size == lists.size
+  for at, part in parts { expect_part(part, lists[at]) }
+}
+
+test "batches are the list's chunks" (seed: u64) {
+  var rng = random.new(seed)
+  sample = draw_pattern(edit rng)
+  listed = in_order(sample.names)
+  size = 1 + rng.below([4, 30, listed.size + 2][rng.below(3)])
+  expect_parts(
+    parse(sample.text).batches(size).list(),
+    listed.chunks(size).map(chunk => copy chunk),
+  )
+}

@@ -63,6 +63,29 @@ test "a share with a wrong argument fails" {
   expect whole.share(-1, 3) fails BadArgument { argument: :number, value: -1 }
 }
 
+test "only the last batch may be smaller" {
+  expect set("n[1-10],n[5-12]!n7").batches(4).list() == sets(["n[1-4]", "n[5-6,8-9]", "n[10-12]"])
+  expect set("a,b,c[1-4]").batches(3).list() == sets(["a,b,c1", "c[2-4]"])
+  expect set("a,b").batches(most).list() == sets(["a,b"])
+  expect set("").batches(1).list().is_empty()
+  expect set(each("n[1-9]", "")).batches(0) fails BadArgument { argument: :size, value: 0 }
+}
+
+fn first_batches(text: Str, size: Int, count: Int) -> List<NameSet> {
+  whole = set(text)
+  var batches = whole.batches(size)
+  List.filled_by(count, _ => batches.next() else panic("too few batches"))
+}
+
+test "batches go on past the positions that an Int holds" {
+  expect first_batches("r[0-T]n[0-T]", 9_000_000_000_000_000_000, 3)
+    == sets(["r[0-8]n[0-T]", "r[9-17]n[0-T]", "r[18-26]n[0-T]"])
+
+  // Each x has more names than an Int holds, and the batches run on from one to the next.
+  expect set("x[1-2]r[0-9]n[0-T],z").batches(7_000_000_000_000_000_000).list()
+    == sets(["x1r[0-6]n[0-T]", "x1r[7-9]n[0-T],x2r[0-3]n[0-T]", "x2r[4-9]n[0-T],z"])
+}
+
 fn message(cut: fn() fails BadArgument | TooManyNames) -> Text {
   cut() catch e { return "{e}" }
   "accepted"
@@ -77,4 +100,5 @@ test "a message says which argument is wrong" {
     == "the number of shares has to be at least 1, but it's 0"
   expect message(() => _ = nodes.share(3, 3))
     == "a share's number has to be from 0 to one less than the number of shares, but it's 3"
+  expect message(() => _ = nodes.batches(0)) == "a batch's size has to be at least 1, but it's 0"
 }
