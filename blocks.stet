@@ -3,7 +3,14 @@
 // A point is a list of numbers, one for each axis. Each branch has some numbers for the first axis,
 // and a tree for the axes that follow. So every path through the tree is a block, and as no two
 // branches have a number in common, no two blocks overlap.
-part combining, excluding, expanding, slicing, proofs/blocks, proofs/counting, proofs/positions
+part cells
+part combining
+part excluding
+part expanding
+part slicing
+part proofs/blocks
+part proofs/counting
+part proofs/positions
 
 import big
 import ./index { Entry, Index, Tally, leads_to, tally, times_led, too_many, total_below }

@@ -63,3 +63,52 @@ test "a branch whose rest doesn't change isn't cut" {
   expect combine(:union, grid, block([sparse, Run(2, 3)])) == grid
   expect combine(:subtraction, grid, block([sparse, Run(5, 6)])) == grid
 }
+
+type Depth = Int where 0 <= it <= 3
+
+fn tree_with(cuboids: [Cuboid]) -> Frozen<Blocks> {
+  Frozen.of(union_of(cuboids.map(cuboid => cuboid.blocks())))
+}
+
+fn Cuboid.heads(self, depth: Depth) -> Heads {
+  [@x, @y, @z][..depth].map(axis => Frozen.of(Numbers([axis.run()])))
+}
+
+fn starts(heads: Heads, point: [Int]) -> Bool {
+  List
+    .filled_by(heads.size, at => heads[at].runs.any(run => run.has(point[at])))
+    .all(is_in => is_in)
+}
+
+fn times_in(cells: [Cell], point: [Int]) -> Int {
+  cells.count(cell => starts(cell.heads, point) and cell.tails.has(point[cell.heads.size..]))
+}
+
+test "cells have each point once" (cuboids: List<Cuboid>, window: Cuboid, depth: Depth) {
+  (tree, heads) = (tree_with(cuboids), window.heads(depth))
+  (all, under) = (cells_of(tree, depth), cells_under(tree, heads))
+  for point in all_points() {
+    expect times_in(all, point) == Int(tree.has(point))
+    expect times_in(under, point) == Int(tree.has(point) and starts(heads, point))
+  }
+}
+
+test "cells are joined, whether or not they overlap" (
+  a: List<Cuboid>,
+  b: List<Cuboid>,
+  depth: Depth,
+) {
+  joined = join_cells(cells_of(tree_with(a), depth) + cells_of(tree_with(b), depth), depth)
+  for point in all_points() {
+    expect joined.has(point) == (a + b).any(cuboid => cuboid.has(point))
+  }
+}
+
+test "holes are taken out of some heads" (whole: Cuboid, cuboids: List<Cuboid>, depth: Depth) {
+  (heads, holes) = (whole.heads(depth), cuboids.map(cuboid => cuboid.heads(depth)))
+  left = heads_without(heads, holes)
+  for point in all_points() {
+    expect left.count(part => starts(part, point))
+      == Int(starts(heads, point) and not holes.any(hole => starts(hole, point)))
+  }
+}
