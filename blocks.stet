@@ -4,6 +4,7 @@
 // and a tree for the axes that follow. So every path through the tree is a block, and as no two
 // branches have a number in common, no two blocks overlap.
 part cells
+part census
 part combining
 part excluding
 part expanding

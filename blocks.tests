@@ -112,3 +112,48 @@ test "holes are taken out of some heads" (whole: Cuboid, cuboids: List<Cuboid>, 
       == Int(starts(heads, point) and not holes.any(hole => starts(hole, point)))
   }
 }
+
+fn nat(n: Int) -> big.Nat { big.Nat.from_u64(u64(n)) }
+
+test "a tree can stand for any count" (limbs: [u64; 3], size: Depth) {
+  count = big.Nat.from_limbs(limbs[..size])
+  expect numbered(count).count() == count
+}
+
+// With no budget to spend, each tree stays in a layer of its own.
+fn census_of(cuboids: [Cuboid], depth: Depth, adds_layers: Bool) -> Census {
+  var census = Census(depth)
+  for cuboid in cuboids {
+    census.add(cuboid.blocks())
+    if not adds_layers { census.layers[census.layers.size - 1].budget = -1_000_000 }
+  }
+
+  census
+}
+
+type Amount = Int where 1 <= it <= 100
+
+test "a census finds just the heads that overflow" (
+  cuboids: List<Cuboid>,
+  window: Cuboid,
+  depth: Depth,
+  more: Amount,
+  limit: Amount,
+  adds_layers: Bool,
+) {
+  heads = window.heads(depth)
+  parts = census_of(cuboids, depth, adds_layers).estimate(heads).overflowing(nat(more), nat(limit))
+  for _, points in all_points().group_by(point => copy point[..depth]) {
+    count = cuboids.sum(cuboid => points.count(point => cuboid.has(point)))
+    found = parts.filter(part => starts(part.heads, points[0]))
+    expect found.size == Int(starts(heads, points[0]) and count + more > limit)
+    for part in found {
+      expect part.least.compare(nat(count)) <= 0
+      expect if part.is_exact() {
+        part.least == nat(count)
+      } else {
+        part.least.compare(nat(limit)) >= 0
+      }
+    }
+  }
+}
