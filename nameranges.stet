@@ -11,6 +11,7 @@ import ./notation { is_pattern, pattern_has }
 import ./parser { Selection }
 import ./printer
 import ./spelling { Parts, split }
+import ./waves { Schedule }
 
 pub type ParseError = parser.ParseError
 pub type Problem = parser.Problem
@@ -38,6 +39,8 @@ pub table Argument | rule: Str {
   size             | "a batch's size has to be at least 1"
   number           | "a share's number has to be from 0 to one less than the number of shares"
   shares           | "the number of shares has to be at least 1"
+  depth            | "the depth of waves can't be negative"
+  limit            | "a wave's limit has to be at least 1"
 }
 
 BadArgument is Shown {
@@ -286,6 +289,27 @@ fn share_start(number: Int, shares: Int, count: Int) -> Int {
   require shares >= 1
 
   number * (count / shares) + min(number, count % shares)
+}
+
+// Cuts the set into waves, one at a time. Each has the next `limit` names of every group, in order
+// of position, and none is empty.
+//
+// Names are in the same group if they're the same up to the end of their first `depth` numbers. So
+// at depth 1, rack1-node07 and rack1-gpu2 are both in rack1. A name with fewer numbers is a group
+// by itself, and at depth 0 the whole set is one group.
+pub fn NameSet.waves(self, depth: Int, limit: Int) -> Waves fails BadArgument {
+  if depth < 0 { fail BadArgument { argument: :depth, value: depth } }
+  if limit < 1 { fail BadArgument { argument: :limit, value: limit } }
+  Waves { schedule: Schedule(@families, depth, limit) }
+}
+
+pub type Waves { schedule: Schedule }
+
+pub Waves is Iterator {
+  fn next(edit self) -> NameSet? {
+    wave = NameSet { families: @schedule.next() }
+    if wave.is_empty() { none } else { wave }
+  }
 }
 
 // Returns the names that are in either set.

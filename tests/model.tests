@@ -252,3 +252,63 @@ test "batches are the list's chunks" (seed: u64) {
     listed.chunks(size).map(chunk => copy chunk),
   )
 }
+
+// A name's group is its text up to the end of its first `depth` numbers. The Bool keeps a name that
+// has too few apart from all the others.
+fn group_of(name: Str, depth: Int) -> (List<u8>, Bool) {
+  var start = List<u8>(), numbers = 0
+  for chunk in name.bytes.chunks_by(byte => byte.is_digit()) {
+    if numbers == depth { break }
+    start.extend(chunk)
+    if chunk[0].is_digit() and chunk.size <= 18 { numbers += 1 }
+  }
+
+  (start, numbers == depth)
+}
+
+fn expect_waves(set: NameSet, names: Set<Text>, depth: Int, limit: Int) {
+  var waves = List<List<Text>>(), seen = Map<(List<u8>, Bool), Int>()
+  for name in in_order(names) {
+    edit earlier = seen.get_or_insert(group_of(name, depth), 0)
+    if earlier / limit == waves.size { waves.push([]) }
+    waves[earlier / limit].push(name)
+    earlier += 1
+  }
+
+  expect_parts(set.waves(depth, limit).list(), waves)
+}
+
+test "waves take the next names of every group" (seed: u64) {
+  var rng = random.new(seed)
+  sample = draw_pattern(edit rng)
+  expect_waves(parse(sample.text), sample.names, rng.below(4), 1 + rng.below(12))
+}
+
+fn draw_stepped(edit rng: Rng, end: Int) -> Sample {
+  (first, step) = (rng.below(min(end, 12)), [1, 1, 2, 3, 17, 19, 23, 29][rng.below(8)])
+  last = if rng.below(2) == 0 { end } else { first + rng.below(end - first + 1) }
+  var names = Set<Text>()
+  for n in first..=last by step { names.add("{n}") }
+  Sample { text: "[{first}-{last}/{step}]", names }
+}
+
+// The racks' steps are often too costly to unite, and the families have up to three numbers.
+fn draw_rack_term(edit rng: Rng, racks: Int) -> Sample {
+  var term = followed_by(plain("r"), draw_stepped(edit rng, racks))
+  for texts in [["c", "c", "c", "d"], ["a", "b", "g", "n"]][..rng.below(3)] {
+    term = followed_by(followed_by(term, plain(texts[rng.below(4)])), draw_stepped(edit rng, 2))
+  }
+
+  followed_by(term, plain(["", "", "x", "y", "z"][rng.below(5)]))
+}
+
+test "a group runs on from one family to the next" (seed: u64) {
+  set_time_limit(120s)
+  var rng = random.new(seed)
+  racks = [6, 40, 400][rng.below(3)]
+  terms = List.filled_by(1 + rng.below(12), _ => draw_rack_term(edit rng, racks))
+  var names = Set<Text>()
+  for term in terms { names.add_all(term.names) }
+  set = parse(terms.map(term => term.text).join(","))
+  expect_waves(set, names, 1 + rng.below(2), 1 + rng.below(8))
+}

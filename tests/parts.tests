@@ -86,6 +86,72 @@ test "batches go on past the positions that an Int holds" {
     == sets(["x1r[0-6]n[0-T]", "x1r[7-9]n[0-T],x2r[0-3]n[0-T]", "x2r[4-9]n[0-T],z"])
 }
 
+fn waves(text: Str, depth: Int, limit: Int) -> List<NameSet> {
+  set(text).waves(depth, limit).list()
+}
+
+test "a wave has a few names from each group" {
+  expect waves("rack[1-2]-node[01-03],rack1-gpu[1-2],rack01-node01,login", 1, 2) == sets([
+    "login,rack1-gpu[1-2],rack2-node[01-02],rack01-node01",
+    "rack1-node[01-02],rack2-node03",
+    "rack1-node03",
+  ])
+
+  expect waves("", 1, 2).is_empty()
+}
+
+test "the depth says how many numbers make a group" {
+  text = "r[1-2]c[1-2]n[1-3]!r1c1n1"
+  expect waves(text, 2, 2) == sets(["r1c1n[2-3],r1c2n[1-2],r2c[1-2]n[1-2]", "r1c2n3,r2c[1-2]n3"])
+  expect waves(text, 1, 4) == sets(["r1c1n[2-3],r1c2n[1-2],r2c1n[1-3],r2c2n1", "r1c2n3,r2c2n[2-3]"])
+  expect waves(text, each(3, 4, most), 1) == sets([text])
+  expect waves(text, 0, 4).size == 3 and waves(text, 0, 4) == set(text).batches(4).list()
+}
+
+test "a group ends with its last number, whatever follows" {
+  expect waves("r,r1,r1x,r1-n7,s1", 1, 1) == sets(["r,r1,s1", "r1-n7", "r1x"])
+  expect waves("r1c,r1cx,r1c1,r1c1x,r1d1", 2, 1) == sets(["r1c,r1cx,r1c1,r1d1", "r1c1x"])
+}
+
+test "digits that are plain text don't make a group" {
+  expect waves("r9Tn[1-2],r9Tn1x", 1, 1) == sets(["r9Tn[1-2]", "r9Tn1x"])
+
+  start = "0.".repeat(128)
+  expect waves("{start}1,{start}2", 128, 1) == sets(["{start}1", "{start}2"])
+  expect waves("{start}1x,{start}1y", 129, 1) == sets(["{start}1x,{start}1y"])
+}
+
+fn first_waves(text: Str, depth: Int, limit: Int, count: Int) -> List<NameSet> {
+  whole = set(text)
+  var all = whole.waves(depth, limit)
+  List.filled_by(count, _ => all.next() else panic("too few waves"))
+}
+
+test "there can be any number of groups and waves" {
+  expect waves("r[1-T]n[1-3],r[2-T/2]g1", 1, 2)
+    == sets(["r[1-T/2]n[1-2],r[2-T/2]g1,r[2-T/2]n1", "r[1-T/2]n3,r[2-T/2]n[2-3]"])
+  expect first_waves("r[0-T]n[0-T]", 1, 2, 2) == sets(["r[0-T]n[0-1]", "r[0-T]n[2-3]"])
+}
+
+test "waves go on past the places that an Int holds" {
+  expect waves("r[1-2]a[0-19]n[0-T],r[2-3]b[0-8]n[0-T]", 1, 7_000_000_000_000_000_000) == sets([
+    "r[1-2]a[0-6]n[0-T],r3b[0-6]n[0-T]",
+    "r[1-2]a[7-13]n[0-T],r3b[7-8]n[0-T]",
+    "r[1-2]a[14-19]n[0-T],r2b0n[0-T]",
+    "r2b[1-7]n[0-T]",
+    "r2b8n[0-T]",
+  ])
+
+  expect first_waves("r1a[0-T]b[0-T]c[0-T],r[1-2]z", 1, 1, 2) == sets(["r1a0b0c0,r2z", "r1a0b0c1"])
+}
+
+test "waves with a wrong argument fail" {
+  whole = set(each("n[1-9]", ""))
+  expect whole.waves(-1, 1) fails BadArgument { argument: :depth, value: -1 }
+  expect whole.waves(1, 0) fails BadArgument { argument: :limit, value: 0 }
+  expect whole.waves(-1, 0) fails BadArgument { argument: :depth, .. }
+}
+
 fn message(cut: fn() fails BadArgument | TooManyNames) -> Text {
   cut() catch e { return "{e}" }
   "accepted"
@@ -101,4 +167,7 @@ test "a message says which argument is wrong" {
   expect message(() => _ = nodes.share(3, 3))
     == "a share's number has to be from 0 to one less than the number of shares, but it's 3"
   expect message(() => _ = nodes.batches(0)) == "a batch's size has to be at least 1, but it's 0"
+  expect message(() => _ = nodes.waves(-1, 1))
+    == "the depth of waves can't be negative, but it's -1"
+  expect message(() => _ = nodes.waves(1, 0)) == "a wave's limit has to be at least 1, but it's 0"
 }
