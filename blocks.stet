@@ -107,15 +107,16 @@ pub fn Blocks.of_points(points: [[Int]]) -> Blocks {
   Blocks.new(points.any(point => point.is_empty()), parts)
 }
 
-// Parts may only have a number in common if they have the same rest.
-fn Blocks.new(ends_here: Bool, take parts: List<Branch>) -> Blocks {
-  proved require agree(parts)
+// Parts may only have a number in common if they have the same rest. If none do, saying so with
+// `is_apart` makes it quicker.
+fn Blocks.new(ends_here: Bool, take parts: List<Branch>, is_apart: Bool = false) -> Blocks {
+  proved require agree(parts), not is_apart or are_apart(parts)
   claim result.ends_here == ends_here
   claim every point: List<Int> {
     result.holds(point) == if point.is_empty() { ends_here } else { lead_to(old parts, point) }
   }
 
-  var branches = merge_alike(parts)
+  var branches = merge_alike(parts, is_apart)
   branches.retain(branch => not branch.numbers.is_empty() and not branch.rest.is_empty())
 
   // With a fixed order, equal sets usually have equal trees, which the level above can then merge.
@@ -151,7 +152,8 @@ fn Branch.entries(self, at: Size) -> List<Entry> {
 }
 
 // Makes one branch of all those that have the same rest.
-fn merge_alike(take parts: List<Branch>) -> List<Branch> {
+fn merge_alike(take parts: List<Branch>, is_apart: Bool) -> List<Branch> {
+  proved require not is_apart or are_apart(parts)
   claim every i in 0..result.size {
     every j in 0..i { result[i].rest != result[j].rest }
   }
@@ -171,7 +173,8 @@ fn merge_alike(take parts: List<Branch>) -> List<Branch> {
 
     sets = group.map(part => part.numbers)
     prove every n: Int { sets.any(set => set.has(n)) == offers(parts, n, rest.value) }
-    merged.push(Branch { numbers: Numbers.union_of(sets), rest })
+    numbers = if is_apart { Numbers.union_of_apart(sets) } else { Numbers.union_of(sets) }
+    merged.push(Branch { numbers, rest })
   }
 
   merged

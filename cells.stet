@@ -36,18 +36,26 @@ pub fn join_cells(cells: [Cell], depth: Size, axis: Size = 0) -> Frozen<Blocks> 
 
   var parts = List<Branch>()
   for numbers, alike in cells.group_by(cell => cell.heads[axis]) {
+    // allow(may-not-terminate): each level is an axis further on, and a name has at most 128.
     parts.push(Branch { numbers: numbers.value, rest: join_cells(alike, depth, axis + 1) })
   }
 
   // Uniting them would always do, but it's several times slower.
-  if have_own_numbers(parts) { return Frozen.of(Blocks.new(ends_here: false, parts)) }
+  if have_own_numbers(parts) {
+    return Frozen.of(Blocks.new(ends_here: false, parts, is_apart: true))
+  }
+
   Frozen.of(union_of(parts.map(part => Blocks.new(ends_here: false, [part]))))
 }
 
 fn have_own_numbers(parts: [Branch]) -> Bool {
   if parts.size <= 1 { return true }
   index = Index(list_entries(parts))
+
+  // If two parts overlap, a search for either finds the other, so the largest needs none.
+  largest = parts.find_max_by(part => part.numbers.runs.size)
   for at, part in parts {
+    if at == largest { continue }
     var found = List<Entry>()
     for run in part.numbers.runs { index.find_shared(run, edit found) }
     if found.any(entry => entry.branch != at) { return false }

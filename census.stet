@@ -46,16 +46,20 @@ fn Blocks.counted(self, depth: Size, tag: Number) -> Blocks {
     return Blocks.new(false, [branch_to(Run.single(tag), numbered(@count()))])
   }
 
-  Blocks.new(ends_here: false, @branches.map(branch => Branch {
+  parts = @branches.map(branch => Branch {
     ..branch,
     rest: Frozen.of(branch.rest.counted(depth - 1, tag)),
-  }))
+  })
+
+  Blocks.new(ends_here: false, parts, is_apart: true)
 }
 
 // Returns a tree that has `count` points. Each level has 60 bits of that number.
 fn numbered(count: big.Nat) -> Blocks {
   if count.is_zero() { return Blocks.empty() }
   low = Int(count.low_bits(60).to_u64() else panic("60 bits fit"))
+
+  // allow(may-not-terminate): a count has at most 60 bits for each of a name's 128 numbers.
   var parts: List<Branch> = [branch_to(Run(1 << 60, beyond - 1), numbered(count.shr(60)))]
   if low > 0 { parts.push(branch_to(Run(0, low - 1), Blocks.product([]))) }
   Blocks.new(ends_here: false, parts)
@@ -136,13 +140,15 @@ pub fn Estimate.overflowing(self, more: big.Nat, limit: big.Nat) -> List<Estimat
   var found = List<Estimate>()
   for cell in under {
     known = @settled.add(cell.tails.count())
+
+    // allow(may-not-terminate): each level has one layer fewer in doubt.
     found.append(Estimate(cell.heads, known, layers).overflowing(more, limit))
   }
 
   // The heads that the layer lacks can be very many runs, so they're only found if they may matter.
   if doubt.least.is_zero() and @most.add(more).compare(limit.add(doubt.most)) > 0 {
     for heads in heads_without(@heads, under.map(cell => cell.heads)) {
-      found.append(Estimate(heads, @settled, layers).overflowing(more, limit))
+      found.append(Estimate(heads, copy @settled, layers).overflowing(more, limit))
     }
   }
 

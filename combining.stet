@@ -163,7 +163,7 @@ fn Blocks.shared_with(self, numbers: Numbers) -> List<(Size, Numbers)> {
     runs = entries.map(entry => entry.run)
     prove every n: Int { covers(runs, n) == leads_to(shared, n, at) }
     prove covers(runs, runs[0].first)
-    found.push((at, Numbers(runs)))
+    found.push((at, Numbers.of_disjoint(runs)))
   }
 
   found

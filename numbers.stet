@@ -34,6 +34,25 @@ pub fn Numbers.union_of(sets: [Numbers]) -> Numbers {
   Numbers.new(runs)
 }
 
+// Unites sets that have no member in common. `union_of` would look for some, which among n
+// interleaved runs can take n × n steps.
+pub fn Numbers.union_of_apart(sets: [Numbers]) -> Numbers {
+  proved require every n: Int { sets.count(set => set.has(n)) <= 1 }
+  claim every n: Int { result.has(n) == sets.any(set => set.has(n)) }
+
+  if sets is [only] { return only }
+  var runs = List<Run>()
+  for at, set in sets {
+    invariant every n: Int {
+      occurrences(runs, n) == sets[..at].count(seen => seen.has(n))
+    }
+
+    runs.extend(set.runs)
+  }
+
+  Numbers.of_disjoint(runs)
+}
+
 // Cuts from each run the members of those before it.
 fn without_repeats(runs: [Run]) -> List<Run> {
   claim every n: Int { occurrences(result, n) == Int(covers(runs, n)) }
@@ -50,7 +69,7 @@ fn without_repeats(runs: [Run]) -> List<Run> {
 }
 
 // Makes a set from runs that have no member in common, and joins those that form a longer run.
-fn Numbers.of_disjoint(take runs: List<Run>) -> Numbers {
+pub fn Numbers.of_disjoint(take runs: List<Run>) -> Numbers {
   proved require are_disjoint(runs)
   claim every n: Int { result.has(n) == covers(old runs, n) }
 

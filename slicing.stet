@@ -74,7 +74,7 @@ fn between(tree: Frozen<Blocks>, low: [Int], high: [Int]) -> Frozen<Blocks> {
     )
   }
 
-  Frozen.of(Blocks.new(tree.ends_here and low.is_empty(), parts))
+  Frozen.of(Blocks.new(tree.ends_here and low.is_empty(), parts, is_apart: true))
 }
 
 fn Blocks.branches_within(self, low: Int, high: Int) -> List<Branch> {

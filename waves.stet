@@ -28,7 +28,7 @@ pub fn Schedule.new(set: Families, depth: Int, limit: Int) -> Schedule {
 
   var pieces = List<Piece>()
   places = List.filled_by(set.list.size, at => at)
-  for (texts, _), kin in places.group_by(at => start_of(set.list[at].shape, depth)) {
+  for _, kin in places.group_by(at => start_of(set.list[at].shape, depth)) {
     var census = Census(min(depth, set.list[kin[0]].shape.size - 1))
     for at in kin {
       tree = set.list[at].blocks

@@ -223,6 +223,19 @@ fn exercise_hostile_pattern() {
   fail Wrong { what: "a billion ranges fit now, so mend what README.md and NOTES.md say" }
 }
 
+// No two of these ranges have a number in common, but their ends and steps don't show that. A cut
+// that tried each pair of them would take hundreds of times as long as finding a position.
+fn exercise_interleaved_cuts() {
+  Console.print("cuts among interleaved ranges, against finding a position")
+  var rng = random.new(7)
+  lanes = List.filled_by(10_000, i => "{top / 10 + 1 + i}-{top}/{10_000 * (1 + rng.below(1_000))}")
+  set = parse("f[{lanes.join(",")}]n[1-3],f5n[1-9]")
+  limit = time_of(() => _ = set.name_at(set.count() / 3)) * 30
+  judge("share", time_of(() => _ = set.share(1, 3)), limit)
+  judge("slice", time_of(() => _ = set.slice(12, set.count() / 2)), limit)
+  judge("waves", time_of(() => check(set.waves(1, 2).count() == 5, "waves")), limit)
+}
+
 fn main() {
   exercise_range_sizes()
   exercise_expanding()
@@ -232,6 +245,7 @@ fn main() {
   exercise_padding()
   exercise_wide_terms()
   exercise_many_terms()
+  exercise_interleaved_cuts()
 
   // Each call below takes up to 25 times as long as listing and sorting the names. One that
   // became quadratic would take thousands of times as long.
