@@ -133,10 +133,9 @@ pub fn Estimate.overflowing(self, more: big.Nat, limit: big.Nat) -> List<Estimat
 
   // The layer that varies most goes first, since the others may not matter once it's known.
   widest = @doubts.find_max_by(doubt => doubt.spread().bit_length()) else return [self]
-  var others = @doubts
-  doubt = others.remove(widest)
-  layers = others.map(other => other.counts)
-  under = cells_under(doubt.counts, @heads)
+  var layers = @layers()
+  counts = layers.remove(widest)
+  under = cells_under(counts, @heads)
   var found = List<Estimate>()
   for cell in under {
     known = @settled.add(cell.tails.count())
@@ -145,14 +144,31 @@ pub fn Estimate.overflowing(self, more: big.Nat, limit: big.Nat) -> List<Estimat
     found.append(Estimate(cell.heads, known, layers).overflowing(more, limit))
   }
 
-  // The heads that the layer lacks can be very many runs, so they're only found if they may matter.
-  if doubt.least.is_zero() and @most.add(more).compare(limit.add(doubt.most)) > 0 {
-    for heads in heads_without(@heads, under.map(cell => cell.heads)) {
-      found.append(Estimate(heads, copy @settled, layers).overflowing(more, limit))
+  if not @doubts[widest].least.is_zero() { return found }
+
+  // That leaves the heads that the layer lacks. If those would be very many runs, it's only taken
+  // out of the parts that overflow without it.
+  others = Estimate(@heads, @settled, layers)
+  parts = if affords_cutting(@heads, under) { [others] } else { others.overflowing(more, limit) }
+  for part in parts {
+    for heads in heads_without(
+      part.heads,
+      cells_under(counts, part.heads).map(cell => cell.heads),
+    ) {
+      found.append(Estimate(heads, copy part.settled, part.layers()).overflowing(more, limit))
     }
   }
 
   found
+}
+
+fn Estimate.layers(self) -> List<Frozen<Blocks>> { @doubts.map(doubt => doubt.counts) }
+
+// Whether taking the cells' heads out of `heads` leaves few runs. This only affects speed.
+fn affords_cutting(heads: Heads, cells: [Cell]) -> Bool {
+  (whole, holes) = (tree_of([heads], heads.size), join_cells(cells, heads.size))
+  var budget = steps_per_run * (whole.run_count() + holes.run_count())
+  affords_union(edit budget, whole.value, holes.value)
 }
 
 fn Doubt.spread(self) -> big.Nat {

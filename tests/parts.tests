@@ -1,5 +1,6 @@
 // Worked examples of cutting a set into parts. T stands for 18 nines.
 import nameranges { BadArgument, NameSet, TooManyNames, parse }
+import tasks
 
 const most = Int.max_value()
 
@@ -143,6 +144,50 @@ test "waves go on past the places that an Int holds" {
   ])
 
   expect first_waves("r1a[0-T]b[0-T]c[0-T],r[1-2]z", 1, 1, 2) == sets(["r1a0b0c0,r2z", "r1a0b0c1"])
+}
+
+// Telling apart all the groups that have different families would take up to a billion ranges.
+fn expect_cheap_waves(text: Str, depth: Int, limit: Int, first: [Str]) {
+  limits = tasks.Limits { memory: 16 << 20 }
+  expect tasks.isolated(limits, () => first_waves(text, depth, limit, first.size)) == sets(first)
+}
+
+test "steps don't cut a family that fits in one wave anyway" {
+  text = each(
+    "r[1-T/1000000007]g1,r[1-T]n[1-3]",
+    "r[1-T/10007]a1,r[1-T/10009]b1,r[1-T/10037]c1,r[1-T/10039]d1",
+  )
+
+  expect_cheap_waves(text, 1, 4, [text])
+  expect_cheap_waves("r[1-T]a[1-4],r[1-T/1000000007]g1,r[1-T]n[1-3]", 1, 4, [
+    "r[1-T]a[1-4]",
+    "r[1-T/1000000007]g1,r[1-T]n[1-3]",
+  ])
+}
+
+test "steps don't cut the families before them" {
+  expect_cheap_waves("r[1-T]n[1-3],r[1-T/1000000007]z1", 1, 2, [
+    "r[1-T]n[1-2]",
+    "r[1-T]n3,r[1-T/1000000007]z1",
+  ])
+}
+
+test "steps don't cut a family before its wave is asked for" {
+  text = "r[1-T]a[1-4],r[1-T/1000000007]g1,r[1-T]n[1-3]"
+  expect_cheap_waves(text, 1, 2, ["r[1-T]a[1-2]", "r[1-T]a[3-4]"])
+}
+
+test "only the groups that overflow are cut out" {
+  sparse = "r[1-T/1000000007]a1"
+  expect_cheap_waves("{sparse},r5b[1-3],r[1-T]n1", 1, 3, ["{sparse},r5b[1-3],r[1-4,6-T]n1", "r5n1"])
+  expect_cheap_waves("r[1-T/1000000007]c1a1,r[1-T]c1n1,r[1-T]c2n[1-3]", 2, 2, [
+    "r[1-T/1000000007]c1a1,r[1-T]c1n1,r[1-T]c2n[1-2]",
+    "r[1-T]c2n3",
+  ])
+
+  // These steps only meet at r1.
+  all = "{sparse},r[1-T/1000000009]b1,r[1-T/1000000021]c1,r[1-T]n1"
+  expect_cheap_waves(all, 1, 2, ["{all}!r1c1!r1n1", "r1c1,r1n1"])
 }
 
 test "waves with a wrong argument fail" {
