@@ -12,6 +12,7 @@ part slicing
 part proofs/blocks
 part proofs/counting
 part proofs/positions
+part proofs/slicing
 
 import big
 import ./index { Entry, Index, Tally, leads_to, tally, times_led, too_many, total_below }
@@ -173,6 +174,13 @@ fn merge_alike(take parts: List<Branch>, is_apart: Bool) -> List<Branch> {
 
     sets = group.map(part => part.numbers)
     prove every n: Int { sets.any(set => set.has(n)) == offers(parts, n, rest.value) }
+    prove every n: Int {
+      if is_apart { sets.count(set => set.has(n)) <= 1 }
+    } by {
+      at_most_one(parts, n)
+      prove group.count(part => part.numbers.has(n)) <= parts.count(part => part.numbers.has(n))
+    }
+
     numbers = if is_apart { Numbers.union_of_apart(sets) } else { Numbers.union_of(sets) }
     merged.push(Branch { numbers, rest })
   }
@@ -242,6 +250,15 @@ pub spec fn Blocks.rank(self, point: [Int]) -> Int {
   if point.is_empty() { return 0 }
   branch = @branches.first_where(each => each.numbers.has(point[0])) else return 0
   Int(@ends_here) + total_below(@index.entries(), point[0]) + branch.rest.rank(point[1..])
+}
+
+// How many points come before one, however many that is.
+pub spec fn Blocks.exact_rank(self, point: [Int]) -> Int {
+  decreases point.size
+
+  if point.is_empty() { return 0 }
+  within = if @after(point[0]) is some(tails) { tails.exact_rank(point[1..]) } else { 0 }
+  Int(@ends_here) + count_below(@branches, point[0]) + within
 }
 
 // Whether a comes before b, going by the first number in which they differ.

@@ -128,8 +128,13 @@ fn Blocks.shared_with(self, numbers: Numbers) -> List<(Size, Numbers)> {
     every j in 0..i { result[i].0 != result[j].0 }
   }
 
+  proof index_is_apart(self)
   var shared = List<Entry>()
   for done, run in numbers.runs {
+    invariant every n: Int {
+      index.times_in(shared, n) <= occurrences(numbers.runs[..done], n)
+    }
+
     invariant every n: Int {
       every at: Size {
         leads_to(shared, n, at)
@@ -163,6 +168,7 @@ fn Blocks.shared_with(self, numbers: Numbers) -> List<(Size, Numbers)> {
     runs = entries.map(entry => entry.run)
     prove every n: Int { covers(runs, n) == leads_to(shared, n, at) }
     prove covers(runs, runs[0].first)
+    prove every n: Int { occurrences(runs, n) <= index.times_in(shared, n) }
     found.push((at, Numbers.of_disjoint(runs)))
   }
 

@@ -30,6 +30,19 @@ pub spec fn Families.rank(self, parts: Parts) -> Int {
   @starts[at] + @list[at].blocks.rank(parts.codes)
 }
 
+// How many names come before one that the set has, however many that is.
+pub spec fn Families.exact_rank(self, parts: Parts) -> Int {
+  at = @list.find_where(family => family.shape == parts.shape) else return 0
+  count_of(@list[..at]) + @list[at].blocks.exact_rank(parts.codes)
+}
+
+// Whether some families have just the set's names from position `start` up to `end`.
+pub spec fn is_slice(list: [Family], set: Families, start: Int, end: Int) -> Bool {
+  every parts: Parts {
+    is_among(list, parts) == (set.holds(parts) and start <= set.exact_rank(parts) < end)
+  }
+}
+
 // Names are in order of the text around their numbers, and then of each number from the left.
 pub spec fn comes_before(a: Parts, b: Parts) -> Bool {
   if a.shape == b.shape { blocks.is_less(a.codes, b.codes) } else { a.shape < b.shape }
@@ -203,33 +216,72 @@ pub fn Members.next(edit self) -> Parts? {
 }
 
 // Cuts a set's names off in order. `left` has what's left of the family at `at`, if there is one.
-pub type Cursor { set: read Families, at: Size, left: Remainder }
+pub type Cursor { pub readonly set: read Families, at: Size, left: Remainder }
+  claim @at <= @set.list.size
+  claim if @at < @set.list.size {
+    @left.tree == @set.list[@at].blocks and @left.passed() < @left.tree.exact_count()
+  } else {
+    @left.passed() == 0
+  }
+
+// How many of the set's names are gone.
+pub spec fn Cursor.passed(self) -> Int { count_of(@set.list[..@at]) + @left.passed() }
 
 pub fn Families.cursor_at(self, position: Int) -> Cursor {
   require position >= 0
+  claim result.set == self and result.passed() == min(position, count_of(@list))
 
   at = @starts.partition_point(start => start <= position) - 1
-  var left = @remainder_of(at)
-  left.skip(Int(position - @starts[at]))
+  proof starts_are_counts(self, at)
+  proof if at < @list.size { starts_are_counts(self, at + 1) }
+  var left = @remainder_of(at), steps = Int(position - @starts[at])
+  left.skip(edit steps)
   Cursor { set: self, at, left }
 }
 
 fn Families.remainder_of(self, at: Size) -> Remainder {
-  Remainder(if at < @list.size { @list[at].blocks } else { Frozen.of(Blocks.empty()) })
+  claim result.passed() == 0 and (result.tree.exact_count() > 0) == (at < @list.size)
+  claim if at < @list.size { result.tree == @list[at].blocks }
+
+  tree = if at < @list.size { @list[at].blocks } else { Frozen.of(Blocks.empty()) }
+  proof blocks.is_inhabited(tree.value)
+  Remainder(tree)
+}
+
+pub fn Cursor.is_empty(self) -> Bool {
+  claim result == (@passed() == count_of(@set.list))
+
+  proof counts_add_up(@set.list, @at)
+  @at == @set.list.size
 }
 
 // Takes out the next `count` names, or all that are left if that's fewer.
 pub fn Cursor.cut_off(edit self, count: Int) -> Families {
+  spec start = (old self).passed()
   require count >= 0
+  claim @set == old @set and @passed() == min(start + count, count_of(@set.list))
+  claim is_slice(result.list, @set, start, start + count)
 
   var list = List<Family>(), room = count
   while room > 0 and @at < @set.list.size {
-    list.push(Family { shape: @set.list[@at].shape, blocks: @left.cut_off(edit room) })
-    if not @left.is_empty() { break }
-    @at += 1
-    @left = @set.remainder_of(@at)
+    invariant room >= 0 and @set == old @set and @passed() + room == start + count
+    invariant have_own_shapes(list) and is_slice(list, @set, start, @passed())
+    invariant every made in list { room == 0 or has_shape(@set.list[..@at], made.shape) }
+
+    spec (before, low) = (list, @left.passed())
+    prove not has_shape(@set.list[..@at], @set.list[@at].shape)
+    part = Family { shape: @set.list[@at].shape, blocks: @left.cut_off(edit room) }
+    proof slice_grows(before, @set, start, @at, part, low, @left.passed())
+    proof counts_add_up(@set.list, @at)
+    list.push(part)
+    if @left.is_empty() {
+      @at += 1
+      @left = @set.remainder_of(@at)
+    }
   }
 
+  proof counts_add_up(@set.list, @at)
+  proof exact_ranks_are_in_range(@set)
   Families.new(list)
 }
 

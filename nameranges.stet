@@ -6,7 +6,9 @@ pub module
 part proofs/laws
 
 import big
-import ./families { Cursor, Families, Family, Members, comes_before, count_of, is_among, is_within }
+import ./families {
+  Cursor, Families, Family, Members, comes_before, count_of, is_among, is_slice, is_within,
+}
 import ./notation { is_pattern, pattern_has }
 import ./parser { Selection }
 import ./printer
@@ -252,6 +254,17 @@ pub Names is Iterator {
 // Returns the names from position `start` up to, but not including, position `end`. Positions past
 // the last name add nothing.
 pub fn NameSet.slice(self, start: Int, end: Int) -> NameSet fails BadArgument {
+  claim fails == (start < 0 or end < start)
+  claim if succeeds { is_slice(result.families.list, @families, start, end) }
+
+  // Those are the positions that `position_of` gives.
+  claim every name: Text {
+    if succeeds and @position_of(name) returns found {
+      result.has(name) == (found is some(position) and start <= position < end)
+    }
+  }
+
+  proof families.exact_ranks_are_in_range(@families)
   if start < 0 { fail BadArgument { argument: :start, value: start } }
   if end < start { fail BadArgument { argument: :end, value: end } }
 
@@ -262,33 +275,82 @@ pub fn NameSet.slice(self, start: Int, end: Int) -> NameSet fails BadArgument {
 // Cuts the set into consecutive slices of `size` names, one at a time. Only the last may be
 // smaller, and none is empty.
 pub fn NameSet.batches(self, size: Int) -> Batches fails BadArgument {
+  claim fails == (size < 1)
+  claim if succeeds {
+    result.cursor.set == @families and result.cursor.passed() == 0 and result.size == size
+  }
+
   if size < 1 { fail BadArgument { argument: :size, value: size } }
   Batches { cursor: @families.cursor_at(0), size }
 }
 
 pub type Batches { cursor: Cursor, size: Int } where size >= 1
+  claim has_only_names(@cursor.set)
 
 pub Batches is Iterator {
   fn next(edit self) -> NameSet? {
-    batch = NameSet { families: @cursor.cut_off(@size) }
-    if batch.is_empty() { none } else { batch }
+    // Each batch has the next `size` positions, and it only stops when none is left.
+    spec set = (old @cursor).set
+    spec start = (old @cursor).passed()
+    claim (result is none) == (start == count_of(set.list))
+    claim if result is some(batch) { is_slice(batch.families.list, set, start, start + @size) }
+    claim @cursor.passed() == min(start + @size, count_of(set.list))
+    claim @cursor.set == set and @size == old @size
+
+    if @cursor.is_empty() { return none }
+    NameSet { families: @cursor.cut_off(@size) }
   }
 }
 
 // Returns one of some consecutive slices that cover the set, counting from 0. Their sizes differ by
 // one at most, and the larger ones come first. It fails with TooManyNames if `count` does.
 pub fn NameSet.share(self, number: Int, shares: Int) -> NameSet fails BadArgument | TooManyNames {
+  spec total = count_of(@families.list)
+  claim succeeds == (0 <= number < shares and total <= Int.max_value())
+  claim if succeeds {
+    is_slice(
+      result.families.list,
+      @families,
+      share_start(number, shares, total),
+      share_start(number + 1, shares, total),
+    )
+  }
+
+  proof families.size_is_count(@families)
   if shares < 1 { fail BadArgument { argument: :shares, value: shares } }
   if not 0 <= number < shares { fail BadArgument { argument: :number, value: number } }
 
   count = @count()
-  @slice(share_start(number, shares, count), share_start(number + 1, shares, count))
+  (size, extra) = (count / shares, count % shares)
+  start = number * size + min(number, extra)
+  @slice(start, start + size + Int(number < extra))
 }
 
-fn share_start(number: Int, shares: Int, count: Int) -> Int {
-  require shares >= 1
+pub spec fn share_start(number: Int, shares: Int, count: Int) -> Int {
+  if shares < 1 { 0 } else { number * (count / shares) + min(number, count % shares) }
+}
 
-  number * (count / shares) + min(number, count % shares)
+// The shares run from 0 to the count. No share is smaller than a later one, or larger by over one.
+pub proof fn shares_are_even(shares: Int, count: Int, a: Int, b: Int) {
+  require 0 <= a <= b < shares, count >= 0
+
+  spec sooner = share_start(a + 1, shares, count) - share_start(a, shares, count)
+  spec later = share_start(b + 1, shares, count) - share_start(b, shares, count)
+  claim share_start(0, shares, count) == 0 and share_start(shares, shares, count) == count
+  claim 0 <= later <= sooner <= later + 1
+}
+
+// No name is in two shares.
+pub proof fn shares_are_apart(set: NameSet, shares: Int, a: Int, b: Int, name: Str) {
+  require a < b
+  claim if set.share(a, shares) returns sooner and set.share(b, shares) returns later {
+    not (sooner.has(name) and later.has(name))
+  }
+
+  count = count_of(set.families.list)
+  prove if 0 <= a and b < shares {
+    share_start(a + 1, shares, count) <= share_start(b, shares, count)
+  }
 }
 
 // Cuts the set into waves, one at a time. Each has the next `limit` names of every group, in order
@@ -307,8 +369,8 @@ pub type Waves { schedule: Schedule }
 
 pub Waves is Iterator {
   fn next(edit self) -> NameSet? {
-    wave = NameSet { families: @schedule.next() }
-    if wave.is_empty() { none } else { wave }
+    if @schedule.is_empty() { return none }
+    NameSet { families: @schedule.next() }
   }
 }
 

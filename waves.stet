@@ -49,7 +49,9 @@ fn start_of(shape: Shape, depth: Int) -> (Shape, Bool) {
   (copy shape[..min(depth, shape.size)], shape.size > depth)
 }
 
-// Returns the next wave, which is empty once all the names are used up.
+pub fn Schedule.is_empty(self) -> Bool { @waiting.is_empty() }
+
+// Returns the next wave. A group's places have no gaps, so it's only empty if the schedule is.
 pub fn Schedule.next(edit self) -> Families {
   @end = @end.add(big.Nat.from_u64(u64(@limit)))
   var taken = List<(Size, Cell)>()

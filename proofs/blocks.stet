@@ -283,3 +283,24 @@ proof fn entries_lead_once(branches: [Branch], n: Int, at: Int) {
 
   if branches.size > 0 { entries_lead_once(branches[..branches.size - 1], n, at) }
 }
+
+proof fn at_most_one(branches: [Branch], n: Int) {
+  require are_apart(branches), Int.min_value() <= n <= Int.max_value()
+  claim branches.count(branch => branch.numbers.has(n)) <= 1
+
+  if branches.size > 0 { at_most_one(branches[..branches.size - 1], n) }
+}
+
+proof fn entries_are_apart(branches: [Branch], n: Int) {
+  require branches.size <= 1 << 56, Int.min_value() <= n <= Int.max_value()
+  claim index.times_in(entries_of(branches), n) == branches.count(branch => branch.numbers.has(n))
+
+  if branches.size > 0 { entries_are_apart(branches[..branches.size - 1], n) }
+}
+
+proof fn index_is_apart(tree: Blocks) {
+  claim every n: Int { index.times_in(tree.index.entries(), n) <= 1 } by {
+    entries_are_apart(tree.branches, n)
+    at_most_one(tree.branches, n)
+  }
+}

@@ -157,3 +157,107 @@ pub proof fn ranks_are_in_order(set: Families, a: Parts, b: Parts) {
     blocks.ranks_are_in_order(tree, b.codes, a.codes)
   }
 }
+
+proof fn counts_add_up(list: [Family], at: Int) {
+  require 0 <= at <= list.size
+  claim 0 <= count_of(list[..at]) <= count_of(list)
+  claim if at < list.size {
+    count_of(list[..at + 1]) == count_of(list[..at]) + list[at].blocks.exact_count()
+      and count_of(list[..at + 1]) <= count_of(list)
+  }
+
+  counts_grow(list, 0, at)
+  counts_grow(list, at, list.size)
+  if at < list.size { counts_grow(list, at + 1, list.size) }
+}
+
+proof fn counts_grow(list: [Family], low: Int, high: Int) {
+  require 0 <= low <= high <= list.size
+  claim count_of(list[..low]) <= count_of(list[..high])
+  decreases high - low
+
+  if low < high { counts_grow(list, low + 1, high) }
+}
+
+// A name's exact rank is among those of its own family, and of no other.
+proof fn ranks_tell_family(set: Families, at: Int, parts: Parts) {
+  require 0 <= at < set.list.size
+
+  spec start = count_of(set.list[..at])
+  claim set.list[at].holds(parts)
+    == (set.holds(parts)
+      and start <= set.exact_rank(parts) < start + set.list[at].blocks.exact_count())
+  claim if set.list[at].holds(parts) {
+    set.exact_rank(parts) == start + set.list[at].blocks.exact_rank(parts.codes)
+  }
+
+  if not set.holds(parts) { return }
+  own = set.list.find_where(family => family.shape == parts.shape) else return
+  blocks.exact_rank_is_in_range(set.list[own].blocks.value, parts.codes)
+  counts_add_up(set.list, own)
+  counts_add_up(set.list, at)
+  if own < at { counts_grow(set.list, own + 1, at) }
+  if at < own { counts_grow(set.list, at + 1, own) }
+}
+
+proof fn slice_grows(
+  list: [Family],
+  set: Families,
+  start: Int,
+  at: Int,
+  part: Family,
+  low: Int,
+  high: Int,
+) {
+  require 0 <= at < set.list.size, 0 <= low <= high <= set.list[at].blocks.exact_count()
+  require start <= count_of(set.list[..at]) + low, part.shape == set.list[at].shape
+  require is_slice(list, set, start, count_of(set.list[..at]) + low)
+  require every point: List<Int> {
+    part.blocks.holds(point)
+      == (set.list[at].blocks.holds(point) and low <= set.list[at].blocks.exact_rank(point) < high)
+  }
+
+  claim is_slice(list + [part], set, start, count_of(set.list[..at]) + high)
+
+  prove every parts: Parts {
+    is_among(list + [part], parts)
+      == (set.holds(parts) and start <= set.exact_rank(parts) < count_of(set.list[..at]) + high)
+  } by {
+    prove is_among(list + [part], parts) == (is_among(list, parts) or part.holds(parts))
+    ranks_tell_family(set, at, parts)
+  }
+}
+
+// Exact ranks are less than the count, and are the positions as far as an Int can number them.
+pub proof fn exact_ranks_are_in_range(set: Families) {
+  claim every parts: Parts {
+    if set.holds(parts) {
+      0 <= set.exact_rank(parts) < count_of(set.list)
+        and min(set.rank(parts), too_many) == min(set.exact_rank(parts), too_many)
+    }
+  } by {
+    if set.list.find_where(family => family.shape == parts.shape) is some(at) {
+      tree = set.list[at].blocks.value
+      blocks.rank_is_in_range(tree, parts.codes)
+      blocks.exact_rank_is_in_range(tree, parts.codes)
+      blocks.rank_is_exact(tree, parts.codes)
+      starts_are_counts(set, at)
+      counts_add_up(set.list, at)
+    }
+  }
+}
+
+pub proof fn exact_ranks_are_in_order(set: Families, a: Parts, b: Parts) {
+  require set.holds(a), set.holds(b), comes_before(a, b)
+  claim set.exact_rank(a) < set.exact_rank(b)
+
+  i = set.list.find_where(family => family.shape == a.shape) else return
+  j = set.list.find_where(family => family.shape == b.shape) else return
+  ranks_tell_family(set, i, a)
+  ranks_tell_family(set, j, b)
+  counts_add_up(set.list, i)
+  if i < j { counts_grow(set.list, i + 1, j) }
+  if i == j {
+    blocks.exact_ranks_are_in_order(set.list[i].blocks.value, a.codes, b.codes)
+  }
+}

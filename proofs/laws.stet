@@ -90,3 +90,9 @@ proof fn none_is_empty(set: NameSet, family: Family, terms: [Text]) {
   prove nameless.is_name() and nameless.name().is_empty() and not set.families.holds(nameless)
   prove notation.term_has([], [])
 }
+
+spec fn has_only_names(set: Families) -> Bool {
+  every parts: Parts {
+    if set.holds(parts) { parts.is_name() and parts.name().size > 0 }
+  }
+}
