@@ -10,6 +10,8 @@ part excluding
 part expanding
 part slicing
 part proofs/blocks
+part proofs/cells
+part proofs/census
 part proofs/counting
 part proofs/positions
 part proofs/slicing
@@ -112,7 +114,7 @@ pub fn Blocks.of_points(points: [[Int]]) -> Blocks {
 // `is_apart` makes it quicker.
 fn Blocks.new(ends_here: Bool, take parts: List<Branch>, is_apart: Bool = false) -> Blocks {
   proved require agree(parts), not is_apart or are_apart(parts)
-  claim result.ends_here == ends_here
+  claim result.ends_here == ends_here and is_made_of(result, old parts)
   claim every point: List<Int> {
     result.holds(point) == if point.is_empty() { ends_here } else { lead_to(old parts, point) }
   }

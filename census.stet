@@ -5,28 +5,67 @@
 // Heads are cut by a layer only when its counts decide something for them.
 part of blocks
 
-pub type Census { depth: Size, layers: List<Layer>, trees: Number }
+pub type Census { pub readonly depth: Size, layers: List<Layer>, trees: Number }
+  claim every layer in @layers { is_tagged(layer.counts.value, @depth, 0, @trees - 1) }
 
 // Under each head, `counts` has as many tails as the layer's trees do. `budget` is how many steps
 // those trees allow for adding it to another layer.
 type Layer { counts: Frozen<Blocks>, runs: Int, budget: Int }
 
-// A layer isn't added to one that's this many times smaller, so that it isn't rebuilt for each
-// small tree.
+// A layer isn't added to one that's this many times larger, so that a large one isn't rebuilt for
+// each small tree.
 const layer_ratio = 4
 
-pub fn Census.new(depth: Size) -> Census { Census { depth, layers: [], trees: 0 } }
+pub spec fn Blocks.count_under(self, head: [Int]) -> Int {
+  claim result >= 0
+
+  @under(head)?.exact_count() else 0
+}
+
+pub spec fn Census.count(self, head: [Int]) -> Int {
+  @layers.sum(layer => layer.counts.count_under(head))
+}
+
+pub fn Census.new(depth: Size) -> Census {
+  claim result.depth == depth and every head: List<Int> { result.count(head) == 0 }
+
+  Census { depth, layers: [], trees: 0 }
+}
 
 pub fn Census.add(edit self, tree: Blocks) {
+  claim @depth == old @depth
+  claim every head: List<Int> {
+    if head.size == @depth {
+      @count(head) == (old self).count(head) + tree.count_under(head)
+    }
+  }
+
   var top = Layer(tree, @depth, @trees, 0)
   top.budget = steps_per_run * top.runs
   while @layers.last() is some(below) and below.runs < layer_ratio * top.runs {
+    invariant is_tagged(top.counts.value, @depth, @trees, @trees)
+    invariant every layer in @layers { is_tagged(layer.counts.value, @depth, 0, @trees - 1) }
+    invariant every head: List<Int> {
+      if head.size == @depth {
+        @layers.sum(layer => layer.counts.count_under(head)) + top.counts.count_under(head)
+          == (old self).count(head) + tree.count_under(head)
+      }
+    }
+
     budget = below.budget + top.budget
     var left = budget
     if not affords_union(edit left, below.counts.value, top.counts.value) { break }
 
     // The layers' tails have different tags, so their union has all of both.
-    top = Layer(combine(:union, below.counts.value, top.counts.value), @depth, @trees, budget)
+    both = combine(:union, below.counts.value, top.counts.value)
+    prove is_sum(both, below.counts.value, top.counts.value)
+    prove every head: List<Int> {
+      both.count_under(head) == below.counts.count_under(head) + top.counts.count_under(head)
+    } by {
+      counts_add_up(both, below.counts.value, top.counts.value, head)
+    }
+
+    top = Layer(both, @depth, @trees, budget)
     _ = @layers.pop()
   }
 
@@ -42,27 +81,83 @@ fn Layer.new(tree: Blocks, depth: Size, tag: Number, budget: Int) -> Layer {
 // Replaces each head's tails with as many that start with `tag`. They depend only on how many there
 // are, so heads with the same count come to share a branch.
 fn Blocks.counted(self, depth: Size, tag: Number) -> Blocks {
-  if depth == 0 {
-    return Blocks.new(false, [branch_to(Run.single(tag), numbered(@count()))])
+  claim is_tagged(result, depth, tag, tag)
+  claim every head: List<Int> {
+    if head.size == depth { result.count_under(head) == @count_under(head) }
   }
 
-  parts = @branches.map(branch => Branch {
-    ..branch,
-    rest: Frozen.of(branch.rest.counted(depth - 1, tag)),
-  })
+  if depth == 0 { return tagged(tag, numbered(@count())) }
+  var parts = List<Branch>()
+  for at, branch in @branches {
+    invariant are_counted(parts, @branches[..at], depth - 1, tag)
 
-  Blocks.new(ends_here: false, parts, is_apart: true)
+    parts.push(Branch { ..branch, rest: Frozen.of(branch.rest.counted(depth - 1, tag)) })
+  }
+
+  spec made = parts
+  prove are_apart(parts)
+  tree = Blocks.new(ends_here: false, parts, is_apart: true)
+  proof is_counted(tree, made, self, depth, tag)
+  tree
+}
+
+fn tagged(tag: Number, take rest: Blocks) -> Blocks {
+  claim is_tagged(result, 0, tag, tag) and result.exact_count() == (old rest).exact_count()
+
+  spec count = rest.exact_count()
+  parts: List<Branch> = [branch_to(Run.single(tag), rest)]
+  spec made = parts
+  tree = Blocks.new(ends_here: false, parts)
+  prove every n: Number {
+    tree.count_under([n]) == if n == tag { count } else { 0 }
+  } by {
+    counts_like(tree, made, [n])
+    prove made[0].numbers.has(n) == (n == tag)
+  }
+
+  proof count_ends(tree)
+  proof count_over(tree, 0, tag, 0)
+  proof count_over(tree, tag, tag + 1, count)
+  proof count_over(tree, tag + 1, beyond, 0)
+  tree
 }
 
 // Returns a tree that has `count` points. Each level has 60 bits of that number.
 fn numbered(count: big.Nat) -> Blocks {
+  claim result.exact_count() == count.value()
+
   if count.is_zero() { return Blocks.empty() }
   low = Int(count.low_bits(60).to_u64() else panic("60 bits fit"))
 
   // allow(may-not-terminate): a count has at most 60 bits for each of a name's 128 numbers.
   var parts: List<Branch> = [branch_to(Run(1 << 60, beyond - 1), numbered(count.shr(60)))]
-  if low > 0 { parts.push(branch_to(Run(0, low - 1), Blocks.product([]))) }
-  Blocks.new(ends_here: false, parts)
+  if low > 0 { parts.push(branch_to(Run(0, low - 1), one_point())) }
+
+  spec made = parts
+  spec high = count.value() / (1 << 60)
+  prove low == count.value() % (1 << 60) and made[0].rest.exact_count() == high
+  prove if low > 0 { made[1].rest.exact_count() == 1 }
+  prove are_apart(parts)
+  tree = Blocks.new(ends_here: false, parts)
+  prove every n: Number {
+    tree.count_under([n]) == if n >= 1 << 60 { high } else { Int(n < low) }
+  } by {
+    counts_like(tree, made, [n])
+    prove made[0].numbers.has(n) == (n >= 1 << 60)
+    prove if low > 0 { made[1].numbers.has(n) == (n < low) }
+  }
+
+  proof count_ends(tree)
+  proof count_over(tree, 0, low, 1)
+  proof count_over(tree, low, 1 << 60, 0)
+  proof count_over(tree, 1 << 60, beyond, high)
+  tree
+}
+
+fn one_point() -> Blocks {
+  claim result.exact_count() == 1
+
+  Blocks { ends_here: true, branches: [], size: 1, index: :empty, depth: 0 }
 }
 
 fn branch_to(run: Run, take rest: Blocks) -> Branch {
@@ -78,95 +173,327 @@ pub type Estimate {
   settled: big.Nat,
   doubts: List<Doubt>,
 }
+  claim @least.value() == @settled.value() + @doubts.sum(doubt => doubt.least.value())
+  claim @most.value() == @settled.value() + @doubts.sum(doubt => doubt.most.value())
+  claim every doubt in @doubts {
+    is_between(doubt.counts.value, @heads, doubt.least, doubt.most)
+  }
 
 // A layer that doesn't have the same count under all the heads.
 type Doubt { counts: Frozen<Blocks>, least: big.Nat, most: big.Nat }
 
+spec fn is_between(tree: Blocks, heads: [Frozen<Numbers>], least: big.Nat, most: big.Nat) -> Bool {
+  every head: List<Int> {
+    if has_head(heads, head) { least.value() <= tree.count_under(head) <= most.value() }
+  }
+}
+
+pub spec fn Estimate.count(self, head: [Int]) -> Int {
+  @settled.value() + @doubts.sum(doubt => doubt.counts.count_under(head))
+}
+
+pub proof fn estimate_holds(estimate: Estimate) {
+  claim every head: List<Int> {
+    if has_head(estimate.heads, head) {
+      estimate.least.value() <= estimate.count(head) <= estimate.most.value()
+        and (not estimate.is_exact() or estimate.count(head) == estimate.least.value())
+    }
+  } by {
+    prove every doubt in estimate.doubts {
+      doubt.least.value() <= doubt.counts.count_under(head) <= doubt.most.value()
+    }
+  }
+}
+
 pub fn Census.estimate(self, take heads: Heads) -> Estimate {
+  claim result.heads == old heads
+  claim every head: List<Int> {
+    if has_head(result.heads, head) { result.count(head) == @count(head) }
+  }
+
   Estimate(heads, big.Nat.zero(), @layers.map(layer => layer.counts))
 }
 
-fn Estimate.new(take heads: Heads, take known: big.Nat, layers: [Frozen<Blocks>]) -> Estimate {
-  var estimate = Estimate { heads, least: known, most: known, settled: known, doubts: [] }
-  for counts in layers {
-    (least, most) = counts.extremes(estimate.heads)
-    estimate.least = estimate.least.add(least)
-    estimate.most = estimate.most.add(most)
-    if least == most {
-      estimate.settled = estimate.settled.add(least)
-    } else {
-      estimate.doubts.push(Doubt { counts, least, most })
+fn Estimate.new(take heads: Heads, known: big.Nat, layers: [Frozen<Blocks>]) -> Estimate {
+  claim result.heads == old heads
+  claim every head: List<Int> {
+    if has_head(result.heads, head) {
+      result.count(head) == known.value() + total_under(layers, head)
     }
   }
 
-  estimate
+  var settled = known, doubts = List<Doubt>()
+  for done, counts in layers {
+    invariant every doubt in doubts {
+      is_between(doubt.counts.value, heads, doubt.least, doubt.most)
+    }
+
+    invariant every head: List<Int> {
+      if has_head(heads, head) {
+        settled.value() + doubts.sum(doubt => doubt.counts.count_under(head))
+          == known.value() + total_under(layers[..done], head)
+      }
+    }
+
+    (least, most) = counts.extremes(heads)
+    if least == most {
+      settled = settled.add(least)
+    } else {
+      doubts.push(Doubt { counts, least, most })
+    }
+  }
+
+  var least = settled, most = settled
+  for doubt in doubts {
+    (least, most) = (least.add(doubt.least), most.add(doubt.most))
+  }
+
+  Estimate { heads, least, most, settled, doubts }
 }
 
 // Returns the fewest and the most tails that one of the heads has.
 fn Blocks.extremes(self, heads: [Frozen<Numbers>]) -> (big.Nat, big.Nat) {
-  [first, ..] = heads else return (@count(), @count())
-  var reached = Set<Size>(), has_all = true
-  for run in first.runs {
-    var found = List<Entry>()
-    @index.find_shared(run, edit found)
-    has_all = has_all and numbers.is_filled_by(run, found.map(entry => entry.run))
-    for entry in found { reached.add(entry.branch) }
-  }
+  claim is_between(self, heads, result.0, result.1)
 
+  [first, ..] = heads else return (@count(), @count())
+  (reached, has_all) = @reached_by(first.value)
   var least: big.Nat? = if has_all { none } else { big.Nat.zero() }, most = big.Nat.zero()
-  for at in reached {
+  for done, at in reached {
+    invariant has_all or (least is some(lowest) and lowest.value() == 0)
+    invariant every seen in reached[..done] {
+      least is some(lowest) and is_between(@branches[seen].rest.value, heads[1..], lowest, most)
+    }
+
     (low, high) = @branches[at].rest.extremes(heads[1..])
     if not (least is some(lowest) and lowest.compare(low) <= 0) { least = low }
     if high.compare(most) > 0 { most = high }
   }
 
-  (least else most, most)
+  fewest = least else most
+  prove every head: List<Int> {
+    if has_head(heads, head) { fewest.value() <= @count_under(head) <= most.value() }
+  } by {
+    if @branches.find_where(branch => branch.numbers.has(head[0])) is some(at) {
+      prove reached.has(at) and has_head(heads[1..], head[1..])
+      prove is_between(@branches[at].rest.value, heads[1..], fewest, most)
+    }
+  }
+
+  (fewest, most)
+}
+
+// Returns the index of each branch that has some of the numbers, and whether they have them all.
+fn Blocks.reached_by(self, wanted: Numbers) -> (List<Size>, Bool) {
+  claim every at in result.0 { at < @branches.size }
+  claim every at, branch in @branches {
+    every n: Int {
+      if wanted.has(n) and branch.numbers.has(n) { result.0.has(at) }
+    }
+  }
+
+  claim every n: Int {
+    if result.1 and wanted.has(n) {
+      any branch in @branches { branch.numbers.has(n) }
+    }
+  }
+
+  proof index_is_apart(self)
+  var reached = Set<Size>(), has_all = true
+  for done, run in wanted.runs {
+    invariant every at in reached { at < @branches.size }
+    invariant every at, branch in @branches {
+      every n: Int {
+        if covers(wanted.runs[..done], n) and branch.numbers.has(n) { reached.has(at) }
+      }
+    }
+
+    invariant every n: Int {
+      if has_all and covers(wanted.runs[..done], n) {
+        any branch in @branches { branch.numbers.has(n) }
+      }
+    }
+
+    var found = List<Entry>()
+    @index.find_shared(run, edit found)
+    prove every n: Int {
+      every at: Size {
+        leads_to(found, n, at)
+          == (run.has(n) and at < @branches.size and @branches[at].numbers.has(n))
+      }
+    } by {
+      index_leads(self, n)
+    }
+
+    prove every entry in found { leads_to(found, entry.run.first, entry.branch) }
+    runs = found.map(entry => entry.run)
+    prove every n: Int { occurrences(runs, n) == index.times_in(found, n) }
+    prove every n: Int {
+      if covers(runs, n) {
+        any branch in @branches { branch.numbers.has(n) }
+      }
+    } by {
+      if found.first_where(entry => entry.run.has(n)) is some(entry) {
+        prove leads_to(found, n, entry.branch)
+      }
+    }
+
+    has_all = has_all and numbers.is_filled_by(run, runs)
+    for entry in found { reached.add(entry.branch) }
+  }
+
+  (reached.keys(), has_all)
 }
 
 pub fn Estimate.is_exact(self) -> Bool { @doubts.is_empty() }
 
+// Whether each part has some of an estimate's heads, with the same counts.
+pub spec fn are_parts_of(parts: [Estimate], whole: Estimate) -> Bool {
+  every part in parts {
+    part.heads.size == whole.heads.size and every head: List<Int> {
+      if has_head(part.heads, head) {
+        has_head(whole.heads, head) and part.count(head) == whole.count(head)
+      }
+    }
+  }
+}
+
+pub spec fn is_in_parts(parts: [Estimate], head: [Int]) -> Bool {
+  any part in parts { has_head(part.heads, head) }
+}
+
 // Returns the heads under which `more` points would take the count past `limit`. Each part is only
 // narrowed until it's exact, or it's sure to be at the limit already.
 pub fn Estimate.overflowing(self, more: big.Nat, limit: big.Nat) -> List<Estimate> {
+  claim are_parts_of(result, self)
+  claim every head: List<Int> {
+    if has_head(@heads, head) and @count(head) + more.value() > limit.value() {
+      is_in_parts(result, head)
+    }
+  }
+
+  proof estimate_holds(self)
   if @most.add(more).compare(limit) <= 0 { return [] }
   if @least.compare(limit) >= 0 { return [self] }
 
   // The layer that varies most goes first, since the others may not matter once it's known.
   widest = @doubts.find_max_by(doubt => doubt.spread().bit_length()) else return [self]
-  var layers = @layers()
-  counts = layers.remove(widest)
-  under = cells_under(counts, @heads)
+  var parts = @narrowed_to(widest)
+
+  // allow(may-not-terminate): each level has one layer fewer in doubt.
+  if @doubts[widest].least.is_zero() { parts.append(@narrowed_beside(widest, more, limit)) }
+
   var found = List<Estimate>()
-  for cell in under {
-    known = @settled.add(cell.tails.count())
+  for done, part in parts {
+    invariant are_parts_of(found, self)
+    invariant every head: List<Int> {
+      if is_in_parts(parts[..done], head) and @count(head) + more.value() > limit.value() {
+        is_in_parts(found, head)
+      }
+    }
 
     // allow(may-not-terminate): each level has one layer fewer in doubt.
-    found.append(Estimate(cell.heads, known, layers).overflowing(more, limit))
-  }
-
-  if not @doubts[widest].least.is_zero() { return found }
-
-  // That leaves the heads that the layer lacks. If those would be very many runs, it's only taken
-  // out of the parts that overflow without it.
-  others = Estimate(@heads, @settled, layers)
-  parts = if affords_cutting(@heads, under) { [others] } else { others.overflowing(more, limit) }
-  for part in parts {
-    for heads in heads_without(
-      part.heads,
-      cells_under(counts, part.heads).map(cell => cell.heads),
-    ) {
-      found.append(Estimate(heads, copy part.settled, part.layers()).overflowing(more, limit))
-    }
+    found.append(part.overflowing(more, limit))
   }
 
   found
 }
 
-fn Estimate.layers(self) -> List<Frozen<Blocks>> { @doubts.map(doubt => doubt.counts) }
+// Returns a part for each count that the layer at an index has.
+fn Estimate.narrowed_to(self, at: Size) -> List<Estimate> {
+  require at < @doubts.size
+  claim are_parts_of(result, self)
+  claim every head: List<Int> {
+    if has_head(@heads, head) and @doubts[at].counts.under(head) is not none {
+      is_in_parts(result, head)
+    }
+  }
 
-// Whether taking the cells' heads out of `heads` leaves few runs. This only affects speed.
-fn affords_cutting(heads: Heads, cells: [Cell]) -> Bool {
-  (whole, holes) = (tree_of([heads], heads.size), join_cells(cells, heads.size))
+  layers = @layers_but(at)
+  cells = cells_under(@doubts[at].counts, @heads)
+  parts = cells.map(cell => Estimate(cell.heads, @settled.add(cell.tails.count()), layers))
+  prove every i, part in parts {
+    part.heads == cells[i].heads and every head: List<Int> {
+      if has_head(part.heads, head) {
+        any_has_head(cells, head) and part.count(head) == @count(head)
+      }
+    }
+  }
+
+  parts
+}
+
+// Returns the heads that the layer at an index lacks, or at least those that overflow.
+fn Estimate.narrowed_beside(self, at: Size, more: big.Nat, limit: big.Nat) -> List<Estimate> {
+  require at < @doubts.size
+
+  spec overflows = more.value() - limit.value()
+  claim are_parts_of(result, self)
+  claim every head: List<Int> {
+    if has_head(@heads, head)
+        and @doubts[at].counts.under(head) is none
+        and @count(head) + overflows > 0 {
+      is_in_parts(result, head)
+    }
+  }
+
+  // If they'd be very many runs, the layer is only taken out of the parts that overflow without it.
+  counts = @doubts[at].counts
+  others = Estimate(@heads, @settled, @layers_but(at))
+  spec uncut = others
+  wholes: List<Estimate> = if affords_cutting(@heads, counts) {
+    [others]
+  } else {
+    others.overflowing(more, limit)
+  }
+
+  prove are_parts_of(wholes, uncut)
+
+  var parts = List<Estimate>()
+  for done, whole in wholes {
+    invariant are_parts_of(parts, self)
+    invariant every head: List<Int> {
+      if is_in_parts(wholes[..done], head) and counts.under(head) is none {
+        is_in_parts(parts, head)
+      }
+    }
+
+    parts.append(whole.outside(counts))
+  }
+
+  parts
+}
+
+// Returns the parts whose heads a tree lacks.
+fn Estimate.outside(self, tree: Frozen<Blocks>) -> List<Estimate> {
+  claim are_parts_of(result, self)
+  claim every head: List<Int> {
+    is_in_parts(result, head) == (has_head(@heads, head) and tree.under(head) is none)
+  }
+
+  cells = cells_under(tree, @heads)
+  holes = cells.map(cell => cell.heads)
+  prove every head: List<Int> { is_among_heads(holes, head) == any_has_head(cells, head) }
+  (gaps, layers) = (heads_without(@heads, holes), @doubts.map(doubt => doubt.counts))
+  parts = gaps.map(heads => Estimate(heads, @settled, layers))
+  prove every head: List<Int> { is_in_parts(parts, head) == is_among_heads(gaps, head) }
+  parts
+}
+
+fn Estimate.layers_but(self, at: Size) -> List<Frozen<Blocks>> {
+  require at < @doubts.size
+  claim every head: List<Int> {
+    @count(head)
+      == @settled.value() + total_under(result, head) + @doubts[at].counts.count_under(head)
+  }
+
+  var layers = @doubts.map(doubt => doubt.counts)
+  _ = layers.remove(at)
+  layers
+}
+
+// Whether taking a tree's heads out of `heads` leaves few runs. This only affects speed.
+fn affords_cutting(heads: Heads, tree: Frozen<Blocks>) -> Bool {
+  (whole, holes) = (tree_of([heads], heads.size), join_cells(cells_under(tree, heads), heads.size))
   var budget = steps_per_run * (whole.run_count() + holes.run_count())
   affords_union(edit budget, whole.value, holes.value)
 }

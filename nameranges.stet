@@ -12,8 +12,10 @@ import ./families {
 import ./notation { is_pattern, pattern_has }
 import ./parser { Selection }
 import ./printer
-import ./spelling { Parts, split }
-import ./waves { Schedule }
+import ./spelling { split }
+import ./waves { Schedule, are_of_one_group, is_wave, place_of }
+
+pub type Parts = spelling.Parts
 
 pub type ParseError = parser.ParseError
 pub type Problem = parser.Problem
@@ -284,6 +286,22 @@ pub fn NameSet.batches(self, size: Int) -> Batches fails BadArgument {
   Batches { cursor: @families.cursor_at(0), size }
 }
 
+// The positions that batches go by are those of `position_of`, and carry on in the same order where
+// an Int can't hold them.
+pub proof fn positions_go_on(set: NameSet, a: Parts, b: Parts) {
+  spec all = set.families
+
+  require all.holds(a), all.holds(b)
+
+  claim 0 <= all.exact_rank(a) < count_of(all.list)
+  claim if all.rank(a) <= Int.max_value() { all.exact_rank(a) == all.rank(a) }
+  claim if comes_before(a, b) { all.exact_rank(a) < all.exact_rank(b) } by {
+    families.exact_ranks_are_in_order(all, a, b)
+  }
+
+  families.exact_ranks_are_in_range(all)
+}
+
 pub type Batches { cursor: Cursor, size: Int } where size >= 1
   claim has_only_names(@cursor.set)
 
@@ -360,18 +378,69 @@ pub proof fn shares_are_apart(set: NameSet, shares: Int, a: Int, b: Int, name: S
 // at depth 1, rack1-node07 and rack1-gpu2 are both in rack1. A name with fewer numbers is a group
 // by itself, and at depth 0 the whole set is one group.
 pub fn NameSet.waves(self, depth: Int, limit: Int) -> Waves fails BadArgument {
+  claim fails == (depth < 0 or limit < 1)
+  claim if succeeds {
+    result.schedule.set == @families
+      and result.schedule.depth == depth
+      and result.schedule.limit == limit
+      and result.schedule.end.value() == 0
+  }
+
   if depth < 0 { fail BadArgument { argument: :depth, value: depth } }
   if limit < 1 { fail BadArgument { argument: :limit, value: limit } }
   Waves { schedule: Schedule(@families, depth, limit) }
 }
 
 pub type Waves { schedule: Schedule }
+  claim has_only_names(@schedule.set) and @schedule.depth >= 0
 
 pub Waves is Iterator {
   fn next(edit self) -> NameSet? {
+    spec set = (old @schedule).set
+    spec depth = (old @schedule).depth
+    spec limit = (old @schedule).limit
+    spec start = (old @schedule).end.value()
+
+    // Each wave has the next `limit` places of every group, and it only stops when none is left.
+    claim if result is some(wave) {
+      is_wave(wave.families.list, set, depth, start, start + limit)
+        and @schedule.end.value() == start + limit
+    } else {
+      identical(self, old self) and every parts: Parts {
+        if set.holds(parts) { place_of(parts, set, depth) < start }
+      }
+    }
+
+    claim @schedule.set == set and @schedule.depth == depth and @schedule.limit == limit
+
+    // However places are worked out, no wave takes more than the limit from one group.
+    claim every names: List<Parts> {
+      if result is some(wave) and are_of_one_group(names, wave.families.list, depth) {
+        names.size <= limit
+      }
+    } by {
+      if result is some(wave) {
+        waves.keeps_limit(wave.families.list, set, depth, start, start + limit, names)
+      }
+    }
+
     if @schedule.is_empty() { return none }
     NameSet { families: @schedule.next() }
   }
+}
+
+// No name has a place before the first wave's, and a group's names take theirs in order of
+// position.
+pub proof fn waves_go_by_position(set: NameSet, depth: Int, a: Parts, b: Parts) {
+  require depth >= 0, set.families.holds(a), set.families.holds(b)
+  claim place_of(a, set.families, depth) >= 0
+  claim if waves.share_group(a, b, depth) and comes_before(a, b) {
+    place_of(a, set.families, depth) < place_of(b, set.families, depth)
+  } by {
+    waves.places_are_in_order(set.families, depth, a, b)
+  }
+
+  waves.places_start_at_zero(set.families, depth, a)
 }
 
 // Returns the names that are in either set.
