@@ -12,10 +12,8 @@ import ./families {
 import ./notation { is_pattern, pattern_has }
 import ./parser { Selection }
 import ./printer
-import ./spelling { split }
+import ./spelling { Parts, split }
 import ./waves { Schedule, are_of_one_group, is_wave, place_of }
-
-pub type Parts = spelling.Parts
 
 pub type ParseError = parser.ParseError
 pub type Problem = parser.Problem
@@ -288,18 +286,16 @@ pub fn NameSet.batches(self, size: Int) -> Batches fails BadArgument {
 
 // The positions that batches go by are those of `position_of`, and carry on in the same order where
 // an Int can't hold them.
-pub proof fn positions_go_on(set: NameSet, a: Parts, b: Parts) {
+pub proof fn positions_go_on(set: NameSet, a: Str, b: Str) {
   spec all = set.families
-
-  require all.holds(a), all.holds(b)
-
-  claim 0 <= all.exact_rank(a) < count_of(all.list)
-  claim if all.rank(a) <= Int.max_value() { all.exact_rank(a) == all.rank(a) }
-  claim if comes_before(a, b) { all.exact_rank(a) < all.exact_rank(b) } by {
-    families.exact_ranks_are_in_order(all, a, b)
+  claim if split(a) returns x and split(b) returns y and all.holds(x) and all.holds(y) {
+    0 <= all.exact_rank(x) < count_of(all.list)
+      and (all.rank(x) > Int.max_value() or all.exact_rank(x) == all.rank(x))
+      and comes_before(x, y) == (all.exact_rank(x) < all.exact_rank(y))
   }
 
   families.exact_ranks_are_in_range(all)
+  exact_ranks_follow_names(all)
 }
 
 pub type Batches { cursor: Cursor, size: Int } where size >= 1
@@ -431,16 +427,18 @@ pub Waves is Iterator {
 
 // No name has a place before the first wave's, and a group's names take theirs in order of
 // position.
-pub proof fn waves_go_by_position(set: NameSet, depth: Int, a: Parts, b: Parts) {
-  require depth >= 0, set.families.holds(a), set.families.holds(b)
-  claim place_of(a, set.families, depth) >= 0
-  claim if waves.share_group(a, b, depth) and comes_before(a, b) {
-    place_of(a, set.families, depth) < place_of(b, set.families, depth)
-  } by {
-    waves.places_are_in_order(set.families, depth, a, b)
+pub proof fn waves_go_by_position(set: NameSet, depth: Int, a: Str, b: Str) {
+  require depth >= 0
+
+  spec all = set.families
+  claim if split(a) returns x and split(b) returns y and all.holds(x) and all.holds(y) {
+    place_of(x, all, depth) >= 0
+      and if waves.share_group(x, y, depth) and comes_before(x, y) {
+        place_of(x, all, depth) < place_of(y, all, depth)
+      }
   }
 
-  waves.places_start_at_zero(set.families, depth, a)
+  places_follow_names(set, depth)
 }
 
 // Returns the names that are in either set.

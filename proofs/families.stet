@@ -261,3 +261,9 @@ pub proof fn exact_ranks_are_in_order(set: Families, a: Parts, b: Parts) {
     blocks.exact_ranks_are_in_order(set.list[i].blocks.value, a.codes, b.codes)
   }
 }
+
+pub proof fn one_comes_first(a: Parts, b: Parts) {
+  claim Int(comes_before(a, b)) + Int(a == b) + Int(comes_before(b, a)) == 1
+
+  blocks.one_is_less(a.codes, b.codes)
+}

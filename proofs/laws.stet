@@ -96,3 +96,38 @@ spec fn has_only_names(set: Families) -> Bool {
     if set.holds(parts) { parts.is_name() and parts.name().size > 0 }
   }
 }
+
+proof fn exact_ranks_follow_names(set: Families) {
+  claim every a: Parts {
+    every b: Parts {
+      if set.holds(a) and set.holds(b) {
+        comes_before(a, b) == (set.exact_rank(a) < set.exact_rank(b))
+      }
+    }
+  } by {
+    families.one_comes_first(a, b)
+    if comes_before(a, b) { families.exact_ranks_are_in_order(set, a, b) }
+    if comes_before(b, a) { families.exact_ranks_are_in_order(set, b, a) }
+  }
+}
+
+proof fn places_follow_names(set: NameSet, depth: Int) {
+  require depth >= 0
+
+  spec all = set.families
+  claim every a: Parts {
+    if all.holds(a) { place_of(a, all, depth) >= 0 }
+  } by {
+    waves.places_start_at_zero(all, depth, a)
+  }
+
+  claim every a: Parts {
+    every b: Parts {
+      if all.holds(a) and all.holds(b) and waves.share_group(a, b, depth) and comes_before(a, b) {
+        place_of(a, all, depth) < place_of(b, all, depth)
+      }
+    }
+  } by {
+    waves.places_are_in_order(all, depth, a, b)
+  }
+}
