@@ -236,6 +236,59 @@ fn exercise_interleaved_cuts() {
   judge("waves", time_of(() => check(set.waves(1, 2).count() == 5, "waves")), limit)
 }
 
+// Makes every cut but the long ones, on ranges that end at `last`.
+fn cut_ranges(last: Int) {
+  (frames, racks) = (parse("f[0-{last}]"), parse("r[1-{last}]n[1-3],r[2-{last}/2]g1"))
+  grid = parse("r[0-{last}]n[0-{last}]")
+  for _ in 0..200 {
+    check(frames.share(6, 7).count() == (last + 1) / 7, "share")
+    check(frames.slice(last / 2, last).count() == last - last / 2, "slice")
+    check(racks.waves(1, 2).count() == 2, "waves")
+    var batches = grid.batches(last * 9), waves = grid.waves(1, 2)
+    for _ in 0..3 {
+      check(batches.next() is not none and waves.next() is not none, "parts")
+    }
+  }
+}
+
+fn exercise_cut_sizes() {
+  Console.print("cutting long ranges, against short ones")
+  judge("18 digits", time_of(() => cut_ranges(top)), time_of(() => cut_ranges(99)) * 30)
+}
+
+// A pass over the list for each batch or wave would take hundreds of times as long as folding it.
+fn exercise_cuts(title: Str, names: [Text], also: Str = "") {
+  Console.print("cutting {title}, against folding them")
+  start = Clock.monotonic()
+  set = fold(names).union(parse(also))
+  limit = (Clock.monotonic() - start) * 40
+  if also.is_empty() {
+    batches = timed("batches", limit, () => set.batches(100).map(batch => batch.count()))
+    check(batches.sum() == set.count(), "batches")
+  }
+
+  waves = timed("waves", limit, () => set.waves(1, 2).map(wave => wave.count()))
+  check(waves.sum() == set.count(), "waves")
+}
+
+fn exercise_scattered_cuts() {
+  var rng = random.new(8)
+  million = List.filled_by(1_000_000, _ => "r{1 + rng.below(100)}n{rng.below(100_000)}")
+  exercise_cuts("a million scattered names", million)
+
+  // Most groups run out in the first wave, and one goes on for 50,000.
+  uneven = List.filled_by(size, i => "r{i % 2 * i}n{rng.below(10_000_000)}")
+  exercise_cuts("groups of very different sizes", uneven)
+
+  // These wait for 10,000 waves that have one block each.
+  waiting = List.filled_by(size, _ => "r{rng.below(size / 2)}z{rng.below(1_000)}")
+  exercise_cuts("names behind a wide range", waiting, also: "r[0-{size}]a[1-20000]")
+
+  words = List.filled_by(size / 4, i => i.to_radix(2, 1).replace("0", "a").replace("1", "b"))
+  exercise_cuts("one group of many families", words.map(word => "r1{word}"))
+  exercise_cuts("many groups and families", words.map(word => "r{rng.below(5_000)}{word}"))
+}
+
 fn main() {
   exercise_range_sizes()
   exercise_expanding()
@@ -245,7 +298,9 @@ fn main() {
   exercise_padding()
   exercise_wide_terms()
   exercise_many_terms()
+  exercise_cut_sizes()
   exercise_interleaved_cuts()
+  exercise_scattered_cuts()
 
   // Each call below takes up to 25 times as long as listing and sorting the names. One that
   // became quadratic would take thousands of times as long.

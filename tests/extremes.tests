@@ -45,7 +45,13 @@ fn expect_same(set: NameSet, names: Set<Text>) {
   expect set.names().list() == listed and parse(set.text()) == set
   for position, name in listed {
     expect set.name_at(position) == name and set.position_of(name) == position
+    expect set.slice(position, Int.max_value()).names().list() == listed[position..]
+    expect set.share(position, listed.size).names().list() == [name]
   }
+
+  threes = listed.chunks(3).map(chunk => copy chunk)
+  expect set.batches(3).map(batch => batch.names().list()) == threes
+  expect set.waves(0, 3).map(wave => wave.names().list()) == threes
 }
 
 test "ranges with ends and steps of any size combine as their lists do" (seed: u64) {
