@@ -1,7 +1,7 @@
 # Notes
 
 ## Open questions about the spec
-None.
+- **May waves be slow where many unrelated steps share the same groups?** The ticket says that the cost follows the ranges and blocks. But where a group has names with different texts, the earlier ones decide which wave the later ones are in, so a wave can need far more ranges than the set has, as a subtraction can. With 100 texts whose racks have the steps 1 to 100, up to rack 100,000, all the waves take 5 to 35 s.
 
 ## Rules that must always hold
 1. The count is the number of distinct names, even where written ranges overlap.
@@ -36,4 +36,5 @@ None.
 - A set with more names than an Int can count still works. Only `count`, `share`, and `position_of` for a name that far in, fail. Batches and waves go on past that position.
 - Equal sets give equal slices, batches, shares and waves, since all go by the order of positions.
 - A wrong argument to a cut fails at the call, even for the empty set, and before a share fails for too many names. If both are wrong, the error names a slice's start, the number of shares, or the depth.
+- Within a group, the steps of names with an earlier text can cut a wave into many ranges. That's put off until a wave may depend on it, and skipped for a block that's sure to fit in one wave.
 - A group goes by the text up to the end of its last number, whatever follows. So at depth 1, rack1, rack1x and rack1-node07 are all in the group rack1.

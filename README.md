@@ -1,6 +1,6 @@
 # nameranges
 
-A Stet package for sets of names that are written compactly, such as `rack[1-4]-node[01-32]`. It counts, indexes and combines them without listing the names, and folds a plain list back into the notation.
+A Stet package for sets of names that are written compactly, such as `rack[1-4]-node[01-32]`. It counts, indexes, combines and cuts them without listing the names, and folds a plain list back into the notation.
 
 Add it with `stet add DIR local/nameranges`, where DIR is this folder.
 
@@ -54,17 +54,41 @@ These are refused, with a `ParseError` that gives the `problem` and its byte `of
 | `set.union(other)`, `set.subtract(other)`, `set.intersection(other)` | A new set |
 | `set.name_at(position)`, `set.position_of(name)` | The name at a position, counting from 0, and the reverse |
 | `set.names()` | An iterator, which makes one name at a time |
+| `set.slice(start, end)` | The names from position `start` up to, but not including, `end`. It may be short or empty |
+| `set.batches(size)` | An iterator of consecutive slices. Only the last may be smaller |
+| `set.share(number, shares)` | One worker's slice, counting from 0. Sizes differ by one at most, and the larger come first |
+| `set.waves(depth, limit)` | An iterator of sets, each with the next `limit` names of every group |
 
 Names are ordered by the text around their numbers, and then by each number from the left. Fewer digits come first, so the order is node9, node01, node10.
 
+## Cutting a set
+This is a rolling reboot, which takes down at most two machines of a rack at once:
+```stet
+cluster = nameranges.parse("rack[1-2]-node[01-03], rack1-gpu[1-2], login")
+for wave in cluster.waves(depth: 1, limit: 2) {
+  Console.print("reboot {wave}")  // Reboot them here, and wait until they're back.
+}
+// reboot login,rack1-gpu[1-2],rack2-node[01-02]
+// reboot rack1-node[01-02],rack2-node03
+// reboot rack1-node03
+```
+Names are in the same group if they're the same from their start to the end of their first `depth` numbers. At depth 1, rack1-node07 and rack1-gpu2 are both in rack1, and rack01-node07 is in another group. A name with fewer numbers is a group by itself, so **too large a depth puts the whole set in the first wave.** At depth 0, the set is one group.
+
+Every part is an ordinary set. All four cuts go by the order of positions, so equal sets give equal parts. Batches and waves are made as they're asked for, and none is empty.
+
+A cut fails at the call with a `BadArgument`, which gives the `argument` and its `value`, for a negative start or depth, an end before the start, a size, limit or number of shares below 1, or a share's number that's negative or not below the number of shares. `share` also fails with `TooManyNames` where `count` does. The other cuts work on a set of any size.
+
 ## What it costs
 The cost follows the number of ranges and blocks, and not of names. A million scattered names take about a second to fold, and less to write, parse or subtract, and a lookup among them takes about 2 µs. `names()` gives a million names in about 0.15 seconds, even where ranges interleave. Each operation builds a new set, so fold a list once, and don't add its names one at a time.
+
+A slice, a batch or a share costs about as much as the ranges that it has, and finding two positions. `waves` takes one pass over the set at the call, and each wave then only visits the blocks that it takes from. Going through a million scattered names in 100 racks takes about 0.1 seconds in batches of 100, and 0.6 in waves with a limit of 2. With 100,000 racks that all differ, the waves take about 4 seconds.
 
 **A short pattern can need very many ranges.**
 - Excluding every nth number leaves n - 1 interleaved ranges, or one for each gap if that's fewer. So does a subtraction, or a union of ranges whose steps only sometimes meet. `f[1-999999999999999999!1000000000-999999999999999999/1000000000]` needs a billion, and runs out of memory.
 - Among n interleaved ranges, `position_of` takes about n steps, and `name_at` up to 60 times that, or 0.5 ms for n = 1,000. So expand a set by `names()`, and not by asking for each position.
 - The ranges that one step leaves are quick to search, compare and read back: 100,000 of them take under a second. Where two sets have unrelated steps, or many scattered names are taken out as well, combining or comparing n ranges with m takes up to n × m steps.
 - What's included is united before anything is taken out of it. That can be costly even if the answer is small, as with three steps of about 10,000 over 18 digits in `n[…/10007], n[…/10009], n[…/10037] ! n[11-…]`. The terms after a `!` are united too, and can cost as much where they overlap on included names.
+- Where a group has names with different texts, the earlier ones decide which wave the later ones are in. So their steps can cut a wave as a subtraction would. At depth 1 with a limit of 2, the first wave of `r[1-…/1000000007]g1, r[1-…]n[1-3]` needs a billion ranges, though with a limit of 4 it's quick. Many such steps are slow even on fewer groups: 30 texts with the steps 1 to 30 over 100,000 racks take up to 4 seconds, and 100 take up to 35.
 - Blocks that overlap on some axes are cut into smaller ones. With many axes, each term can double their number, so a pattern of 4 KB can take seconds, and its text 30 MB.
 
 How excluded terms overlap outside the included names adds next to nothing, on any axis. So a large end is a cheap way to say "however far it goes", as in `f[1-5000] ! f[0-999999999999/1001] ! f[0-999999999999/997]`. Wide terms with unrelated steps may each take a pass over the included ranges, and so may a bracket's exclusions over its ranges with other padding.
@@ -84,13 +108,18 @@ These hold for every call that returns or fails. The claims are in nameranges.st
 - **Counting.** Every position below `count()` has a name of the set, no two have the same one, and every name is at one of them. `position_of` undoes `name_at`, and only fails for a name of the set whose position doesn't fit in an Int. `big_count` equals `count`, and `count` fails just when that's more than an Int holds.
 - **Comparing.** `has_all`, `==` and `is_empty` go exactly by the names, however many there are.
 - **Order.** Positions follow the order above, and `names()` gives every name once, in that same order.
+- **Slices, batches and shares.** Each has exactly the names at its positions, and batches only stop when none is left, however far in that is. The shares run from 0 to the count, and their sizes differ by one at most, with the larger first. So every name is in exactly one batch and one share, and no part has any other name.
+- **Waves.** Every name is in exactly one wave, no wave has any other name, and none has more than the limit from one group. A name is never in an earlier wave than one of its group that comes before it. "Group" is defined in waves.stet.
+- **Refusing a cut.** A cut fails just for the wrong arguments above, and a share for too many names.
 
 These are only tested:
 - That notation.stet says what this page does. The tests compare `parse` with a second reader, on every short text and on patterns with slips in them. The limits of 18 digits and 128 numbers are constants that the code and the claims share, so only examples check their values.
 - Which `problem` and `offset` a refusal gives, and so that the first wrongly padded exclusion is the one reported.
 - That a set's text is short, has no exclusions and has no terms that overlap, and that a folded list's text doesn't depend on its order.
 - The exact value of a `big_count` that doesn't fit in an Int.
+- That no batch or wave is empty, that each wave takes as many from a group as it may, and that the groups in waves.stet are those of this page.
+- Which failure a cut gives, and its message.
 - That no call panics or runs forever. Indexes and arithmetic that aren't proved safe are checked as they run, and tests/extremes.tests tries them on ends and steps of every size.
-- Time and memory. All that's proved is a limit on the pieces that one range is cut into by one other. test/scale.stet runs large sets through the calls, and fails if one is far slower than plain work on the same machine. It also shows that limits like those above stop the pattern of a billion ranges. tests/cutting.tests checks that a sparse exclusion takes little memory where denser ones cover it, and tests/selecting.tests that excluded terms do, however they overlap outside the included names.
+- Time and memory. All that's proved is a limit on the pieces that one range is cut into by one other. test/scale.stet runs large sets through the calls, and fails if one is far slower than plain work on the same machine. It also shows that limits like those above stop the pattern of a billion ranges. tests/cutting.tests checks that a sparse exclusion takes little memory where denser ones cover it, and tests/selecting.tests that excluded terms do, however they overlap outside the included names. tests/parts.tests checks the same of waves where sparse steps make little or no difference to them.
 
 tests/model.tests also compares every call with a model that lists and sorts the names itself.

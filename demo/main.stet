@@ -17,4 +17,7 @@ fn main() {
   for name in idle.intersection(nameranges.parse("rack[3-4]-node[01-32]")).names() {
     Console.print("take care with {name}, whose rack is in use")
   }
+
+  // At most 12 machines of a rack go down at once.
+  for wave in idle.waves(depth: 1, limit: 12) { Console.print("reboot {wave}") }
 }

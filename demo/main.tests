@@ -11,5 +11,8 @@ test "the plan leaves out what's busy or down" {
     "start with login2",
     "take care with rack3-node07, whose rack is in use",
     "take care with rack4-node07, whose rack is in use",
+    "reboot login2,rack[1-2]-node[01-04,07-14],rack[3-4]-node07",
+    "reboot rack[1-2]-node[15-26]",
+    "reboot rack[1-2]-node[27-32]",
   ]
 }

@@ -101,6 +101,14 @@ test "a wave has a few names from each group" {
   expect waves("", 1, 2).is_empty()
 }
 
+test "the README's rolling reboot" {
+  expect waves("rack[1-2]-node[01-03], rack1-gpu[1-2], login", 1, 2).map(wave => wave.text()) == [
+    "login,rack1-gpu[1-2],rack2-node[01-02]",
+    "rack1-node[01-02],rack2-node03",
+    "rack1-node03",
+  ]
+}
+
 test "the depth says how many numbers make a group" {
   text = "r[1-2]c[1-2]n[1-3]!r1c1n1"
   expect waves(text, 2, 2) == sets(["r1c1n[2-3],r1c2n[1-2],r2c[1-2]n[1-2]", "r1c2n3,r2c[1-2]n3"])
