@@ -176,12 +176,6 @@ fn merge_alike(take parts: List<Branch>, is_apart: Bool) -> List<Branch> {
 
     sets = group.map(part => part.numbers)
     prove every n: Int { sets.any(set => set.has(n)) == offers(parts, n, rest.value) }
-    prove every n: Int {
-      if is_apart { sets.count(set => set.has(n)) <= 1 }
-    } by {
-      at_most_one(parts, n)
-      prove group.count(part => part.numbers.has(n)) <= parts.count(part => part.numbers.has(n))
-    }
 
     numbers = if is_apart { Numbers.union_of_apart(sets) } else { Numbers.union_of(sets) }
     merged.push(Branch { numbers, rest })

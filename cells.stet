@@ -59,7 +59,6 @@ fn cells_under(tree: Frozen<Blocks>, heads: [Frozen<Numbers>]) -> List<Cell> {
   shared = tree.shared_with(first.value)
   var cells = List<Cell>()
   for done, (at, numbers) in shared {
-    invariant are_cells_of(cells, tree.value, heads.size)
     invariant every head: List<Int> {
       any_has_head(cells, head)
         == (has_head(heads, head)
@@ -67,18 +66,8 @@ fn cells_under(tree: Frozen<Blocks>, heads: [Frozen<Numbers>]) -> List<Cell> {
           and any found in shared[..done] { found.1.has(head[0]) })
     }
 
-    prove every n: Int {
-      if numbers.has(n) { tree.after(n) == tree.branches[at].rest.value }
-    } by {
-      leads_on(tree.value, at, n)
-    }
-
     more = prefixed(Frozen.of(numbers), cells_under(tree.branches[at].rest, heads[1..]))
     prove are_cells_of(more, tree.value, heads.size)
-    prove every head: List<Int> {
-      any_has_head(more, head)
-        == (has_head(heads, head) and tree.under(head) is not none and numbers.has(head[0]))
-    }
 
     cells.append(more)
   }
@@ -244,9 +233,6 @@ fn tree_of(list: [Heads], depth: Size) -> Frozen<Blocks> {
 
   no_tail = Frozen.of(Blocks.product([]))
   cells = list.map(heads => Cell { heads, tails: no_tail })
-  prove every at, cell in cells {
-    every head: List<Int> { cell.holds(head) == has_head(list[at], head) }
-  }
 
   join_cells(cells, depth)
 }

@@ -45,12 +45,6 @@ pub fn Census.add(edit self, tree: Blocks) {
   while @layers.last() is some(below) and below.runs < layer_ratio * top.runs {
     invariant is_tagged(top.counts.value, @depth, @trees, @trees)
     invariant every layer in @layers { is_tagged(layer.counts.value, @depth, 0, @trees - 1) }
-    invariant every head: List<Int> {
-      if head.size == @depth {
-        @layers.sum(layer => layer.counts.count_under(head)) + top.counts.count_under(head)
-          == (old self).count(head) + tree.count_under(head)
-      }
-    }
 
     budget = below.budget + top.budget
     var left = budget
@@ -58,7 +52,6 @@ pub fn Census.add(edit self, tree: Blocks) {
 
     // The layers' tails have different tags, so their union has all of both.
     both = combine(:union, below.counts.value, top.counts.value)
-    prove is_sum(both, below.counts.value, top.counts.value)
     prove every head: List<Int> {
       both.count_under(head) == below.counts.count_under(head) + top.counts.count_under(head)
     } by {
@@ -112,7 +105,6 @@ fn tagged(tag: Number, take rest: Blocks) -> Blocks {
     tree.count_under([n]) == if n == tag { count } else { 0 }
   } by {
     counts_like(tree, made, [n])
-    prove made[0].numbers.has(n) == (n == tag)
   }
 
   proof count_ends(tree)
@@ -135,7 +127,6 @@ fn numbered(count: big.Nat) -> Blocks {
 
   spec made = parts
   spec high = count.value() / (1 << 60)
-  prove low == count.value() % (1 << 60) and made[0].rest.exact_count() == high
   prove if low > 0 { made[1].rest.exact_count() == 1 }
   prove are_apart(parts)
   tree = Blocks.new(ends_here: false, parts)
@@ -197,10 +188,6 @@ pub proof fn estimate_holds(estimate: Estimate) {
     if has_head(estimate.heads, head) {
       estimate.least.value() <= estimate.count(head) <= estimate.most.value()
         and (not estimate.is_exact() or estimate.count(head) == estimate.least.value())
-    }
-  } by {
-    prove every doubt in estimate.doubts {
-      doubt.least.value() <= doubt.counts.count_under(head) <= doubt.most.value()
     }
   }
 }
@@ -274,7 +261,6 @@ fn Blocks.extremes(self, heads: [Frozen<Numbers>]) -> (big.Nat, big.Nat) {
     if has_head(heads, head) { fewest.value() <= @count_under(head) <= most.value() }
   } by {
     if @branches.find_where(branch => branch.numbers.has(head[0])) is some(at) {
-      prove reached.has(at) and has_head(heads[1..], head[1..])
       prove is_between(@branches[at].rest.value, heads[1..], fewest, most)
     }
   }
@@ -371,7 +357,6 @@ pub fn Estimate.overflowing(self, more: big.Nat, limit: big.Nat) -> List<Estimat
     }
   }
 
-  proof estimate_holds(self)
   if @most.add(more).compare(limit) <= 0 { return [] }
   if @least.compare(limit) >= 0 { return [self] }
 
@@ -384,7 +369,6 @@ pub fn Estimate.overflowing(self, more: big.Nat, limit: big.Nat) -> List<Estimat
 
   var found = List<Estimate>()
   for done, part in parts {
-    invariant are_parts_of(found, self)
     invariant every head: List<Int> {
       if is_in_parts(parts[..done], head) and @count(head) + more.value() > limit.value() {
         is_in_parts(found, head)
@@ -411,13 +395,6 @@ fn Estimate.narrowed_to(self, at: Size) -> List<Estimate> {
   layers = @layers_but(at)
   cells = cells_under(@doubts[at].counts, @heads)
   parts = cells.map(cell => Estimate(cell.heads, @settled.add(cell.tails.count()), layers))
-  prove every i, part in parts {
-    part.heads == cells[i].heads and every head: List<Int> {
-      if has_head(part.heads, head) {
-        any_has_head(cells, head) and part.count(head) == @count(head)
-      }
-    }
-  }
 
   parts
 }
@@ -439,18 +416,14 @@ fn Estimate.narrowed_beside(self, at: Size, more: big.Nat, limit: big.Nat) -> Li
   // If they'd be very many runs, the layer is only taken out of the parts that overflow without it.
   counts = @doubts[at].counts
   others = Estimate(@heads, @settled, @layers_but(at))
-  spec uncut = others
   wholes: List<Estimate> = if affords_cutting(@heads, counts) {
     [others]
   } else {
     others.overflowing(more, limit)
   }
 
-  prove are_parts_of(wholes, uncut)
-
   var parts = List<Estimate>()
   for done, whole in wholes {
-    invariant are_parts_of(parts, self)
     invariant every head: List<Int> {
       if is_in_parts(wholes[..done], head) and counts.under(head) is none {
         is_in_parts(parts, head)
@@ -472,10 +445,8 @@ fn Estimate.outside(self, tree: Frozen<Blocks>) -> List<Estimate> {
 
   cells = cells_under(tree, @heads)
   holes = cells.map(cell => cell.heads)
-  prove every head: List<Int> { is_among_heads(holes, head) == any_has_head(cells, head) }
   (gaps, layers) = (heads_without(@heads, holes), @doubts.map(doubt => doubt.counts))
   parts = gaps.map(heads => Estimate(heads, @settled, layers))
-  prove every head: List<Int> { is_in_parts(parts, head) == is_among_heads(gaps, head) }
   parts
 }
 

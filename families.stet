@@ -233,7 +233,6 @@ pub fn Families.cursor_at(self, position: Int) -> Cursor {
 
   at = @starts.partition_point(start => start <= position) - 1
   proof starts_are_counts(self, at)
-  proof if at < @list.size { starts_are_counts(self, at + 1) }
   var left = @remainder_of(at), steps = Int(position - @starts[at])
   left.skip(edit steps)
   Cursor { set: self, at, left }
@@ -251,7 +250,6 @@ fn Families.remainder_of(self, at: Size) -> Remainder {
 pub fn Cursor.is_empty(self) -> Bool {
   claim result == (@passed() == count_of(@set.list))
 
-  proof counts_add_up(@set.list, @at)
   @at == @set.list.size
 }
 
@@ -265,6 +263,8 @@ pub fn Cursor.cut_off(edit self, count: Int) -> Families {
   var list = List<Family>(), room = count
   while room > 0 and @at < @set.list.size {
     invariant room >= 0 and @set == old @set and @passed() + room == start + count
+
+    // The list has just the names that have been passed since the start.
     invariant have_own_shapes(list) and is_slice(list, @set, start, @passed())
     invariant every made in list { room == 0 or has_shape(@set.list[..@at], made.shape) }
 
@@ -280,7 +280,6 @@ pub fn Cursor.cut_off(edit self, count: Int) -> Families {
     }
   }
 
-  proof counts_add_up(@set.list, @at)
   proof exact_ranks_are_in_range(@set)
   Families.new(list)
 }

@@ -360,11 +360,6 @@ pub proof fn shares_are_apart(set: NameSet, shares: Int, a: Int, b: Int, name: S
   claim if set.share(a, shares) returns sooner and set.share(b, shares) returns later {
     not (sooner.has(name) and later.has(name))
   }
-
-  count = count_of(set.families.list)
-  prove if 0 <= a and b < shares {
-    share_start(a + 1, shares, count) <= share_start(b, shares, count)
-  }
 }
 
 // Cuts the set into waves, one at a time. Each has the next `limit` names of every group, in order

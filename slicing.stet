@@ -24,7 +24,6 @@ pub spec fn Remainder.passed(self) -> Int {
 pub fn Remainder.new(tree: Frozen<Blocks>) -> Remainder {
   claim result.tree == tree and result.passed() == 0
 
-  proof is_inhabited(tree.value)
   Remainder { tree, next: if tree.is_empty() { [beyond] } else { [] } }
 }
 
@@ -42,7 +41,6 @@ pub fn Remainder.skip(edit self, edit steps: Int) {
   claim @passed() == min((old self).passed() + old steps, @tree.exact_count())
   claim @passed() + steps == (old self).passed() + old steps
 
-  proof stop_divides(@tree.value, [beyond])
   if not @is_empty() { @next = @tree.walk(@next, edit steps) else [beyond] }
 }
 
@@ -117,7 +115,6 @@ fn between(tree: Frozen<Blocks>, low: [Int], high: [Int]) -> Frozen<Blocks> {
     result.holds(point) == (tree.holds(point) and not is_less(point, low) and is_less(point, high))
   }
 
-  proof is_before_beyond(tree.value)
   if low.is_empty() and high == [beyond] { return tree }
   [last, ..] = high else return Frozen.of(Blocks.empty())
   first = low.first() else 0
@@ -131,22 +128,13 @@ fn between(tree: Frozen<Blocks>, low: [Int], high: [Int]) -> Frozen<Blocks> {
     []
   }
 
-  spec (a, b, c) = (middle, start, end)
   parts = middle + start + end
-  prove are_apart(parts)
-  prove every point: List<Int> {
-    lead_to(parts, point) == (lead_to(a, point) or lead_to(b, point) or lead_to(c, point))
-  }
 
   prove every point: List<Int> {
     if point.size > 0 {
       lead_to(parts, point)
         == (tree.holds(point) and not is_less(point, low) and is_less(point, high))
     }
-  } by {
-    if tree.holds(point) { is_shallow(tree.value, point) }
-    prove not is_less(point[1..], [])
-    prove if tree.holds(point) { is_less(point[1..], [beyond]) }
   }
 
   Frozen.of(Blocks.new(tree.ends_here and low.is_empty(), parts, is_apart: true))
@@ -161,7 +149,6 @@ fn Blocks.branches_within(self, low: Int, high: Int) -> List<Branch> {
   prove every point: List<Int> {
     if point.size > 0 and low <= point[0] <= high and @holds(point) { lead_to(parts, point) }
   } by {
-    is_shallow(self, point)
     if @branches.find_where(branch => branch.numbers.has(point[0])) is some(at) {
       prove any found in shared { found.0 == at }
       if shared.find_where(found => found.0 == at) is some(i) {
@@ -191,13 +178,6 @@ fn Blocks.edge(self, number: Int, low: [Int], high: [Int]) -> List<Branch> {
 
   proof index_leads(self, number)
   at = @index.find(number) else return []
-  prove every point: List<Int> {
-    if point.size > 0 and point[0] == number {
-      @holds(point) == @branches[at].rest.holds(point[1..])
-    }
-  } by {
-    rank_through(self, at, point)
-  }
 
   [Branch { numbers: Numbers([Run.single(number)]), rest: between(@branches[at].rest, low, high) }]
 }

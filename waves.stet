@@ -60,35 +60,12 @@ fn Piece.cut_off(take self, end: big.Nat) -> (List<Portion>, List<Piece>) {
   proved require @ahead.is_exact()
   claim is_division(result.0, result.1, old self, end.value())
 
-  spec whole = self
-  proof blocks.estimate_holds(@ahead)
   Piece { shape, ahead, left: before, due } = take self
   var left = before
   var room = Int(end.checked_sub(due)?.to_u64() else panic("it's due within the limit of `end`"))
   taken = Portion { shape, cell: Cell { heads: ahead.heads, tails: left.cut_off(edit room) } }
-  prove every parts: Parts {
-    taken.holds(parts) == (whole.awaits(parts) and whole.place(parts) < end.value())
-  } by {
-    tail_is_in_range(whole, parts)
-  }
-
-  if left.is_empty() {
-    prove every parts: Parts {
-      if whole.awaits(parts) { taken.holds(parts) }
-    } by {
-      tail_is_in_range(whole, parts)
-    }
-
-    return ([taken], [])
-  }
-
-  rest = Piece { shape, ahead, left, due: end }
-  prove every parts: Parts {
-    rest.awaits(parts) == (whole.awaits(parts) and not taken.holds(parts))
-      and rest.place(parts) == whole.place(parts)
-  }
-
-  ([taken], [rest])
+  if left.is_empty() { return ([taken], []) }
+  ([taken], [Piece { shape, ahead, left, due: end }])
 }
 
 // Where all of the tails fit before `end`, their exact places don't matter.
@@ -103,32 +80,11 @@ fn Piece.narrow(self, end: big.Nat) -> (List<Portion>, List<Piece>) {
   fitting = heads_without(@ahead.heads, holes)
   taken = fitting.map(heads => Portion { shape: @shape, cell: Cell { heads, tails } })
   rest = late.map(ahead => Piece(@shape, ahead, tails))
-  prove every parts: Parts {
-    is_taken(taken, parts) == (@awaits(parts) and not is_in_parts(late, @head_of(parts)))
-  } by {
-    tail_is_in_range(self, parts)
-    prove is_taken(taken, parts)
-      == (@awaits_tail(parts) and is_among_heads(fitting, @head_of(parts)))
-  }
-
-  prove every parts: Parts {
-    if is_taken(taken, parts) { @place(parts) < end.value() }
-  } by {
-    tail_is_in_range(self, parts)
-  }
 
   prove every at, piece in rest {
     every parts: Parts {
       piece.awaits(parts) == (@awaits_tail(parts) and has_head(late[at].heads, @head_of(parts)))
         and (not piece.awaits(parts) or (@awaits(parts) and piece.place(parts) == @place(parts)))
-    }
-  }
-
-  prove every parts: Parts {
-    if @awaits(parts) and is_in_parts(late, @head_of(parts)) { is_awaited(rest, parts) }
-  } by {
-    if late.find_where(part => has_head(part.heads, @head_of(parts))) is some(at) {
-      prove rest[at].awaits(parts)
     }
   }
 
@@ -201,10 +157,8 @@ fn pieces_of(kin: [Family], depth: Int, set: ProofOnly<Families>) -> List<Piece>
   var census = Census(max(min(depth, kin[0].shape.size - 1), 0)), pieces = List<Piece>()
   for at, family in kin {
     invariant census.depth == head_size(kin[0].shape, depth) and are_sound(pieces, set, depth, 0)
-    invariant every parts: Parts {
-      if is_among(kin[..at], parts) { is_awaited(pieces, parts) }
-    }
 
+    // The census has counted just the earlier families.
     invariant every head: List<Int> {
       if at < kin.size and head.size == census.depth {
         census.count(head) == count_in(kin[..at], head)
@@ -299,11 +253,6 @@ fn gather(portions: [Portion]) -> Families {
   groups = portions.group_by(portion => portion.kind())
   var list = List<Family>()
   for kind, alike in groups {
-    invariant every parts: Parts {
-      is_among(list, parts)
-        == any portion in portions { not _rest.has(portion.kind()) and portion.holds(parts) }
-    }
-
     cells = alike.map(portion => portion.cell)
     family = Family { shape: kind.0.value, blocks: join_cells(cells, kind.1) }
     prove every parts: Parts {

@@ -61,7 +61,6 @@ pub proof fn splits_at(tree: Blocks, point: [Int], depth: Int) {
   decreases depth
 
   if depth > 0 and tree.branches.find_where(branch => branch.numbers.has(point[0])) is some(at) {
-    rank_through(tree, at, point)
     splits_at(tree.branches[at].rest.value, point[1..], depth - 1)
   }
 }

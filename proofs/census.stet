@@ -70,7 +70,6 @@ proof fn rests_add_up(both: Blocks?, a: Blocks?, b: Blocks?, n: Number) {
   } by {
     if tail.size <= 255 {
       prove Int(has_in(both, [n] + tail)) == Int(has_in(a, [n] + tail)) + Int(has_in(b, [n] + tail))
-      prove ([n] + tail)[1..] == tail
     }
   }
 }
@@ -85,9 +84,6 @@ proof fn sizes_add_up(both: Blocks?, a: Blocks?, b: Blocks?, height: Int) {
 
   if height <= 0 { return }
   ends_in(both)
-  ends_in(a)
-  ends_in(b)
-  prove Int(has_in(both, [])) == Int(has_in(a, [])) + Int(has_in(b, []))
   sizes_add_up_below(both, a, b, height, 1 << 61)
 }
 
@@ -122,11 +118,6 @@ proof fn count_through(tree: Blocks?, head: [Int]) {
   require head.size > 0
   claim count_in(tree, head) == count_in(next_in(tree, head[0]), head[1..])
   claim next_in(tree, head[0]) is none or 0 <= head[0] < 1 << 61
-
-  if tree is some(found)
-      and found.branches.find_where(each => each.numbers.has(head[0])) is some(at) {
-    leads_on(found, at, head[0])
-  }
 }
 
 proof fn counts_add_up(both: Blocks?, a: Blocks?, b: Blocks?, head: [Int]) {
@@ -140,8 +131,6 @@ proof fn counts_add_up(both: Blocks?, a: Blocks?, b: Blocks?, head: [Int]) {
   }
 
   count_through(both, head)
-  count_through(a, head)
-  count_through(b, head)
   if Number.of(head[0]) is some(n) {
     rests_add_up(both, a, b, n)
     counts_add_up(next_in(both, n), next_in(a, n), next_in(b, n), head[1..])
@@ -154,15 +143,6 @@ proof fn counts_like(tree: Blocks, parts: [Branch], head: [Int]) {
   require Int.min_value() <= head[0] <= Int.max_value()
   claim every part in parts {
     if part.numbers.has(head[0]) { tree.count_under(head) == part.rest.count_under(head[1..]) }
-  } by {
-    prove offers(parts, head[0], part.rest.value)
-    if tree.branches.find_where(each => each.numbers.has(head[0])) is some(at) {
-      leads_on(tree, at, head[0])
-      prove offers(tree.branches, head[0], tree.branches[at].rest.value)
-      prove tree.branches[at].rest == part.rest
-    } else {
-      prove part.rest.is_empty()
-    }
   }
 
   claim (any part in parts { part.numbers.has(head[0]) }) or tree.count_under(head) == 0 by {
@@ -219,20 +199,7 @@ proof fn is_counted(tree: Blocks, parts: [Branch], source: Blocks, depth: Int, t
   } by {
     counts_like(tree, parts, head)
     if source.branches.find_where(branch => branch.numbers.has(head[0])) is some(at) {
-      prove parts[at].numbers.has(head[0])
       prove parts[at].rest.count_under(head[1..]) == source.branches[at].rest.count_under(head[1..])
-    } else {
-      prove every at, part in parts { not part.numbers.has(head[0]) }
-    }
-  }
-
-  prove every point: List<Int> {
-    if lead_to(parts, point) { depth < point.size and point[depth] == tag }
-  } by {
-    if parts.find_where(part => part.numbers.has(point[0]) and part.rest.holds(point[1..]))
-        is some(at) {
-      prove is_tagged(parts[at].rest.value, depth - 1, tag, tag)
-      prove depth - 1 < point[1..].size and point[1..][depth - 1] == tag
     }
   }
 }

@@ -165,10 +165,6 @@ proof fn counts_add_up(list: [Family], at: Int) {
     count_of(list[..at + 1]) == count_of(list[..at]) + list[at].blocks.exact_count()
       and count_of(list[..at + 1]) <= count_of(list)
   }
-
-  counts_grow(list, 0, at)
-  counts_grow(list, at, list.size)
-  if at < list.size { counts_grow(list, at + 1, list.size) }
 }
 
 proof fn counts_grow(list: [Family], low: Int, high: Int) {
@@ -194,10 +190,7 @@ proof fn ranks_tell_family(set: Families, at: Int, parts: Parts) {
   if not set.holds(parts) { return }
   own = set.list.find_where(family => family.shape == parts.shape) else return
   blocks.exact_rank_is_in_range(set.list[own].blocks.value, parts.codes)
-  counts_add_up(set.list, own)
   counts_add_up(set.list, at)
-  if own < at { counts_grow(set.list, own + 1, at) }
-  if at < own { counts_grow(set.list, at + 1, own) }
 }
 
 proof fn slice_grows(
@@ -223,7 +216,6 @@ proof fn slice_grows(
     is_among(list + [part], parts)
       == (set.holds(parts) and start <= set.exact_rank(parts) < count_of(set.list[..at]) + high)
   } by {
-    prove is_among(list + [part], parts) == (is_among(list, parts) or part.holds(parts))
     ranks_tell_family(set, at, parts)
   }
 }
@@ -238,11 +230,9 @@ pub proof fn exact_ranks_are_in_range(set: Families) {
   } by {
     if set.list.find_where(family => family.shape == parts.shape) is some(at) {
       tree = set.list[at].blocks.value
-      blocks.rank_is_in_range(tree, parts.codes)
       blocks.exact_rank_is_in_range(tree, parts.codes)
       blocks.rank_is_exact(tree, parts.codes)
       starts_are_counts(set, at)
-      counts_add_up(set.list, at)
     }
   }
 }

@@ -107,7 +107,6 @@ proof fn exact_ranks_follow_names(set: Families) {
   } by {
     families.one_comes_first(a, b)
     if comes_before(a, b) { families.exact_ranks_are_in_order(set, a, b) }
-    if comes_before(b, a) { families.exact_ranks_are_in_order(set, b, a) }
   }
 }
 

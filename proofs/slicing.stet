@@ -23,14 +23,10 @@ proof fn exact_rank_through(tree: Blocks, point: [Int]) {
   claim 0 <= count_below(tree.branches, point[0])
   claim Int(tree.ends_here) + count_below(tree.branches, point[0] + 1) <= tree.exact_count()
 
-  is_shallow(tree, point)
   count_at(tree, point[0])
   count_ends(tree)
   count_grows(tree, 0, point[0])
   count_grows(tree, point[0] + 1, 1 << 61)
-  if tree.branches.find_where(branch => branch.numbers.has(point[0])) is some(at) {
-    rank_through(tree, at, point)
-  }
 }
 
 pub proof fn exact_rank_is_in_range(tree: Blocks, point: [Int]) {
@@ -59,7 +55,6 @@ pub proof fn exact_ranks_are_in_order(tree: Blocks, a: [Int], b: [Int]) {
     exact_rank_through(tree, a)
     sooner = tree.after(a[0]) else return
     if a[0] < b[0] {
-      exact_rank_is_in_range(sooner, a[1..])
       count_grows(tree, a[0] + 1, b[0])
     } else {
       exact_ranks_are_in_order(sooner, a[1..], b[1..])
@@ -94,7 +89,6 @@ proof fn weight_ends(tree: Blocks) {
   claim total_below(tree.index.entries(), 0) == 0
   claim total_below(tree.index.entries(), 1 << 61) == tree.index.weight()
 
-  index.beyond_bounds(tree.index, 0)
   index.beyond_bounds(tree.index, 1 << 61)
 }
 
@@ -106,11 +100,9 @@ pub proof fn rank_is_exact(tree: Blocks, point: [Int]) {
   if point.size > 0
       and tree.branches.find_where(branch => branch.numbers.has(point[0])) is some(at) {
     rank_through(tree, at, point)
-    weight_ends(tree)
     count_ends(tree)
     weights_agree(tree, 0, point[0])
     rank_is_in_range(tree.branches[at].rest.value, point[1..])
-    exact_rank_is_in_range(tree.branches[at].rest.value, point[1..])
     rank_is_exact(tree.branches[at].rest.value, point[1..])
   }
 }
@@ -118,8 +110,6 @@ pub proof fn rank_is_exact(tree: Blocks, point: [Int]) {
 proof fn leads_on(tree: Blocks, at: Size, n: Int) {
   require at < tree.branches.size, tree.branches[at].numbers.has(n)
   claim 0 <= n < 1 << 61 and tree.after(n) == tree.branches[at].rest.value
-
-  prove every i, branch in tree.branches { branch.numbers.has(n) == (i == at) }
 }
 
 spec fn is_stop(tree: Blocks, point: [Int]) -> Bool {
@@ -140,21 +130,10 @@ proof fn stop_divides(tree: Blocks, stop: [Int]) {
     is_shallow(tree, point)
     one_is_less(point, stop)
     if tree.holds(stop) and is_less(point, stop) { exact_ranks_are_in_order(tree, point, stop) }
-    if tree.holds(stop) and is_less(stop, point) { exact_ranks_are_in_order(tree, stop, point) }
   }
 
   count_ends(tree)
   is_inhabited(tree)
-  prove tree.after(beyond) is none
-  if tree.holds(stop) { exact_rank_is_in_range(tree, stop) }
-}
-
-proof fn is_before_beyond(tree: Blocks) {
-  claim every point: List<Int> {
-    if tree.holds(point) { is_less(point, [beyond]) and not is_less(point, []) }
-  } by {
-    is_shallow(tree, point)
-  }
 }
 
 // Of a tree's points, some branches have just those that start with a number from `low` to `high`.

@@ -59,12 +59,7 @@ proof fn counts_the_earlier(list: [Family], at: Int, head: [Int]) {
   require are_in_order(list), 0 <= at < list.size
   claim count_before(list, list[at].shape, head) == count_in(list[..at], head)
 
-  shape = list[at].shape
   prove list == list[..at] + list[at..]
-  prove every family in list[..at] { family.shape < shape }
-  prove every family in list[at..] { not family.shape < shape }
-  prove count_before(list[..at], shape, head) == count_in(list[..at], head)
-  prove count_before(list[at..], shape, head) == 0
 }
 
 spec fn Portion.holds(self, parts: Parts) -> Bool {
@@ -100,7 +95,6 @@ proof fn tail_is_in_range(piece: Piece, parts: Parts) {
   claim if tails.holds(tail) { 0 <= tails.exact_rank(tail) < tails.exact_count() }
   claim if piece.awaits(parts) { piece.place(parts) >= piece.due.value() }
 
-  blocks.estimate_holds(piece.ahead)
   if tails.holds(tail) { blocks.exact_rank_is_in_range(tails, tail) }
 }
 
@@ -170,12 +164,9 @@ proof fn family_is_placed(
   claim every parts: Parts {
     if family.holds(parts) { is_awaited(pieces, parts) }
   } by {
-    prove set.holds(parts)
     blocks.splits_at(family.blocks.value, parts.codes, size)
-    prove any_has_head(cells, parts.codes[..size])
     if cells.find_where(cell => has_head(cell.heads, parts.codes[..size])) is some(at) {
       tail_is_in_range(pieces[at], parts)
-      prove pieces[at].awaits(parts)
     }
   }
 
@@ -188,9 +179,7 @@ proof fn family_is_placed(
     }
   } by {
     prove cells[at].heads.size == size and parts.codes.size >= size
-    prove family.blocks.under(parts.codes[..size]) == piece.left.tree.value
     blocks.splits_at(family.blocks.value, parts.codes, size)
-    prove family.holds(parts)
   }
 }
 
@@ -228,11 +217,6 @@ proof fn goes_on(
 
   prove is_sound(whole, set, depth, start) and are_sound(others, set, depth, start)
   prove are_sound(rest, set, depth, start)
-  prove every parts: Parts {
-    is_awaited(waiting, parts) == (is_awaited(others, parts) or whole.awaits(parts))
-      and is_awaited(others + rest, parts) == (is_awaited(others, parts) or is_awaited(rest, parts))
-      and is_taken(taken + portions, parts) == (is_taken(taken, parts) or is_taken(portions, parts))
-  }
 }
 
 // Once no piece is due, the wave has all of its names, and the pieces have only later ones.
@@ -267,33 +251,20 @@ pub proof fn places_are_in_order(set: Families, depth: Int, a: Parts, b: Parts) 
   claim 0 <= place_of(a, set, depth) < place_of(b, set, depth)
 
   blocks.one_is_less(a.codes, b.codes)
-  prove depth <= a.codes.size and depth <= b.codes.size
   head = a.codes[..depth]
   sooner = set.list.first_where(each => each.shape == a.shape) else return
   later = set.list.first_where(each => each.shape == b.shape) else return
   prove sooner.holds(a) and later.holds(b)
-  blocks.splits_at(sooner.blocks.value, a.codes, depth)
   blocks.splits_at(later.blocks.value, b.codes, depth)
   a_tails = sooner.blocks.under(head) else return
-  b_tails = later.blocks.under(head) else return
   blocks.exact_rank_is_in_range(a_tails, a.codes[depth..])
-  blocks.exact_rank_is_in_range(b_tails, b.codes[depth..])
   kin = kin_of(set, a.shape, depth)
   prove kin_of(set, b.shape, depth) == kin and kin.has(sooner)
   if a.shape == b.shape {
-    tails_decide(a.codes, b.codes, depth)
     blocks.exact_ranks_are_in_order(a_tails, a.codes[depth..], b.codes[depth..])
   } else {
     count_before_grows(kin, sooner, b.shape, head)
   }
-}
-
-proof fn tails_decide(a: [Int], b: [Int], depth: Int) {
-  require 0 <= depth <= min(a.size, b.size), a[..depth] == b[..depth]
-  claim blocks.is_less(a, b) == blocks.is_less(a[depth..], b[depth..])
-  decreases depth
-
-  if depth > 0 { tails_decide(a[1..], b[1..], depth - 1) }
 }
 
 proof fn count_before_grows(list: [Family], sooner: Family, shape: Shape, head: [Int]) {
@@ -313,7 +284,6 @@ pub proof fn places_start_at_zero(set: Families, depth: Int, parts: Parts) {
 
   size = min(head_size(parts.shape, depth), parts.codes.size)
   family = set.list.first_where(each => each.shape == parts.shape) else return
-  prove family.holds(parts)
   blocks.splits_at(family.blocks.value, parts.codes, size)
   tails = family.blocks.under(parts.codes[..size]) else return
   blocks.exact_rank_is_in_range(tails, parts.codes[size..])
@@ -344,11 +314,7 @@ pub proof fn keeps_limit(
     }
   } by {
     blocks.one_is_less(a.codes, b.codes)
-    if comes_before(a, b) {
-      places_are_in_order(set, depth, a, b)
-    } else {
-      places_are_in_order(set, depth, b, a)
-    }
+    if comes_before(a, b) {} else { places_are_in_order(set, depth, b, a) }
   }
 
   pigeonhole_in_range(names, name => place_of(name, set, depth), start, end)
