@@ -1,7 +1,7 @@
 # Notes
 
 ## Open questions about the spec
-- **May waves be slow where many unrelated steps share the same groups?** The ticket says that the cost follows the ranges and blocks. But where a group has names with different texts, the earlier ones decide which wave the later ones are in, so a wave can need far more ranges than the set has, as a subtraction can. With 100 texts whose racks have the steps 1 to 100, up to rack 100,000, all the waves take 5 to 35 s.
+- **Should added text be refused where it turns a long range into plain text?** The ticket says that the cost follows the ranges and blocks, and rule 7 that only expanding lists names. But added digits can make a number longer than 18 digits, and a prefix's numbers can push one past a name's 128th. No bracket can hold such a number, so the new set needs a block for each value. `n[1-3]` with a suffix of 18 zeros is three blocks, but `f[0-999999999999999999]` with the suffix `0` needs 900 quadrillion, and runs out of memory. For now the answer is exact, since nothing is refused for its cost.
 
 ## Rules that must always hold
 1. The count is the number of distinct names, even where written ranges overlap.
@@ -15,7 +15,9 @@
 9. A bracket is always refused if it excludes a number that it includes only with other padding.
 10. Every name of a set is in exactly one batch, one share and one wave, and no part has any other name.
 11. No wave has more than the limit from one group.
-12. Cutting never lists the names. Its cost follows the ranges and blocks, and not the names or groups, and no batch or wave takes a pass over the whole set.
+12. Cutting never lists the names. Its cost follows the ranges and blocks, and not the names or groups, and no batch or wave takes a pass over the whole set. But waves may be slow, or need many ranges, where unrelated steps share the same groups.
+13. A set that's given a prefix or a suffix has every old name with that text added, and no other name.
+14. Adding text costs as much as the ranges and blocks of the old set and the new one, and not their names.
 
 ## Other rules
 - Nothing is refused for its cost. The calls stay exact, and a caller sets limits as the README shows.
@@ -38,3 +40,4 @@
 - A wrong argument to a cut fails at the call, even for the empty set, and before a share fails for too many names. If both are wrong, the error names a slice's start, the number of shares, or the depth.
 - Within a group, the steps of names with an earlier text can cut a wave into many ranges. That's put off until a wave may depend on it, and skipped for a block that's sure to fit in one wave.
 - A group goes by the text up to the end of its last number, whatever follows. So at depth 1, rack1, rack1x and rack1-node07 are all in the group rack1.
+- Added digits that touch a name's own become part of that number, and aren't refused as they are beside a bracket. So `n[1-3]` with the suffix `0` is `n[10-30/10]`.
