@@ -95,6 +95,16 @@ pub fn Numbers.of_disjoint(take runs: List<Run>) -> Numbers {
 
 pub fn Numbers.is_empty(self) -> Bool { @runs.is_empty() }
 
+// Returns the members from `low` to `high`.
+pub fn Numbers.within(self, low: Int, high: Int) -> Numbers {
+  Numbers.of_disjoint(@runs.filter_map(run => run.within(low, high)))
+}
+
+// Multiplies each member by `factor`, and then adds `distance`.
+pub fn Numbers.scaled(self, factor: Step, distance: Number) -> Numbers {
+  Numbers.of_disjoint(@runs.map(run => run.scaled(factor, distance)))
+}
+
 // The holes may overlap each other.
 pub fn Numbers.without(self, take holes: List<Run>) -> Numbers {
   claim every n: Int { result.has(n) == (@has(n) and not covers(old holes, n)) }

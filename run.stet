@@ -58,6 +58,11 @@ pub fn Run.lowered(self, distance: Number) -> Run {
   Run { first: @first - distance, last: @last - distance, step: @step }
 }
 
+// Multiplies each member by `factor`, and then adds `distance`.
+pub fn Run.scaled(self, factor: Step, distance: Number) -> Run {
+  Run.new(@first * factor + distance, @last * factor + distance, @step * factor)
+}
+
 // Returns one run with the members of both, if `next` carries on where this one stops. Two single
 // numbers only join if they're consecutive, or any scattered list would pair up.
 pub fn Run.joined_to(self, next: Run) -> Run? {

@@ -4,6 +4,7 @@
 // and the rest of the package keeps paddings apart without knowing about them.
 part proofs/spelling, proofs/splitting
 
+import ./numbers { Numbers }
 import ./run { Number, Run, covers, is_in }
 
 // The most digits whose code fits in an Int. A longer string of digits is just text.
@@ -193,6 +194,23 @@ pub fn split_by_width(codes: Run) -> List<Run> {
   }
 
   runs
+}
+
+// Writes some digits before and after each number, and leaves out those that get too long.
+pub fn with_digits(codes: Numbers, before: Str, after: Str) -> Numbers {
+  var sets = List<Numbers>()
+  for width in 1..max_digits + 1 - before.size - after.size {
+    limit = 10.pow(width)
+    alike = codes.within(limit, 2 * limit - 1)
+    if alike.is_empty() { continue }
+
+    // The code of `before` takes the place of each code's first digit.
+    factor = 10.pow(after.size)
+    distance = (code_of(before) - 1) * limit * factor + code_of(after) - factor
+    sets.push(alike.scaled(factor, distance))
+  }
+
+  Numbers.union_of_apart(sets)
 }
 
 // Returns the values of some codes, whatever their padding.
