@@ -110,6 +110,11 @@ pub fn Blocks.of_points(points: [[Int]]) -> Blocks {
   Blocks.new(points.any(point => point.is_empty()), parts)
 }
 
+// No two of the parts may have a number in common.
+pub fn Blocks.of_apart(take parts: List<Branch>) -> Blocks {
+  Blocks.new(ends_here: false, parts, is_apart: true)
+}
+
 // Parts may only have a number in common if they have the same rest. If none do, saying so with
 // `is_apart` makes it quicker.
 fn Blocks.new(ends_here: Bool, take parts: List<Branch>, is_apart: Bool = false) -> Blocks {

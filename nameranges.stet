@@ -6,6 +6,7 @@ pub module
 part proofs/laws
 
 import big
+import ./affixing
 import ./families {
   Cursor, Families, Family, Members, comes_before, count_of, is_among, is_slice, is_within,
 }
@@ -455,6 +456,18 @@ pub fn NameSet.intersection(self, other: NameSet) -> NameSet {
   claim every name: Text { result.has(name) == (@has(name) and other.has(name)) }
 
   NameSet { families: families.combine(:intersection, @families, other.families) }
+}
+
+// Returns the names with some plain text before each, in which brackets and commas stand for
+// themselves.
+pub fn NameSet.with_prefix(self, prefix: Str) -> NameSet {
+  NameSet { families: affixing.surround(@families, prefix, "") }
+}
+
+// Returns the names with some plain text after each. Digits that touch a name's own become part of
+// that number, so n[1-3] with the suffix 0 is n[10-30/10].
+pub fn NameSet.with_suffix(self, suffix: Str) -> NameSet {
+  NameSet { families: affixing.surround(@families, "", suffix) }
 }
 
 // Whether every name of the other set is in this one.

@@ -312,3 +312,42 @@ test "a group runs on from one family to the next" (seed: u64) {
   set = parse(terms.map(term => term.text).join(","))
   expect_waves(set, names, 1 + rng.below(2), 1 + rng.below(8))
 }
+
+// These put digits at either end, and bring a number to either side of 18 digits.
+fn draw_text(edit rng: Rng) -> Text {
+  pieces = ["0", "1", "07", "9".repeat(8), "0".repeat(16), "n", "-", "é"]
+  List.filled_by(rng.below(5), _ => pieces[rng.below(pieces.size)]).join("")
+}
+
+test "added text goes on every name" (seed: u64) {
+  var rng = random.new(seed)
+  sample = draw_pattern(edit rng)
+  (set, text) = (parse(sample.text), draw_text(edit rng))
+  expect_same(set.with_prefix(text), followed_by(plain(text), sample).names)
+  expect_same(set.with_suffix(text), followed_by(sample, plain(text)).names)
+}
+
+// The model's order doesn't cover names of 128 numbers, so this compares with a fold.
+fn expect_added(names: [Text], text: Str) {
+  set = fold(names)
+  prefixed: List<Text> = names.map(name => "{text}{name}")
+  suffixed: List<Text> = names.map(name => "{name}{text}")
+  cases = [(set.with_prefix(text), fold(prefixed)), (set.with_suffix(text), fold(suffixed))]
+  for (added, folded) in cases {
+    expect added.names().list() == folded.names().list()
+    expect added == folded and parse(added.text()) == folded
+  }
+}
+
+test "any text can be added to any names" (names: List<Text>, text: Text) {
+  expect_added(names.filter(name => not name.is_empty()), text)
+}
+
+test "text can be added where names have about 128 numbers" (seed: u64) {
+  var rng = random.new(seed)
+  count = rng.below(131)
+  middle = ".5".repeat(count)
+  names = List.filled_by(8, _ => "{draw_text(edit rng)}{middle}.{draw_text(edit rng)}")
+  padding = ".1".repeat(max(0, 124 + rng.below(5) - count))
+  expect_added(names, "{draw_text(edit rng)}{padding}{draw_text(edit rng)}")
+}
