@@ -289,6 +289,57 @@ fn exercise_scattered_cuts() {
   exercise_cuts("many groups and families", words.map(word => "r{rng.below(5_000)}{word}"))
 }
 
+// Adds plain text, text with numbers, and digits that touch, to ranges that end at `last`.
+fn add_to_ranges(last: Int) {
+  grid = parse("[0-{last}]n[0-{last}]")
+  for _ in 0..200 {
+    for (prefix, suffix) in [("root@", ".example"), ("user1@", "-ib0"), ("7", "0")] {
+      added = grid.with_prefix(prefix).with_suffix(suffix)
+      check(added.has("{prefix}{last}n{last}{suffix}"), "added text")
+    }
+  }
+}
+
+// The last text touches the numbers at both ends of the names.
+fn exercise_adding(title: Str, set: NameSet, limit: Duration) {
+  Console.print("adding text to {title}")
+  for text in ["-bmc", "-ib0-", "7"] {
+    before = timed("the prefix {text}", limit, () => set.with_prefix(text))
+    after = timed("the suffix {text}", limit, () => set.with_suffix(text))
+    check(before.big_count() == set.big_count() and after.big_count() == set.big_count(), "count")
+  }
+}
+
+fn exercise_adding_to_names(title: Str, names: [Text]) {
+  start = Clock.monotonic()
+  set = fold(names)
+  exercise_adding("{title}, against folding them", set, (Clock.monotonic() - start) * 30)
+}
+
+fn exercise_added_text() {
+  // Digits that touch are added to each width of number by itself.
+  Console.print("adding text to long ranges, against short ones")
+  judge("17 digits", time_of(() => add_to_ranges(top / 10)), time_of(() => add_to_ranges(9)) * 40)
+
+  var rng = random.new(9)
+  million = List.filled_by(1_000_000, _ => "{rng.below(10_000_000)}")
+  exercise_adding_to_names("a million scattered names", million)
+  racks = List.filled_by(size, _ => "{rng.below(size / 2)}n{rng.below(1_000)}")
+  exercise_adding_to_names("racks that all differ", racks)
+  hashes = List.filled_by(size / 10, _ => rng.below(1 << 60).hex(15))
+  exercise_adding_to_names("many families", hashes)
+
+  // With one more digit these are text, so each needs a family of its own.
+  long = List.filled_by(size / 4, i => "{top - i * i}")
+  exercise_adding_to_names("numbers of 18 digits", long)
+
+  // Looking for numbers that these ranges share would take hundreds of times as long.
+  lanes = List.filled_by(10_000, i => "{1 + i}-{top / 10}/{10_000 * (1 + rng.below(1_000))}")
+  set = parse("[{lanes.join(",")}]")
+  limit = time_of(() => _ = set.text()) * 50
+  exercise_adding("interleaved ranges, against writing them", set, limit)
+}
+
 fn main() {
   exercise_range_sizes()
   exercise_expanding()
@@ -301,6 +352,7 @@ fn main() {
   exercise_cut_sizes()
   exercise_interleaved_cuts()
   exercise_scattered_cuts()
+  exercise_added_text()
 
   // Each call below takes up to 25 times as long as listing and sorting the names. One that
   // became quadratic would take thousands of times as long.
