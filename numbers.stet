@@ -97,12 +97,42 @@ pub fn Numbers.is_empty(self) -> Bool { @runs.is_empty() }
 
 // Returns the members from `low` to `high`.
 pub fn Numbers.within(self, low: Int, high: Int) -> Numbers {
-  Numbers.of_disjoint(@runs.filter_map(run => run.within(low, high)))
+  claim every n: Int { result.has(n) == (@has(n) and low <= n <= high) }
+
+  var runs = List<Run>()
+  for at, run in @runs {
+    invariant every n: Int {
+      occurrences(runs, n) == if low <= n <= high { occurrences(@runs[..at], n) } else { 0 }
+    }
+
+    if run.within(low, high) is some(part) { runs.push(part) }
+  }
+
+  Numbers.of_disjoint(runs)
 }
 
 // Multiplies each member by `factor`, and then adds `distance`.
 pub fn Numbers.scaled(self, factor: Step, distance: Number) -> Numbers {
-  Numbers.of_disjoint(@runs.map(run => run.scaled(factor, distance)))
+  claim every n: Int {
+    result.has(n)
+      == (n >= distance and divides(factor, n - distance) and @has((n - distance) / factor))
+  }
+
+  var runs = List<Run>()
+  for at, run in @runs {
+    invariant every n: Int {
+      occurrences(runs, n)
+        == if n >= distance and divides(factor, n - distance) {
+          occurrences(@runs[..at], (n - distance) / factor)
+        } else {
+          0
+        }
+    }
+
+    runs.push(run.scaled(factor, distance))
+  }
+
+  Numbers.of_disjoint(runs)
 }
 
 // The holes may overlap each other.

@@ -60,6 +60,11 @@ pub fn Run.lowered(self, distance: Number) -> Run {
 
 // Multiplies each member by `factor`, and then adds `distance`.
 pub fn Run.scaled(self, factor: Step, distance: Number) -> Run {
+  claim every n: Int {
+    result.has(n)
+      == (n >= distance and divides(factor, n - distance) and @has((n - distance) / factor))
+  }
+
   Run.new(@first * factor + distance, @last * factor + distance, @step * factor)
 }
 

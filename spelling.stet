@@ -5,7 +5,7 @@
 part proofs/spelling, proofs/splitting
 
 import ./numbers { Numbers }
-import ./run { Number, Run, covers, is_in }
+import ./run { Number, Run, covers, divides, is_in }
 
 // The most digits whose code fits in an Int. A longer string of digits is just text.
 pub const max_digits = 18
@@ -198,16 +198,38 @@ pub fn split_by_width(codes: Run) -> List<Run> {
 
 // Writes some digits before and after each number, and leaves out those that get too long.
 pub fn with_digits(codes: Numbers, before: Str, after: Str) -> Numbers {
+  proved require are_digits(before), are_digits(after)
+  claim every n: Int { result.has(n) == is_widened(n, codes, before, after) }
+
   var sets = List<Numbers>()
   for width in 1..max_digits + 1 - before.size - after.size {
+    invariant every n: Int {
+      sets.count(set => set.has(n)) == Int(
+        is_widened(n, codes, before, after) and digits_in(n).size < before.size + width + after.size
+      )
+    }
+
     limit = 10.pow(width)
     alike = codes.within(limit, 2 * limit - 1)
+    proof codes_with_width(width)
+    prove limit == pow10(width)
     if alike.is_empty() { continue }
 
     // The code of `before` takes the place of each code's first digit.
     factor = 10.pow(after.size)
-    distance = (code_of(before) - 1) * limit * factor + code_of(after) - factor
-    sets.push(alike.scaled(factor, distance))
+    (high, low) = (code_of(before), code_of(after))
+    distance = (high - 1) * limit * factor + low - factor
+    wider = alike.scaled(factor, distance)
+    prove factor == pow10(after.size)
+    prove every n: Int {
+      wider.has(n)
+        == (is_widened(n, codes, before, after)
+          and digits_in(n).size == before.size + width + after.size)
+    } by {
+      widens_by_scaling(codes, high, low, width, n)
+    }
+
+    sets.push(wider)
   }
 
   Numbers.union_of_apart(sets)
@@ -334,6 +356,17 @@ pub spec fn is_gap(text: [u8], is_after_number: Bool, is_before_number: Bool) ->
 // Whether this is a 1 and then the digits of a number.
 pub spec fn is_code(code: Int) -> Bool {
   1 <= digits_in(code).size <= max_digits and code < 2 * pow10(digits_in(code).size)
+}
+
+pub spec fn are_digits(text: [u8]) -> Bool {
+  every byte in text { digit.has(byte) }
+}
+
+// Whether n is the code of one of the numbers, with some digits before and after it.
+pub spec fn is_widened(n: Int, codes: Numbers, before: [u8], after: [u8]) -> Bool {
+  is_code(n) and any code: Int {
+    is_code(code) and codes.has(code) and digits_in(n) == before + digits_in(code) + after
+  }
 }
 
 // Codes put the number with fewer digits first, and otherwise the one with the smaller value.

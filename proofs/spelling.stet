@@ -96,3 +96,58 @@ proof fn decimal_digits(value: Int) {
 
   if value >= 10 { decimal_digits(value / 10) }
 }
+
+// Whether this is a 1 and then any number of digits.
+spec fn has_lead(code: Int) -> Bool { 1 <= code < 2 * pow10(digits_in(code).size) }
+
+proof fn codes_join(a: Int, b: Int) {
+  require has_lead(a), has_lead(b)
+
+  spec joined = (a - 1) * pow10(digits_in(b).size) + b
+  claim digits_in(joined) == digits_in(a) + digits_in(b) and has_lead(joined)
+
+  if b >= 10 { codes_join(a, b / 10) }
+}
+
+// `high` and `low` are the codes of the digits that go before and after.
+proof fn widens_by_scaling(codes: Numbers, high: Int, low: Int, width: Int, n: Int) {
+  spec (before, after) = (digits_in(high), digits_in(low))
+
+  require has_lead(high), has_lead(low), 1 <= width <= max_digits - before.size - after.size
+  require Int.min_value() <= n <= Int.max_value()
+
+  spec (limit, factor) = (pow10(width), pow10(after.size))
+  spec distance = (high - 1) * limit * factor + low - factor
+  spec code = (n - distance) / factor
+  claim (is_widened(n, codes, before, after)
+      and digits_in(n).size == before.size + width + after.size)
+    == (n >= distance
+      and divides(factor, n - distance)
+      and limit <= code < 2 * limit
+      and codes.has(code))
+
+  codes_with_width(width)
+  prove every each: Int {
+    if is_code(each) and digits_in(each).size == width {
+      (is_code(n) and digits_in(n) == before + digits_in(each) + after)
+        == (n == each * factor + distance)
+    }
+  } by {
+    one_widening(high, each, low, n)
+  }
+}
+
+proof fn one_widening(high: Int, code: Int, low: Int, n: Int) {
+  spec digits = digits_in(high) + digits_in(code) + digits_in(low)
+
+  require has_lead(high), is_code(code), has_lead(low), digits.size <= max_digits
+
+  spec (limit, factor) = (pow10(digits_in(code).size), pow10(digits_in(low).size))
+  spec wider = code * factor + (high - 1) * limit * factor + low - factor
+  claim (is_code(n) and digits_in(n) == digits) == (n == wider)
+
+  codes_join(high, code)
+  codes_join((high - 1) * limit + code, low)
+  prove wider == ((high - 1) * limit + code - 1) * factor + low
+  if is_code(n) and digits_in(n) == digits { codes_differ(n, wider) }
+}
