@@ -110,8 +110,10 @@ pub fn Blocks.of_points(points: [[Int]]) -> Blocks {
   Blocks.new(points.any(point => point.is_empty()), parts)
 }
 
-// No two of the parts may have a number in common.
 pub fn Blocks.of_apart(take parts: List<Branch>) -> Blocks {
+  proved require are_apart(parts)
+  claim every point: List<Int> { result.holds(point) == lead_to(old parts, point) }
+
   Blocks.new(ends_here: false, parts, is_apart: true)
 }
 

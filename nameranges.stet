@@ -461,12 +461,22 @@ pub fn NameSet.intersection(self, other: NameSet) -> NameSet {
 // Returns the names with some plain text before each, in which brackets and commas stand for
 // themselves.
 pub fn NameSet.with_prefix(self, prefix: Str) -> NameSet {
+  claim every name: Text {
+    result.has(name) == (name.starts_with(prefix) and @has(name[prefix.size..]))
+  }
+
+  proof names_differ()
   NameSet { families: affixing.surround(@families, prefix, "") }
 }
 
 // Returns the names with some plain text after each. Digits that touch a name's own become part of
 // that number, so n[1-3] with the suffix 0 is n[10-30/10].
 pub fn NameSet.with_suffix(self, suffix: Str) -> NameSet {
+  claim every name: Text {
+    result.has(name) == (name.ends_with(suffix) and @has(name[..name.size - suffix.size]))
+  }
+
+  proof names_differ()
   NameSet { families: affixing.surround(@families, "", suffix) }
 }
 

@@ -95,6 +95,29 @@ pub fn Numbers.of_disjoint(take runs: List<Run>) -> Numbers {
 
 pub fn Numbers.is_empty(self) -> Bool { @runs.is_empty() }
 
+// Lists the members, in no particular order.
+pub fn Numbers.members(self) -> List<Int> {
+  claim every n: Int { result.has(n) == @has(n) }
+
+  var members = List<Int>()
+  for at, run in @runs {
+    invariant every n: Int { members.has(n) == covers(@runs[..at], n) }
+
+    var next: Int = run.first
+    while next <= run.last {
+      invariant next >= run.first and divides(run.step, next - run.first)
+      invariant every n: Int {
+        members.has(n) == (covers(@runs[..at], n) or (run.has(n) and n < next))
+      }
+
+      members.push(next)
+      next += run.step
+    }
+  }
+
+  members
+}
+
 // Returns the members from `low` to `high`.
 pub fn Numbers.within(self, low: Int, high: Int) -> Numbers {
   claim every n: Int { result.has(n) == (@has(n) and low <= n <= high) }

@@ -10,14 +10,14 @@ spec fn offers(branches: [Branch], n: Int, rest: Blocks) -> Bool {
 }
 
 // Whether one of the branches has the point.
-spec fn lead_to(branches: [Branch], point: [Int]) -> Bool {
+pub spec fn lead_to(branches: [Branch], point: [Int]) -> Bool {
   point.size > 0 and any branch in branches {
     branch.numbers.has(point[0]) and branch.rest.holds(point[1..])
   }
 }
 
 // No number is in two branches.
-spec fn are_apart(branches: [Branch]) -> Bool {
+pub spec fn are_apart(branches: [Branch]) -> Bool {
   every i, a in branches {
     every j, b in branches {
       every n: Int {

@@ -251,3 +251,71 @@ pub proof fn ends_show(shape: [Text], codes: [Int], room: Int) {
   claim if not starts_with_digit(name) { is_gap(shape[0].bytes, true, codes.size > 0) }
   claim if not ends_with_digit(name) { is_gap(shape[codes.size].bytes, codes.size > 0, true) }
 }
+
+// Whether some parts begin with those of a text, and have a number after it.
+pub spec fn begins_with(shape: [Text], codes: [Int], text: Parts) -> Bool {
+  shape.size >= text.shape.size
+    and codes.size > text.codes.size
+    and shape[..text.shape.size] == text.shape
+    and codes[..text.codes.size] == text.codes
+}
+
+// A name with a number after some text has the text's parts, that number, and the rest's parts.
+pub proof fn splits_around(
+  shape: [Text],
+  codes: [Int],
+  room: Int,
+  text: Parts,
+  number: [u8],
+  rest: [u8],
+) {
+  require are_parts(text.shape, text.codes, room), text.codes.size < room
+  require not ends_with_digit(text.name()), is_number(number), not starts_with_digit(rest)
+
+  spec at = text.codes.size
+  claim (are_parts(shape, codes, room) and spelled(shape, codes) == text.name() + number + rest)
+    == (begins_with(shape, codes, text)
+      and is_code(codes[at])
+      and digits_in(codes[at]) == number
+      and are_parts(shape[at + 1..], codes[at + 1..], room - at - 1)
+      and spelled(shape[at + 1..], codes[at + 1..]) == rest)
+
+  if are_parts(shape, codes, room) and spelled(shape, codes) == text.name() + number + rest {
+    next_number(shape, codes, room, text.shape, text.codes, number, rest)
+    cut_at_number(shape, codes, room, at)
+    (other, other_rest) = (digits_in(codes[at]), spelled(shape[at + 1..], codes[at + 1..]))
+    prove number + rest == other + other_rest
+    number_is_found(number, rest)
+    number_is_found(other, other_rest)
+    prove other == number and other_rest == rest
+    prove are_parts(shape[at + 1..], codes[at + 1..], room - at - 1)
+  } else if begins_with(shape, codes, text)
+      and is_code(codes[at])
+      and are_parts(shape[at + 1..], codes[at + 1..], room - at - 1)
+      and spelled(shape[at + 1..], codes[at + 1..]) == rest {
+    ends_show(text.shape, text.codes, room)
+    ends_show(shape[at + 1..], codes[at + 1..], room - at - 1)
+    prove are_parts(shape, codes, room)
+    cut_at_number(shape, codes, room, at)
+  }
+}
+
+// Text before or after a name goes into the first or last text of its shape.
+pub proof fn ends_grow(shape: [Text], longer: [Text], codes: [Int], prefix: [u8], suffix: [u8]) {
+  require shape.size == codes.size + 1, is_surrounded(longer, shape, prefix, suffix)
+  claim spelled(longer, codes) == prefix + spelled(shape, codes) + suffix
+  decreases codes.size
+
+  spelled_from_front(shape, codes)
+  spelled_from_front(longer, codes)
+  if codes.size > 0 { ends_grow(shape[1..], longer[1..], codes[1..], [], suffix) }
+}
+
+pub spec fn is_surrounded(longer: [Text], shape: [Text], prefix: [u8], suffix: [u8]) -> Bool {
+  longer.size == shape.size and every at, text in shape {
+    longer[at].bytes
+      == prefix[..if at == 0 { prefix.size } else { 0 }]
+        + text.bytes
+        + suffix[..if at == shape.size - 1 { suffix.size } else { 0 }]
+  }
+}
