@@ -1,6 +1,6 @@
 # nameranges
 
-A Stet package for sets of names that are written compactly, such as `rack[1-4]-node[01-32]`. It counts, indexes, combines and cuts them without listing the names, and folds a plain list back into the notation.
+A Stet package for sets of names that are written compactly, such as `rack[1-4]-node[01-32]`. It counts, indexes, combines, cuts and adds text to them without listing the names, and folds a plain list back into the notation.
 
 Add it with `stet add DIR local/nameranges`, where DIR is this folder.
 
@@ -52,6 +52,7 @@ These are refused, with a `ParseError` that gives the `problem` and its byte `of
 | `set.count()`, `set.big_count()` | The number of distinct names. `count` fails if that's more than an Int holds |
 | `set.has(name)`, `set.has_all(other)`, `set.is_empty()`, `==` | Tests that go by the names, however they were written |
 | `set.union(other)`, `set.subtract(other)`, `set.intersection(other)` | A new set |
+| `set.with_prefix(text)`, `set.with_suffix(text)` | A new set, with some plain text before or after every name |
 | `set.name_at(position)`, `set.position_of(name)` | The name at a position, counting from 0, and the reverse |
 | `set.names()` | An iterator, which makes one name at a time |
 | `set.slice(start, end)` | The names from position `start` up to, but not including, `end`. It may be short or empty |
@@ -78,10 +79,30 @@ Every part is an ordinary set. All four cuts go by the order of positions, so eq
 
 A cut fails at the call with a `BadArgument`, which gives the `argument` and its `value`, for a negative start or depth, an end before the start, a size, limit or number of shares below 1, or a share's number that's negative or not below the number of shares. `share` also fails with `TooManyNames` where `count` does. The other cuts work on a set of any size.
 
+## Adding text to every name
+The same machines often go by several names. These are the management ports of each wave:
+```stet
+cluster = nameranges.parse("rack[1-2]-node[01-03], login")
+for wave in cluster.waves(depth: 1, limit: 2) {
+  Console.print("power cycle {wave.with_suffix("-bmc")}")
+}
+// power cycle login-bmc,rack[1-2]-node[01-02]-bmc
+// power cycle rack[1-2]-node03-bmc
+Console.print("{cluster.with_prefix("root@")}")  // root@login,root@rack[1-2]-node[01-03]
+```
+The text is plain, like a name that's given to `fold`, so brackets, commas, `!`, backslashes and white space stand for themselves.
+
+The result is an ordinary set, whose order and groups go by its own names:
+- `n,n[1-2]` starts with n, but with the suffix `-ib`, n-ib comes last. So don't pair the old names with the new by position.
+- A number in the text counts like any other. With the prefix `user1@`, all the names are in one group at depth 1, so cut the waves first.
+- Digits that touch a name's own become part of that number, so `n[1-3]` with the suffix `0` is `n[10-30/10]`.
+
 ## What it costs
 The cost follows the number of ranges and blocks, and not of names. A million scattered names take about a second to fold, and less to write, parse or subtract, and a lookup among them takes about 2 µs. `names()` gives a million names in about 0.15 seconds, even where ranges interleave. Each operation builds a new set, so fold a list once, and don't add its names one at a time.
 
 A slice, a batch or a share costs about as much as the ranges that it has, and finding two positions. `waves` takes one pass over the set at the call, and each wave then only visits the blocks that it takes from. Going through a million scattered names in 100 racks takes about 0.1 seconds in batches of 100, and 0.6 in waves with a limit of 2. With 100,000 racks that all differ, the waves take about 4 seconds.
+
+Adding text takes microseconds for `r[0-999999999999999999]n[0-999999999999999999]`, and under half a second for a million scattered names.
 
 **A short pattern can need very many ranges.**
 - Excluding every nth number leaves n - 1 interleaved ranges, or one for each gap if that's fewer. So does a subtraction, or a union of ranges whose steps only sometimes meet. `f[1-999999999999999999!1000000000-999999999999999999/1000000000]` needs a billion, and runs out of memory.
@@ -89,6 +110,7 @@ A slice, a batch or a share costs about as much as the ranges that it has, and f
 - The ranges that one step leaves are quick to search, compare and read back: 100,000 of them take under a second. Where two sets have unrelated steps, or many scattered names are taken out as well, combining or comparing n ranges with m takes up to n × m steps.
 - What's included is united before anything is taken out of it. That can be costly even if the answer is small, as with three steps of about 10,000 over 18 digits in `n[…/10007], n[…/10009], n[…/10037] ! n[11-…]`. The terms after a `!` are united too, and can cost as much where they overlap on included names.
 - Where a group has names with different texts, the earlier ones decide which wave the later ones are in. So their steps can cut a wave as a subtraction would. At depth 1 with a limit of 2, the first wave of `r[1-…/1000000007]g1, r[1-…]n[1-3]` needs a billion ranges, though with a limit of 4 it's quick. Many such steps are slow even on fewer groups: 30 texts with the steps 1 to 30 over 100,000 racks take up to 4 seconds, and 100 take up to 35.
+- Added digits can make a number longer than 18 digits, and a prefix's numbers can push one past a name's 128th. No bracket can hold such a number, so each of its values needs a block. `f[0-999999999999999999]` with the suffix `0` runs out of memory, though with `-0` it's quick. And where added digits make two terms alike, as the suffix `1` does to `n` and `n[1-2]`, they cost as much as their union.
 - Blocks that overlap on some axes are cut into smaller ones. With many axes, each term can double their number, so a pattern of 4 KB can take seconds, and its text 30 MB.
 
 How excluded terms overlap outside the included names adds next to nothing, on any axis. So a large end is a cheap way to say "however far it goes", as in `f[1-5000] ! f[0-999999999999/1001] ! f[0-999999999999/997]`. Wide terms with unrelated steps may each take a pass over the included ranges, and so may a bracket's exclusions over its ranges with other padding.
@@ -105,6 +127,7 @@ These hold for every call that returns or fails. The claims are in nameranges.st
 - **Writing.** A set's text is a valid pattern, and reads back as an equal set.
 - **Folding.** A folded set has exactly the names in the list, so node01 never stands in for node1. So does the set that's read back from its text.
 - **Combining.** A union, a subtraction or an intersection has exactly the names that it should, whatever the steps and overlaps.
+- **Adding text.** A set with a prefix has a name just if that name starts with the prefix, and the old set has the rest of it. The same goes for a suffix, whatever digits the text has.
 - **Counting.** Every position below `count()` has a name of the set, no two have the same one, and every name is at one of them. `position_of` undoes `name_at`, and only fails for a name of the set whose position doesn't fit in an Int. `big_count` equals `count`, and `count` fails just when that's more than an Int holds.
 - **Comparing.** `has_all`, `==` and `is_empty` go exactly by the names, however many there are.
 - **Order.** Positions follow the order above, and `names()` gives every name once, in that same order.
@@ -120,6 +143,6 @@ These are only tested:
 - That no batch or wave is empty, that each wave takes as many from a group as it may, and that the groups in waves.stet are those of this page.
 - Which failure a cut gives, and its message.
 - That no call panics or runs forever. Indexes and arithmetic that aren't proved safe are checked as they run, and tests/extremes.tests tries them on ends and steps of every size.
-- Time and memory. All that's proved is a limit on the pieces that one range is cut into by one other. test/scale.stet runs large sets through the calls, and fails if one is far slower than plain work on the same machine. It also shows that limits like those above stop the pattern of a billion ranges. tests/cutting.tests checks that a sparse exclusion takes little memory where denser ones cover it, and tests/selecting.tests that excluded terms do, however they overlap outside the included names. tests/parts.tests checks the same of waves where sparse steps make little or no difference to them.
+- Time and memory. All that's proved is a limit on the pieces that one range is cut into by one other. test/scale.stet runs large sets through the calls, and fails if one is far slower than plain work on the same machine. It also shows that limits like those above stop the pattern of a billion ranges, and the suffix that makes numbers too long. tests/cutting.tests checks that a sparse exclusion takes little memory where denser ones cover it, and tests/selecting.tests that excluded terms do, however they overlap outside the included names. tests/parts.tests checks the same of waves where sparse steps make little or no difference to them.
 
 tests/model.tests also compares every call with a model that lists and sorts the names itself.

@@ -19,5 +19,8 @@ fn main() {
   }
 
   // At most 12 machines of a rack go down at once.
-  for wave in idle.waves(depth: 1, limit: 12) { Console.print("reboot {wave}") }
+  for wave in idle.waves(depth: 1, limit: 12) {
+    Console.print("reboot {wave}")
+    Console.print("  through {wave.with_suffix("-bmc")}")
+  }
 }

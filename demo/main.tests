@@ -12,7 +12,10 @@ test "the plan leaves out what's busy or down" {
     "take care with rack3-node07, whose rack is in use",
     "take care with rack4-node07, whose rack is in use",
     "reboot login2,rack[1-2]-node[01-04,07-14],rack[3-4]-node07",
+    "  through login2-bmc,rack[1-2]-node[01-04,07-14]-bmc,rack[3-4]-node07-bmc",
     "reboot rack[1-2]-node[15-26]",
+    "  through rack[1-2]-node[15-26]-bmc",
     "reboot rack[1-2]-node[27-32]",
+    "  through rack[1-2]-node[27-32]-bmc",
   ]
 }

@@ -223,6 +223,20 @@ fn exercise_hostile_pattern() {
   fail Wrong { what: "a billion ranges fit now, so mend what README.md and NOTES.md say" }
 }
 
+// No bracket can hold numbers of 19 digits, so these would need a block each.
+fn exercise_hostile_suffix() {
+  limits = tasks.Limits { cpu: :total(1s), memory: 64 << 20 }
+  _ = tasks.isolated(
+    limits,
+    () => parse("f[0-{top}]").with_suffix("0"),
+  ) catch tasks.StopReport(report) {
+    Console.print("a digit after every number of 18: {report}")
+    return
+  }
+
+  fail Wrong { what: "numbers of 19 digits fit now, so mend what README.md and NOTES.md say" }
+}
+
 // No two of these ranges have a number in common, but their ends and steps don't show that. A cut
 // that tried each pair of them would take hundreds of times as long as finding a position.
 fn exercise_interleaved_cuts() {
@@ -344,6 +358,7 @@ fn main() {
   exercise_range_sizes()
   exercise_expanding()
   exercise_hostile_pattern()
+  exercise_hostile_suffix()
   exercise_interleaving()
   exercise_mixed_sizes()
   exercise_padding()

@@ -87,3 +87,11 @@ test "a prefix changes which numbers are a name's first 128" {
   expect set("T{middle}.0.1,T{middle}.0.2").with_prefix("1").text()
     == set("1T{middle}.0.[1-2]").text()
 }
+
+test "the README's management ports" {
+  cluster = set("rack[1-2]-node[01-03], login")
+  ports = cluster.waves(depth: 1, limit: 2).map(wave => wave.with_suffix("-bmc").text())
+  expect ports == ["login-bmc,rack[1-2]-node[01-02]-bmc", "rack[1-2]-node03-bmc"]
+  expect cluster.with_prefix("root@").text() == "root@login,root@rack[1-2]-node[01-03]"
+  expect cluster.with_prefix("user1@").waves(depth: 1, limit: 2).count() == 4
+}
