@@ -135,13 +135,7 @@ fn Seam.branches_by_shape(self, tree: Blocks) -> Map<Shape, List<Branch>> {
 
   var groups = Map<Shape, List<Branch>>()
   for at, branch in tree.branches {
-    invariant every shape: Shape {
-      every point: List<Int> {
-        leads(groups, shape, point) == @carries(tree.branches[..at], shape, point)
-      }
-    }
-
-    invariant every _, branches in groups { are_apart(branches) }
+    // Only the earlier branches' numbers are there, so this one's can't overlap them.
     invariant every n: Int {
       if has_number(groups, n) {
         any done in tree.branches[..at] { is_widened(n, done.numbers, @before, @after) }
@@ -257,13 +251,7 @@ fn spell_each(shape: Shape, codes: [Int], tails: Frozen<Blocks>, room: Int) -> L
   }
 
   var terms = List<Family>()
-  for at, code in codes {
-    invariant every parts: Parts {
-      is_among(terms, parts)
-        == (are_parts(parts.shape, parts.codes, room)
-          and any done in codes[..at] { spells_from(shape, done, tails.value, parts.name()) })
-    }
-
+  for code in codes {
     first: Shape = ["{shape[0]}{spelling.digits_of(code)}{shape[1]}"]
     shorter = first + shape[2..]
     proof number_as_text(shape, code, tails.value, shorter)

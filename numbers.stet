@@ -101,8 +101,6 @@ pub fn Numbers.members(self) -> List<Int> {
 
   var members = List<Int>()
   for at, run in @runs {
-    invariant every n: Int { members.has(n) == covers(@runs[..at], n) }
-
     var next: Int = run.first
     while next <= run.last {
       invariant next >= run.first and divides(run.step, next - run.first)

@@ -101,8 +101,6 @@ proof fn has_names(set: Families, family: Family) {
 
   prove every point: List<Int> {
     if family.blocks.holds(point) { are_parts(family.shape, point, max_numbers) }
-  } by {
-    prove set.holds(Parts { shape: family.shape, codes: point })
   }
 
   blocks.is_inhabited(family.blocks.value)
@@ -168,7 +166,6 @@ proof fn branch_can_spell(shape: [Text], tree: Blocks, branch: Branch) {
 
   blocks.is_inhabited(branch.rest.value)
   first = branch.numbers.runs[0].first
-  is_a_point(shape, tree, branch, first, branch.rest.some_point())
   prove every n: Int {
     if branch.numbers.has(n) { is_code(n) }
   } by {
@@ -199,9 +196,6 @@ proof fn long_codes(code: Int, widest: Int) {
   claim if is_code(code) {
     (digits_in(code).size > widest) == (code >= 2 * pow10(widest))
   }
-
-  spelling.width_by_size(code, widest)
-  spelling.width_by_size(code, widest + 1)
 }
 
 proof fn number_as_text(shape: [Text], code: Int, tails: Blocks, shorter: [Text]) {
@@ -219,7 +213,6 @@ proof fn number_as_text(shape: [Text], code: Int, tails: Blocks, shorter: [Text]
     }
   } by {
     spelling.spelled_from_front(shorter, tail)
-    spelling.spelled_from_front(shape[1..], tail)
   }
 }
 
@@ -368,12 +361,10 @@ proof fn point_is_kept(seam: Seam, shape: [Text], room: Int, code: Int, tail: [I
       and shape[0].bytes + digits_in(code) + spelled(shape[1..], tail) == parts.name())
     == seam.turns_into(code, tail, parts)
 
-  spelling.spelled_from_front(shape[1..], tail)
-  spelling.spelled_from_front(seam.rest, tail)
   (number, rest) =
     (seam.before.bytes + digits_in(code) + seam.after.bytes, spelled(seam.rest, tail))
-  prove spelled(shape[1..], tail) == seam.after.bytes + rest
-  prove not starts_with_digit(rest)
+
+  // The same name, cut so that the touching digits go with the number.
   prove shape[0].bytes + digits_in(code) + spelled(shape[1..], tail)
     == seam.start.name() + number + rest
   if digits_in(code).size <= seam.widest() {

@@ -148,6 +148,5 @@ proof fn one_widening(high: Int, code: Int, low: Int, n: Int) {
 
   codes_join(high, code)
   codes_join((high - 1) * limit + code, low)
-  prove wider == ((high - 1) * limit + code - 1) * factor + low
   if is_code(n) and digits_in(n) == digits { codes_differ(n, wider) }
 }

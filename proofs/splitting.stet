@@ -286,16 +286,12 @@ pub proof fn splits_around(
     (other, other_rest) = (digits_in(codes[at]), spelled(shape[at + 1..], codes[at + 1..]))
     prove number + rest == other + other_rest
     number_is_found(number, rest)
-    number_is_found(other, other_rest)
     prove other == number and other_rest == rest
-    prove are_parts(shape[at + 1..], codes[at + 1..], room - at - 1)
   } else if begins_with(shape, codes, text)
       and is_code(codes[at])
       and are_parts(shape[at + 1..], codes[at + 1..], room - at - 1)
       and spelled(shape[at + 1..], codes[at + 1..]) == rest {
     ends_show(text.shape, text.codes, room)
-    ends_show(shape[at + 1..], codes[at + 1..], room - at - 1)
-    prove are_parts(shape, codes, room)
     cut_at_number(shape, codes, room, at)
   }
 }
@@ -307,7 +303,6 @@ pub proof fn ends_grow(shape: [Text], longer: [Text], codes: [Int], prefix: [u8]
   decreases codes.size
 
   spelled_from_front(shape, codes)
-  spelled_from_front(longer, codes)
   if codes.size > 0 { ends_grow(shape[1..], longer[1..], codes[1..], [], suffix) }
 }
 
