@@ -198,7 +198,7 @@ pub fn split_by_width(codes: Run) -> List<Run> {
 
 // Writes some digits before and after each number, and leaves out those that get too long.
 pub fn with_digits(codes: Numbers, before: Str, after: Str) -> Numbers {
-  proved require are_digits(before), are_digits(after)
+  require before.bytes.all(byte => digit.has(byte)), after.bytes.all(byte => digit.has(byte))
   claim every n: Int { result.has(n) == is_widened(n, codes, before, after) }
 
   var sets = List<Numbers>()
