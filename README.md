@@ -122,18 +122,20 @@ count = tasks.isolated(limits, () => nameranges.parse(text).count())  // It may 
 ```
 
 ## What's proved
-These hold for every call that returns or fails. The claims are in nameranges.stet.
-- **Reading.** `parse` accepts exactly the valid patterns, so it refuses every bracket that touches a digit, and every one that excludes a number which it includes only with other padding. The set has exactly the names that the pattern spells, with their padding. "Valid" and "spells" are defined in notation.stet.
+These hold for every call that returns or fails. They don't say that a call will finish, or fit in memory. The claims are in nameranges.stet.
+- **Reading.** `parse` accepts exactly the valid patterns, so it refuses every bracket that touches a digit, and every one with a wrongly padded exclusion, such as `[01-09!5]`. The set has exactly the names that the pattern spells, with their padding. "Valid" and "spells" are defined in notation.stet.
 - **Writing.** A set's text is a valid pattern, and reads back as an equal set.
 - **Folding.** A folded set has exactly the names in the list, so node01 never stands in for node1. So does the set that's read back from its text.
 - **Combining.** A union, a subtraction or an intersection has exactly the names that it should, whatever the steps and overlaps.
-- **Adding text.** A set with a prefix has a name just if that name starts with the prefix, and the old set has the rest of it. The same goes for a suffix, whatever digits the text has.
-- **Counting.** Every position below `count()` has a name of the set, no two have the same one, and every name is at one of them. `position_of` undoes `name_at`, and only fails for a name of the set whose position doesn't fit in an Int. `big_count` equals `count`, and `count` fails just when that's more than an Int holds.
+- **Adding text.** The new set has every old name with the prefix or suffix added, and no other name. That holds for any text, even one with digits.
+- **Counting.** The count is the number of distinct names, and each name is at exactly one position below it. `position_of` undoes `name_at`. `count` and `position_of` fail only when the answer is too large for an Int. Where `count` succeeds, `big_count` equals it.
 - **Comparing.** `has_all`, `==` and `is_empty` go exactly by the names, however many there are.
-- **Order.** Positions follow the order above, and `names()` gives every name once, in that same order.
+- **Order.** Positions follow the order given under "The calls", and `names()` gives every name once, in that same order.
 - **Slices, batches and shares.** Each has exactly the names at its positions, and batches only stop when none is left, however far in that is. The shares run from 0 to the count, and their sizes differ by one at most, with the larger first. So every name is in exactly one batch and one share, and no part has any other name.
 - **Waves.** Every name is in exactly one wave, no wave has any other name, and none has more than the limit from one group. A name is never in an earlier wave than one of its group that comes before it. "Group" is defined in waves.stet.
-- **Refusing a cut.** A cut fails just for the wrong arguments above, and a share for too many names.
+- **Refusing a cut.** A cut fails for the wrong arguments listed under "Cutting a set", and a share also fails for too many names. Nothing else is refused.
+
+In the order and in groups, a number only counts if it has at most 18 digits and is among a name's first 128. Other digits are text. So at depth 1, `job1700000000000000000-n[1-3]` is three groups, and all three names are in the first wave.
 
 These are only tested:
 - That notation.stet says what this page does. The tests compare `parse` with a second reader, on every short text and on patterns with slips in them. The limits of 18 digits and 128 numbers are constants that the code and the claims share, so only examples check their values.
@@ -143,6 +145,6 @@ These are only tested:
 - That no batch or wave is empty, that each wave takes as many from a group as it may, and that the groups in waves.stet are those of this page.
 - Which failure a cut gives, and its message.
 - That no call panics or runs forever. Indexes and arithmetic that aren't proved safe are checked as they run, and tests/extremes.tests tries them on ends and steps of every size.
-- Time and memory. All that's proved is a limit on the pieces that one range is cut into by one other. test/scale.stet runs large sets through the calls, and fails if one is far slower than plain work on the same machine. It also shows that limits like those above stop the pattern of a billion ranges, and the suffix that makes numbers too long. tests/cutting.tests checks that a sparse exclusion takes little memory where denser ones cover it, and tests/selecting.tests that excluded terms do, however they overlap outside the included names. tests/parts.tests checks the same of waves where sparse steps make little or no difference to them.
+- Time and memory. test/scale.stet times large sets, and shows that task limits stop two calls that would run out of memory. tests/cutting.tests, tests/selecting.tests and tests/parts.tests check that some awkward exclusions and waves take little memory.
 
 tests/model.tests also compares every call with a model that lists and sorts the names itself.
