@@ -1,0 +1,43 @@
+// Runs some everyday jobs at full size. Their sets and answers are modest, so each call has to be.
+import nameranges { NameSet, fold, parse }
+import tasks
+
+data Wrong { what: Text }
+
+fn check(is_right: Bool, what: Str) {
+  if not is_right { fail Wrong { what } }
+}
+
+// It allows ten times what the work should take, so that a slow machine passes too.
+fn limited<T: Owned + Copy, E: Copy>(
+  what: Str,
+  should_take: Duration,
+  work: fn() -> T fails E,
+) -> T {
+  start = Clock.monotonic()
+  limits = tasks.Limits { cpu: :total(should_take * 10), memory: 1 << 30 }
+  answer = tasks.isolated(limits, () => work())
+  Console.print("  {what}: {(Clock.monotonic() - start).ms()} ms")
+  answer
+}
+
+fn add_known_frames() {
+  Console.print("adding a frame for each of 1,000 cameras that have the same 100,000")
+  squares = List.filled_by(100_000, i => "{(i + 1) * (i + 1)}")
+  term = "cam[1-1000]-f[{squares.join(",")}]"
+  names = List.filled_by(1_000, i => "cam{i + 1}-f{squares[i]}")
+  (block, known, more) = (parse(term), fold(names), fold(names + ["cam1-f2", "cam1001-f1"]))
+  check(limited("one pattern", 1s, () => parse("{term},{names.join(",")}")) == block, "pattern")
+  for (a, b) in [(block, known), (known, block)] {
+    both = limited("known frames", 1s, () => a.union(b))
+    check(both == block and both.count() == 100_000_000, "known frames")
+  }
+
+  for (a, b) in [(block, more), (more, block)] {
+    both = limited("two new frames", 1s, () => a.union(b))
+    check(both.count() == 100_000_002 and both.has("cam1-f2") and both.has("cam1001-f1"), "added")
+    check(not both.has("cam2-f2") and not both.has("cam1001-f4"), "not added")
+  }
+}
+
+fn main() { add_known_frames() }
