@@ -8,6 +8,7 @@ part census
 part combining
 part excluding
 part expanding
+part reusing
 part slicing
 part proofs/blocks
 part proofs/cells
@@ -25,13 +26,17 @@ import ./run { Number, Run, covers, occurrences }
 pub data Branch { numbers: Numbers, rest: Frozen<Blocks> }
 
 pub type Blocks {
+  // The count, as far as positions need it. It's first, so that `==` tells most trees apart at
+  // once.
+  pub readonly size: Tally,
+
   // Whether the set has the point with no axes, which is how every block ends.
   pub readonly ends_here: Bool,
   pub readonly branches: List<Branch>,
-
-  // The count, as far as positions need it.
-  pub readonly size: Tally,
   index: Index,
+
+  // How many runs there are on all the axes, which is what a pass over the tree costs.
+  run_count: Int,
 
   // The most axes that a point has, which is how deep any recursion over the tree goes.
   depth: u8,
@@ -55,7 +60,7 @@ pub spec fn Blocks.holds(self, point: [Int]) -> Bool {
 pub fn Blocks.empty() -> Blocks {
   claim every point: List<Int> { not result.holds(point) }
 
-  Blocks { ends_here: false, branches: [], size: 0, index: :empty, depth: 0 }
+  Blocks { ends_here: false, branches: [], size: 0, index: :empty, run_count: 0, depth: 0 }
 }
 
 // Returns one block: every way to pick a number from each axis.
@@ -145,7 +150,15 @@ fn Blocks.new(ends_here: Bool, take parts: List<Branch>, is_apart: Bool = false)
     0
   }
 
-  Blocks { ends_here, branches, size: tally(Int(ends_here) + index.weight()), index, depth }
+  // Branches can share their rests, so a tree can have more runs than an Int counts.
+  var run_count = 0
+  for branch in branches {
+    run_count =
+      run_count.saturating_add(branch.numbers.runs.size).saturating_add(branch.rest.run_count)
+  }
+
+  size = tally(Int(ends_here) + index.weight())
+  Blocks { ends_here, branches, size, index, run_count, depth }
 }
 
 fn list_entries(branches: [Branch]) -> List<Entry> {

@@ -68,7 +68,7 @@ pub fn Census.add(edit self, tree: Blocks) {
 
 fn Layer.new(tree: Blocks, depth: Size, tag: Number, budget: Int) -> Layer {
   counts = tree.counted(depth, tag)
-  Layer { runs: counts.run_count(), counts: Frozen.of(counts), budget }
+  Layer { runs: counts.run_count, counts: Frozen.of(counts), budget }
 }
 
 // Replaces each head's tails with as many that start with `tag`. They depend only on how many there
@@ -148,7 +148,7 @@ fn numbered(count: big.Nat) -> Blocks {
 fn one_point() -> Blocks {
   claim result.exact_count() == 1
 
-  Blocks { ends_here: true, branches: [], size: 1, index: :empty, depth: 0 }
+  Blocks { ends_here: true, branches: [], size: 1, index: :empty, run_count: 0, depth: 0 }
 }
 
 fn branch_to(run: Run, take rest: Blocks) -> Branch {
@@ -465,7 +465,7 @@ fn Estimate.layers_but(self, at: Size) -> List<Frozen<Blocks>> {
 // Whether taking a tree's heads out of `heads` leaves few runs. This only affects speed.
 fn affords_cutting(heads: Heads, tree: Frozen<Blocks>) -> Bool {
   (whole, holes) = (tree_of([heads], heads.size), join_cells(cells_under(tree, heads), heads.size))
-  var budget = steps_per_run * (whole.run_count() + holes.run_count())
+  var budget = steps_per_run * (whole.run_count + holes.run_count)
   affords_union(edit budget, whole.value, holes.value)
 }
 

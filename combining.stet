@@ -14,13 +14,14 @@ pub table keeps(operation: Operation, in_left: Bool, in_right: Bool) -> Bool {
 
 // Where a branch of the left set meets a branch of the right one. `outcome` has the numbers that
 // they share, and what their rests combine to.
-type Overlap { left: Size, right: Size, outcome: Branch }
+type Overlap { left: Size, right: Size, outcome: Branch, origin: Origin? }
 
 pub fn combine(operation: Operation, left: Blocks, right: Blocks) -> Blocks {
   claim every point: List<Int> {
     result.holds(point) == keeps(operation, left.holds(point), right.holds(point))
   }
 
+  // allow(may-not-terminate): each level drops an axis, and a name has at most 128.
   overlaps = find_overlaps(operation, left, right)
   parts = parts_of(operation, left, right, overlaps)
   proof parts_agree(operation, left, right, overlaps, parts)
@@ -44,19 +45,22 @@ fn parts_of(
   overlaps: [Overlap],
 ) -> List<Branch> {
   proved require are_overlaps(operation, left, right, overlaps, left.branches.size)
+  proved require origins_agree(overlaps)
   claim every n: Int {
     every rest: Blocks {
       offers(result, n, rest) == should_offer(operation, left, right, overlaps, n, rest)
     }
   }
 
-  on_left = overlaps.map(overlap => (overlap.left, overlap.outcome))
-  on_right = overlaps.map(overlap => (overlap.right, overlap.outcome))
+  on_left = overlaps
+    .filter(overlap => not overlap.stays(:left))
+    .map(overlap => (overlap.left, overlap.outcome))
+  on_right = overlaps
+    .filter(overlap => not overlap.stays(:right))
+    .map(overlap => (overlap.right, overlap.outcome))
   from_left = if keeps(operation, true, false) { unchanged(left.branches, on_left) } else { [] }
   from_right = if keeps(operation, false, true) { unchanged(right.branches, on_right) } else { [] }
-  fresh = overlaps
-    .filter(overlap => needs_part(operation, left, right, overlap))
-    .map(overlap => overlap.outcome)
+  fresh = merge_by_origin(overlaps.filter(overlap => needs_part(operation, left, right, overlap)))
   prove every n: Int {
     every rest: Blocks {
       offers(fresh + from_left + from_right, n, rest)
@@ -77,18 +81,26 @@ fn parts_of(
 
 fn needs_part(operation: Operation, left: Blocks, right: Blocks, overlap: Overlap) -> Bool {
   rest = overlap.outcome.rest
-  is_in_left = keeps(operation, true, false) and rest == left.branches[overlap.left].rest
-  is_in_right = keeps(operation, false, true) and rest == right.branches[overlap.right].rest
+  is_in_left = keeps(operation, true, false)
+    and (overlap.stays(:left) or rest == left.branches[overlap.left].rest)
+  is_in_right = keeps(operation, false, true)
+    and (overlap.stays(:right) or rest == right.branches[overlap.right].rest)
   not is_in_left and not is_in_right
+}
+
+// Whether the origin shows that the branch on one side keeps its rest.
+fn Overlap.stays(self, side: Side) -> Bool {
+  @origin == Origin { side, at: if side == :left { @left } else { @right } }
 }
 
 // Returns one overlap for each pair of branches that have numbers in common.
 fn find_overlaps(operation: Operation, left: Blocks, right: Blocks) -> List<Overlap> {
-  claim are_overlaps(operation, left, right, result, left.branches.size)
+  claim are_overlaps(operation, left, right, result, left.branches.size) and origins_agree(result)
 
-  var overlaps = List<Overlap>()
+  var overlaps = List<Overlap>(), known = Map<Origin, Frozen<Blocks>>()
   for at, branch in left.branches {
     invariant are_overlaps(operation, left, right, overlaps, at)
+    invariant are_known(known, operation, left, right) and go_by(overlaps, known)
 
     spec before = overlaps
     shared = right.shared_with(branch.numbers)
@@ -99,9 +111,10 @@ fn find_overlaps(operation: Operation, left: Blocks, right: Blocks) -> List<Over
       }
 
       invariant every overlap in overlaps { is_overlap(operation, left, right, overlap) }
+      invariant are_known(known, operation, left, right) and go_by(overlaps, known)
 
-      rest = Frozen.of(combine(operation, branch.rest.value, right.branches[other].rest.value))
-      overlaps.push(Overlap { left: at, right: other, outcome: Branch { numbers, rest } })
+      (rest, origin) = combine_rests(edit known, operation, left, right, at, other)
+      overlaps.push(Overlap { left: at, right: other, outcome: Branch { numbers, rest }, origin })
     }
   }
 

@@ -17,11 +17,10 @@ pub fn Blocks.without(self, terms: [Blocks]) -> Blocks {
     result.holds(point) == (@holds(point) and not terms.any(term => term.holds(point)))
   }
 
-  combine(:subtraction, self, @holes_of(terms, @run_count()).blocks)
+  combine(:subtraction, self, @holes_of(terms).blocks)
 }
 
-// `pass` is how many steps a pass over this set takes.
-fn Blocks.holes_of(self, terms: [Blocks], pass: Int) -> Holes {
+fn Blocks.holes_of(self, terms: [Blocks]) -> Holes {
   claim every point: List<Int> {
     if @holds(point) {
       result.blocks.holds(point) == terms.any(term => term.holds(point))
@@ -30,19 +29,19 @@ fn Blocks.holes_of(self, terms: [Blocks], pass: Int) -> Holes {
 
   if terms.size <= 1 { return Holes { blocks: union_of(terms), is_trimmed: false } }
   half = terms.size / 2
-  a = @holes_of(terms[..half], pass)
+  a = @holes_of(terms[..half])
 
   // If the set's runs are short, cutting them is cheap. So once half of its points are excluded,
   // the other terms only pass over what's left.
-  if a.is_trimmed and @size <= steps_per_run * pass and a.blocks.size >= @size / 2 {
+  if a.is_trimmed and @size <= steps_per_run * @run_count and a.blocks.size >= @size / 2 {
     left = combine(:subtraction, self, a.blocks)
-    b = left.trim(left.holes_of(terms[half..], left.run_count()))
+    b = left.trim(left.holes_of(terms[half..]))
     return Holes { blocks: combine(:union, a.blocks, b), is_trimmed: true }
   }
 
-  b = @holes_of(terms[half..], pass)
+  b = @holes_of(terms[half..])
   if not a.is_trimmed and not b.is_trimmed {
-    var budget = min(pass, steps_per_run * terms.sum(term => term.run_count()))
+    var budget = min(@run_count, steps_per_run * terms.sum(term => term.run_count))
     if affords_union(edit budget, a.blocks, b.blocks) {
       return Holes { blocks: combine(:union, a.blocks, b.blocks), is_trimmed: false }
     }
@@ -53,10 +52,6 @@ fn Blocks.holes_of(self, terms: [Blocks], pass: Int) -> Holes {
 
 fn Blocks.trim(self, take holes: Holes) -> Blocks {
   if holes.is_trimmed { holes.blocks } else { combine(:intersection, holes.blocks, self) }
-}
-
-fn Blocks.run_count(self) -> Int {
-  @branches.sum(branch => branch.numbers.runs.size + branch.rest.run_count())
 }
 
 // Walks two trees as their union would, without cutting anything, and pays for the runs that it

@@ -3,7 +3,7 @@
 part proofs/index
 
 import ./reach { Reach }
-import ./run { Number, Run }
+import ./run { Number, Run, covers }
 
 // A number of points. It's exact if it fits in an Int, and `too_many` stands for every larger
 // number. A position is an Int, so those all compare with it alike.
@@ -109,6 +109,23 @@ pub fn Index.find_shared(self, run: Run, edit found: List<Entry>) {
     }
     :empty => {}
   }
+}
+
+// Whether each entry lies inside one of the runs that have no step. The runs should be in order.
+pub fn Index.lies_in(self, runs: [Run]) -> Bool {
+  claim every n: Int {
+    if result and times_in(@entries(), n) > 0 { covers(runs, n) }
+  }
+
+  proof is_bounded(self)
+  if runs.get(runs.partition_point(run => run.first <= @low()) - 1) is some(around)
+      and around.step == 1
+      and around.has(@low())
+      and around.has(@high()) {
+    return true
+  }
+
+  self is :fork(fork) and fork.left.lies_in(runs) and fork.right.lies_in(runs)
 }
 
 // The total weight of the numbers that are less than n.

@@ -80,6 +80,50 @@ proof fn same_offers(a: [Branch], b: [Branch], point: List<Int>) {
   claim lead_to(a, point) == lead_to(b, point)
 }
 
+spec fn is_combined(tree: Blocks, operation: Operation, left: Blocks, right: Blocks) -> Bool {
+  every point: List<Int> {
+    tree.holds(point) == keeps(operation, left.holds(point), right.holds(point))
+  }
+}
+
+// Whether a rest is what its origin says.
+spec fn comes_from(
+  rest: Blocks,
+  origin: Origin,
+  operation: Operation,
+  left: Blocks,
+  right: Blocks,
+) -> Bool {
+  branch =
+    (if origin.side == :left { left } else { right }).branches.get(origin.at) else return false
+  change = origin.change else return rest == branch.rest.value
+  is_combined(rest, operation, branch.rest.value, change.value)
+}
+
+spec fn are_known(
+  known: Map<Origin, Frozen<Blocks>>,
+  operation: Operation,
+  left: Blocks,
+  right: Blocks,
+) -> Bool {
+  every origin, rest in known { comes_from(rest.value, origin, operation, left, right) }
+}
+
+spec fn go_by(overlaps: [Overlap], known: Map<Origin, Frozen<Blocks>>) -> Bool {
+  every overlap in overlaps {
+    if overlap.origin is some(origin) { known.get(origin) == overlap.outcome.rest }
+  }
+}
+
+// Overlaps that have the same origin have the same rest.
+spec fn origins_agree(overlaps: [Overlap]) -> Bool {
+  every a in overlaps {
+    every b in overlaps {
+      if a.origin is not none and a.origin == b.origin { a.outcome.rest == b.outcome.rest }
+    }
+  }
+}
+
 spec fn is_overlap(operation: Operation, left: Blocks, right: Blocks, overlap: Overlap) -> Bool {
   if overlap.left >= left.branches.size or overlap.right >= right.branches.size { return false }
   a = left.branches[overlap.left]
@@ -87,6 +131,8 @@ spec fn is_overlap(operation: Operation, left: Blocks, right: Blocks, overlap: O
   (every n: Int {
     overlap.outcome.numbers.has(n) == (a.numbers.has(n) and b.numbers.has(n))
   })
+    and (not overlap.stays(:left) or overlap.outcome.rest == a.rest)
+    and (not overlap.stays(:right) or overlap.outcome.rest == b.rest)
     and every point: List<Int> {
       overlap.outcome.rest.holds(point)
         == keeps(operation, a.rest.holds(point), b.rest.holds(point))
