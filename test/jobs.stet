@@ -40,4 +40,24 @@ fn add_known_frames() {
   }
 }
 
-fn main() { add_known_frames() }
+fn expect_set<E: Copy>(what: Str, expected: NameSet, work: fn() -> NameSet fails E) {
+  check(limited(what, 1s, () => work()) == expected, what)
+}
+
+fn subtract_done_frames() {
+  Console.print("a set that leaves out a step, and a folded list of a million even frames")
+  wanted = parse("f[0000001-2000000!0001000-2000000/1000]")
+  names = List.filled_by(1_000_000, i => "f{(2 * i + 2).zero_pad(7)}")
+  done = fold(names)
+  expect_set("still to do", parse("f[0000001-1999999/2]"), () => wanted.subtract(done))
+  expect_set("not wanted", parse("f[0001000-2000000/1000]"), () => done.subtract(wanted))
+  for (a, b) in [(wanted, done), (done, wanted)] {
+    expect_set("unite", parse("f[0000001-2000000]"), () => a.union(b))
+    check(limited("intersect", 1s, () => a.intersection(b).count()) == 998_000, "intersect")
+  }
+}
+
+fn main() {
+  add_known_frames()
+  subtract_done_frames()
+}
