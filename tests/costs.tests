@@ -56,3 +56,59 @@ test "a block isn't made again for each of many small ones that meet it" (seed: 
   expect cheaply(() => block.union(wide)) == wide and cheaply(() => wide.union(block)) == wide
   expect cheaply(() => wide.has_all(block) and block.subtract(wide).is_empty())
 }
+
+// Some numbers from `first` to `last`, but no multiple of `skip`.
+type Frames { first: Int, last: Int, step: Int, skip: Int }
+
+// With this padding, every number is as wide.
+fn padded(n: Int) -> Text { n.zero_pad(12) }
+
+fn Frames.has(self, n: Int) -> Bool {
+  @first <= n <= @last and (n - @first) % @step == 0 and n % @skip != 0
+}
+
+fn Frames.bracket(self) -> Text {
+  "{padded(@first)}-{padded(@last)}/{@step}!{padded(0)}-{padded(@last)}/{@skip}"
+}
+
+fn Frames.set(self) -> NameSet { parse("f[{@bracket()}]") }
+
+// Draws a range that loses about `skips` numbers, which are `skip` of its steps apart.
+fn draw_frames(edit rng: Rng, step: Int, skip: Int, skips: Int) -> Frames {
+  first = rng.below(step * skip * pick(edit rng, [1, 200]))
+  Frames { first, last: first + step * skip * skips + rng.below(step * skip), step, skip }
+}
+
+// Combines two sets in every way and both orders. Each sample says which of them have a number.
+fn expect_cheap_combining(a: NameSet, b: NameSet, samples: [(Int, Bool, Bool)]) {
+  (only_a, only_b) = (cheaply(() => a.subtract(b)), cheaply(() => b.subtract(a)))
+  for (x, y) in [(a, b), (b, a)] {
+    (either, both) = (cheaply(() => x.union(y)), cheaply(() => x.intersection(y)))
+    expect only_a.count() + both.count() == a.count() and only_b.count() + both.count() == b.count()
+    expect either.count() == only_a.count() + b.count()
+    expect cheaply(() => x.has_all(y)) == (both.count() == y.count())
+    for (n, in_a, in_b) in samples {
+      name = "f{padded(n)}"
+      expect either.has(name) == (in_a or in_b) and both.has(name) == (in_a and in_b)
+      expect only_a.has(name) == (in_a and not in_b) and only_b.has(name) == (in_b and not in_a)
+    }
+  }
+}
+
+test "a folded list isn't tried against each range that a step leaves" (seed: u64) {
+  var rng = random.new(seed)
+
+  // The list has single frames or a few together, and they're evenly spaced or scattered.
+  (together, jitter) = (pick(edit rng, [1, 1, 3]), pick(edit rng, [0, 1]))
+  spacing = together + pick(edit rng, [1, 2, 9, 249, 1_999, 10_006])
+  wanted = draw_frames(edit rng, 1, 1_000, 1_100 + 5 * spacing)
+  starts = List.filled_by(5_000, i => wanted.first + i * spacing + jitter * rng.below(spacing))
+  done = Set.of(starts.flat_map(start => List.filled_by(together, i => start + i)))
+  near = List.filled_by(40, _ => pick(edit rng, starts) + rng.below(4))
+  samples = near.map(n => (n, wanted.has(n), done.has(n)))
+  names = done.map(n => "f{padded(n)}")
+  expect_cheap_combining(wanted.set(), fold(names), samples)
+
+  text = "f[{wanted.bracket()}!{done.map(n => padded(n)).join("!")}]"
+  expect cheaply(() => parse(text).count()) == wanted.set().count() - done.count(n => wanted.has(n))
+}
