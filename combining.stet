@@ -142,22 +142,7 @@ fn Blocks.shared_with(self, numbers: Numbers) -> List<(Size, Numbers)> {
   }
 
   proof index_is_apart(self)
-  var shared = List<Entry>()
-  for done, run in numbers.runs {
-    invariant every n: Int {
-      index.times_in(shared, n) <= occurrences(numbers.runs[..done], n)
-    }
-
-    invariant every n: Int {
-      every at: Size {
-        leads_to(shared, n, at)
-          == (covers(numbers.runs[..done], n) and leads_to(@index.entries(), n, at))
-      }
-    }
-
-    @index.find_shared(run, edit shared)
-  }
-
+  shared = @index.shared_with(numbers.runs)
   prove every n: Int {
     every at: Size {
       leads_to(shared, n, at)

@@ -3,7 +3,7 @@
 part proofs/index
 
 import ./reach { Reach }
-import ./run { Number, Run, covers }
+import ./run { Number, Run, covers, occurrences }
 
 // A number of points. It's exact if it fits in an Int, and `too_many` stands for every larger
 // number. A position is an Int, so those all compare with it alike.
@@ -30,6 +30,12 @@ pub fn Index.new(take entries: List<Entry>) -> Index {
 
   entries.sort_by_int(entry => entry.run.first)
   of_sorted(entries)
+}
+
+pub fn Index.of_runs(runs: [Run]) -> Index {
+  claim every n: Int { times_in(result.entries(), n) == occurrences(runs, n) }
+
+  Index(runs.map(run => Entry { run, branch: 0, weight: 1 }))
 }
 
 fn of_sorted(entries: [Entry]) -> Index {
@@ -109,6 +115,85 @@ pub fn Index.find_shared(self, run: Run, edit found: List<Entry>) {
     }
     :empty => {}
   }
+}
+
+// Returns the parts of each entry that are also in the runs.
+pub fn Index.shared_with(self, runs: [Run]) -> List<Entry> {
+  claim every n: Int { are_found(result, [], @entries(), n, occurrences(runs, n)) }
+
+  (plain, stepped) = (runs.filter(run => run.step == 1), runs.filter(run => run.step != 1))
+  prove every n: Int {
+    occurrences(runs, n) == occurrences(plain, n) + occurrences(stepped, n)
+  }
+
+  var found = List<Entry>()
+  for at, run in plain {
+    invariant every n: Int {
+      are_found(found, [], @entries(), n, occurrences(plain[..at], n))
+    }
+
+    @find_shared(run, edit found)
+  }
+
+  @find_in_both(Index.of_runs(stepped), edit found)
+  found
+}
+
+// Adds to `found` the parts of each entry that are also in the other index.
+fn Index.find_in_both(self, other: Index, edit found: List<Entry>) {
+  claim every n: Int {
+    are_found(found, old found, @entries(), n, times_in(other.entries(), n))
+  }
+
+  match other {
+    :empty => {}
+    :leaf(entry) => @find_shared(entry.run, edit found)
+    :fork(fork) if fork.reach.passes_over(@reach()) => @look_up_in(other, edit found)
+    :fork(fork) => {
+      @find_in_both(fork.left, edit found)
+      @find_in_both(fork.right, edit found)
+    }
+  }
+}
+
+// Does the same from the other side. Each lane would visit all the short runs that it passes, but a
+// short run finds its lane at once.
+fn Index.look_up_in(self, lanes: Index, edit found: List<Entry>) {
+  claim every n: Int {
+    are_found(found, old found, @entries(), n, times_in(lanes.entries(), n))
+  }
+
+  proof is_bounded(self)
+  proof is_bounded(lanes)
+  if @high() < lanes.low() or lanes.high() < @low() { return }
+  match self {
+    :empty => {}
+    :leaf(entry) => {
+      var parts = List<Entry>()
+      lanes.find_shared(entry.run, edit parts)
+      add_parts(edit found, entry, parts.map(part => part.run))
+    }
+    :fork(fork) => {
+      fork.left.find_in_both(lanes, edit found)
+      fork.right.find_in_both(lanes, edit found)
+    }
+  }
+}
+
+// Adds an entry like `like` for each of the runs.
+fn add_parts(edit found: List<Entry>, like: Entry, runs: [Run]) {
+  claim every n: Int {
+    times_in(found, n) == times_in(old found, n) + occurrences(runs, n)
+  }
+
+  claim every n: Int {
+    every branch: Size {
+      leads_to(found, n, branch)
+        == (leads_to(old found, n, branch) or (branch == like.branch and covers(runs, n)))
+    }
+  }
+
+  for run in runs { found.push(Entry { ..like, run }) }
 }
 
 // Whether each entry lies inside one of the runs that have no step. The runs should be in order.

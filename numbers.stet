@@ -1,6 +1,7 @@
 // A set of numbers, kept as runs. This is one axis of a block.
 part proofs/numbers
 
+import ./lanes { split_by_remainder }
 import ./reach { Reach }
 import ./run { Number, Run, Step, are_disjoint, covers, divides, occurrences }
 
@@ -190,7 +191,7 @@ fn carve(take runs: List<Run>, holes: [Run]) -> List<Run> {
   }
 
   claim terminates
-  decreases holes.size
+  decreases (holes.size, runs.size)
 
   reach = Reach.of_all(holes) else return runs
   near = runs.filter(run => reach.may_meet(run))
@@ -198,6 +199,16 @@ fn carve(take runs: List<Run>, holes: [Run]) -> List<Run> {
 
   runs.retain(run => not reach.may_meet(run))
   if holes is [hole] { return runs + cut_from_each(near, hole) }
+  if split_by_remainder(near, holes) is some([a, b, c]) {
+    prove every n: Int {
+      a.left_of(n) + b.left_of(n) + c.left_of(n)
+        == if covers(holes, n) { 0 } else { occurrences(near, n) }
+    }
+
+    // allow(deep-input): each level halves the holes, or splits the lanes at their median.
+    return runs + carve(a.runs, a.holes) + carve(b.runs, b.holes) + carve(c.runs, c.holes)
+  }
+
   half = holes.size / 2
   runs + carve(carve(near, holes[..half]), holes[half..])
 }

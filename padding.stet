@@ -16,7 +16,7 @@ pub fn find_mispadded(included: [Run], numbers: Numbers, excluded: [Run]) -> Siz
   claim (result is not none) == any_mispadded(included, excluded)
 
   if excluded.is_empty() { return none }
-  (values, present) = (merged(values_of(included)), index_of(numbers.runs))
+  (values, present) = (merged(values_of(included)), Index.of_runs(numbers.runs))
   var suspects = List<Run>()
   for width in 1..max_digits + 1 {
     invariant every code: Int {
@@ -100,7 +100,7 @@ fn share_absent(a: [Run], b: [Run], present: Index) -> Bool {
 
   // A long list is mostly of short runs, which are the quickest to look up.
   (shorter, longer) = if a.size <= b.size { (a, b) } else { (b, a) }
-  tree = index_of(shorter)
+  tree = Index.of_runs(shorter)
   for at, run in longer {
     invariant every n: Int { not is_absent_from(present, longer[..at], shorter, n) }
 
@@ -122,12 +122,6 @@ fn has_all(present: Index, run: Run) -> Bool {
   }
 
   is_filled_by(run, parts_in(present, run))
-}
-
-fn index_of(runs: [Run]) -> Index {
-  claim every n: Int { times_in(result, n) == occurrences(runs, n) }
-
-  Index(runs.map(run => Entry { run, branch: 0, weight: 1 }))
 }
 
 fn parts_in(index: Index, run: Run) -> List<Run> {

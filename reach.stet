@@ -55,7 +55,14 @@ pub fn Reach.may_meet(self, run: Run) -> Bool {
   }
 
   if run.last < @low or @high < run.first { return false }
-  step = if run.first == run.last { @step } else { shared_step(@step, run.step) }
+  if @last_start - @low >= @step - 1 { return true }
+
+  // A short run can fall between the places that are reached.
+  place = (run.first - @low).floor_mod(@step)
+  if place <= @last_start - @low { return true }
+  if place + (run.last - run.first) < @step { return false }
+
+  step = shared_step(@step, run.step)
   prove every n: Int {
     if @has(n) and run.has(n) {
       floor_remainder(run.first - @low, step) <= @last_start - @low
@@ -66,6 +73,14 @@ pub fn Reach.may_meet(self, run: Run) -> Bool {
 
   step == 1 or (run.first - @low).floor_mod(step) <= @last_start - @low
 }
+
+// Whether these runs go side by side, and the other's don't, or end within one of these steps.
+pub fn Reach.passes_over(self, other: Reach) -> Bool {
+  @has_lanes() and (not other.has_lanes() or other.high - other.low < @step)
+}
+
+// Whether all the runs start within one step.
+fn Reach.has_lanes(self) -> Bool { @last_start - @low < @step }
 
 fn shared_step(a: Step, b: Step) -> Step {
   if a == b or a == 1 { a } else { a.gcd(b) }

@@ -34,3 +34,20 @@ proof fn position_in_run(entry: Entry, position: Int) {
   claim entry.run.count_below(entry.run.first + position / entry.weight * entry.run.step + 1)
     == position / entry.weight + 1
 }
+
+// Whether a search that looked for n so many times has added just the entries that have it.
+pub spec fn are_found(
+  found: [Entry],
+  before: [Entry],
+  entries: [Entry],
+  n: Int,
+  times: Int,
+) -> Bool {
+  (times > 1
+      or times_in(found, n)
+        == times_in(before, n) + if times > 0 { times_in(entries, n) } else { 0 })
+    and every branch: Size {
+      leads_to(found, n, branch)
+        == (leads_to(before, n, branch) or (times > 0 and leads_to(entries, n, branch)))
+    }
+}
