@@ -97,10 +97,10 @@ fn Overlap.stays(self, side: Side) -> Bool {
 fn find_overlaps(operation: Operation, left: Blocks, right: Blocks) -> List<Overlap> {
   claim are_overlaps(operation, left, right, result, left.branches.size) and origins_agree(result)
 
-  var overlaps = List<Overlap>(), known = Map<Origin, Frozen<Blocks>>()
+  var overlaps = List<Overlap>(), history = History {}
   for at, branch in left.branches {
     invariant are_overlaps(operation, left, right, overlaps, at)
-    invariant are_known(known, operation, left, right) and go_by(overlaps, known)
+    invariant are_known(history.known, operation, left, right) and go_by(overlaps, history.known)
 
     spec before = overlaps
     shared = right.shared_with(branch.numbers)
@@ -111,9 +111,9 @@ fn find_overlaps(operation: Operation, left: Blocks, right: Blocks) -> List<Over
       }
 
       invariant every overlap in overlaps { is_overlap(operation, left, right, overlap) }
-      invariant are_known(known, operation, left, right) and go_by(overlaps, known)
+      invariant are_known(history.known, operation, left, right) and go_by(overlaps, history.known)
 
-      (rest, origin) = combine_rests(edit known, operation, left, right, at, other)
+      (rest, origin) = combine_rests(edit history, operation, left, right, at, other)
       overlaps.push(Overlap { left: at, right: other, outcome: Branch { numbers, rest }, origin })
     }
   }

@@ -14,9 +14,12 @@ type Origin { side: Side, at: Size, change: Frozen<Blocks>? = none }
 
 type Side = left | right
 
-// Combines the rests of the branches at two indexes. `known` has what each origin has come to.
+// The large rests that have met a small one, and what each origin has come to.
+type History { met: Set<Origin> = Set(), known: Map<Origin, Frozen<Blocks>> = Map() }
+
+// Combines the rests of the branches at two indexes.
 fn combine_rests(
-  edit known: Map<Origin, Frozen<Blocks>>,
+  edit history: History,
   operation: Operation,
   left: Blocks,
   right: Blocks,
@@ -24,10 +27,10 @@ fn combine_rests(
   right_at: Size,
 ) -> (Frozen<Blocks>, Origin?) {
   require left_at < left.branches.size, right_at < right.branches.size
-  proved require are_known(known, operation, left, right)
-  claim are_known(known, operation, left, right)
-  claim every origin, rest in old known { known.get(origin) == rest }
-  claim if result.1 is some(origin) { known.get(origin) == result.0 }
+  proved require are_known(history.known, operation, left, right)
+  claim are_known(history.known, operation, left, right)
+  claim every origin, rest in (old history).known { history.known.get(origin) == rest }
+  claim if result.1 is some(origin) { history.known.get(origin) == result.0 }
   claim is_combined(
     result.0.value,
     operation,
@@ -49,6 +52,11 @@ fn combine_rests(
     Origin { side: :right, at: right_at }
   }
 
+  // Finding the change takes time, which is wasted on a large rest that only meets one other.
+  if history.met.add(origin) {
+    return (Frozen.of(combine(operation, a.value, b.value)), none)
+  }
+
   if small.spans(large.value) {
     if operation == :union { return (small, none) }
     if operation == :subtraction { return (Frozen.of(Blocks.empty()), none) }
@@ -59,14 +67,14 @@ fn combine_rests(
     if operation == :intersection or not change.is_empty() { origin.change = change }
   }
 
-  if known.get(origin) is some(rest) { return (rest, origin) }
+  if history.known.get(origin) is some(rest) { return (rest, origin) }
   rest = match origin.change {
     none => large
     some(change) if operation == :intersection => change
     else => Frozen.of(combine(operation, a.value, b.value))
   }
 
-  known[origin] = rest
+  history.known[origin] = rest
   (rest, origin)
 }
 
