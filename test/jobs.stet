@@ -57,7 +57,31 @@ fn subtract_done_frames() {
   }
 }
 
+fn without_every(step: Int, last: Int) -> NameSet { parse("f[1-{last}!{step}-{last}/{step}]") }
+
+fn leave_out_one_step() {
+  Console.print("two sets that leave out every 10,000th frame")
+  (long, short) = (without_every(10_000, 200_000_000), without_every(10_000, 190_000_000))
+  check(limited("compare", 1s, () => long.has_all(short) and not short.has_all(long)), "compare")
+  for (a, b) in [(long, short), (short, long)] {
+    expect_set("unite", long, () => a.union(b))
+    expect_set("intersect", short, () => a.intersection(b))
+  }
+
+  extra = parse("f[190000001-200000000!190010000-200000000/10000]")
+  check(extra.count() == 9_999_000, "count")
+  expect_set("subtract", extra, () => long.subtract(short))
+  expect_set("subtract all", NameSet.empty(), () => short.subtract(long))
+  check(limited("slice", 1s, () => long.slice(0, 189_981_000) == short), "slice")
+
+  Console.print("two sets that leave out every 100,000th frame")
+  (all, most) = (without_every(100_000, 20_000_000_000), without_every(100_000, 19_000_000_000))
+  check(limited("compare", 1s, () => all.has_all(most)), "compare")
+  check(limited("subtract", 1s, () => all.subtract(most).count()) == 999_990_000, "subtract")
+}
+
 fn main() {
   add_known_frames()
   subtract_done_frames()
+  leave_out_one_step()
 }
