@@ -112,3 +112,33 @@ test "a folded list isn't tried against each range that a step leaves" (seed: u6
   text = "f[{wanted.bracket()}!{done.map(n => padded(n)).join("!")}]"
   expect cheaply(() => parse(text).count()) == wanted.set().count() - done.count(n => wanted.has(n))
 }
+
+test "sets that leave out the same step are combined cheaply, wherever they start and end" (
+  seed: u64,
+) {
+  var rng = random.new(seed)
+  (step, skip) = (pick(edit rng, [1, 1, 3, 10]), pick(edit rng, [1_001, 1_499]))
+
+  // A set has a range for each gap if that's fewer than `skip`, and otherwise they interleave.
+  x = draw_frames(edit rng, step, skip, pick(edit rng, [skip / 2, skip - 2, skip - 1, skip]))
+  y = draw_frames(edit rng, step, skip, pick(edit rng, [skip - 1, skip, 2 * skip, 1_000_000]))
+  aligned = Frames { ..y, first: y.first - y.first % step + x.first % step }
+  (a, b) = (x.set(), aligned.set())
+  near = List.filled_by(
+    40,
+    _ => pick(edit rng, [x.first, x.last, y.first, rng.below(x.last) / skip * skip])
+      + rng.below(3) * step,
+  )
+  expect_cheap_combining(a, b, near.map(n => (n, x.has(n), aligned.has(n))))
+  (either, text) = (a.union(b), "{a},{b}")
+  for same in [cheaply(() => a.union(b.subtract(a))), cheaply(() => parse(text))] {
+    expect cheaply(() => same == either)
+  }
+
+  whole = parse("f[{padded(x.first)}-{padded(x.last)}/{step}]")
+  expect cheaply(() => whole.subtract(b).count() + whole.intersection(b).count()) == whole.count()
+  for (sooner, later) in [(a, b), (b, a)] {
+    both = sooner.with_suffix("a").union(later.with_suffix("b"))
+    expect cheaply(() => both.waves(1, 1).get(1) == a.intersection(b).with_suffix("b"))
+  }
+}
