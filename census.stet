@@ -284,50 +284,30 @@ fn Blocks.reached_by(self, wanted: Numbers) -> (List<Size>, Bool) {
   }
 
   proof index_is_apart(self)
-  var reached = Set<Size>(), has_all = true
-  for done, run in wanted.runs {
-    invariant every at in reached { at < @branches.size }
-    invariant every at, branch in @branches {
-      every n: Int {
-        if covers(wanted.runs[..done], n) and branch.numbers.has(n) { reached.has(at) }
-      }
+  found = @index.shared_with(wanted.runs)
+  prove every n: Int {
+    every at: Size {
+      leads_to(found, n, at)
+        == (wanted.has(n) and at < @branches.size and @branches[at].numbers.has(n))
     }
-
-    invariant every n: Int {
-      if has_all and covers(wanted.runs[..done], n) {
-        any branch in @branches { branch.numbers.has(n) }
-      }
-    }
-
-    var found = List<Entry>()
-    @index.find_shared(run, edit found)
-    prove every n: Int {
-      every at: Size {
-        leads_to(found, n, at)
-          == (run.has(n) and at < @branches.size and @branches[at].numbers.has(n))
-      }
-    } by {
-      index_leads(self, n)
-    }
-
-    prove every entry in found { leads_to(found, entry.run.first, entry.branch) }
-    runs = found.map(entry => entry.run)
-    prove every n: Int { occurrences(runs, n) == index.times_in(found, n) }
-    prove every n: Int {
-      if covers(runs, n) {
-        any branch in @branches { branch.numbers.has(n) }
-      }
-    } by {
-      if found.first_where(entry => entry.run.has(n)) is some(entry) {
-        prove leads_to(found, n, entry.branch)
-      }
-    }
-
-    has_all = has_all and numbers.is_filled_by(run, runs)
-    for entry in found { reached.add(entry.branch) }
+  } by {
+    index_leads(self, n)
   }
 
-  (reached.keys(), has_all)
+  prove every entry in found { leads_to(found, entry.run.first, entry.branch) }
+  runs = found.map(entry => entry.run)
+  prove every n: Int { occurrences(runs, n) == index.times_in(found, n) }
+  prove every n: Int {
+    if covers(runs, n) {
+      any branch in @branches { branch.numbers.has(n) }
+    }
+  } by {
+    if found.first_where(entry => entry.run.has(n)) is some(entry) {
+      prove leads_to(found, n, entry.branch)
+    }
+  }
+
+  (Set.of(found.map(entry => entry.branch)).keys(), wanted.is_filled_by(runs))
 }
 
 pub fn Estimate.is_exact(self) -> Bool { @doubts.is_empty() }

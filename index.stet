@@ -2,6 +2,7 @@
 // only visits the runs that come near the numbers that it looks for.
 part proofs/index
 
+import ./grid { Grid }
 import ./reach { Reach }
 import ./run { Number, Run, covers, occurrences }
 
@@ -17,13 +18,17 @@ pub data Entry { run: Run, branch: Size, weight: Tally }
 
 pub type Index = empty | leaf(Entry) | fork(Fork)
 
-pub type Fork { reach: Reach, weight: i128, left: Index, right: Index }
+// Entries that make up one grid, and are all like the first in other ways.
+type Lanes { grid: Grid, first: Entry }
+
+pub type Fork { reach: Reach, weight: i128, lanes: Box<Lanes>?, left: Index, right: Index }
   claim @reach.low == min(@left.low(), @right.low())
   claim @reach.high == max(@left.high(), @right.high())
   claim every n: Int {
     if @left.reach().has(n) or @right.reach().has(n) { @reach.has(n) }
   }
   claim @weight == @left.weight() + @right.weight()
+  claim if @lanes is some(lanes) { lanes.stand_for(@left.entries() + @right.entries()) }
 
 pub fn Index.new(take entries: List<Entry>) -> Index {
   claim is_permutation(result.entries(), old entries)
@@ -44,13 +49,61 @@ fn of_sorted(entries: [Entry]) -> Index {
 
   if entries.is_empty() { return :empty }
   if entries is [only] { return :leaf(only) }
-  half = entries.size / 2
+  half = seam_in(entries)
 
-  // allow(deep-input): each level halves the list.
+  // allow(deep-input): every two levels halve the list, or come to one grid.
   left = of_sorted(entries[..half])
   right = of_sorted(entries[half..])
   reach = left.reach().joined_to(right.reach())
-  :fork(Fork { reach, weight: left.weight() + right.weight(), left, right })
+  :fork(Fork {
+    reach,
+    weight: left.weight() + right.weight(),
+    lanes: lanes_of(left, right),
+    left,
+    right,
+  })
+}
+
+// Returns the middle, or an end of the grid that's there, so that one fork has all of it.
+fn seam_in(entries: [Entry]) -> Size {
+  require entries.size >= 2
+  claim 0 < result < entries.size
+
+  middle = entries.size / 2
+  for at in reverse 1..middle + 1 {
+    if is_seam(entries, at) { return at }
+  }
+
+  for at in middle..entries.size {
+    if is_seam(entries, at) { return at }
+  }
+
+  middle
+}
+
+// Whether no grid of three lanes has both the entry at an index and the one before it.
+fn is_seam(entries: [Entry], at: Size) -> Bool {
+  pair = Grid.of(entries[at - 1].run).joined_to(Grid.of(entries[at].run)) else return true
+  not (entries.get(at - 2) is some(before) and Grid.of(before.run).joined_to(pair) is not none)
+    and not (entries.get(at + 1) is some(after) and pair.joined_to(Grid.of(after.run)) is not none)
+}
+
+fn lanes_of(left: Index, right: Index) -> Box<Lanes>? {
+  claim if result is some(lanes) { lanes.stand_for(left.entries() + right.entries()) }
+
+  (a, b) = (try left.lanes(), try right.lanes())
+  if a.first.branch != b.first.branch { return none }
+  Box.of(Lanes { ..a, grid: try a.grid.joined_to(b.grid) })
+}
+
+fn Index.lanes(self) -> Lanes? {
+  claim if result is some(lanes) { lanes.stand_for(@entries()) }
+
+  match self {
+    :empty => none
+    :leaf(entry) => Lanes { grid: Grid.of(entry.run), first: entry }
+    :fork(fork) => (try fork.lanes).value
+  }
 }
 
 fn Index.reach(self) -> Reach {
@@ -109,7 +162,10 @@ pub fn Index.find_shared(self, run: Run, edit found: List<Entry>) {
     :leaf(entry) => if entry.run.shared_with(run) is some(shared) {
       found.push(Entry { ..entry, run: shared })
     }
-    :fork(fork) => if fork.reach.may_meet(run) {
+    :fork(fork) if not fork.reach.may_meet(run) => {}
+    :fork(fork) => if fork.lanes is some(lanes) and lanes.grid.is_crossed_by(run) {
+      add_parts(edit found, lanes.first, lanes.grid.rows_in(run))
+    } else {
       fork.left.find_shared(run, edit found)
       fork.right.find_shared(run, edit found)
     }

@@ -1,26 +1,23 @@
 // Lanes are runs that have the same step and go side by side, as 1-901/100 and 2-902/100 do.
 // Their ends don't tell them apart, so this has other ways to keep from trying each against every
 // hole. Which way is chosen only affects speed.
+import ./grid { Grid, lanes_met }
 import ./reach { Reach }
-import ./run { Run, Step, covers, occurrences }
-
-// With no more runs than this on one side, trying every pair is as quick.
-pub const few = 16
+import ./run { Run, Step, all_within, covers, few, occurrences }
 
 // Some runs, with the holes that may meet them.
 pub data Group { runs: List<Run>, holes: List<Run> }
 
 // Halves some lanes by the remainders of their members, unless most of the holes meet both halves.
 // A third group has the runs with other steps.
-pub fn split_by_remainder(runs: [Run], holes: [Run]) -> [Group; 3]? {
+pub fn split_by_remainder(runs: [Run], holes: [Run]) -> List<Group>? {
   claim if result is some(groups) {
     every group in groups { group.runs.size < runs.size and group.has_holes_of(holes) }
   }
 
-  claim if result is some([a, b, c]) {
+  claim if result is some(groups) {
     every n: Int {
-      occurrences(a.runs, n) + occurrences(b.runs, n) + occurrences(c.runs, n)
-        == occurrences(runs, n)
+      groups.sum(group => occurrences(group.runs, n)) == occurrences(runs, n)
     }
   }
 
@@ -51,9 +48,59 @@ pub spec fn Group.has_holes_of(self, holes: [Run]) -> Bool {
   }
 }
 
-pub spec fn Group.left_of(self, n: Int) -> Int {
-  if covers(@holes, n) { 0 } else { occurrences(@runs, n) }
+// Turns the lanes among `runs` into rows, just where many of the others cut across them. Returns
+// none if that would save little, or make many more rows than there are others.
+pub fn as_rows(runs: [Run], others: [Run]) -> List<Run>? {
+  claim if result is some(turned) {
+    every n: Int { occurrences(turned, n) == occurrences(runs, n) }
+  }
+
+  if min(runs.size, others.size) <= few { return none }
+  step = try usual_step(runs)
+  lanes = runs.filter(run => run.step == step)
+  reach = try Reach.of_all(lanes)
+  crossing = all_within(others, reach.low, reach.high)
+  (low, high) = try Reach.of_all(crossing).map(all => (all.low, all.high))
+  saving =
+    crossing.sum(run => i128(min(lanes.size, lanes_met(run, step)) - (run.last - run.first) / step))
+  most_rows = min(saving / 4 - lanes.size, few * crossing.size)
+  if (high - low) / step >= most_rows { return none }
+
+  (window, grids) = (Run(low, high), grids_of(all_within(lanes, low, high)))
+  if grids.sum(grid => i128(grid.row_count(window))) > most_rows { return none }
+  var turned = runs.filter(run => run.step != step) + all_within(lanes, 0, low - 1)
+  spec before = turned
+  for at, grid in grids {
+    invariant every n: Int {
+      occurrences(turned, n)
+        == occurrences(before, n) + if window.has(n) { times_in(grids[..at], n) } else { 0 }
+    }
+
+    turned.append(grid.rows_in(window))
+  }
+
+  turned + all_within(lanes, high + 1, Int.max_value())
 }
+
+fn grids_of(take lanes: List<Run>) -> List<Grid> {
+  claim every n: Int { times_in(result, n) == occurrences(old lanes, n) }
+
+  lanes.sort_by_int(lane => lane.first)
+  var grids = List<Grid>()
+  for at, lane in lanes {
+    invariant every n: Int { times_in(grids, n) == occurrences(lanes[..at], n) }
+
+    if grids.last() is some(previous) and previous.joined_to(Grid.of(lane)) is some(wider) {
+      grids[grids.size - 1] = wider
+    } else {
+      grids.push(Grid.of(lane))
+    }
+  }
+
+  grids
+}
+
+spec fn times_in(grids: [Grid], n: Int) -> Int { grids.count(grid => grid.has(n)) }
 
 // Returns the step that most of the runs have, if there is one and it isn't 1.
 fn usual_step(runs: [Run]) -> Step? {

@@ -1,9 +1,9 @@
 // A set of numbers, kept as runs. This is one axis of a block.
 part proofs/numbers
 
-import ./lanes { split_by_remainder }
+import ./lanes { as_rows, split_by_remainder }
 import ./reach { Reach }
-import ./run { Number, Run, Step, are_disjoint, covers, divides, occurrences }
+import ./run { Number, Run, Step, all_within, are_disjoint, covers, divides, occurrences }
 
 // The runs are in order of their first members. They have no member in common, but they may
 // interleave, as 1-9/4 and 2-10/4 do.
@@ -121,16 +121,7 @@ pub fn Numbers.members(self) -> List<Int> {
 pub fn Numbers.within(self, low: Int, high: Int) -> Numbers {
   claim every n: Int { result.has(n) == (@has(n) and low <= n <= high) }
 
-  var runs = List<Run>()
-  for at, run in @runs {
-    invariant every n: Int {
-      occurrences(runs, n) == if low <= n <= high { occurrences(@runs[..at], n) } else { 0 }
-    }
-
-    if run.within(low, high) is some(part) { runs.push(part) }
-  }
-
-  Numbers.of_disjoint(runs)
+  Numbers.of_disjoint(all_within(@runs, low, high))
 }
 
 // Multiplies each member by `factor`, and then adds `distance`.
@@ -184,33 +175,46 @@ fn in_cutting_order(take holes: List<Run>, low: Number, high: Number) -> List<Ru
 }
 
 // Halves the holes again and again, and sets aside the runs that each half can't reach. If the
-// holes are in order, that saves trying every run against every hole.
-fn carve(take runs: List<Run>, holes: [Run]) -> List<Run> {
+// holes are in order, that saves trying every run against every hole. `may_turn` is false once the
+// holes have been turned from lanes into rows.
+fn carve(take runs: List<Run>, holes: [Run], may_turn: Bool = true) -> List<Run> {
   claim every n: Int {
     occurrences(result, n) == if covers(holes, n) { 0 } else { occurrences(old runs, n) }
   }
 
   claim terminates
-  decreases (holes.size, runs.size)
+  decreases (Int(may_turn), holes.size, runs.size)
 
   reach = Reach.of_all(holes) else return runs
-  near = runs.filter(run => reach.may_meet(run))
+  var near = runs.filter(run => reach.may_meet(run))
   if near.is_empty() { return runs }
 
   runs.retain(run => not reach.may_meet(run))
   if holes is [hole] { return runs + cut_from_each(near, hole) }
-  if split_by_remainder(near, holes) is some([a, b, c]) {
-    prove every n: Int {
-      a.left_of(n) + b.left_of(n) + c.left_of(n)
-        == if covers(holes, n) { 0 } else { occurrences(near, n) }
+
+  // Halving the holes does nothing to set lanes aside, or rows if it's the holes that are lanes.
+  if as_rows(near, holes) is some(rows) {
+    near = rows
+  } else if may_turn and as_rows(holes, near) is some(rows) {
+    // allow(deep-input): this only happens once, and other levels split the holes or the lanes.
+    return runs + carve(near, in_cutting_order(rows, reach.low, reach.high), may_turn: false)
+  } else if split_by_remainder(near, holes) is some(groups) {
+    spec far = runs
+    for at, group in groups {
+      invariant every n: Int {
+        occurrences(runs, n)
+          == occurrences(far, n)
+            + if covers(holes, n) { 0 } else { groups[..at].sum(done => occurrences(done.runs, n)) }
+      }
+
+      runs.append(carve(group.runs, group.holes, may_turn))
     }
 
-    // allow(deep-input): each level halves the holes, or splits the lanes at their median.
-    return runs + carve(a.runs, a.holes) + carve(b.runs, b.holes) + carve(c.runs, c.holes)
+    return runs
   }
 
   half = holes.size / 2
-  runs + carve(carve(near, holes[..half]), holes[half..])
+  runs + carve(carve(near, holes[..half], may_turn), holes[half..], may_turn)
 }
 
 fn cut_from_each(runs: [Run], hole: Run) -> List<Run> {
@@ -270,7 +274,7 @@ fn as_one_run(cluster: [Run]) -> Run? {
   }
 
   prove every n: Int { occurrences(cluster, n) == Int(whole.has(n)) } by {
-    fills(cluster, whole, n)
+    fills(cluster, [whole], n)
   }
 
   whole
@@ -285,6 +289,18 @@ pub fn is_filled_by(whole: Run, parts: [Run]) -> Bool {
 
   proof sizes_tell(parts, whole)
   whole.size() == parts.sum(part => part.size())
+}
+
+// Whether some parts of this set, which have no member in common, are all of it.
+pub fn Numbers.is_filled_by(self, parts: [Run]) -> Bool {
+  proved require every n: Int { occurrences(parts, n) <= occurrences(@runs, n) }
+  claim every n: Int {
+    if result and @has(n) { covers(parts, n) }
+  } by {
+    if result { fills(parts, @runs, n) }
+  }
+
+  @size == parts.sum(part => part.size())
 }
 
 // Returns the largest step that leads from `first` to `last` through every member of the runs.

@@ -7,7 +7,7 @@ part proofs/padding
 import ./index { Entry, Index }
 import ./numbers { Numbers, is_filled_by }
 import ./reach { Reach }
-import ./run { Number, Run, covers, is_in, occurrences }
+import ./run { Number, Run, all_within, covers, is_in, occurrences }
 import ./spelling { codes_between, digits_in, has_value, is_code, max_digits, value_in, values_of }
 
 // Returns the index of the first such run in `excluded`. `numbers` has the members of `included`.
@@ -70,12 +70,6 @@ fn suspects_among(values: [Run], present: Index, excluded: [Run], limit: Number)
   }
 
   suspects
-}
-
-fn all_within(runs: [Run], low: Int, high: Int) -> List<Run> {
-  claim every n: Int { covers(result, n) == (covers(runs, n) and low <= n <= high) }
-
-  runs.filter_map(run => run.within(low, high))
 }
 
 // Halves the list, since trying its runs one by one would check their overlaps again and again.

@@ -7,6 +7,9 @@ part proofs/run
 pub type Number = Int where 0 <= it < 1 << 61
 pub type Step = Int where 1 <= it < 1 << 61
 
+// With no more runs than this on one side, trying every pair is as quick as anything cleverer.
+pub const few = 16
+
 pub type Run { pub readonly first: Number, pub readonly last: Number, pub readonly step: Step }
   claim @first <= @last and (@last - @first) % @step == 0
 
@@ -46,6 +49,24 @@ pub fn Run.within(self, low: Int, high: Int) -> Run? {
   Run.new(first, min(high, @last), @step)
 }
 
+// Returns the part of each run from `low` to `high`.
+pub fn all_within(runs: [Run], low: Int, high: Int) -> List<Run> {
+  claim every n: Int {
+    occurrences(result, n) == if low <= n <= high { occurrences(runs, n) } else { 0 }
+  }
+
+  var parts = List<Run>()
+  for at, run in runs {
+    invariant every n: Int {
+      occurrences(parts, n) == if low <= n <= high { occurrences(runs[..at], n) } else { 0 }
+    }
+
+    if run.within(low, high) is some(part) { parts.push(part) }
+  }
+
+  parts
+}
+
 pub fn Run.shifted(self, distance: Number) -> Run {
   claim every n: Int { result.has(n) == (n >= distance and @has(n - distance)) }
 
@@ -75,7 +96,16 @@ pub fn Run.joined_to(self, next: Run) -> Run? {
     every n: Int { Int(longer.has(n)) == Int(@has(n)) + Int(next.has(n)) }
   }
 
-  step = if @first < @last { @step } else { next.step }
+  @joined_by(if @first < @last { @step } else { next.step }, next)
+}
+
+// Returns one run with the members of both, if they're all `step` apart.
+pub fn Run.joined_by(self, step: Step, next: Run) -> Run? {
+  claim if result is some(longer) {
+    every n: Int { Int(longer.has(n)) == Int(@has(n)) + Int(next.has(n)) }
+  }
+
+  if @first < @last and @step != step { return none }
   if next.first != @last + step or (next.first < next.last and next.step != step) { return none }
   prove every n: Int { divides(step, n - @first) == divides(step, n - next.first) }
 

@@ -51,3 +51,8 @@ pub spec fn are_found(
         == (leads_to(before, n, branch) or (times > 0 and leads_to(entries, n, branch)))
     }
 }
+
+spec fn Lanes.stand_for(self, entries: [Entry]) -> Bool {
+  (every entry in entries { entry.branch == @first.branch })
+    and every n: Int { times_in(entries, n) == Int(@grid.has(n)) }
+}

@@ -17,29 +17,32 @@ pub proof fn members_below_counts(runs: [Run], n: Number) {
 }
 
 // The members of `whole` that the runs lack can only add up as the limit rises.
-proof fn shortfall_grows(runs: [Run], whole: Run, low: Int, high: Int) {
-  require 0 <= low <= high <= 1 << 61, every n: Int { occurrences(runs, n) <= Int(whole.has(n)) }
-  claim whole.count_below(low) - members_below(runs, low)
-    <= whole.count_below(high) - members_below(runs, high)
+proof fn shortfall_grows(runs: [Run], whole: [Run], low: Int, high: Int) {
+  require 0 <= low <= high <= 1 << 61,
+    every n: Int { occurrences(runs, n) <= occurrences(whole, n) }
+  claim members_below(whole, low) - members_below(runs, low)
+    <= members_below(whole, high) - members_below(runs, high)
   decreases high - low
 
   if low < high {
     members_below_counts(runs, low)
+    members_below_counts(whole, low)
     shortfall_grows(runs, whole, low + 1, high)
   }
 }
 
 // Runs that lie inside `whole`, and have as many members as it does, have all of its members.
-proof fn fills(runs: [Run], whole: Run, n: Int) {
-  require every m: Int { occurrences(runs, m) <= Int(whole.has(m)) },
-    whole.size() == runs.sum(each => each.size())
+proof fn fills(runs: [Run], whole: [Run], n: Int) {
+  require every m: Int { occurrences(runs, m) <= occurrences(whole, m) },
+    whole.sum(each => each.size()) == runs.sum(each => each.size())
   require Int.min_value() <= n <= Int.max_value()
-  claim occurrences(runs, n) == Int(whole.has(n))
+  claim occurrences(runs, n) == occurrences(whole, n)
 
-  if whole.has(n) {
+  if 0 <= n < 1 << 61 {
     shortfall_grows(runs, whole, 0, n)
     shortfall_grows(runs, whole, n + 1, 1 << 61)
     members_below_counts(runs, n)
+    members_below_counts(whole, n)
   }
 }
 
@@ -61,7 +64,7 @@ proof fn sizes_tell(runs: [Run], whole: Run) {
   }
 
   if whole.size() == runs.sum(each => each.size()) {
-    prove every n: Int { occurrences(runs, n) == Int(whole.has(n)) } by { fills(runs, whole, n) }
+    prove every n: Int { occurrences(runs, n) == Int(whole.has(n)) } by { fills(runs, [whole], n) }
   } else if every n: Int { occurrences(runs, n) == Int(whole.has(n)) } {
     no_shortfall(runs, whole, 1 << 61)
   }
