@@ -80,8 +80,36 @@ fn leave_out_one_step() {
   check(limited("subtract", 1s, () => all.subtract(most).count()) == 999_990_000, "subtract")
 }
 
+// Returns 10,000 terms, whose endings count up from aaaa to aoup.
+fn lettered(range_of: fn(Int) -> Text) -> NameSet {
+  terms = List.filled_by(10_000, i => {
+    ending = [17_576, 676, 26, 1].map(place => "{Char(u8('a' + i / place % 26))}")
+    "f[{range_of(i)}].{ending.join("")}"
+  })
+
+  parse(terms.join(","))
+}
+
+fn expect_hundred_waves(what: Str, end_of: fn(Int) -> Int) {
+  set = lettered(i => "1-{end_of(i)}")
+  counts = limited(what, 5s, () => set.waves(1, 100).map(wave => wave.count()))
+  check(counts.size == 100 and counts.sum() == 50_005_000, what)
+  check(counts[0] == 995_050 and counts[99] == 5_050, what)
+}
+
+fn cut_plain_ranges() {
+  Console.print("waves of 10,000 plain ranges with different texts")
+  set = lettered(i => "1-{i + 1}")
+  first = limited("the first wave", 1s, () => set.waves(1, 2).first())
+  check(first == lettered(i => "{max(i, 1)}-{i + 1}") and first?.count() == 19_999, "first wave")
+  expect_hundred_waves("ends that count up", i => i + 1)
+  expect_hundred_waves("shuffled ends", i => i * 7_919 % 10_000 + 1)
+  expect_hundred_waves("ends that count down", i => 10_000 - i)
+}
+
 fn main() {
   add_known_frames()
   subtract_done_frames()
   leave_out_one_step()
+  cut_plain_ranges()
 }
