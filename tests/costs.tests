@@ -142,3 +142,54 @@ test "sets that leave out the same step are combined cheaply, wherever they star
     expect cheaply(() => both.waves(1, 1).get(1) == a.intersection(b).with_suffix("b"))
   }
 }
+
+const texts = 600
+
+// Returns the first and last frame for each text.
+fn draw_ranges(edit rng: Rng) -> List<(Int, Int)> {
+  kind = rng.below(6)
+  var ranges = List.filled_by(texts, i => match kind {
+    0 => (0, i)
+    1 => (texts - i, texts + i)
+    2 => (i, i + texts / 2)
+    3 => (rng.below(texts), texts + rng.below(texts))
+    4 => (texts - i, texts)
+    // The second third evens out what the first has built up.
+    else => [(0, i), (i % (texts / 3) + 1, texts), (0, texts)][i * 3 / texts]
+  })
+
+  if rng.below(3) == 0 { rng.shuffle(edit ranges) }
+  scale = pick(edit rng, [1, 1_000_003])
+  ranges.map(((first, last)) => (first * scale, last * scale))
+}
+
+test "a wave of many plain ranges doesn't tell apart the groups that it leaves" (seed: u64) {
+  var rng = random.new(seed)
+  (ranges, limit, tails) = (draw_ranges(edit rng), pick(edit rng, [1, 2, 150]), 1 + rng.below(2))
+  (form, depth) = pick(edit rng, [(Text("f#"), 1), ("cam*-f#", 2), ("f#-cam*", 2)])
+  endings = List.filled_by(texts, i => i.to_radix(2, 10).replace("0", "a").replace("1", "b"))
+  written = List.filled_by(texts, i => {
+    "{term(form, "1-9", "{ranges[i].0}-{ranges[i].1}")}.{endings[i]}[1-{tails}]"
+  })
+
+  set = parse(written.join(","))
+  waves = cheaply(() => {
+    var all = set.waves(depth, limit)
+    List.filled_by(3, _ => all.next() else NameSet.empty())
+  })
+
+  // Lists a few of the groups, and expects each name in the wave that its place says.
+  for _ in 0..3 {
+    (frame, camera) = (pick(edit rng, ranges).1, 1 + rng.below(9))
+    group = form.replace("*", "{camera}").replace("#", "{frame}")
+    var place = 0
+    for at, (first, last) in ranges {
+      if not first <= frame <= last { continue }
+      for tail in 1..=tails {
+        name = "{group}.{endings[at]}{tail}"
+        for number, wave in waves { expect wave.has(name) == (place / limit == number) }
+        place += 1
+      }
+    }
+  }
+}
