@@ -9,19 +9,22 @@ part combining
 part excluding
 part expanding
 part reusing
+part ridges
 part slicing
 part proofs/blocks
 part proofs/cells
 part proofs/census
 part proofs/counting
 part proofs/positions
+part proofs/ridges
 part proofs/slicing
 
 import big
 import ./index { Entry, Index, Tally, leads_to, tally, times_led, too_many, total_below }
 import ./merge { Merge }
 import ./numbers { Numbers }
-import ./run { Number, Run, covers, occurrences }
+import ./profile { Band, Bounds, Profile, levels_of, raised, total_height }
+import ./run { Number, Run, covers, few, occurrences }
 
 pub data Branch { numbers: Numbers, rest: Frozen<Blocks> }
 

@@ -120,15 +120,27 @@ test "a tree can stand for any count" (limbs: [u64; 3], size: Depth) {
   expect numbered(count).count() == count
 }
 
-// With no budget to spend, each tree stays in a layer of its own.
-fn census_of(cuboids: [Cuboid], depth: Depth, adds_layers: Bool) -> Census {
-  var census = Census(depth)
-  for cuboid in cuboids {
-    census.add(cuboid.blocks())
-    if not adds_layers { census.layers[census.layers.size - 1].budget = -1_000_000 }
+// With no budget to spend, each tree stays in a layer of its own. A tree that's expected many times
+// gets a ridge, if it has no step.
+fn census_of(cuboids: [Cuboid], depth: Depth, adds_layers: Bool, has_ridges: Bool) -> Census {
+  trees = cuboids.map(cuboid => Frozen.of(cuboid.blocks()))
+  times = if has_ridges { few + 1 } else { 0 }
+  var census = Census(depth, trees.flat_map(tree => List.filled(times, tree)))
+  for tree in trees {
+    census.add(tree)
+    if not adds_layers {
+      for edit layer in census.layers { layer.budget = -1_000_000 }
+    }
   }
 
   census
+}
+
+test "many plain ranges get a ridge beside one step, but not beside two" {
+  plain = List.filled_by(few + 1, i => Frozen.of(block([Run(0, i + 1)])))
+  stepped = [2, 3].map(step => Frozen.of(block([Run(0, 99, step)])))
+  expect Ridges(plain + stepped[..1], 1).list.size == 1
+  expect Ridges(plain + stepped, 1).list.is_empty()
 }
 
 type Amount = Int where 1 <= it <= 100
@@ -142,7 +154,8 @@ test "a census finds just the heads that overflow" (
   adds_layers: Bool,
 ) {
   heads = window.heads(depth)
-  parts = census_of(cuboids, depth, adds_layers).estimate(heads).overflowing(nat(more), nat(limit))
+  census = census_of(cuboids, depth, adds_layers, has_ridges: each(false, true))
+  parts = census.estimate(heads).overflowing(nat(more), nat(limit))
   for _, points in all_points().group_by(point => copy point[..depth]) {
     count = cuboids.sum(cuboid => points.count(point => cuboid.has(point)))
     found = parts.filter(part => starts(part.heads, points[0]))

@@ -32,7 +32,7 @@ pub spec fn Blocks.under(self, head: [Int]) -> Blocks? {
 
 // Returns the points that have at least `depth` numbers, as cells with no head in common.
 pub fn cells_of(tree: Frozen<Blocks>, depth: Size) -> List<Cell> {
-  claim are_cells_of(result, tree.value, depth)
+  claim are_cells_of(result, tree.value, depth) and have_own_heads(result)
   claim every head: List<Int> {
     if head.size == depth and tree.under(head) is not none { any_has_head(result, head) }
   }
@@ -50,7 +50,7 @@ pub fn cells_of(tree: Frozen<Blocks>, depth: Size) -> List<Cell> {
 
 // Returns the points that have one of the heads, as cells with no head in common.
 fn cells_under(tree: Frozen<Blocks>, heads: [Frozen<Numbers>]) -> List<Cell> {
-  claim are_cells_of(result, tree.value, heads.size)
+  claim are_cells_of(result, tree.value, heads.size) and have_own_heads(result)
   claim every head: List<Int> {
     any_has_head(result, head) == (has_head(heads, head) and tree.under(head) is not none)
   }
@@ -59,6 +59,7 @@ fn cells_under(tree: Frozen<Blocks>, heads: [Frozen<Numbers>]) -> List<Cell> {
   shared = tree.shared_with(first.value)
   var cells = List<Cell>()
   for done, (at, numbers) in shared {
+    invariant have_own_heads(cells)
     invariant every head: List<Int> {
       any_has_head(cells, head)
         == (has_head(heads, head)
@@ -68,6 +69,8 @@ fn cells_under(tree: Frozen<Blocks>, heads: [Frozen<Numbers>]) -> List<Cell> {
 
     more = prefixed(Frozen.of(numbers), cells_under(tree.branches[at].rest, heads[1..]))
     prove are_cells_of(more, tree.value, heads.size)
+    prove have_own_heads(more)
+    prove every head: List<Int> { not (any_has_head(cells, head) and any_has_head(more, head)) }
 
     cells.append(more)
   }

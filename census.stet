@@ -2,10 +2,11 @@
 //
 // One tree of totals would be simplest, but a sparse step beside a wide range would cut it into a
 // billion runs. So the counts are kept in layers, which are only added together where that's cheap.
-// Heads are cut by a layer only when its counts decide something for them.
+// Heads are cut by a layer only when its counts decide something for them. Many plain ranges are
+// counted in ridges instead.
 part of blocks
 
-pub type Census { pub readonly depth: Size, layers: List<Layer>, trees: Number }
+pub type Census { pub readonly depth: Size, ridges: Ridges, layers: List<Layer>, trees: Number }
   claim every layer in @layers { is_tagged(layer.counts.value, @depth, 0, @trees - 1) }
 
 // Under each head, `counts` has as many tails as the layer's trees do. `budget` is how many steps
@@ -23,16 +24,17 @@ pub spec fn Blocks.count_under(self, head: [Int]) -> Int {
 }
 
 pub spec fn Census.count(self, head: [Int]) -> Int {
-  @layers.sum(layer => layer.counts.count_under(head))
+  @ridges.count_under(head) + @layers.sum(layer => layer.counts.count_under(head))
 }
 
-pub fn Census.new(depth: Size) -> Census {
+// It starts empty, and is laid out for the trees that are to come.
+pub fn Census.new(depth: Size, coming: [Frozen<Blocks>]) -> Census {
   claim result.depth == depth and every head: List<Int> { result.count(head) == 0 }
 
-  Census { depth, layers: [], trees: 0 }
+  Census { depth, ridges: Ridges(coming, depth), layers: [], trees: 0 }
 }
 
-pub fn Census.add(edit self, tree: Blocks) {
+pub fn Census.add(edit self, tree: Frozen<Blocks>) {
   claim @depth == old @depth
   claim every head: List<Int> {
     if head.size == @depth {
@@ -40,7 +42,12 @@ pub fn Census.add(edit self, tree: Blocks) {
     }
   }
 
-  var top = Layer(tree, @depth, @trees, 0)
+  if @ridges.with_tree(tree, @depth) is some(ridges) {
+    @ridges = ridges
+    return
+  }
+
+  var top = Layer(tree.value, @depth, @trees, 0)
   top.budget = steps_per_run * top.runs
   while @layers.last() is some(below) and below.runs < layer_ratio * top.runs {
     invariant is_tagged(top.counts.value, @depth, @trees, @trees)
@@ -156,7 +163,7 @@ fn branch_to(run: Run, take rest: Blocks) -> Branch {
 }
 
 // What a census has under each of some heads, which is from `least` to `most`. It's the sum of
-// `settled`, and of what the layers in `doubts` have there.
+// `settled`, and of what the `doubts` have there.
 pub type Estimate {
   pub readonly heads: Heads,
   pub readonly least: big.Nat,
@@ -166,16 +173,28 @@ pub type Estimate {
 }
   claim @least.value() == @settled.value() + @doubts.sum(doubt => doubt.least.value())
   claim @most.value() == @settled.value() + @doubts.sum(doubt => doubt.most.value())
-  claim every doubt in @doubts {
-    is_between(doubt.counts.value, @heads, doubt.least, doubt.most)
+  claim every doubt in @doubts { is_between(doubt.counts, @heads, doubt.least, doubt.most) }
+
+type Counts = layer(Frozen<Blocks>) | ridges(Ridges)
+
+spec fn Counts.count_under(self, head: [Int]) -> Int {
+  match self {
+    :layer(tree) => tree.count_under(head)
+    :ridges(ridges) => ridges.count_under(head)
   }
+}
 
-// A layer that doesn't have the same count under all the heads.
-type Doubt { counts: Frozen<Blocks>, least: big.Nat, most: big.Nat }
+// Counts that may not be the same under all the heads.
+type Doubt { counts: Counts, least: big.Nat, most: big.Nat }
 
-spec fn is_between(tree: Blocks, heads: [Frozen<Numbers>], least: big.Nat, most: big.Nat) -> Bool {
+spec fn is_between(
+  counts: Counts,
+  heads: [Frozen<Numbers>],
+  least: big.Nat,
+  most: big.Nat,
+) -> Bool {
   every head: List<Int> {
-    if has_head(heads, head) { least.value() <= tree.count_under(head) <= most.value() }
+    if has_head(heads, head) { least.value() <= counts.count_under(head) <= most.value() }
   }
 }
 
@@ -198,10 +217,12 @@ pub fn Census.estimate(self, take heads: Heads) -> Estimate {
     if has_head(result.heads, head) { result.count(head) == @count(head) }
   }
 
-  Estimate(heads, big.Nat.zero(), @layers.map(layer => layer.counts))
+  var all = @layers.map(layer => Counts.layer(layer.counts))
+  if not @ridges.list.is_empty() { all.push(:ridges(@ridges.near(heads))) }
+  Estimate(heads, big.Nat.zero(), all)
 }
 
-fn Estimate.new(take heads: Heads, known: big.Nat, layers: [Frozen<Blocks>]) -> Estimate {
+fn Estimate.new(take heads: Heads, known: big.Nat, layers: [Counts]) -> Estimate {
   claim result.heads == old heads
   claim every head: List<Int> {
     if has_head(result.heads, head) {
@@ -209,59 +230,82 @@ fn Estimate.new(take heads: Heads, known: big.Nat, layers: [Frozen<Blocks>]) -> 
     }
   }
 
-  var settled = known, doubts = List<Doubt>()
+  spec wanted = heads
+  var estimate = Estimate { heads, least: known, most: known, settled: known, doubts: [] }
   for done, counts in layers {
-    invariant every doubt in doubts {
-      is_between(doubt.counts.value, heads, doubt.least, doubt.most)
-    }
-
-    invariant every head: List<Int> {
-      if has_head(heads, head) {
-        settled.value() + doubts.sum(doubt => doubt.counts.count_under(head))
-          == known.value() + total_under(layers[..done], head)
+    invariant estimate.heads == wanted and every head: List<Int> {
+      if has_head(wanted, head) {
+        estimate.count(head) == known.value() + total_under(layers[..done], head)
       }
     }
 
-    (least, most) = counts.extremes(heads)
-    if least == most {
-      settled = settled.add(least)
-    } else {
-      doubts.push(Doubt { counts, least, most })
+    (least, most) = match counts {
+      :layer(tree) => extremes(tree, estimate.heads)
+      :ridges(ridges) => as_counts(ridges.bounds_in(estimate.heads))
+    }
+
+    estimate.add(Doubt { counts, least, most })
+  }
+
+  estimate
+}
+
+fn Estimate.add(edit self, take doubt: Doubt) {
+  proved require is_between(doubt.counts, @heads, doubt.least, doubt.most)
+  claim @heads == old @heads and every head: List<Int> {
+    if has_head(@heads, head) {
+      @count(head) == (old self).count(head) + (old doubt).counts.count_under(head)
     }
   }
 
-  var least = settled, most = settled
-  for doubt in doubts {
-    (least, most) = (least.add(doubt.least), most.add(doubt.most))
-  }
+  (@least, @most) = (@least.add(doubt.least), @most.add(doubt.most))
+  if doubt.least == doubt.most { @settled = @settled.add(doubt.least) } else { @doubts.push(doubt) }
+}
 
-  Estimate { heads, least, most, settled, doubts }
+fn as_counts(bounds: Bounds) -> (big.Nat, big.Nat) {
+  (as_count(bounds.least), as_count(bounds.most))
+}
+
+fn as_count(height: i128) -> big.Nat {
+  require height >= 0
+  claim result.value() == height
+
+  if u64.of(height) is some(small) { return big.Nat.from_u64(small) }
+  big.Nat.from_u64(u64(height / too_many)).shl(63).add(big.Nat.from_u64(u64(height % too_many)))
+}
+
+// No ridge is as high as 2^120, so larger counts all compare with its heights alike.
+fn as_height(count: big.Nat) -> i128 {
+  if count.bit_length() > 120 { return 1 << 120 }
+  limbs = count.low_limbs(2)
+  (i128(limbs[1]) << 64) + limbs[0]
 }
 
 // Returns the fewest and the most tails that one of the heads has.
-fn Blocks.extremes(self, heads: [Frozen<Numbers>]) -> (big.Nat, big.Nat) {
-  claim is_between(self, heads, result.0, result.1)
+fn extremes(tree: Frozen<Blocks>, heads: [Frozen<Numbers>]) -> (big.Nat, big.Nat) {
+  claim is_between(:layer(tree), heads, result.0, result.1)
 
-  [first, ..] = heads else return (@count(), @count())
-  (reached, has_all) = @reached_by(first.value)
+  [first, ..] = heads else return (tree.count(), tree.count())
+  (reached, has_all) = tree.reached_by(first.value)
   var least: big.Nat? = if has_all { none } else { big.Nat.zero() }, most = big.Nat.zero()
   for done, at in reached {
     invariant has_all or (least is some(lowest) and lowest.value() == 0)
     invariant every seen in reached[..done] {
-      least is some(lowest) and is_between(@branches[seen].rest.value, heads[1..], lowest, most)
+      least is some(lowest)
+        and is_between(:layer(tree.branches[seen].rest), heads[1..], lowest, most)
     }
 
-    (low, high) = @branches[at].rest.extremes(heads[1..])
+    (low, high) = extremes(tree.branches[at].rest, heads[1..])
     if not (least is some(lowest) and lowest.compare(low) <= 0) { least = low }
     if high.compare(most) > 0 { most = high }
   }
 
   fewest = least else most
   prove every head: List<Int> {
-    if has_head(heads, head) { fewest.value() <= @count_under(head) <= most.value() }
+    if has_head(heads, head) { fewest.value() <= tree.count_under(head) <= most.value() }
   } by {
-    if @branches.find_where(branch => branch.numbers.has(head[0])) is some(at) {
-      prove is_between(@branches[at].rest.value, heads[1..], fewest, most)
+    if tree.branches.find_where(branch => branch.numbers.has(head[0])) is some(at) {
+      prove is_between(:layer(tree.branches[at].rest), heads[1..], fewest, most)
     }
   }
 
@@ -342,10 +386,13 @@ pub fn Estimate.overflowing(self, more: big.Nat, limit: big.Nat) -> List<Estimat
 
   // The layer that varies most goes first, since the others may not matter once it's known.
   widest = @doubts.find_max_by(doubt => doubt.spread().bit_length()) else return [self]
-  var parts = @narrowed_to(widest)
 
-  // allow(may-not-terminate): each level has one layer fewer in doubt.
-  if @doubts[widest].least.is_zero() { parts.append(@narrowed_beside(widest, more, limit)) }
+  // allow(may-not-terminate): each level has one doubt fewer, or is past the edge of one more ridge.
+  parts = match @doubts[widest].counts {
+    :ridges(ridges) => @narrowed_along(widest, ridges, more, limit)
+    :layer(tree) if not @doubts[widest].least.is_zero() => @narrowed_to(widest, tree)
+    :layer(tree) => @narrowed_to(widest, tree) + @narrowed_beside(widest, tree, more, limit)
+  }
 
   var found = List<Estimate>()
   for done, part in parts {
@@ -355,46 +402,83 @@ pub fn Estimate.overflowing(self, more: big.Nat, limit: big.Nat) -> List<Estimat
       }
     }
 
-    // allow(may-not-terminate): each level has one layer fewer in doubt.
     found.append(part.overflowing(more, limit))
   }
 
   found
 }
 
-// Returns a part for each count that the layer at an index has.
-fn Estimate.narrowed_to(self, at: Size) -> List<Estimate> {
-  require at < @doubts.size
+// Divides the heads by the ridges at an index. Their counts are only told apart where the heads
+// aren't sure to have room for `more`, or to be at the limit already.
+fn Estimate.narrowed_along(
+  self,
+  at: Size,
+  ridges: Ridges,
+  more: big.Nat,
+  limit: big.Nat,
+) -> List<Estimate> {
+  proved require at < @doubts.size, @doubts[at].counts == :ridges(ridges)
   claim are_parts_of(result, self)
   claim every head: List<Int> {
-    if has_head(@heads, head) and @doubts[at].counts.under(head) is not none {
-      is_in_parts(result, head)
-    }
+    if has_head(@heads, head) { is_in_parts(result, head) }
+  }
+
+  excess = @most.add(more).checked_sub(limit) else panic("some heads may overflow")
+  room = limit.checked_sub(@least) else panic("some heads may be under the limit")
+  band = Band {
+    under: as_height(@doubts[at].most) - as_height(excess),
+    over: as_height(@doubts[at].least) + as_height(room),
+  }
+
+  (patches, layers) = (ridges.divide(@heads, band), @layers_but(at))
+  var parts = List<Estimate>()
+  for done, patch in patches {
+    invariant are_parts_of(parts, self)
+    invariant parts.size == done and every i, part in parts { part.heads == patches[i].heads }
+
+    (least, most) = as_counts(patch.bounds)
+    var part = Estimate(patch.heads, @settled, layers)
+    part.add(Doubt { counts: :ridges(ridges), least, most })
+    parts.push(part)
+  }
+
+  parts
+}
+
+// Returns a part for each count that the layer at an index has.
+fn Estimate.narrowed_to(self, at: Size, counts: Frozen<Blocks>) -> List<Estimate> {
+  proved require at < @doubts.size, @doubts[at].counts == :layer(counts)
+  claim are_parts_of(result, self)
+  claim every head: List<Int> {
+    if has_head(@heads, head) and counts.under(head) is not none { is_in_parts(result, head) }
   }
 
   layers = @layers_but(at)
-  cells = cells_under(@doubts[at].counts, @heads)
+  cells = cells_under(counts, @heads)
   parts = cells.map(cell => Estimate(cell.heads, @settled.add(cell.tails.count()), layers))
 
   parts
 }
 
 // Returns the heads that the layer at an index lacks, or at least those that overflow.
-fn Estimate.narrowed_beside(self, at: Size, more: big.Nat, limit: big.Nat) -> List<Estimate> {
-  require at < @doubts.size
+fn Estimate.narrowed_beside(
+  self,
+  at: Size,
+  counts: Frozen<Blocks>,
+  more: big.Nat,
+  limit: big.Nat,
+) -> List<Estimate> {
+  proved require at < @doubts.size, @doubts[at].counts == :layer(counts)
 
   spec overflows = more.value() - limit.value()
   claim are_parts_of(result, self)
   claim every head: List<Int> {
-    if has_head(@heads, head)
-        and @doubts[at].counts.under(head) is none
-        and @count(head) + overflows > 0 {
+    if has_head(@heads, head) and counts.under(head) is none and @count(head) + overflows > 0 {
       is_in_parts(result, head)
     }
   }
 
   // If they'd be very many runs, the layer is only taken out of the parts that overflow without it.
-  counts = @doubts[at].counts
   others = Estimate(@heads, @settled, @layers_but(at))
   wholes: List<Estimate> = if affords_cutting(@heads, counts) {
     [others]
@@ -430,7 +514,7 @@ fn Estimate.outside(self, tree: Frozen<Blocks>) -> List<Estimate> {
   parts
 }
 
-fn Estimate.layers_but(self, at: Size) -> List<Frozen<Blocks>> {
+fn Estimate.layers_but(self, at: Size) -> List<Counts> {
   require at < @doubts.size
   claim every head: List<Int> {
     @count(head)

@@ -154,7 +154,8 @@ fn pieces_of(kin: [Family], depth: Int, set: ProofOnly<Families>) -> List<Piece>
   }
 
   proof kin_are_in_order(set, kin[0].shape, depth)
-  var census = Census(max(min(depth, kin[0].shape.size - 1), 0)), pieces = List<Piece>()
+  var census = Census(max(min(depth, kin[0].shape.size - 1), 0), kin.map(family => family.blocks))
+  var pieces = List<Piece>()
   for at, family in kin {
     invariant census.depth == head_size(kin[0].shape, depth) and are_sound(pieces, set, depth, 0)
 
@@ -176,7 +177,7 @@ fn pieces_of(kin: [Family], depth: Int, set: ProofOnly<Families>) -> List<Piece>
     more = cells.map(cell => Piece(shape, census.estimate(cell.heads), cell.tails))
     proof family_is_placed(set, depth, family, cells, more)
     pieces.append(more)
-    if at < kin.size - 1 { census.add(family.blocks.value) }
+    if at < kin.size - 1 { census.add(family.blocks) }
   }
 
   pieces

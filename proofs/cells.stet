@@ -4,6 +4,16 @@ pub spec fn any_has_head(cells: [Cell], head: [Int]) -> Bool {
   any cell in cells { has_head(cell.heads, head) }
 }
 
+pub spec fn have_own_heads(cells: [Cell]) -> Bool {
+  every i, a in cells {
+    every j, b in cells {
+      every head: List<Int> {
+        if has_head(a.heads, head) and has_head(b.heads, head) { i == j }
+      }
+    }
+  }
+}
+
 pub spec fn is_among_heads(list: [Heads], head: [Int]) -> Bool {
   any heads in list { has_head(heads, head) }
 }

@@ -1,7 +1,7 @@
 // Shows that a census's layers keep count, as trees are renumbered and united.
 part of blocks
 
-spec fn total_under(layers: [Frozen<Blocks>], head: [Int]) -> Int {
+spec fn total_under(layers: [Counts], head: [Int]) -> Int {
   layers.sum(counts => counts.count_under(head))
 }
 

@@ -53,6 +53,19 @@ proof fn kin_are_in_order(set: Families, shape: Shape, depth: Int) {
   }
 
   filter_keeps_order(set.list, shape, depth)
+  prove every family in kin_of(set, shape, depth) {
+    kin_of(set, family.shape, depth) == kin_of(set, shape, depth)
+  } by {
+    filters_agree(set.list, family.shape, shape, depth)
+  }
+}
+
+proof fn filters_agree(list: [Family], a: Shape, b: Shape, depth: Int) {
+  require start_alike(a, b, depth)
+  claim list.filter(family => start_alike(family.shape, a, depth))
+    == list.filter(family => start_alike(family.shape, b, depth))
+
+  if list.size > 0 { filters_agree(list[..list.size - 1], a, b, depth) }
 }
 
 proof fn counts_the_earlier(list: [Family], at: Int, head: [Int]) {

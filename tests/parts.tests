@@ -224,3 +224,10 @@ test "a message says which argument is wrong" {
     == "the depth of waves can't be negative, but it's -1"
   expect message(() => _ = nodes.waves(1, 0)) == "a wave's limit has to be at least 1, but it's 0"
 }
+
+test "many plain ranges can fill more places than an Int holds" {
+  terms = List.filled_by(26, i => "r[1-{i + 1}]{Char(u8('a' + i))}[0-8]n[0-T]")
+  all = waves("{terms.join(",")},r[1-26]zz[0-17]n[0-T]", 1, 9_000_000_000_000_000_000)
+  expect all.size == 28 and all[27] == set("r1zz[9-17]n[0-T]")
+  expect all[25] == set("r1z[0-8]n[0-T],r2zz[0-8]n[0-T],r3zz[9-17]n[0-T]")
+}
