@@ -81,10 +81,10 @@ fn Grid.rows_near(self, run: Run) -> (Int, Int) {
 
 fn Grid.row_of(self, n: Int) -> Int { (max(n, @row.first) - @row.first) / @lane.step }
 
-// Whether `run` meets fewer rows than lanes.
+// Whether `run` meets many times more lanes than rows.
 pub fn Grid.is_crossed_by(self, run: Run) -> Bool {
-  lanes = min(@row.size(), lanes_met(run, @lane.step))
-  lanes > few and @row_count(run) < lanes
+  if @row.last - @row.first < few or run.last - run.first < few { return false }
+  @row_count(run) <= min(@row.size(), lanes_met(run, @lane.step)) / few
 }
 
 // The most lanes with some step that a run can meet.

@@ -4,7 +4,7 @@ part proofs/index
 
 import ./grid { Grid }
 import ./reach { Reach }
-import ./run { Number, Run, covers, occurrences }
+import ./run { Number, Run, covers, few, occurrences }
 
 // A number of points. It's exact if it fits in an Int, and `too_many` stands for every larger
 // number. A position is an Int, so those all compare with it alike.
@@ -43,17 +43,19 @@ pub fn Index.of_runs(runs: [Run]) -> Index {
   Index(runs.map(run => Entry { run, branch: 0, weight: 1 }))
 }
 
-fn of_sorted(entries: [Entry]) -> Index {
+// `may_have_seam` is false inside a grid, which saves looking for one again.
+fn of_sorted(entries: [Entry], may_have_seam: Bool = true) -> Index {
   claim result.entries() == entries
   claim terminates
 
   if entries.is_empty() { return :empty }
   if entries is [only] { return :leaf(only) }
-  half = seam_in(entries)
+  seam = if may_have_seam and entries.size > few { seam_in(entries) } else { none }
+  half = seam else (entries.size / 2)
 
   // allow(deep-input): every two levels halve the list, or come to one grid.
-  left = of_sorted(entries[..half])
-  right = of_sorted(entries[half..])
+  left = of_sorted(entries[..half], seam is not none)
+  right = of_sorted(entries[half..], seam is not none)
   reach = left.reach().joined_to(right.reach())
   :fork(Fork {
     reach,
@@ -64,10 +66,11 @@ fn of_sorted(entries: [Entry]) -> Index {
   })
 }
 
-// Returns the middle, or an end of the grid that's there, so that one fork has all of it.
-fn seam_in(entries: [Entry]) -> Size {
+// Returns the middle, or an end of the grid that's there, so that one fork has all of it. Returns
+// none if the entries are all one grid.
+fn seam_in(entries: [Entry]) -> Size? {
   require entries.size >= 2
-  claim 0 < result < entries.size
+  claim if result is some(at) { 0 < at < entries.size }
 
   middle = entries.size / 2
   for at in reverse 1..middle + 1 {
@@ -78,7 +81,7 @@ fn seam_in(entries: [Entry]) -> Size {
     if is_seam(entries, at) { return at }
   }
 
-  middle
+  none
 }
 
 // Whether no grid of three lanes has both the entry at an index and the one before it.

@@ -22,6 +22,9 @@ pub fn split_by_remainder(runs: [Run], holes: [Run]) -> List<Group>? {
   }
 
   if min(runs.size, holes.size) <= few { return none }
+
+  // Where the holes are lanes too, halving those does as well.
+  if (try Reach.of_all(holes)).has_lanes() { return none }
   step = try usual_step(runs)
   (lanes, others) = (runs.filter(run => run.step == step), runs.filter(run => run.step != step))
   middle = try median(lanes.map(lane => lane.first % step))
@@ -57,13 +60,19 @@ pub fn as_rows(runs: [Run], others: [Run]) -> List<Run>? {
 
   if min(runs.size, others.size) <= few { return none }
   step = try usual_step(runs)
+
+  // Only the short ones say where, or each turn could cut a long one into rows that call for more.
+  short = others.filter(run => (run.last - run.first) / few < step)
+  if short.size <= few { return none }
   lanes = runs.filter(run => run.step == step)
-  reach = try Reach.of_all(lanes)
-  crossing = all_within(others, reach.low, reach.high)
-  (low, high) = try Reach.of_all(crossing).map(all => (all.low, all.high))
+  whole = try Reach.of_all(lanes)
+  Reach { low, high, .. } = try Reach.of_all(all_within(short, whole.low, whole.high))
+  crossing = all_within(others, low, high)
+
+  // Each of the others would cut the rows that it spans, in place of the lanes that it meets.
   saving =
     crossing.sum(run => i128(min(lanes.size, lanes_met(run, step)) - (run.last - run.first) / step))
-  most_rows = min(saving / 4 - lanes.size, few * crossing.size)
+  most_rows = min(saving / few - lanes.size, few * crossing.size)
   if (high - low) / step >= most_rows { return none }
 
   (window, grids) = (Run(low, high), grids_of(all_within(lanes, low, high)))

@@ -82,7 +82,7 @@ pub fn Reach.passes_over(self, other: Reach) -> Bool {
 }
 
 // Whether all the runs start within one step.
-fn Reach.has_lanes(self) -> Bool { @last_start - @low < @step }
+pub fn Reach.has_lanes(self) -> Bool { @last_start - @low < @step }
 
 fn shared_step(a: Step, b: Step) -> Step {
   if a == b or a == 1 { a } else { a.gcd(b) }
