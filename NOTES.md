@@ -1,7 +1,7 @@
 # Notes
 
 ## Open questions about the spec
-- **Should added text be refused where it turns a long range into plain text?** The ticket says that the cost follows the ranges and blocks, and rule 7 that only expanding lists names. But added digits can make a number longer than 18 digits, and a prefix's numbers can push one past a name's 128th. No bracket can hold such a number, so the new set needs a block for each value. `n[1-3]` with a suffix of 18 zeros is three blocks, but `f[0-999999999999999999]` with the suffix `0` needs 900 quadrillion, and runs out of memory. For now the answer is exact, since nothing is refused for its cost.
+- **Do waves have to be quick for thousands of overlapping ranges that aren't alike?** The ticket asks that of "plain ranges", and its cases are all at depth 1. They're quick as rule 12 says. Terms that differ on several axes of a group, as `r[1-i]f[1-i]` do at depth 2, or that all have a step, can still cost far more than their waves' ranges. README.md warns of that.
 
 ## Rules that must always hold
 1. The count is the number of distinct names, even where written ranges overlap.
@@ -15,14 +15,17 @@
 9. A bracket is always refused if it excludes a number that it includes only with other padding.
 10. Every name of a set is in exactly one batch, one share and one wave, and no part has any other name.
 11. No wave has more than the limit from one group.
-12. Cutting never lists the names. Its cost follows the ranges and blocks, and not the names or groups, and no batch or wave takes a pass over the whole set. But waves may be slow, or need many ranges, where unrelated steps share the same groups.
+12. Cutting never lists the names. Its cost follows the ranges and blocks, and not the names or groups, and no batch or wave takes a pass over the whole set. But waves may be slow, or need many ranges, where unrelated steps share the same groups. Where many texts have ranges with no step, and those differ on just one axis of the group, each wave costs about as much as its own ranges, in whatever order they come, unless a term has more names in one group than an Int holds.
 13. A set that's given a prefix or a suffix has every old name with that text added, and no other name.
-14. Adding text costs as much as the ranges and blocks of the old set and the new one, and not their names.
+14. Adding text costs as much as the ranges and blocks of the old set and the new one, and not their names. It's never refused. Where it turns a number into plain text, the answer stays exact, and may take a block for each value.
+15. A block isn't made again for each of many small ones that leave it as it is, or that make the same change to it.
+16. Comparing or combining two plain ranges that leave out the same step costs about as much as the ranges that go in and come out, wherever they start and end. So does one such range with a folded list, in either order.
 
 ## Other rules
 - Nothing is refused for its cost. The calls stay exact, and a caller sets limits as the README shows.
 - Among n interleaved ranges, `name_at`, `position_of` and a cut may take time in proportion to n.
 - Each of many exclusions with unrelated steps may take a pass over a long list of included ranges.
+- A folded list costs a range for each stretch of consecutive numbers, even where its text has a step.
 - A step is written `[1-9/2]`, and an exclusion `[1-9!5]` or `node[1-9]!node5`. A comma after an exclusion is refused, since people read `[1-9!5,7]` both ways.
 - The order of positions depends only on the names, and never on how the set was written.
 - A number in brackets has at most 18 digits, and only a name's first 128 numbers can be in brackets. Any other digits are plain text, so every name can still be folded.

@@ -100,17 +100,21 @@ The result is an ordinary set, whose order and groups go by its own names:
 ## What it costs
 The cost follows the number of ranges and blocks, and not of names. A million scattered names take about a second to fold, and less to write, parse or subtract, and a lookup among them takes about 2 µs. `names()` gives a million names in about 0.15 seconds, even where ranges interleave. Each operation builds a new set, so fold a list once, and don't add its names one at a time.
 
-A slice, a batch or a share costs about as much as the ranges that it has, and finding two positions. `waves` takes one pass over the set at the call, and each wave then only visits the blocks that it takes from. Going through a million scattered names in 100 racks takes about 0.1 seconds in batches of 100, and 0.6 in waves with a limit of 2. With 100,000 racks that all differ, the waves take about 4 seconds.
+A block isn't copied for each name that meets it. Uniting 1,000 cameras that have the same 100,000 scattered frames with one of those frames for each takes about 0.05 seconds.
+
+A slice, a batch or a share costs about as much as the ranges that it has, and finding two positions. `waves` takes one pass over the set at the call, and each wave then only visits the blocks that it takes from. Going through a million scattered names in 100 racks takes about 0.1 seconds in batches of 100, and 0.6 in waves with a limit of 2. With 100,000 racks that all differ, the waves take about 4 seconds. For the 10,000 terms `f[1-1].aaaa,…,f[1-10000].aoup`, the first wave takes 0.2 seconds, and all 100 with a limit of 100 take about 5.
 
 Adding text takes microseconds for `r[0-999999999999999999]n[0-999999999999999999]`, and under half a second for a million scattered names.
 
 **A short pattern can need very many ranges.**
 - Excluding every nth number leaves n - 1 interleaved ranges, or one for each gap if that's fewer. So does a subtraction, or a union of ranges whose steps only sometimes meet. `f[1-999999999999999999!1000000000-999999999999999999/1000000000]` needs a billion, and runs out of memory.
 - Among n interleaved ranges, `position_of` takes about n steps, and `name_at` up to 60 times that, or 0.5 ms for n = 1,000. So expand a set by `names()`, and not by asking for each position.
-- The ranges that one step leaves are quick to search, compare and read back: 100,000 of them take under a second. Where two sets have unrelated steps, or many scattered names are taken out as well, combining or comparing n ranges with m takes up to n × m steps.
+- The ranges that one step leaves are quick to search, compare and read back, and to combine with a set that leaves out the same step, wherever each ends: 100,000 of them take under a second. So does combining them with a folded list of a million names. Where two sets have unrelated steps, or one has lost many scattered names as well as a step, combining or comparing n ranges with m takes up to n × m steps.
+- **Small numbers can be costly too, if terms have different steps on an early axis.** That axis is cut wherever what follows it differs, even if no two terms have a name in common. The 12 terms `f[1-1000000/1]-cam1,…,f[1-1000000/12]-cam12` take about a second, and their text is 3.9 MB. 24 such terms take about a minute. With the camera before the frame, they're instant and short.
 - What's included is united before anything is taken out of it. That can be costly even if the answer is small, as with three steps of about 10,000 over 18 digits in `n[…/10007], n[…/10009], n[…/10037] ! n[11-…]`. The terms after a `!` are united too, and can cost as much where they overlap on included names.
 - Where a group has names with different texts, the earlier ones decide which wave the later ones are in. So their steps can cut a wave as a subtraction would. At depth 1 with a limit of 2, the first wave of `r[1-…/1000000007]g1, r[1-…]n[1-3]` needs a billion ranges, though with a limit of 4 it's quick. Many such steps are slow even on fewer groups: 30 texts with the steps 1 to 30 over 100,000 racks take up to 4 seconds, and 100 take up to 35.
-- Added digits can make a number longer than 18 digits, and a prefix's numbers can push one past a name's 128th. No bracket can hold such a number, so each of its values needs a block. `f[0-999999999999999999]` with the suffix `0` runs out of memory, though with `-0` it's quick. And where added digits make two terms alike, as the suffix `1` does to `n` and `n[1-2]`, they cost as much as their union.
+- Waves of n overlapping ranges with different texts are quick if the ranges have no step, and differ on just one axis of the group. They can take n × n steps or more if the ranges have steps, or differ on several axes, or a term has more names in one group than an Int holds. The first wave of 2,000 terms like `f[1-i/2].abc` takes about 6 seconds, and at depth 2, that of 300 like `r[1-i]f[1-i].abc` takes 13.
+- Added digits can make a number longer than 18 digits, and a prefix's numbers can push one past a name's 128th. No bracket can hold such a number, so each of its values needs a block. That isn't refused. `f[0-999999999999999999]` with the suffix `0` runs out of memory, though with `-0` it's quick. And where added digits make two terms alike, as the suffix `1` does to `n` and `n[1-2]`, they cost as much as their union.
 - Blocks that overlap on some axes are cut into smaller ones. With many axes, each term can double their number, so a pattern of 4 KB can take seconds, and its text 30 MB.
 
 How excluded terms overlap outside the included names adds next to nothing, on any axis. So a large end is a cheap way to say "however far it goes", as in `f[1-5000] ! f[0-999999999999/1001] ! f[0-999999999999/997]`. Wide terms with unrelated steps may each take a pass over the included ranges, and so may a bracket's exclusions over its ranges with other padding.
@@ -145,6 +149,6 @@ These are only tested:
 - That no batch or wave is empty, that each wave takes as many from a group as it may, and that the groups in waves.stet are those of this page.
 - Which failure a cut gives, and its message.
 - That no call panics or runs forever. Indexes and arithmetic that aren't proved safe are checked as they run, and tests/extremes.tests tries them on ends and steps of every size.
-- Time and memory. test/scale.stet times large sets, and shows that task limits stop two calls that would run out of memory. tests/cutting.tests, tests/selecting.tests and tests/parts.tests check that some awkward exclusions and waves take little memory.
+- Time and memory. test/scale.stet times large sets, and shows that task limits stop two calls that would run out of memory. test/jobs.stet runs everyday jobs at full size, and tests/costs.tests draws smaller ones of the same kinds, under limits on time and memory. tests/cutting.tests, tests/selecting.tests and tests/parts.tests check that some awkward exclusions and waves take little memory.
 
 tests/model.tests also compares every call with a model that lists and sorts the names itself.
