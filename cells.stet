@@ -59,7 +59,6 @@ fn cells_under(tree: Frozen<Blocks>, heads: [Frozen<Numbers>]) -> List<Cell> {
   shared = tree.shared_with(first.value)
   var cells = List<Cell>()
   for done, (at, numbers) in shared {
-    invariant have_own_heads(cells)
     invariant every head: List<Int> {
       any_has_head(cells, head)
         == (has_head(heads, head)

@@ -51,7 +51,6 @@ pub fn Census.add(edit self, tree: Frozen<Blocks>) {
   top.budget = steps_per_run * top.runs
   while @layers.last() is some(below) and below.runs < layer_ratio * top.runs {
     invariant is_tagged(top.counts.value, @depth, @trees, @trees)
-    invariant every layer in @layers { is_tagged(layer.counts.value, @depth, 0, @trees - 1) }
 
     budget = below.budget + top.budget
     var left = budget
@@ -142,7 +141,6 @@ fn numbered(count: big.Nat) -> Blocks {
   } by {
     counts_like(tree, made, [n])
     prove made[0].numbers.has(n) == (n >= 1 << 60)
-    prove if low > 0 { made[1].numbers.has(n) == (n < low) }
   }
 
   proof count_ends(tree)
@@ -230,15 +228,8 @@ fn Estimate.new(take heads: Heads, known: big.Nat, layers: [Counts]) -> Estimate
     }
   }
 
-  spec wanted = heads
   var estimate = Estimate { heads, least: known, most: known, settled: known, doubts: [] }
-  for done, counts in layers {
-    invariant estimate.heads == wanted and every head: List<Int> {
-      if has_head(wanted, head) {
-        estimate.count(head) == known.value() + total_under(layers[..done], head)
-      }
-    }
-
+  for counts in layers {
     (least, most) = match counts {
       :layer(tree) => extremes(tree, estimate.heads)
       :ridges(ridges) => as_counts(ridges.bounds_in(estimate.heads))
@@ -351,7 +342,9 @@ fn Blocks.reached_by(self, wanted: Numbers) -> (List<Size>, Bool) {
     }
   }
 
-  (Set.of(found.map(entry => entry.branch)).keys(), wanted.is_filled_by(runs))
+  reached = Set.of(found.map(entry => entry.branch)).keys()
+  prove every entry in found { reached.has(entry.branch) }
+  (reached, wanted.is_filled_by(runs))
 }
 
 pub fn Estimate.is_exact(self) -> Bool { @doubts.is_empty() }

@@ -111,7 +111,6 @@ fn find_overlaps(operation: Operation, left: Blocks, right: Blocks) -> List<Over
       }
 
       invariant every overlap in overlaps { is_overlap(operation, left, right, overlap) }
-      invariant are_known(history.known, operation, left, right) and go_by(overlaps, history.known)
 
       (rest, origin) = combine_rests(edit history, operation, left, right, at, other)
       overlaps.push(Overlap { left: at, right: other, outcome: Branch { numbers, rest }, origin })

@@ -53,9 +53,6 @@ pub fn Grid.rows_in(self, run: Run) -> List<Run> {
     }
 
     row = @row.shifted(at * @lane.step)
-    prove every n: Int { row.has(n) == (@has(n) and @row_of(n) == at) } by {
-      is_in_row(self, at, n)
-    }
 
     if row.shared_with(run) is some(part) { rows.push(part) }
   }

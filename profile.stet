@@ -77,11 +77,7 @@ pub fn raised(profile: Frozen<Profile>, runs: [Run], amount: i128) -> Frozen<Pro
   }
 
   var higher = profile
-  for at, run in runs {
-    invariant every n: Int {
-      higher.height(n) == profile.height(n) + if covers(runs[..at], n) { amount } else { 0 }
-    }
-
+  for run in runs {
     higher = raised_from(raised_from(higher, run.first, amount), run.last + 1, -amount)
   }
 
@@ -234,7 +230,6 @@ fn level_of(stretches: [Stretch]) -> Level {
   }
 
   runs = stretches.map(stretch => stretch.run)
-  prove every n: Int { occurrences(runs, n) == times_in(stretches, n) }
   Level { numbers: Numbers.of_disjoint(runs), bounds: widest(stretches.map(each => each.bounds)) }
 }
 

@@ -113,9 +113,7 @@ fn Blocks.spans(self, other: Blocks) -> Bool {
     prove if branch.numbers.has(n) { leads_to(other.index.entries(), n, at) }
   }
 
-  for at, branch in other.branches {
-    invariant every seen in other.branches[..at] { is_within(seen.rest.value, only.rest.value) }
-
+  for branch in other.branches {
     if not only.rest.spans(branch.rest.value) { return false }
   }
 

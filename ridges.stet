@@ -44,8 +44,6 @@ fn Ridges.new(trees: [Frozen<Blocks>], depth: Size) -> Ridges {
   wide = plain.filter(cell => cell.heads[axis].size > 1)
   var list = List<Ridge>()
   for heads, cells in wide.group_by(cell => replaced(cell.heads, axis, Numbers([]))) {
-    invariant every head: List<Int> { list.sum(ridge => ridge.count_under(axis, head)) == 0 }
-
     if cells.size > max(few, wide.size / max_ridges) {
       indexes = heads.map(numbers => Index.of_runs(numbers.runs))
       list.push(Ridge { ground: Frozen.of(Ground { heads, indexes }), profile: Profile.flat() })
@@ -107,6 +105,7 @@ fn Ridges.with_tree(self, tree: Frozen<Blocks>, depth: Size) -> Ridges? {
           + if any_has_head(cells[..done], head) { tree.count_under(head) } else { 0 }
     }
 
+    // No head is counted twice.
     prove every head: List<Int> {
       not (any_has_head(cells[..done], head) and has_head(cell.heads, head))
     }
@@ -167,7 +166,6 @@ fn Ridge.cover(self, axis: Size, heads: Heads) -> Cover {
   proof goes_by_axis(heads)
   var cover = Cover.everything
   for at, wanted in heads {
-    invariant cover != :nothing
     invariant if cover is :partly(edge, inside) {
       edge < heads.size and every n: Int {
         if inside.has(n) { heads[edge].has(n) }

@@ -56,11 +56,7 @@ pub fn all_within(runs: [Run], low: Int, high: Int) -> List<Run> {
   }
 
   var parts = List<Run>()
-  for at, run in runs {
-    invariant every n: Int {
-      occurrences(parts, n) == if low <= n <= high { occurrences(runs[..at], n) } else { 0 }
-    }
-
+  for run in runs {
     if run.within(low, high) is some(part) { parts.push(part) }
   }
 

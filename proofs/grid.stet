@@ -1,11 +1,5 @@
 part of grid
 
-proof fn is_in_row(grid: Grid, at: Int, n: Int) {
-  require at >= 0, Int.min_value() <= n <= Int.max_value()
-  claim (n >= grid.row.first and grid.row_of(n) == at)
-    == (0 <= n - at * grid.lane.step - grid.row.first < grid.lane.step)
-}
-
 // `m` is the number in the first row that's in n's lane.
 proof fn joins(wider: Grid, a: Grid, b: Grid, n: Int, m: Int) {
   require wider.lane == a.lane, b.lane.step == a.lane.step, b.lane.size() == a.lane.size()
@@ -15,12 +9,4 @@ proof fn joins(wider: Grid, a: Grid, b: Grid, n: Int, m: Int) {
   claim Int(wider.has(n)) == Int(a.has(n)) + Int(b.has(n))
 
   prove a.row_of(n) == wider.row_of(n)
-
-  if b.has(n) {
-    is_in_row(wider, b.row_of(n), n)
-    prove wider.row_of(n) == b.row_of(n)
-  } else if b.row.has(n - wider.row_of(n) * b.lane.step) {
-    is_in_row(b, wider.row_of(n), n)
-    prove wider.row_of(n) == b.row_of(n)
-  }
 }

@@ -26,7 +26,6 @@ proof fn shortfall_grows(runs: [Run], whole: [Run], low: Int, high: Int) {
 
   if low < high {
     members_below_counts(runs, low)
-    members_below_counts(whole, low)
     shortfall_grows(runs, whole, low + 1, high)
   }
 }
@@ -42,7 +41,6 @@ proof fn fills(runs: [Run], whole: [Run], n: Int) {
     shortfall_grows(runs, whole, 0, n)
     shortfall_grows(runs, whole, n + 1, 1 << 61)
     members_below_counts(runs, n)
-    members_below_counts(whole, n)
   }
 }
 

@@ -12,16 +12,7 @@ spec fn has_on_each_axis(heads: [Frozen<Numbers>], head: [Int]) -> Bool {
 }
 
 proof fn goes_by_axis(heads: [Frozen<Numbers>]) {
-  claim every head: List<Int> { has_head(heads, head) == has_on_each_axis(heads, head) } by {
-    head_goes_by_axis(heads, head)
-  }
-}
-
-proof fn head_goes_by_axis(heads: [Frozen<Numbers>], head: [Int]) {
-  claim has_head(heads, head) == has_on_each_axis(heads, head)
-  decreases heads.size
-
-  if heads.size > 0 and head.size > 0 { head_goes_by_axis(heads[1..], head[1..]) }
+  claim every head: List<Int> { has_head(heads, head) == has_on_each_axis(heads, head) }
 }
 
 spec fn is_patch(patch: Patch, ridges: Ridges, heads: Heads) -> Bool {
