@@ -78,10 +78,12 @@ fn Grid.rows_near(self, run: Run) -> (Int, Int) {
 
 fn Grid.row_of(self, n: Int) -> Int { (max(n, @row.first) - @row.first) / @lane.step }
 
-// Whether `run` meets many times more lanes than rows.
+// Whether `run` meets more lanes than rows. If it's longer than a row, it takes many times more,
+// since rows that are barely fewer can cost more later.
 pub fn Grid.is_crossed_by(self, run: Run) -> Bool {
-  if @row.last - @row.first < few or run.last - run.first < few { return false }
-  @row_count(run) <= min(@row.size(), lanes_met(run, @lane.step)) / few
+  if run.last - run.first < few { return false }
+  (rows, lanes) = (@row_count(run), min(@row.size(), lanes_met(run, @lane.step)))
+  if run.last - run.first < @lane.step { rows < lanes } else { rows <= lanes / few }
 }
 
 // The most lanes with some step that a run can meet.

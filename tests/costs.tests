@@ -113,9 +113,7 @@ test "a folded list isn't tried against each range that a step leaves" (seed: u6
   expect cheaply(() => parse(text).count()) == wanted.set().count() - done.count(n => wanted.has(n))
 }
 
-test "sets that leave out the same step are combined cheaply, wherever they start and end" (
-  seed: u64,
-) {
+fn expect_cheap_with_one_step(seed: u64) {
   var rng = random.new(seed)
   (step, skip) = (pick(edit rng, [1, 1, 3, 10]), pick(edit rng, [1_001, 1_499]))
 
@@ -141,6 +139,16 @@ test "sets that leave out the same step are combined cheaply, wherever they star
     both = sooner.with_suffix("a").union(later.with_suffix("b"))
     expect cheaply(() => both.waves(1, 1).get(1) == a.intersection(b).with_suffix("b"))
   }
+}
+
+test "sets that leave out the same step are combined cheaply, wherever they start and end" (
+  seed: u64,
+) {
+  expect_cheap_with_one_step(seed)
+}
+
+test "so they are if one starts just after a number that's left out" {
+  expect_cheap_with_one_step(14_737_166_072_029_369_092)
 }
 
 const texts = 600
