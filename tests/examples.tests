@@ -25,6 +25,23 @@ test "padding matters" {
   expect count("node[01-12],node[1-12]") == "21"
 }
 
+test "case matters" {
+  expect parse("Node[1-3],node[1-3]!NODE2").names().list().join(" ")
+    == "Node1 Node2 Node3 node1 node2 node3"
+}
+
+test "a comment, a wildcard or a list with spaces leaves nothing out" {
+  expect parse(each("n[1-9]!n5 # spare", "n[1-9]!n*", "n[1-9] ! n5 n6")) == parse("n[1-9]")
+  expect parse("n[1-9]!n5!n6").text() == "n[1-4,7-9]"
+}
+
+test "a space doesn't separate terms" {
+  joined = parse("node[1-4] gpu[1-2]")
+  expect joined.count() == 8
+  expect joined.name_at(0) == "node1 gpu1" and joined.name_at(7) == "node4 gpu2"
+  expect not joined.has("node1") and not joined.has("gpu1")
+}
+
 test "sets are combined" {
   a = parse("login,node[1-10]")
   b = parse("node[8-12],gpu1")
@@ -65,6 +82,10 @@ test "an error says what's wrong and where" {
 
   expect message == "a bracket can't touch a digit or another bracket (at byte 5)"
   expect parse("a[2-1]") fails ParseError { problem: :backward_range, offset: 2 }
+}
+
+test "an error's offset counts bytes" {
+  expect parse("café[2-1]") fails ParseError { problem: :backward_range, offset: 6 }
 }
 
 test "names are in order of their text, and then of each number" {

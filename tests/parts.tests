@@ -25,6 +25,13 @@ test "a slice can be far into a set" {
   expect huge.slice(most - 2, most) == set("r0n9m[223372036854775804-223372036854775805]")
 }
 
+test "a slice takes its names from terms that have different steps on an early axis" {
+  frames = set(List.filled_by(6, i => "f[1-1000/{i + 1}]-cam{i + 1}").join(","))
+  expect frames.count() == 2_451 and frames.has("f61-cam6") and not frames.has("f62-cam6")
+  expect frames.slice(6, 12).names().list().join(" ")
+    == "f2-cam1 f3-cam1 f3-cam2 f4-cam1 f4-cam3 f5-cam1"
+}
+
 test "a slice with a wrong argument fails" {
   whole = set(each("n[1-9]", ""))
   expect whole.slice(-1, 3) fails BadArgument { argument: :start, value: -1 }
@@ -120,6 +127,28 @@ test "the depth says how many numbers make a group" {
 test "a group ends with its last number, whatever follows" {
   expect waves("r,r1,r1x,r1-n7,s1", 1, 1) == sets(["r,r1,s1", "r1-n7", "r1x"])
   expect waves("r1c,r1cx,r1c1,r1c1x,r1d1", 2, 1) == sets(["r1c,r1cx,r1c1,r1d1", "r1c1x"])
+}
+
+test "one depth may not suit names of mixed forms" {
+  expect waves("dc1-rack1-n[1-3],rack2-n[1-3]", 2, 1).map(wave => wave.text())
+    == ["dc1-rack1-n1,rack2-n[1-3]", "dc1-rack1-n2", "dc1-rack1-n3"]
+}
+
+test "a digit inside a word counts toward the depth" {
+  text = "k8s-rack[1-2]-n[1-2]"
+  expect waves(text, 1, 1).map(wave => wave.count()) == [1, 1, 1, 1]
+  expect waves(text, 2, 1).map(wave => wave.text()) == ["k8s-rack[1-2]-n1", "k8s-rack[1-2]-n2"]
+}
+
+test "a part can be cut again" {
+  share = set("rack[1-3]-node[01-04]").share(1, 2)
+  expect share.text() == "rack2-node[03-04],rack3-node[01-04]"
+  expect share.position_of("rack3-node01") == 2
+
+  all = share.waves(depth: 1, limit: 3).list()
+  expect all.map(wave => wave.text()) == ["rack2-node[03-04],rack3-node[01-03]", "rack3-node04"]
+  expect all[0].batches(2).map(batch => batch.text())
+    == ["rack2-node[03-04]", "rack3-node[01-02]", "rack3-node03"]
 }
 
 test "digits that are plain text don't make a group" {
