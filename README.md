@@ -149,6 +149,6 @@ These are only tested:
 - That no batch or wave is empty, that each wave takes as many from a group as it may, and that the groups in waves.stet are those of this page.
 - Which failure a cut gives, and its message.
 - That no call panics or runs forever. Indexes and arithmetic that aren't proved safe are checked as they run, and tests/extremes.tests tries them on ends and steps of every size.
-- Time and memory. test/scale.stet times large sets, and shows that task limits stop two calls that would run out of memory. test/jobs.stet runs everyday jobs at full size, and tests/costs.tests draws smaller ones of the same kinds, under limits on time and memory. tests/excluding_from_huge_sets.tests, tests/excluding_huge_terms.tests and tests/parts.tests check that some awkward exclusions and waves take little memory.
+- Time and memory. test/scale.stet times large sets, and shows that task limits stop two calls that would run out of memory. test/jobs.stet runs everyday jobs at full size, and tests/costs.tests draws smaller ones of the same kinds, under limits on time and memory. tests/excluding_from_huge_sets.tests, tests/excluding_huge_terms.tests and tests/cutting.tests check that some awkward exclusions and waves take little memory.
 
 tests/model.tests also compares every call with a model that lists and sorts the names itself.
