@@ -1,7 +1,6 @@
 // Worked examples of adding text to every name. T stands for 18 nines.
-import nameranges { NameSet, TooManyNames, fold, parse }
-
-fn set(text: Str) -> NameSet { parse(text.replace("T", "9".repeat(18))) }
+import nameranges { TooManyNames, fold, parse }
+import ./helpers { set }
 
 test "a suffix reaches every term" {
   ports = set("rack[1-2]-node[01-04],login!rack2-node03").with_suffix("-bmc")

@@ -3,12 +3,7 @@
 // limits.
 import nameranges { NameSet, fold, parse }
 import random { Rng }
-import tasks
-
-// A test measures time in steps, so this doesn't depend on the machine.
-fn cheaply<T: Owned + Copy, E: Copy>(work: fn() -> T fails E) -> T {
-  tasks.isolated(tasks.Limits { cpu: :total(100ms), memory: 64 << 20 }, () => work())
-}
+import ./helpers { cheaply }
 
 fn pick<T: Copy + Owned>(edit rng: Rng, choices: [T]) -> T { choices[rng.below(choices.size)] }
 

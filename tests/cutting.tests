@@ -1,10 +1,8 @@
 // Worked examples of cutting a set into parts. T stands for 18 nines.
-import nameranges { BadArgument, NameSet, TooManyNames, parse }
-import tasks
+import nameranges { BadArgument, NameSet, TooManyNames }
+import ./helpers { in_little_memory, set }
 
 const most = Int.max_value()
-
-fn set(text: Str) -> NameSet { parse(text.replace("T", "9".repeat(18))) }
 
 test "a slice goes by position" {
   racks = set("rack[1-4]-node[01-32]")
@@ -185,8 +183,7 @@ test "waves go on past the places that an Int holds" {
 
 // Telling apart all the groups that have different families would take up to a billion ranges.
 fn expect_cheap_waves(text: Str, depth: Int, limit: Int, first: [Str]) {
-  limits = tasks.Limits { memory: 16 << 20 }
-  expect tasks.isolated(limits, () => first_waves(text, depth, limit, first.size)) == sets(first)
+  expect in_little_memory(() => first_waves(text, depth, limit, first.size)) == sets(first)
 }
 
 test "steps don't cut a family that fits in one wave anyway" {

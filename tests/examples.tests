@@ -1,6 +1,6 @@
 // Worked examples, which see only what a user of the package does.
 import nameranges { EmptyName, NameSet, ParseError, TooManyNames, fold, parse }
-import tasks
+import ./helpers { in_little_memory, top }
 
 fn count(text: Str) -> Text { parse(text).big_count().decimal() }
 
@@ -58,7 +58,6 @@ test "sets are equal if their names are" {
 }
 
 test "huge ranges with steps are never listed" {
-  top = 999_999_999_999_999_999
   expect count("n[1-{top}!7-{top}/7]") == "{top - top / 7}"
   expect count("n[6-{top}/6],n[10-{top}/10]") == "{top / 6 + top / 10 - top / 30}"
   expect count("a[0-{top}]b[0-{top}]!a5b5") == "9".repeat(36)
@@ -66,10 +65,9 @@ test "huge ranges with steps are never listed" {
 }
 
 test "a sparse exclusion costs nothing beside a denser one that covers it" {
-  top = 999_999_999_999_999_999
   (sparse, even) = ("0-{top}/1000000000", "0-{top}/2")
   text = "f[0-{top}!{each("{sparse}!{even}", "{even}!{sparse}")}]"
-  expect tasks.isolated(tasks.Limits { memory: 64 << 20 }, () => "{parse(text)}") == "f[1-{top}/2]"
+  expect in_little_memory(() => "{parse(text)}") == "f[1-{top}/2]"
 }
 
 test "an error says what's wrong and where" {

@@ -2,17 +2,15 @@
 // first, that has to take little memory.
 import nameranges { NameSet, parse }
 import random { Rng }
-import tasks
+import ./helpers { in_little_memory, top }
 
 // Every number here has 18 digits.
 const bottom = 100_000_000_000_000_000
-const top = 999_999_999_999_999_999
 
 // Tries both ways to take ranges out of another.
 fn expect_left(whole: Str, holes: [Text], expected: NameSet) {
-  limits = tasks.Limits { memory: 16 << 20 }
   for text in ["[{whole}!{holes.join("!")}]", "[{whole}]![{holes.join(",")}]"] {
-    expect tasks.isolated(limits, () => parse(text)) == expected
+    expect in_little_memory(() => parse(text)) == expected
   }
 }
 
@@ -53,5 +51,5 @@ test "single numbers don't multiply the ranges that a step leaves" {
 test "an exclusion is only as large as its part inside the range" {
   whole = "{bottom}-{bottom + 10.pow(12)}"
   text = "[{whole}!{whole}!{[997, 991, 983].map(step => "{bottom + 1}-{top}/{step}").join("!")}]"
-  expect tasks.isolated(tasks.Limits { memory: 16 << 20 }, () => parse(text)).is_empty()
+  expect in_little_memory(() => parse(text)).is_empty()
 }

@@ -2,13 +2,9 @@
 // little memory.
 import nameranges { NameSet, parse }
 import random { Rng }
-import tasks
+import ./helpers { in_little_memory, top }
 
-const top = 999_999_999_999_999_999
-
-fn parse_cheaply(text: Str) -> NameSet {
-  tasks.isolated(tasks.Limits { memory: 16 << 20 }, () => parse(text))
-}
+fn parse_cheaply(text: Str) -> NameSet { in_little_memory(() => parse(text)) }
 
 test "ten names are read without uniting the steps that miss them" {
   text = "n[1-10]!n[0-{top}/10007]!n[0-{top}/10009]!n[0-{top}/10037]"

@@ -2,8 +2,7 @@
 // proofs only cover calls that return, so this is what looks for an overflow.
 import nameranges { NameSet, ParseError, parse }
 import random { Rng }
-
-const top = 999_999_999_999_999_999
+import ./helpers { top }
 
 type Sample { text: Text, names: Set<Text> }
 

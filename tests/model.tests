@@ -1,6 +1,7 @@
 // Compares the package with a model that lists every name, and calls none of the package's code.
 import nameranges { NameSet, ParseError, fold, parse }
 import random { Rng }
+import ./helpers { top }
 
 // Some notation, and the strings that it stands for.
 type Sample { text: Text, names: Set<Text> }
@@ -10,7 +11,7 @@ fn draw_range(edit rng: Rng) -> Sample {
   (base, scale) = match rng.below(8) {
     0 => (90, 1)
     1 => (0, 9)
-    2 => (999_999_999_999_999_999 - 24 * 41_000_000_000_000_003, 41_000_000_000_000_003)
+    2 => (top - 24 * 41_000_000_000_000_003, 41_000_000_000_000_003)
     else => (0, 1)
   }
 

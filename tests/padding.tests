@@ -1,8 +1,7 @@
 // An exclusion with the wrong padding would leave in a machine that was meant to be spared.
 import nameranges { ParseError, parse }
 import random { Rng }
-
-const top = 999_999_999_999_999_999
+import ./helpers { top }
 
 fn expect_refused(text: Str, offset: Size) {
   expect parse(text) fails ParseError { problem: :mispadded_exclusion, offset }
