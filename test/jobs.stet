@@ -1,12 +1,7 @@
 // Runs some everyday jobs at full size. Their sets and answers are modest, so each call has to be.
 import nameranges { NameSet, fold, parse }
 import tasks
-
-data Wrong { what: Text }
-
-fn check(is_right: Bool, what: Str) {
-  if not is_right { fail Wrong { what } }
-}
+import ./checking { check }
 
 // It allows ten times what the work should take, so that a slow machine passes too.
 fn limited<T: Owned + Copy, E: Copy>(

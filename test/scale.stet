@@ -3,15 +3,10 @@
 import nameranges { NameSet, fold, parse }
 import random
 import tasks
+import ./checking { Wrong, check }
 
 const size = 200_000
 const top = 999_999_999_999_999_999
-
-data Wrong { what: Text }
-
-fn check(is_right: Bool, what: Str) {
-  if not is_right { fail Wrong { what } }
-}
 
 // The best of three, since the machine may be busy for a moment.
 fn time_of<E>(work: fn() fails E) -> Duration {
@@ -209,32 +204,24 @@ fn exercise_expanding() {
   for (text, count) in cases { judge(text, time_of(() => expand(text, count)), limit) }
 }
 
-// This pattern needs a billion ranges. The README says to read a stranger's pattern in this way.
-fn exercise_hostile_pattern() {
+// README.md says to put these limits around the calls on a stranger's pattern.
+fn expect_stopped<E: Copy>(what: Str, work: fn() -> NameSet fails E) {
   limits = tasks.Limits { cpu: :total(1s), memory: 64 << 20 }
-  _ = tasks.isolated(
-    limits,
-    () => parse("f[1-{top}!1000000000-{top}/1000000000]"),
-  ) catch tasks.StopReport(report) {
-    Console.print("every billionth name left out: {report}")
+  _ = tasks.isolated(limits, () => work()) catch tasks.StopReport(report) {
+    Console.print("{what}: {report}")
     return
   }
 
-  fail Wrong { what: "a billion ranges fit now, so mend what README.md and NOTES.md say" }
+  fail Wrong { what: "{what} fits now, so mend what README.md says" }
 }
 
-// No bracket can hold numbers of 19 digits, so these would need a block each.
-fn exercise_hostile_suffix() {
-  limits = tasks.Limits { cpu: :total(1s), memory: 64 << 20 }
-  _ = tasks.isolated(
-    limits,
-    () => parse("f[0-{top}]").with_suffix("0"),
-  ) catch tasks.StopReport(report) {
-    Console.print("a digit after every number of 18: {report}")
-    return
-  }
+fn exercise_hostile_calls() {
+  // This needs a billion ranges.
+  sparse = "f[1-{top}!1000000000-{top}/1000000000]"
+  expect_stopped("every billionth name left out", () => parse(sparse))
 
-  fail Wrong { what: "numbers of 19 digits fit now, so mend what README.md and NOTES.md say" }
+  // No bracket can hold numbers of 19 digits, so these would need a block each.
+  expect_stopped("a digit after every number of 18", () => parse("f[0-{top}]").with_suffix("0"))
 }
 
 // No two of these ranges have a number in common, but their ends and steps don't show that. A cut
@@ -357,8 +344,7 @@ fn exercise_added_text() {
 fn main() {
   exercise_range_sizes()
   exercise_expanding()
-  exercise_hostile_pattern()
-  exercise_hostile_suffix()
+  exercise_hostile_calls()
   exercise_interleaving()
   exercise_mixed_sizes()
   exercise_padding()

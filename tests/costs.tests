@@ -108,27 +108,17 @@ test "a folded list isn't tried against each range that a step leaves" (seed: u6
   expect cheaply(() => parse(text).count()) == wanted.set().count() - done.count(n => wanted.has(n))
 }
 
-fn expect_cheap_with_one_step(seed: u64) {
-  var rng = random.new(seed)
-  (step, skip) = (pick(edit rng, [1, 1, 3, 10]), pick(edit rng, [1_001, 1_499]))
-
-  // A set has a range for each gap if that's fewer than `skip`, and otherwise they interleave.
-  x = draw_frames(edit rng, step, skip, pick(edit rng, [skip / 2, skip - 2, skip - 1, skip]))
-  y = draw_frames(edit rng, step, skip, pick(edit rng, [skip - 1, skip, 2 * skip, 1_000_000]))
-  aligned = Frames { ..y, first: y.first - y.first % step + x.first % step }
-  (a, b) = (x.set(), aligned.set())
-  near = List.filled_by(
-    40,
-    _ => pick(edit rng, [x.first, x.last, y.first, rng.below(x.last) / skip * skip])
-      + rng.below(3) * step,
-  )
-  expect_cheap_combining(a, b, near.map(n => (n, x.has(n), aligned.has(n))))
+// Both leave out the same step. The names are sampled at and just after each of the places.
+fn expect_cheap_with_one_step(x: Frames, y: Frames, places: [Int]) {
+  (a, b) = (x.set(), y.set())
+  near = places.flat_map(place => List.filled_by(3, i => place + i * x.step))
+  expect_cheap_combining(a, b, near.map(n => (n, x.has(n), y.has(n))))
   (either, text) = (a.union(b), "{a},{b}")
   for same in [cheaply(() => a.union(b.subtract(a))), cheaply(() => parse(text))] {
     expect cheaply(() => same == either)
   }
 
-  whole = parse("f[{padded(x.first)}-{padded(x.last)}/{step}]")
+  whole = parse("f[{padded(x.first)}-{padded(x.last)}/{x.step}]")
   expect cheaply(() => whole.subtract(b).count() + whole.intersection(b).count()) == whole.count()
   for (sooner, later) in [(a, b), (b, a)] {
     both = sooner.with_suffix("a").union(later.with_suffix("b"))
@@ -139,11 +129,23 @@ fn expect_cheap_with_one_step(seed: u64) {
 test "sets that leave out the same step are combined cheaply, wherever they start and end" (
   seed: u64,
 ) {
-  expect_cheap_with_one_step(seed)
+  var rng = random.new(seed)
+  (step, skip) = (pick(edit rng, [1, 1, 3, 10]), pick(edit rng, [1_001, 1_499]))
+
+  // A set has a range for each gap if that's fewer than `skip`, and otherwise they interleave.
+  x = draw_frames(edit rng, step, skip, pick(edit rng, [skip / 2, skip - 2, skip - 1, skip]))
+  y = draw_frames(edit rng, step, skip, pick(edit rng, [skip - 1, skip, 2 * skip, 1_000_000]))
+  aligned = Frames { ..y, first: y.first - y.first % step + x.first % step }
+  left_out = List.filled_by(10, _ => rng.below(x.last) / skip * skip)
+  expect_cheap_with_one_step(x, aligned, left_out + [x.first, x.last, y.first])
 }
 
-test "so they are if one starts just after a number that's left out" {
-  expect_cheap_with_one_step(14_737_166_072_029_369_092)
+// `y` starts 13 of its steps after 7,495, so a few of its lanes make a grid of their own.
+test "a set that starts just after a number that's left out is combined cheaply" {
+  x = Frames { first: 675_205, last: 7_409_650, step: 3, skip: 1_499 }
+  y = Frames { first: 7_534, last: 6_750_321, step: 3, skip: 1_499 }
+  left_out = [95, 956, 1_746, 2_345, 2_375, 3_190, 4_138, 4_170].map(times => times * x.skip)
+  expect_cheap_with_one_step(x, y, left_out + [x.first, x.last, y.first, y.first + 1])
 }
 
 const texts = 600
