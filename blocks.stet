@@ -20,7 +20,7 @@ part proofs/ridges
 part proofs/slicing
 
 import big
-import ./index { Entry, Index, Tally, leads_to, tally, times_led, too_many, total_below }
+import ./index { Entry, Index, Tally, leads_to, runs_of, tally, times_led, too_many, total_below }
 import ./merge { Merge }
 import ./numbers { Numbers }
 import ./profile { Band, Bounds, Profile, levels_of, raised, total_height }

@@ -185,6 +185,9 @@ fn have_own_numbers(parts: [Branch]) -> Bool {
     invariant every i in 0..at { i == largest or stands_apart(parts, i) }
 
     if at == largest { continue }
+
+    // `Index.shared_with` would give the same answer. But it would build a second index for each
+    // part that has steps, which makes most such waves about a tenth slower.
     var found = List<Entry>()
     for done, run in part.numbers.runs {
       invariant every n: Int {

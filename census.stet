@@ -330,8 +330,7 @@ fn Blocks.reached_by(self, wanted: Numbers) -> (List<Size>, Bool) {
   }
 
   prove every entry in found { leads_to(found, entry.run.first, entry.branch) }
-  runs = found.map(entry => entry.run)
-  prove every n: Int { occurrences(runs, n) == index.times_in(found, n) }
+  runs = runs_of(found)
   prove every n: Int {
     if covers(runs, n) {
       any branch in @branches { branch.numbers.has(n) }

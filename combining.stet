@@ -162,7 +162,7 @@ fn Blocks.shared_with(self, numbers: Numbers) -> List<(Size, Numbers)> {
 
   var found = List<(Size, Numbers)>()
   for at, entries in groups {
-    runs = entries.map(entry => entry.run)
+    runs = runs_of(entries)
     prove every n: Int { covers(runs, n) == leads_to(shared, n, at) }
     prove covers(runs, runs[0].first)
     prove every n: Int { occurrences(runs, n) <= index.times_in(shared, n) }

@@ -4,7 +4,7 @@ part proofs/index
 
 import ./grid { Grid }
 import ./reach { Reach }
-import ./run { Number, Run, covers, few, occurrences }
+import ./run { Number, Run, are_disjoint, covers, few, occurrences }
 
 // A number of points. It's exact if it fits in an Int, and `too_many` stands for every larger
 // number. A position is an Int, so those all compare with it alike.
@@ -146,7 +146,7 @@ pub fn Index.find(self, n: Int) -> Size? {
   }
 }
 
-// Adds to `found` the part of each entry that's also in `run`.
+// Adds to `found` the part of each entry that's also in `run`. `shared_with` is built on this.
 pub fn Index.find_shared(self, run: Run, edit found: List<Entry>) {
   claim every n: Int {
     every branch: Size {
@@ -176,16 +176,22 @@ pub fn Index.find_shared(self, run: Run, edit found: List<Entry>) {
   }
 }
 
-// Returns the parts of each entry that are also in the runs.
+// Returns the parts of each entry that are also in the runs. A run with no step is simply looked
+// up. The others may be lanes, so they get an index too, and whichever side is quicker is searched.
 pub fn Index.shared_with(self, runs: [Run]) -> List<Entry> {
   claim every n: Int { are_found(result, [], @entries(), n, occurrences(runs, n)) }
+
+  var found = List<Entry>()
+  if runs is [only] {
+    @find_shared(only, edit found)
+    return found
+  }
 
   (plain, stepped) = (runs.filter(run => run.step == 1), runs.filter(run => run.step != 1))
   prove every n: Int {
     occurrences(runs, n) == occurrences(plain, n) + occurrences(stepped, n)
   }
 
-  var found = List<Entry>()
   for at, run in plain {
     invariant every n: Int {
       are_found(found, [], @entries(), n, occurrences(plain[..at], n))
@@ -194,12 +200,29 @@ pub fn Index.shared_with(self, runs: [Run]) -> List<Entry> {
     @find_shared(run, edit found)
   }
 
-  @find_in_both(Index.of_runs(stepped), edit found)
+  @search_self(Index.of_runs(stepped), edit found)
   found
 }
 
-// Adds to `found` the parts of each entry that are also in the other index.
-fn Index.find_in_both(self, other: Index, edit found: List<Entry>) {
+// Does the same, for a caller that doesn't need to know the branches.
+pub fn Index.runs_shared_with(self, runs: [Run]) -> List<Run> {
+  proved require are_disjoint(runs)
+  claim every n: Int {
+    occurrences(result, n) == if covers(runs, n) { times_in(@entries(), n) } else { 0 }
+  }
+
+  runs_of(@shared_with(runs))
+}
+
+pub fn runs_of(entries: [Entry]) -> List<Run> {
+  claim every n: Int { occurrences(result, n) == times_in(entries, n) }
+
+  entries.map(entry => entry.run)
+}
+
+// Adds to `found` the parts of each entry that are also in the other index. It searches this index
+// for each of the other's runs, until it comes to lanes that are better searched themselves.
+fn Index.search_self(self, other: Index, edit found: List<Entry>) {
   claim every n: Int {
     are_found(found, old found, @entries(), n, times_in(other.entries(), n))
   }
@@ -207,34 +230,35 @@ fn Index.find_in_both(self, other: Index, edit found: List<Entry>) {
   match other {
     :empty => {}
     :leaf(entry) => @find_shared(entry.run, edit found)
-    :fork(fork) if fork.reach.passes_over(@reach()) => @look_up_in(other, edit found)
+    :fork(fork) if fork.reach.passes_over(@reach()) => @search_other(other, edit found)
     :fork(fork) => {
-      @find_in_both(fork.left, edit found)
-      @find_in_both(fork.right, edit found)
+      @search_self(fork.left, edit found)
+      @search_self(fork.right, edit found)
     }
   }
 }
 
-// Does the same from the other side. Each lane would visit all the short runs that it passes, but a
-// short run finds its lane at once.
-fn Index.look_up_in(self, lanes: Index, edit found: List<Entry>) {
+// Does the same by searching the other index, which has lanes, for each run of this one. Each lane
+// would visit all the short runs that it passes, but a short run finds its lane at once.
+fn Index.search_other(self, other: Index, edit found: List<Entry>) {
   claim every n: Int {
-    are_found(found, old found, @entries(), n, times_in(lanes.entries(), n))
+    are_found(found, old found, @entries(), n, times_in(other.entries(), n))
   }
 
   proof is_bounded(self)
-  proof is_bounded(lanes)
-  if @high() < lanes.low() or lanes.high() < @low() { return }
+  proof is_bounded(other)
+  if @high() < other.low() or other.high() < @low() { return }
   match self {
     :empty => {}
     :leaf(entry) => {
       var parts = List<Entry>()
-      lanes.find_shared(entry.run, edit parts)
-      add_parts(edit found, entry, parts.map(part => part.run))
+      other.find_shared(entry.run, edit parts)
+      add_parts(edit found, entry, runs_of(parts))
     }
     :fork(fork) => {
-      fork.left.find_in_both(lanes, edit found)
-      fork.right.find_in_both(lanes, edit found)
+      // The side to search is chosen again for each half.
+      fork.left.search_self(other, edit found)
+      fork.right.search_self(other, edit found)
     }
   }
 }

@@ -4,7 +4,7 @@
 // and counts.
 part proofs/padding
 
-import ./index { Entry, Index }
+import ./index { Index }
 import ./numbers { Numbers, is_filled_by }
 import ./reach { Reach }
 import ./run { Number, Run, all_within, covers, is_in, occurrences }
@@ -98,7 +98,7 @@ fn share_absent(a: [Run], b: [Run], present: Index) -> Bool {
   for at, run in longer {
     invariant every n: Int { not is_absent_from(present, longer[..at], shorter, n) }
 
-    parts = parts_in(tree, run)
+    parts = tree.runs_shared_with([run])
     if parts.any(part => not has_all(present, part)) {
       prove any n: Int { covers(parts, n) and times_in(present, n) == 0 }
       prove any n: Int { is_absent_from(present, longer, shorter, n) }
@@ -115,17 +115,7 @@ fn has_all(present: Index, run: Run) -> Bool {
     if run.has(n) { times_in(present, n) > 0 }
   }
 
-  is_filled_by(run, parts_in(present, run))
-}
-
-fn parts_in(index: Index, run: Run) -> List<Run> {
-  claim every n: Int {
-    occurrences(result, n) == if run.has(n) { times_in(index, n) } else { 0 }
-  }
-
-  var found = List<Entry>()
-  index.find_shared(run, edit found)
-  found.map(entry => entry.run)
+  is_filled_by(run, present.runs_shared_with([run]))
 }
 
 // Makes one run of those that overlap and have the same step. Others may still overlap.

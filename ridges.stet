@@ -179,21 +179,12 @@ fn Ridge.cover(self, axis: Size, heads: Heads) -> Cover {
     }
 
     if at == axis { continue }
-    shared = @ground.shared_with(at, wanted.value)
+    shared = @ground.indexes[at].runs_shared_with(wanted.runs)
     if shared.is_empty() { return :nothing }
     if not wanted.is_filled_by(shared) { cover = :partly(at, Numbers.of_disjoint(shared)) }
   }
 
   cover
-}
-
-fn Ground.shared_with(self, axis: Size, numbers: Numbers) -> List<Run> {
-  require axis < @heads.size
-  claim every n: Int {
-    occurrences(result, n) == Int(numbers.has(n) and @heads[axis].has(n))
-  }
-
-  @indexes[axis].shared_with(numbers.runs).map(entry => entry.run)
 }
 
 fn Ridge.bounds_in(self, axis: Size, heads: Heads) -> Bounds {
