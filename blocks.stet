@@ -24,7 +24,7 @@ import ./index { Entry, Index, Tally, leads_to, runs_of, tally, times_led, too_m
 import ./merge { Merge }
 import ./numbers { Numbers }
 import ./profile { Band, Bounds, Profile, levels_of, raised, total_height }
-import ./run { Number, Run, covers, few, occurrences }
+import ./run { Number, Run, covers, occurrences }
 
 pub data Branch { numbers: Numbers, rest: Frozen<Blocks> }
 

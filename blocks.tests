@@ -120,11 +120,13 @@ test "a tree can stand for any count" (limbs: [u64; 3], size: Depth) {
   expect numbered(count).count() == count
 }
 
+const enough_for_a_ridge = max(few_trees, few_cells) + 1
+
 // With no budget to spend, each tree stays in a layer of its own. A tree that's expected many times
 // gets a ridge, if it has no step.
 fn census_of(cuboids: [Cuboid], depth: Depth, adds_layers: Bool, has_ridges: Bool) -> Census {
   trees = cuboids.map(cuboid => Frozen.of(cuboid.blocks()))
-  times = if has_ridges { few + 1 } else { 0 }
+  times = if has_ridges { enough_for_a_ridge } else { 0 }
   var census = Census(depth, trees.flat_map(tree => List.filled(times, tree)))
   for tree in trees {
     census.add(tree)
@@ -137,7 +139,7 @@ fn census_of(cuboids: [Cuboid], depth: Depth, adds_layers: Bool, has_ridges: Boo
 }
 
 test "many plain ranges get a ridge beside one step, but not beside two" {
-  plain = List.filled_by(few + 1, i => Frozen.of(block([Run(0, i + 1)])))
+  plain = List.filled_by(enough_for_a_ridge, i => Frozen.of(block([Run(0, i + 1)])))
   stepped = [2, 3].map(step => Frozen.of(block([Run(0, 99, step)])))
   expect Ridges(plain + stepped[..1], 1).list.size == 1
   expect Ridges(plain + stepped, 1).list.is_empty()

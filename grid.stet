@@ -5,7 +5,14 @@
 // one set has lanes and another has rows, the lanes have to be read as rows too.
 part proofs/grid
 
-import ./run { Run, Step, few, occurrences }
+import ./run { Run, Step, occurrences }
+
+// A run whose ends are closer than this meets few lanes, so it isn't worth reading them as rows.
+const min_crossing_length = 16
+
+// A run that's longer than a row has to meet this many lanes for each row that's read, since rows
+// that are barely fewer can cost more later.
+const min_lanes_per_row = 16
 
 // It has its first row and its first lane.
 pub type Grid { row: Run, lane: Run }
@@ -78,12 +85,11 @@ fn Grid.rows_near(self, run: Run) -> (Int, Int) {
 
 fn Grid.row_of(self, n: Int) -> Int { (max(n, @row.first) - @row.first) / @lane.step }
 
-// Whether `run` meets more lanes than rows. If it's longer than a row, it takes many times more,
-// since rows that are barely fewer can cost more later.
+// Whether `run` meets enough more lanes than rows that it's better to read the grid as rows.
 pub fn Grid.is_crossed_by(self, run: Run) -> Bool {
-  if run.last - run.first < few { return false }
+  if run.last - run.first < min_crossing_length { return false }
   (rows, lanes) = (@row_count(run), min(@row.size(), lanes_met(run, @lane.step)))
-  if run.last - run.first < @lane.step { rows < lanes } else { rows <= lanes / few }
+  if run.last - run.first < @lane.step { rows < lanes } else { rows <= lanes / min_lanes_per_row }
 }
 
 // The most lanes with some step that a run can meet.

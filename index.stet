@@ -4,7 +4,7 @@ part proofs/index
 
 import ./grid { Grid }
 import ./reach { Reach }
-import ./run { Number, Run, are_disjoint, covers, few, occurrences }
+import ./run { Number, Run, are_disjoint, covers, occurrences }
 
 // A number of points. It's exact if it fits in an Int, and `too_many` stands for every larger
 // number. A position is an Int, so those all compare with it alike.
@@ -43,19 +43,22 @@ pub fn Index.of_runs(runs: [Run]) -> Index {
   Index(runs.map(run => Entry { run, branch: 0, weight: 1 }))
 }
 
-// `may_have_seam` is false inside a grid, which saves looking for one again.
-fn of_sorted(entries: [Entry], may_have_seam: Bool = true) -> Index {
+// No grid is looked for among this many entries or fewer, since a search can just try them all.
+const few_entries = 16
+
+// `looks_for_grids` is false inside a grid, which saves finding it again.
+fn of_sorted(entries: [Entry], looks_for_grids: Bool = true) -> Index {
   claim result.entries() == entries
   claim terminates
 
   if entries.is_empty() { return :empty }
   if entries is [only] { return :leaf(only) }
-  seam = if may_have_seam and entries.size > few { seam_in(entries) } else { none }
-  half = seam else (entries.size / 2)
+  border = if looks_for_grids and entries.size > few_entries { find_border(entries) } else { none }
+  half = border else (entries.size / 2)
 
   // allow(deep-input): every two levels halve the list, or come to one grid.
-  left = of_sorted(entries[..half], seam is not none)
-  right = of_sorted(entries[half..], seam is not none)
+  left = of_sorted(entries[..half], border is not none)
+  right = of_sorted(entries[half..], border is not none)
   reach = left.reach().joined_to(right.reach())
   :fork(Fork {
     reach,
@@ -66,26 +69,26 @@ fn of_sorted(entries: [Entry], may_have_seam: Bool = true) -> Index {
   })
 }
 
-// Returns the middle, or an end of the grid that's there, so that one fork has all of it. Returns
-// none if the entries are all one grid.
-fn seam_in(entries: [Entry]) -> Size? {
+// Returns a place to split the entries that leaves each grid whole. That's the middle, or an end of
+// the grid that's there. Returns none if the entries are all one grid.
+fn find_border(entries: [Entry]) -> Size? {
   require entries.size >= 2
   claim if result is some(at) { 0 < at < entries.size }
 
   middle = entries.size / 2
   for at in reverse 1..middle + 1 {
-    if is_seam(entries, at) { return at }
+    if is_border(entries, at) { return at }
   }
 
   for at in middle..entries.size {
-    if is_seam(entries, at) { return at }
+    if is_border(entries, at) { return at }
   }
 
   none
 }
 
 // Whether no grid of three lanes has both the entry at an index and the one before it.
-fn is_seam(entries: [Entry], at: Size) -> Bool {
+fn is_border(entries: [Entry], at: Size) -> Bool {
   pair = Grid.of(entries[at - 1].run).joined_to(Grid.of(entries[at].run)) else return true
   not (entries.get(at - 2) is some(before) and Grid.of(before.run).joined_to(pair) is not none)
     and not (entries.get(at + 1) is some(after) and pair.joined_to(Grid.of(after.run)) is not none)

@@ -3,7 +3,19 @@
 // hole. Which way is chosen only affects speed.
 import ./grid { Grid, lanes_met }
 import ./reach { Reach }
-import ./run { Run, Step, all_within, covers, few, occurrences }
+import ./run { Run, Step, all_within, covers, occurrences }
+
+// With no more runs than this on one side, trying every pair is as quick as anything cleverer.
+const few_runs = 16
+
+// A run is short beside some lanes if it spans fewer than this many of their rows.
+const short_span = 16
+
+// Turning lanes into rows has to save this many steps for each lane that it reads or row it makes.
+const saving_ratio = 16
+
+// Nor may it make more rows than this for each run that cuts across them.
+const max_rows_per_run = 16
 
 // Some runs, with the holes that may meet them.
 pub data Group { runs: List<Run>, holes: List<Run> }
@@ -21,7 +33,7 @@ pub fn split_by_remainder(runs: [Run], holes: [Run]) -> List<Group>? {
     }
   }
 
-  if min(runs.size, holes.size) <= few { return none }
+  if min(runs.size, holes.size) <= few_runs { return none }
 
   // Where the holes are lanes too, halving those does as well.
   if (try Reach.of_all(holes)).has_lanes() { return none }
@@ -58,12 +70,12 @@ pub fn as_rows(runs: [Run], others: [Run]) -> List<Run>? {
     every n: Int { occurrences(turned, n) == occurrences(runs, n) }
   }
 
-  if min(runs.size, others.size) <= few { return none }
+  if min(runs.size, others.size) <= few_runs { return none }
   step = try usual_step(runs)
 
   // Only the short ones say where, or each turn could cut a long one into rows that call for more.
-  short = others.filter(run => (run.last - run.first) / few < step)
-  if short.size <= few { return none }
+  short = others.filter(run => (run.last - run.first) / short_span < step)
+  if short.size <= few_runs { return none }
   lanes = runs.filter(run => run.step == step)
   whole = try Reach.of_all(lanes)
   Reach { low, high, .. } = try Reach.of_all(all_within(short, whole.low, whole.high))
@@ -72,7 +84,7 @@ pub fn as_rows(runs: [Run], others: [Run]) -> List<Run>? {
   // Each of the others would cut the rows that it spans, in place of the lanes that it meets.
   saving =
     crossing.sum(run => i128(min(lanes.size, lanes_met(run, step)) - (run.last - run.first) / step))
-  most_rows = min(saving / few - lanes.size, few * crossing.size)
+  most_rows = min(saving / saving_ratio - lanes.size, max_rows_per_run * crossing.size)
   if (high - low) / step >= most_rows { return none }
 
   (window, grids) = (Run(low, high), grids_of(all_within(lanes, low, high)))

@@ -2,7 +2,10 @@
 // once. Their ends alone won't do, since runs that interleave all have much the same ends.
 part proofs/reach
 
-import ./run { Number, Run, Step, covers, divides, few, floor_remainder }
+import ./run { Number, Run, Step, covers, divides, floor_remainder }
+
+// Lanes whose starts are no further apart than this are few, so each is quick to look up.
+const narrow_spread = 16
 
 // The runs lie between `low` and `high`. They start between `low` and `last_start`, and go on in
 // multiples of `step`. So 1-901/100 and 3-903/100 reach 1-3, 101-103 and so on.
@@ -77,7 +80,7 @@ pub fn Reach.may_meet(self, run: Run) -> Bool {
 // Whether these runs go side by side, and it's quicker to look the other's up among them than the
 // reverse. That's so unless those go side by side too, and are many and long.
 pub fn Reach.passes_over(self, other: Reach) -> Bool {
-  is_wide = other.last_start - other.low > few and other.high - other.low >= @step
+  is_wide = other.last_start - other.low > narrow_spread and other.high - other.low >= @step
   @has_lanes() and not (other.has_lanes() and is_wide)
 }
 

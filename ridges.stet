@@ -7,6 +7,12 @@ part of blocks
 // Each search tries every ridge, so there aren't more than this.
 const max_ridges = 256
 
+// Layers are quick enough for this many trees, so they get no ridges.
+const few_trees = 16
+
+// A ridge is only laid out for more cells than this.
+const few_cells = 16
+
 // Each of some heads has the count that the profile gives for its number on one axis.
 type Ridge { ground: Frozen<Ground>, profile: Frozen<Profile> }
 
@@ -33,7 +39,7 @@ spec fn Ridges.count_under(self, head: [Int]) -> Int {
 fn Ridges.new(trees: [Frozen<Blocks>], depth: Size) -> Ridges {
   claim every head: List<Int> { result.count_under(head) == 0 }
 
-  if trees.size <= few or depth == 0 { return Ridges {} }
+  if trees.size <= few_trees or depth == 0 { return Ridges {} }
   all = trees.flat_map(tree => cells_of(tree, depth))
 
   // Several steps would each cut every level of a ridge again, where a layer is only cut once.
@@ -44,7 +50,7 @@ fn Ridges.new(trees: [Frozen<Blocks>], depth: Size) -> Ridges {
   wide = plain.filter(cell => cell.heads[axis].size > 1)
   var list = List<Ridge>()
   for heads, cells in wide.group_by(cell => replaced(cell.heads, axis, Numbers([]))) {
-    if cells.size > max(few, wide.size / max_ridges) {
+    if cells.size > max(few_cells, wide.size / max_ridges) {
       indexes = heads.map(numbers => Index.of_runs(numbers.runs))
       list.push(Ridge { ground: Frozen.of(Ground { heads, indexes }), profile: Profile.flat() })
     }

@@ -7,9 +7,6 @@ part proofs/run
 pub type Number = Int where 0 <= it < 1 << 61
 pub type Step = Int where 1 <= it < 1 << 61
 
-// With no more runs than this on one side, trying every pair is as quick as anything cleverer.
-pub const few = 16
-
 pub type Run { pub readonly first: Number, pub readonly last: Number, pub readonly step: Step }
   claim @first <= @last and (@last - @first) % @step == 0
 
