@@ -70,6 +70,24 @@ pub fn as_rows(runs: [Run], others: [Run]) -> List<Run>? {
     every n: Int { occurrences(turned, n) == occurrences(runs, n) }
   }
 
+  Turn { step, window, most_rows } = try plan_turn(runs, others)
+  lanes = runs.filter(run => run.step == step)
+  grids = grids_of(all_within(lanes, window.first, window.last))
+  if grids.sum(grid => i128(grid.row_count(window))) > most_rows { return none }
+
+  runs.filter(run => run.step != step)
+    + all_within(lanes, 0, window.first - 1)
+    + rows_of(grids, window)
+    + all_within(lanes, window.last + 1, Int.max_value())
+}
+
+// The lanes with this step are worth turning inside the window, if they make at most so many rows.
+type Turn { step: Step, window: Run, most_rows: i128 }
+
+// Weighs what rows would save against what they'd cost, without making any.
+fn plan_turn(runs: [Run], others: [Run]) -> Turn? {
+  claim if result is some(turn) { turn.window.step == 1 }
+
   if min(runs.size, others.size) <= few_runs { return none }
   step = try usual_step(runs)
 
@@ -79,28 +97,34 @@ pub fn as_rows(runs: [Run], others: [Run]) -> List<Run>? {
   lanes = runs.filter(run => run.step == step)
   whole = try Reach.of_all(lanes)
   Reach { low, high, .. } = try Reach.of_all(all_within(short, whole.low, whole.high))
-  crossing = all_within(others, low, high)
 
-  // Each of the others would cut the rows that it spans, in place of the lanes that it meets.
-  saving =
-    crossing.sum(run => i128(min(lanes.size, lanes_met(run, step)) - (run.last - run.first) / step))
+  crossing = all_within(others, low, high)
+  saving = crossing.sum(run => i128(saving_for(run, lanes.size, step)))
   most_rows = min(saving / saving_ratio - lanes.size, max_rows_per_run * crossing.size)
   if (high - low) / step >= most_rows { return none }
+  Turn { step, window: Run(low, high), most_rows }
+}
 
-  (window, grids) = (Run(low, high), grids_of(all_within(lanes, low, high)))
-  if grids.sum(grid => i128(grid.row_count(window))) > most_rows { return none }
-  var turned = runs.filter(run => run.step != step) + all_within(lanes, 0, low - 1)
-  spec before = turned
-  for at, grid in grids {
-    invariant every n: Int {
-      occurrences(turned, n)
-        == occurrences(before, n) + if window.has(n) { times_in(grids[..at], n) } else { 0 }
-    }
+// After a turn, a run would cut the rows that it spans, in place of the lanes that it meets.
+fn saving_for(run: Run, lane_count: Size, step: Step) -> Int {
+  min(lane_count, lanes_met(run, step)) - (run.last - run.first) / step
+}
 
-    turned.append(grid.rows_in(window))
+fn rows_of(grids: [Grid], window: Run) -> List<Run> {
+  claim every n: Int {
+    occurrences(result, n) == if window.has(n) { times_in(grids, n) } else { 0 }
   }
 
-  turned + all_within(lanes, high + 1, Int.max_value())
+  var rows = List<Run>()
+  for at, grid in grids {
+    invariant every n: Int {
+      occurrences(rows, n) == if window.has(n) { times_in(grids[..at], n) } else { 0 }
+    }
+
+    rows.append(grid.rows_in(window))
+  }
+
+  rows
 }
 
 fn grids_of(take lanes: List<Run>) -> List<Grid> {
