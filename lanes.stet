@@ -17,12 +17,35 @@ const saving_ratio = 16
 // Nor may it make more rows than this for each run that cuts across them.
 const max_rows_per_run = 16
 
+// Runs to take out of others. If they were turned from lanes into rows, they're never turned again,
+// or that might go on forever.
+pub data HoleList { runs: [Run], were_turned: Bool = false }
+
 // Some runs, with the holes that may meet them.
 pub data Group { runs: List<Run>, holes: List<Run> }
 
+// How to arrange some runs and their holes, so that halving the holes sets most of the runs aside.
+// By itself, that does nothing to set lanes aside, or rows if it's the holes that are lanes.
+pub type Arrangement =
+  | as_they_are
+  | runs_as_rows(List<Run>)
+  | holes_as_rows(List<Run>)
+  | in_groups(List<Group>)
+
+pub fn arrange(runs: [Run], holes: HoleList) -> Arrangement {
+  if min(runs.size, holes.runs.size) <= few_runs { return :as_they_are }
+  if as_rows(runs, holes.runs) is some(rows) { return :runs_as_rows(rows) }
+  if not holes.were_turned and as_rows(holes.runs, runs) is some(rows) {
+    return :holes_as_rows(rows)
+  }
+
+  if split_by_remainder(runs, holes.runs) is some(groups) { return :in_groups(groups) }
+  :as_they_are
+}
+
 // Halves some lanes by the remainders of their members, unless most of the holes meet both halves.
 // A third group has the runs with other steps.
-pub fn split_by_remainder(runs: [Run], holes: [Run]) -> List<Group>? {
+fn split_by_remainder(runs: [Run], holes: [Run]) -> List<Group>? {
   claim if result is some(groups) {
     every group in groups { group.runs.size < runs.size and group.has_holes_of(holes) }
   }
@@ -32,8 +55,6 @@ pub fn split_by_remainder(runs: [Run], holes: [Run]) -> List<Group>? {
       groups.sum(group => occurrences(group.runs, n)) == occurrences(runs, n)
     }
   }
-
-  if min(runs.size, holes.size) <= few_runs { return none }
 
   // Where the holes are lanes too, halving those does as well.
   if (try Reach.of_all(holes)).has_lanes() { return none }
@@ -65,7 +86,7 @@ pub spec fn Group.has_holes_of(self, holes: [Run]) -> Bool {
 
 // Turns the lanes among `runs` into rows, just where many of the others cut across them. Returns
 // none if that would save little, or make many more rows than there are others.
-pub fn as_rows(runs: [Run], others: [Run]) -> List<Run>? {
+fn as_rows(runs: [Run], others: [Run]) -> List<Run>? {
   claim if result is some(turned) {
     every n: Int { occurrences(turned, n) == occurrences(runs, n) }
   }
@@ -88,7 +109,6 @@ type Turn { step: Step, window: Run, most_rows: i128 }
 fn plan_turn(runs: [Run], others: [Run]) -> Turn? {
   claim if result is some(turn) { turn.window.step == 1 }
 
-  if min(runs.size, others.size) <= few_runs { return none }
   step = try usual_step(runs)
 
   // Only the short ones say where, or each turn could cut a long one into rows that call for more.

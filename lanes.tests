@@ -20,3 +20,11 @@ test "each half of some lanes only gets the holes that can meet it" {
     == [(499, 499), (500, 500), (0, 0)]
   expect split_by_remainder(lanes(), rows()) is none
 }
+
+test "whichever side has lanes is turned, but holes are only turned once" {
+  (long, short) = (lanes(), rows())
+  expect arrange(long, HoleList { runs: short }) is :runs_as_rows(_)
+  expect arrange(short, HoleList { runs: long }) is :holes_as_rows(_)
+  expect arrange(short, HoleList { runs: long, were_turned: true }) is :as_they_are
+  expect arrange(long, HoleList { runs: short[..few_runs] }) is :as_they_are
+}

@@ -1,7 +1,7 @@
 // A set of numbers, kept as runs. This is one axis of a block.
 part proofs/numbers
 
-import ./lanes { as_rows, split_by_remainder }
+import ./lanes { Group, HoleList, arrange }
 import ./reach { Reach }
 import ./run { Number, Run, Step, all_within, are_disjoint, covers, divides, occurrences }
 
@@ -65,7 +65,7 @@ fn without_repeats(runs: [Run]) -> List<Run> {
   // allow(deep-input): each level halves the list.
   var earlier = without_repeats(runs[..half])
   earlier.sort_by_int(run => run.first)
-  later = carve(without_repeats(runs[half..]), earlier)
+  later = carve(without_repeats(runs[half..]), HoleList { runs: earlier })
   earlier + later
 }
 
@@ -154,7 +154,8 @@ pub fn Numbers.without(self, take holes: List<Run>) -> Numbers {
 
   if holes.is_empty() { return self }
   (low, high) = span(@runs) else return self
-  Numbers.of_disjoint(carve(@runs, in_cutting_order(holes, low, high)))
+  ordered = in_cutting_order(holes, low, high)
+  Numbers.of_disjoint(carve(@runs, HoleList { runs: ordered }))
 }
 
 // A sparse hole can leave a billion pieces that a larger one would then take out. So where holes
@@ -175,46 +176,65 @@ fn in_cutting_order(take holes: List<Run>, low: Number, high: Number) -> List<Ru
 }
 
 // Halves the holes again and again, and sets aside the runs that each half can't reach. If the
-// holes are in order, that saves trying every run against every hole. `may_turn` is false once the
-// holes have been turned from lanes into rows.
-fn carve(take runs: List<Run>, holes: [Run], may_turn: Bool = true) -> List<Run> {
-  claim every n: Int {
-    occurrences(result, n) == if covers(holes, n) { 0 } else { occurrences(old runs, n) }
-  }
-
+// holes are in order, that saves trying every run against every hole.
+fn carve(take runs: List<Run>, holes: HoleList) -> List<Run> {
+  claim is_carved(result, old runs, holes.runs)
   claim terminates
-  decreases (Int(may_turn), holes.size, runs.size)
+  decreases (Int(not holes.were_turned), holes.runs.size, runs.size, 1)
 
-  reach = Reach.of_all(holes) else return runs
-  var near = runs.filter(run => reach.may_meet(run))
+  reach = Reach.of_all(holes.runs) else return runs
+  near = runs.filter(run => reach.may_meet(run))
   if near.is_empty() { return runs }
 
   runs.retain(run => not reach.may_meet(run))
-  if holes is [hole] { return runs + cut_from_each(near, hole) }
+  if holes.runs is [hole] { return runs + cut_from_each(near, hole) }
 
-  // Halving the holes does nothing to set lanes aside, or rows if it's the holes that are lanes.
-  if as_rows(near, holes) is some(rows) {
-    near = rows
-  } else if may_turn and as_rows(holes, near) is some(rows) {
-    // allow(deep-input): this only happens once, and other levels split the holes or the lanes.
-    return runs + carve(near, in_cutting_order(rows, reach.low, reach.high), may_turn: false)
-  } else if split_by_remainder(near, holes) is some(groups) {
-    spec far = runs
-    for at, group in groups {
-      invariant every n: Int {
-        occurrences(runs, n)
-          == occurrences(far, n)
-            + if covers(holes, n) { 0 } else { groups[..at].sum(done => occurrences(done.runs, n)) }
-      }
-
-      runs.append(carve(group.runs, group.holes, may_turn))
+  // allow(deep-input): holes are only turned once, and other levels split the holes or the lanes.
+  runs + match arrange(near, holes) {
+    :as_they_are => carve_by_halves(near, holes)
+    :runs_as_rows(rows) => carve_by_halves(rows, holes)
+    :holes_as_rows(rows) => {
+      ordered = in_cutting_order(rows, reach.low, reach.high)
+      carve(near, HoleList { runs: ordered, were_turned: true })
     }
+    :in_groups(groups) => carve_groups(groups, holes)
+  }
+}
 
-    return runs
+fn carve_by_halves(take runs: List<Run>, holes: HoleList) -> List<Run> {
+  proved require holes.runs.size >= 2
+  claim is_carved(result, old runs, holes.runs)
+  decreases (Int(not holes.were_turned), holes.runs.size, 0, 0)
+
+  half = holes.runs.size / 2
+  left = carve(runs, HoleList { ..holes, runs: holes.runs[..half] })
+  carve(left, HoleList { ..holes, runs: holes.runs[half..] })
+}
+
+fn carve_groups(groups: [Group], holes: HoleList) -> List<Run> {
+  proved require every group in groups { group.has_holes_of(holes.runs) }
+  claim every n: Int {
+    occurrences(result, n)
+      == if covers(holes.runs, n) { 0 } else { groups.sum(group => occurrences(group.runs, n)) }
   }
 
-  half = holes.size / 2
-  runs + carve(carve(near, holes[..half], may_turn), holes[half..], may_turn)
+  decreases (Int(not holes.were_turned), holes.runs.size, most_runs_in(groups), 2)
+
+  var left = List<Run>()
+  for at, group in groups {
+    invariant every n: Int {
+      occurrences(left, n)
+        == if covers(holes.runs, n) {
+          0
+        } else {
+          groups[..at].sum(done => occurrences(done.runs, n))
+        }
+    }
+
+    left.append(carve(group.runs, HoleList { ..holes, runs: group.holes }))
+  }
+
+  left
 }
 
 fn cut_from_each(runs: [Run], hole: Run) -> List<Run> {

@@ -78,3 +78,14 @@ proof fn no_shortfall(runs: [Run], whole: Run, limit: Int) {
     no_shortfall(runs, whole, limit - 1)
   }
 }
+
+// Whether `left` is the runs without the holes.
+spec fn is_carved(left: [Run], runs: [Run], holes: [Run]) -> Bool {
+  every n: Int {
+    occurrences(left, n) == if covers(holes, n) { 0 } else { occurrences(runs, n) }
+  }
+}
+
+spec fn most_runs_in(groups: [Group]) -> Int {
+  groups.max_by(group => group.runs.size)?.runs.size else 0
+}
