@@ -53,8 +53,7 @@ pub fn Census.add(edit self, tree: Frozen<Blocks>) {
     invariant is_tagged(top.counts.value, @depth, @trees, @trees)
 
     budget = below.budget + top.budget
-    var left = budget
-    if not affords_union(edit left, below.counts.value, top.counts.value) { break }
+    if not affords_combining(budget, below.counts.value, top.counts.value) { break }
 
     // The layers' tails have different tags, so their union has all of both.
     both = combine(:union, below.counts.value, top.counts.value)
@@ -521,8 +520,8 @@ fn Estimate.layers_but(self, at: Size) -> List<Counts> {
 // Whether taking a tree's heads out of `heads` leaves few runs. This only affects speed.
 fn affords_cutting(heads: Heads, tree: Frozen<Blocks>) -> Bool {
   (whole, holes) = (tree_of([heads], heads.size), join_cells(cells_under(tree, heads), heads.size))
-  var budget = steps_per_run * (whole.run_count + holes.run_count)
-  affords_union(edit budget, whole.value, holes.value)
+  budget = steps_per_run * (whole.run_count + holes.run_count)
+  affords_combining(budget, whole.value, holes.value)
 }
 
 fn Doubt.spread(self) -> big.Nat {

@@ -6,9 +6,6 @@
 // off for as long as uniting them is cheap.
 part of blocks
 
-// A union is cheap if it takes at most this many steps for each run of its terms.
-const steps_per_run = 16
-
 // The union of some terms. If it's trimmed, it has only those points that the set has too.
 type Holes { blocks: Blocks, is_trimmed: Bool }
 
@@ -41,8 +38,8 @@ fn Blocks.holes_of(self, terms: [Blocks]) -> Holes {
 
   b = @holes_of(terms[half..])
   if not a.is_trimmed and not b.is_trimmed {
-    var budget = min(@run_count, steps_per_run * terms.sum(term => term.run_count))
-    if affords_union(edit budget, a.blocks, b.blocks) {
+    budget = min(@run_count, steps_per_run * terms.sum(term => term.run_count))
+    if affords_combining(budget, a.blocks, b.blocks) {
       return Holes { blocks: combine(:union, a.blocks, b.blocks), is_trimmed: false }
     }
   }
@@ -53,45 +50,3 @@ fn Blocks.holes_of(self, terms: [Blocks]) -> Holes {
 fn Blocks.trim(self, take holes: Holes) -> Blocks {
   if holes.is_trimmed { holes.blocks } else { combine(:intersection, holes.blocks, self) }
 }
-
-// Walks two trees as their union would, without cutting anything, and pays for the runs that it
-// might make. It stops when the budget is spent. This only affects speed.
-fn affords_union(edit budget: Int, left: Blocks, right: Blocks) -> Bool {
-  budget -= most_pieces(left, right)
-  if budget < 0 { return false }
-  for branch in left.branches {
-    for (at, _) in right.shared_with(branch.numbers) {
-      if not affords_union(edit budget, branch.rest.value, right.branches[at].rest.value) {
-        return false
-      }
-    }
-  }
-
-  true
-}
-
-// Estimates how many runs the first axis of a union has. A run is cut into interleaved ones, whose
-// step is a multiple of all those that cut it.
-fn most_pieces(left: Blocks, right: Blocks) -> Int {
-  var runs = List<Run>()
-  for branch in left.branches { runs.extend(branch.numbers.runs) }
-  for branch in right.branches { runs.extend(branch.numbers.runs) }
-  runs.sort_by_int(run => run.step)
-
-  // Where all the numbers lead to the same rest, a run is only cut by those with smaller steps.
-  var period = 1, pieces = 0
-  if not (left.branches is [a] and right.branches is [b] and a.rest == b.rest) {
-    for run in runs { period = common_period(period, run.step) }
-  }
-
-  for run in runs {
-    period = common_period(period, run.step)
-    pieces += min(run.size(), period / run.step)
-  }
-
-  pieces
-}
-
-// The least common multiple. One that's too large for an Int would cut a run into single numbers,
-// as the largest Int does.
-fn common_period(period: Int, step: Int) -> Int { period.saturating_mul(step / period.gcd(step)) }

@@ -89,8 +89,7 @@ fn Blocks.change_from(self, operation: Operation, small: Blocks) -> Frozen<Block
   // It's the left tree's runs that are looked up in the other.
   shared = combine(:intersection, small, self)
   if operation != :union { return Frozen.of(shared) }
-  var budget = @run_count
-  if not affords_union(edit budget, small, shared) { return none }
+  if not affords_combining(@run_count, small, shared) { return none }
   Frozen.of(combine(:subtraction, small, shared))
 }
 
