@@ -17,6 +17,10 @@ type Side = left | right
 // The large rests that have met a small one, and what each origin has come to.
 type History { met: Set<Origin> = Set(), known: Map<Origin, Frozen<Blocks>> = Map() }
 
+// What can be told of two rests without combining them. That may be what they come to, or its
+// origin, or both.
+type Shortcut { rest: Frozen<Blocks>? = none, origin: Origin? = none }
+
 // Combines the rests of the branches at two indexes.
 fn combine_rests(
   edit history: History,
@@ -39,43 +43,52 @@ fn combine_rests(
   )
 
   (a, b) = (left.branches[left_at].rest, right.branches[right_at].rest)
-  is_left_larger = a.run_count > b.run_count
-  (large, small) = if is_left_larger { (a, b) } else { (b, a) }
-  if large.run_count / size_ratio <= small.run_count
-      or (operation == :subtraction and not is_left_larger) {
-    return (Frozen.of(combine(operation, a.value, b.value)), none)
+  var shortcut = Shortcut {}
+  if large_side(operation, a.value, b.value) is some(side) {
+    (at, large, small) = if side == :left { (left_at, a, b) } else { (right_at, b, a) }
+    origin = Origin { side, at }
+
+    // Finding a shortcut takes time, which is wasted on a large rest that only meets one other.
+    is_first_meeting = history.met.add(origin)
+    if not is_first_meeting { shortcut = find_shortcut(operation, origin, large, small) }
   }
 
-  var origin = if is_left_larger {
-    Origin { side: :left, at: left_at }
-  } else {
-    Origin { side: :right, at: right_at }
+  if shortcut.origin is some(origin) and history.known.get(origin) is some(rest) {
+    return (rest, origin)
   }
 
-  // Finding the change takes time, which is wasted on a large rest that only meets one other.
-  if history.met.add(origin) {
-    return (Frozen.of(combine(operation, a.value, b.value)), none)
-  }
+  rest = shortcut.rest else Frozen.of(combine(operation, a.value, b.value))
+  if shortcut.origin is some(origin) { history.known[origin] = rest }
+  (rest, shortcut.origin)
+}
 
+// Returns the side whose rest is large beside the other, unless that's the one being subtracted.
+fn large_side(operation: Operation, left: Blocks, right: Blocks) -> Side? {
+  if left.run_count / size_ratio > right.run_count { return :left }
+  if right.run_count / size_ratio > left.run_count and operation != :subtraction { return :right }
+  none
+}
+
+// `as_it_is` is the origin of the large rest, with no change.
+fn find_shortcut(
+  operation: Operation,
+  as_it_is: Origin,
+  large: Frozen<Blocks>,
+  small: Frozen<Blocks>,
+) -> Shortcut {
   if small.spans(large.value) {
-    if operation == :union { return (small, none) }
-    if operation == :subtraction { return (Frozen.of(Blocks.empty()), none) }
-  } else {
-    change = large.change_from(operation, small.value)
-      else return (Frozen.of(combine(operation, a.value, b.value)), none)
-
-    if operation == :intersection or not change.is_empty() { origin.change = change }
+    return match operation {
+      :union => Shortcut { rest: small }
+      :subtraction => Shortcut { rest: Frozen.of(Blocks.empty()) }
+      :intersection => Shortcut { rest: large, origin: as_it_is }
+    }
   }
 
-  if history.known.get(origin) is some(rest) { return (rest, origin) }
-  rest = match origin.change {
-    none => large
-    some(change) if operation == :intersection => change
-    else => Frozen.of(combine(operation, a.value, b.value))
-  }
-
-  history.known[origin] = rest
-  (rest, origin)
+  change = large.change_from(operation, small.value) else return Shortcut {}
+  changed = Origin { ..as_it_is, change }
+  if operation == :intersection { return Shortcut { rest: change, origin: changed } }
+  if change.is_empty() { return Shortcut { rest: large, origin: as_it_is } }
+  Shortcut { origin: changed }
 }
 
 // Returns the points of `small` that make a difference to this tree, unless that's costly.
