@@ -7,11 +7,14 @@ part budget
 part cells
 part census
 part combining
+part estimates
 part excluding
 part expanding
+part narrowing
 part reusing
 part ridges
 part slicing
+part tokens
 part proofs/blocks
 part proofs/cells
 part proofs/census
