@@ -117,7 +117,7 @@ fn nat(n: Int) -> big.Nat { big.Nat.from_u64(u64(n)) }
 
 test "a tree can stand for any count" (limbs: [u64; 3], size: Depth) {
   count = big.Nat.from_limbs(limbs[..size])
-  expect numbered(count).count() == count
+  expect tokens(count).count() == count
 }
 
 const enough_for_a_ridge = max(few_trees, few_cells) + 1

@@ -6,8 +6,8 @@
 // counted in ridges instead.
 part of blocks
 
-pub type Census { pub readonly depth: Size, ridges: Ridges, layers: List<Layer>, trees: Number }
-  claim every layer in @layers { is_tagged(layer.counts.value, @depth, 0, @trees - 1) }
+pub type Census { pub readonly depth: Size, ridges: Ridges, layers: List<Layer>, next_tag: Number }
+  claim every layer in @layers { is_tagged(layer.counts.value, @depth, 0, @next_tag - 1) }
 
 // Under each head, `counts` has a token for each tail of the layer's trees. `budget` is how many
 // steps those trees allow for adding it to another layer.
@@ -31,7 +31,7 @@ pub spec fn Census.count(self, head: [Int]) -> Int {
 pub fn Census.new(depth: Size, coming: [Frozen<Blocks>]) -> Census {
   claim result.depth == depth and every head: List<Int> { result.count(head) == 0 }
 
-  Census { depth, ridges: Ridges(coming, depth), layers: [], trees: 0 }
+  Census { depth, ridges: Ridges(coming, depth), layers: [], next_tag: 0 }
 }
 
 pub fn Census.add(edit self, tree: Frozen<Blocks>) {
@@ -47,10 +47,10 @@ pub fn Census.add(edit self, tree: Frozen<Blocks>) {
     return
   }
 
-  var top = Layer(tree.value, @depth, @trees, 0)
+  var top = Layer(tree.value, @depth, @next_tag, 0)
   top.budget = steps_per_run * top.runs
   while @layers.last() is some(below) and below.runs < layer_ratio * top.runs {
-    invariant is_tagged(top.counts.value, @depth, @trees, @trees)
+    invariant is_tagged(top.counts.value, @depth, @next_tag, @next_tag)
 
     budget = below.budget + top.budget
     if not affords_combining(budget, below.counts.value, top.counts.value) { break }
@@ -63,15 +63,15 @@ pub fn Census.add(edit self, tree: Frozen<Blocks>) {
       counts_add_up(both, below.counts.value, top.counts.value, head)
     }
 
-    top = Layer(both, @depth, @trees, budget)
+    top = Layer(both, @depth, @next_tag, budget)
     _ = @layers.pop()
   }
 
   @layers.push(top)
-  @trees += 1
+  @next_tag += 1
 }
 
 fn Layer.new(tree: Blocks, depth: Size, tag: Number, budget: Int) -> Layer {
-  counts = tree.counted(depth, tag)
+  counts = tree.with_tokens(depth, tag)
   Layer { runs: counts.run_count, counts: Frozen.of(counts), budget }
 }

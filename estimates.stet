@@ -12,33 +12,34 @@ pub type Estimate {
 }
   claim @least.value() == @settled.value() + @doubts.sum(doubt => doubt.least.value())
   claim @most.value() == @settled.value() + @doubts.sum(doubt => doubt.most.value())
-  claim every doubt in @doubts { is_between(doubt.counts, @heads, doubt.least, doubt.most) }
+  claim every doubt in @doubts { is_between(doubt.source, @heads, doubt.least, doubt.most) }
 
-type Counts = layer(Frozen<Blocks>) | ridges(Ridges)
+// Where a census keeps some of its counts.
+type Source = layer(Frozen<Blocks>) | ridges(Ridges)
 
-spec fn Counts.count_under(self, head: [Int]) -> Int {
+spec fn Source.count_under(self, head: [Int]) -> Int {
   match self {
     :layer(tree) => tree.count_under(head)
     :ridges(ridges) => ridges.count_under(head)
   }
 }
 
-// Counts that may not be the same under all the heads.
-type Doubt { counts: Counts, least: big.Nat, most: big.Nat }
+// A source whose count may not be the same under all the heads.
+type Doubt { source: Source, least: big.Nat, most: big.Nat }
 
 spec fn is_between(
-  counts: Counts,
+  source: Source,
   heads: [Frozen<Numbers>],
   least: big.Nat,
   most: big.Nat,
 ) -> Bool {
   every head: List<Int> {
-    if has_head(heads, head) { least.value() <= counts.count_under(head) <= most.value() }
+    if has_head(heads, head) { least.value() <= source.count_under(head) <= most.value() }
   }
 }
 
 pub spec fn Estimate.count(self, head: [Int]) -> Int {
-  @settled.value() + @doubts.sum(doubt => doubt.counts.count_under(head))
+  @settled.value() + @doubts.sum(doubt => doubt.source.count_under(head))
 }
 
 pub proof fn estimate_holds(estimate: Estimate) {
@@ -56,37 +57,37 @@ pub fn Census.estimate(self, take heads: Heads) -> Estimate {
     if has_head(result.heads, head) { result.count(head) == @count(head) }
   }
 
-  var all = @layers.map(layer => Counts.layer(layer.counts))
+  var all = @layers.map(layer => Source.layer(layer.counts))
   if not @ridges.list.is_empty() { all.push(:ridges(@ridges.near(heads))) }
   Estimate(heads, big.Nat.zero(), all)
 }
 
-fn Estimate.new(take heads: Heads, known: big.Nat, layers: [Counts]) -> Estimate {
+fn Estimate.new(take heads: Heads, known: big.Nat, sources: [Source]) -> Estimate {
   claim result.heads == old heads
   claim every head: List<Int> {
     if has_head(result.heads, head) {
-      result.count(head) == known.value() + total_under(layers, head)
+      result.count(head) == known.value() + total_under(sources, head)
     }
   }
 
   var estimate = Estimate { heads, least: known, most: known, settled: known, doubts: [] }
-  for counts in layers {
-    (least, most) = match counts {
+  for source in sources {
+    (least, most) = match source {
       :layer(tree) => extremes(tree, estimate.heads)
       :ridges(ridges) => as_counts(ridges.bounds_in(estimate.heads))
     }
 
-    estimate.add(Doubt { counts, least, most })
+    estimate.add(Doubt { source, least, most })
   }
 
   estimate
 }
 
 fn Estimate.add(edit self, take doubt: Doubt) {
-  proved require is_between(doubt.counts, @heads, doubt.least, doubt.most)
+  proved require is_between(doubt.source, @heads, doubt.least, doubt.most)
   claim @heads == old @heads and every head: List<Int> {
     if has_head(@heads, head) {
-      @count(head) == (old self).count(head) + (old doubt).counts.count_under(head)
+      @count(head) == (old self).count(head) + (old doubt).source.count_under(head)
     }
   }
 

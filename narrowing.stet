@@ -29,14 +29,15 @@ pub fn Estimate.overflowing(self, more: big.Nat, limit: big.Nat) -> List<Estimat
   if @most.add(more).compare(limit) <= 0 { return [] }
   if @least.compare(limit) >= 0 { return [self] }
 
-  // The layer that varies most goes first, since the others may not matter once it's known.
+  // The doubt that varies most goes first, since the others may not matter once it's known.
   widest = @doubts.find_max_by(doubt => doubt.spread().bit_length()) else return [self]
 
   // allow(may-not-terminate): each level has one doubt fewer, or is past the edge of one more ridge.
-  parts = match @doubts[widest].counts {
-    :ridges(ridges) => @narrowed_along(widest, ridges, more, limit)
-    :layer(tree) if not @doubts[widest].least.is_zero() => @narrowed_to(widest, tree)
-    :layer(tree) => @narrowed_to(widest, tree) + @narrowed_beside(widest, tree, more, limit)
+  parts = match @doubts[widest].source {
+    :ridges(ridges) => @parts_by_ridges(widest, ridges, more, limit)
+    :layer(layer) if not @doubts[widest].least.is_zero() => @parts_inside_layer(widest, layer)
+    :layer(layer) =>
+      @parts_inside_layer(widest, layer) + @parts_outside_layer(widest, layer, more, limit)
   }
 
   var found = List<Estimate>()
@@ -53,16 +54,16 @@ pub fn Estimate.overflowing(self, more: big.Nat, limit: big.Nat) -> List<Estimat
   found
 }
 
-// Divides the heads by the ridges at an index. Their counts are only told apart where the heads
-// aren't sure to have room for `more`, or to be at the limit already.
-fn Estimate.narrowed_along(
+// Divides the heads by the ridges. Their counts are only told apart where the heads aren't sure to
+// have room for `more`, or to be at the limit already.
+fn Estimate.parts_by_ridges(
   self,
   at: Size,
   ridges: Ridges,
   more: big.Nat,
   limit: big.Nat,
 ) -> List<Estimate> {
-  proved require at < @doubts.size, @doubts[at].counts == :ridges(ridges)
+  proved require at < @doubts.size, @doubts[at].source == :ridges(ridges)
   claim are_parts_of(result, self)
   claim every head: List<Int> {
     if has_head(@heads, head) { is_in_parts(result, head) }
@@ -75,57 +76,55 @@ fn Estimate.narrowed_along(
     over: as_height(@doubts[at].least) + as_height(room),
   }
 
-  (patches, layers) = (ridges.divide(@heads, band), @layers_but(at))
+  (patches, sources) = (ridges.divide(@heads, band), @sources_but(at))
   var parts = List<Estimate>()
   for done, patch in patches {
     invariant are_parts_of(parts, self)
     invariant parts.size == done and every i, part in parts { part.heads == patches[i].heads }
 
     (least, most) = as_counts(patch.bounds)
-    var part = Estimate(patch.heads, @settled, layers)
-    part.add(Doubt { counts: :ridges(ridges), least, most })
+    var part = Estimate(patch.heads, @settled, sources)
+    part.add(Doubt { source: :ridges(ridges), least, most })
     parts.push(part)
   }
 
   parts
 }
 
-// Returns a part for each count that the layer at an index has.
-fn Estimate.narrowed_to(self, at: Size, counts: Frozen<Blocks>) -> List<Estimate> {
-  proved require at < @doubts.size, @doubts[at].counts == :layer(counts)
+// Returns a part for each count that a layer has. `at` is its index among the doubts.
+fn Estimate.parts_inside_layer(self, at: Size, layer: Frozen<Blocks>) -> List<Estimate> {
+  proved require at < @doubts.size, @doubts[at].source == :layer(layer)
   claim are_parts_of(result, self)
   claim every head: List<Int> {
-    if has_head(@heads, head) and counts.under(head) is not none { is_in_parts(result, head) }
+    if has_head(@heads, head) and layer.under(head) is not none { is_in_parts(result, head) }
   }
 
-  layers = @layers_but(at)
-  cells = cells_under(counts, @heads)
-  parts = cells.map(cell => Estimate(cell.heads, @settled.add(cell.tails.count()), layers))
-
-  parts
+  sources = @sources_but(at)
+  cells = cells_under(layer, @heads)
+  cells.map(cell => Estimate(cell.heads, @settled.add(cell.tails.count()), sources))
 }
 
-// Returns the heads that the layer at an index lacks, or at least those that overflow.
-fn Estimate.narrowed_beside(
+// Returns the heads that a layer lacks, or at least those that overflow.
+fn Estimate.parts_outside_layer(
   self,
   at: Size,
-  counts: Frozen<Blocks>,
+  layer: Frozen<Blocks>,
   more: big.Nat,
   limit: big.Nat,
 ) -> List<Estimate> {
-  proved require at < @doubts.size, @doubts[at].counts == :layer(counts)
+  proved require at < @doubts.size, @doubts[at].source == :layer(layer)
 
   spec overflows = more.value() - limit.value()
   claim are_parts_of(result, self)
   claim every head: List<Int> {
-    if has_head(@heads, head) and counts.under(head) is none and @count(head) + overflows > 0 {
+    if has_head(@heads, head) and layer.under(head) is none and @count(head) + overflows > 0 {
       is_in_parts(result, head)
     }
   }
 
   // If they'd be very many runs, the layer is only taken out of the parts that overflow without it.
-  others = Estimate(@heads, @settled, @layers_but(at))
-  wholes: List<Estimate> = if affords_cutting(@heads, counts) {
+  others = Estimate(@heads, @settled, @sources_but(at))
+  wholes: List<Estimate> = if affords_cutting(@heads, layer) {
     [others]
   } else {
     others.overflowing(more, limit)
@@ -134,46 +133,44 @@ fn Estimate.narrowed_beside(
   var parts = List<Estimate>()
   for done, whole in wholes {
     invariant every head: List<Int> {
-      if is_in_parts(wholes[..done], head) and counts.under(head) is none {
+      if is_in_parts(wholes[..done], head) and layer.under(head) is none {
         is_in_parts(parts, head)
       }
     }
 
-    parts.append(whole.outside(counts))
+    parts.append(whole.without_heads_of(layer))
   }
 
   parts
 }
 
-// Returns the parts whose heads a tree lacks.
-fn Estimate.outside(self, tree: Frozen<Blocks>) -> List<Estimate> {
+fn Estimate.without_heads_of(self, layer: Frozen<Blocks>) -> List<Estimate> {
   claim are_parts_of(result, self)
   claim every head: List<Int> {
-    is_in_parts(result, head) == (has_head(@heads, head) and tree.under(head) is none)
+    is_in_parts(result, head) == (has_head(@heads, head) and layer.under(head) is none)
   }
 
-  cells = cells_under(tree, @heads)
+  cells = cells_under(layer, @heads)
   holes = cells.map(cell => cell.heads)
-  (gaps, layers) = (heads_without(@heads, holes), @doubts.map(doubt => doubt.counts))
-  parts = gaps.map(heads => Estimate(heads, @settled, layers))
-  parts
+  (gaps, sources) = (heads_without(@heads, holes), @doubts.map(doubt => doubt.source))
+  gaps.map(heads => Estimate(heads, @settled, sources))
 }
 
-fn Estimate.layers_but(self, at: Size) -> List<Counts> {
+fn Estimate.sources_but(self, at: Size) -> List<Source> {
   require at < @doubts.size
   claim every head: List<Int> {
     @count(head)
-      == @settled.value() + total_under(result, head) + @doubts[at].counts.count_under(head)
+      == @settled.value() + total_under(result, head) + @doubts[at].source.count_under(head)
   }
 
-  var layers = @doubts.map(doubt => doubt.counts)
-  _ = layers.remove(at)
-  layers
+  var sources = @doubts.map(doubt => doubt.source)
+  _ = sources.remove(at)
+  sources
 }
 
-// Whether taking a tree's heads out of `heads` leaves few runs. This only affects speed.
-fn affords_cutting(heads: Heads, tree: Frozen<Blocks>) -> Bool {
-  (whole, holes) = (tree_of([heads], heads.size), join_cells(cells_under(tree, heads), heads.size))
+// Whether taking a layer's heads out of `heads` leaves few runs. This only affects speed.
+fn affords_cutting(heads: Heads, layer: Frozen<Blocks>) -> Bool {
+  (whole, holes) = (tree_of([heads], heads.size), join_cells(cells_under(layer, heads), heads.size))
   budget = steps_per_run * (whole.run_count + holes.run_count)
   affords_combining(budget, whole.value, holes.value)
 }

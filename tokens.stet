@@ -9,29 +9,29 @@
 part of blocks
 
 // Replaces each head's tails with as many tokens.
-fn Blocks.counted(self, depth: Size, tag: Number) -> Blocks {
+fn Blocks.with_tokens(self, depth: Size, tag: Number) -> Blocks {
   claim is_tagged(result, depth, tag, tag)
   claim every head: List<Int> {
     if head.size == depth { result.count_under(head) == @count_under(head) }
   }
 
-  if depth == 0 { return tagged(tag, numbered(@count())) }
+  if depth == 0 { return with_tag(tag, tokens(@count())) }
   var parts = List<Branch>()
   for at, branch in @branches {
-    invariant are_counted(parts, @branches[..at], depth - 1, tag)
+    invariant have_tokens_for(parts, @branches[..at], depth - 1, tag)
 
-    parts.push(Branch { ..branch, rest: Frozen.of(branch.rest.counted(depth - 1, tag)) })
+    parts.push(Branch { ..branch, rest: Frozen.of(branch.rest.with_tokens(depth - 1, tag)) })
   }
 
   spec made = parts
   prove are_apart(parts)
   tree = Blocks.new(ends_here: false, parts, is_apart: true)
-  proof is_counted(tree, made, self, depth, tag)
+  proof tokens_keep_count(tree, made, self, depth, tag)
   tree
 }
 
 // Puts the tag in front of each point.
-fn tagged(tag: Number, take rest: Blocks) -> Blocks {
+fn with_tag(tag: Number, take rest: Blocks) -> Blocks {
   claim is_tagged(result, 0, tag, tag) and result.exact_count() == (old rest).exact_count()
 
   spec count = rest.exact_count()
@@ -52,14 +52,14 @@ fn tagged(tag: Number, take rest: Blocks) -> Blocks {
 }
 
 // Returns a tree that has `count` points. Each level has 60 bits of that number.
-fn numbered(count: big.Nat) -> Blocks {
+fn tokens(count: big.Nat) -> Blocks {
   claim result.exact_count() == count.value()
 
   if count.is_zero() { return Blocks.empty() }
   low = Int(count.low_bits(60).to_u64() else panic("60 bits fit"))
 
   // allow(may-not-terminate): a count has at most 60 bits for each of a name's 128 numbers.
-  var parts: List<Branch> = [branch_to(Run(1 << 60, beyond - 1), numbered(count.shr(60)))]
+  var parts: List<Branch> = [branch_to(Run(1 << 60, beyond - 1), tokens(count.shr(60)))]
   if low > 0 { parts.push(branch_to(Run(0, low - 1), one_point())) }
 
   spec made = parts

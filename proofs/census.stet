@@ -1,8 +1,8 @@
 // Shows that a census's layers keep count, as trees are renumbered and united.
 part of blocks
 
-spec fn total_under(layers: [Counts], head: [Int]) -> Int {
-  layers.sum(counts => counts.count_under(head))
+spec fn total_under(sources: [Source], head: [Int]) -> Int {
+  sources.sum(source => source.count_under(head))
 }
 
 // Whether every tail starts with a number from `low` to `high`.
@@ -177,7 +177,7 @@ proof fn count_over(tree: Blocks, low: Int, high: Int, each: Int) {
   }
 }
 
-spec fn are_counted(parts: [Branch], branches: [Branch], depth: Int, tag: Int) -> Bool {
+spec fn have_tokens_for(parts: [Branch], branches: [Branch], depth: Int, tag: Int) -> Bool {
   parts.size == branches.size and every at, part in parts {
     part.numbers == branches[at].numbers
       and is_tagged(part.rest.value, depth, tag, tag)
@@ -189,8 +189,8 @@ spec fn are_counted(parts: [Branch], branches: [Branch], depth: Int, tag: Int) -
   }
 }
 
-proof fn is_counted(tree: Blocks, parts: [Branch], source: Blocks, depth: Int, tag: Int) {
-  require depth > 0, are_counted(parts, source.branches, depth - 1, tag)
+proof fn tokens_keep_count(tree: Blocks, parts: [Branch], source: Blocks, depth: Int, tag: Int) {
+  require depth > 0, have_tokens_for(parts, source.branches, depth - 1, tag)
   require are_apart(parts), is_made_of(tree, parts)
   require every point: List<Int> { tree.holds(point) == lead_to(parts, point) }
   claim is_tagged(tree, depth, tag, tag)
