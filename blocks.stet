@@ -24,10 +24,11 @@ part proofs/ridges
 part proofs/slicing
 
 import big
+import ./bounds { BigBounds, Bounds, as_height }
 import ./index { Entry, Index, Tally, leads_to, runs_of, tally, times_led, too_many, total_below }
 import ./merge { Merge }
 import ./numbers { Numbers }
-import ./profile { Band, Bounds, Profile, levels_of, raised, total_height }
+import ./profile { Band, Profile, levels_of, raised, total_height }
 import ./run { Number, Run, covers, occurrences }
 
 pub data Branch { numbers: Numbers, rest: Frozen<Blocks> }

@@ -163,11 +163,11 @@ test "a census finds just the heads that overflow" (
     found = parts.filter(part => starts(part.heads, points[0]))
     expect found.size == Int(starts(heads, points[0]) and count + more > limit)
     for part in found {
-      expect part.least.compare(nat(count)) <= 0
+      expect part.bounds.least.compare(nat(count)) <= 0
       expect if part.is_exact() {
-        part.least == nat(count)
+        part.bounds.least == nat(count)
       } else {
-        part.least.compare(nat(limit)) >= 0
+        part.bounds.least.compare(nat(limit)) >= 0
       }
     }
   }

@@ -1,18 +1,17 @@
 // Finds the least and the most that a census counts under some heads, without cutting the heads.
 part of blocks
 
-// What a census has under each of some heads, which is from `least` to `most`. It's the sum of
-// `settled`, and of what the `doubts` have there.
+// What a census has under each of some heads, which is within `bounds`. It's the sum of `settled`,
+// and of what the `doubts` have there.
 pub type Estimate {
   pub readonly heads: Heads,
-  pub readonly least: big.Nat,
-  most: big.Nat,
+  pub readonly bounds: BigBounds,
   settled: big.Nat,
   doubts: List<Doubt>,
 }
-  claim @least.value() == @settled.value() + @doubts.sum(doubt => doubt.least.value())
-  claim @most.value() == @settled.value() + @doubts.sum(doubt => doubt.most.value())
-  claim every doubt in @doubts { is_between(doubt.source, @heads, doubt.least, doubt.most) }
+  claim @bounds.least.value() == @settled.value() + @doubts.sum(doubt => doubt.bounds.least.value())
+  claim @bounds.most.value() == @settled.value() + @doubts.sum(doubt => doubt.bounds.most.value())
+  claim every doubt in @doubts { stays_within(doubt.source, @heads, doubt.bounds) }
 
 // Where a census keeps some of its counts.
 type Source = layer(Frozen<Blocks>) | ridges(Ridges)
@@ -25,16 +24,11 @@ spec fn Source.count_under(self, head: [Int]) -> Int {
 }
 
 // A source whose count may not be the same under all the heads.
-type Doubt { source: Source, least: big.Nat, most: big.Nat }
+type Doubt { source: Source, bounds: BigBounds }
 
-spec fn is_between(
-  source: Source,
-  heads: [Frozen<Numbers>],
-  least: big.Nat,
-  most: big.Nat,
-) -> Bool {
+spec fn stays_within(source: Source, heads: [Frozen<Numbers>], bounds: BigBounds) -> Bool {
   every head: List<Int> {
-    if has_head(heads, head) { least.value() <= source.count_under(head) <= most.value() }
+    if has_head(heads, head) { bounds.allow(source.count_under(head)) }
   }
 }
 
@@ -45,8 +39,8 @@ pub spec fn Estimate.count(self, head: [Int]) -> Int {
 pub proof fn estimate_holds(estimate: Estimate) {
   claim every head: List<Int> {
     if has_head(estimate.heads, head) {
-      estimate.least.value() <= estimate.count(head) <= estimate.most.value()
-        and (not estimate.is_exact() or estimate.count(head) == estimate.least.value())
+      estimate.bounds.allow(estimate.count(head))
+        and (not estimate.is_exact() or estimate.count(head) == estimate.bounds.least.value())
     }
   }
 }
@@ -70,79 +64,62 @@ fn Estimate.new(take heads: Heads, known: big.Nat, sources: [Source]) -> Estimat
     }
   }
 
-  var estimate = Estimate { heads, least: known, most: known, settled: known, doubts: [] }
+  var estimate = Estimate { heads, bounds: BigBounds.exactly(known), settled: known, doubts: [] }
   for source in sources {
-    (least, most) = match source {
+    bounds = match source {
       :layer(tree) => extremes(tree, estimate.heads)
-      :ridges(ridges) => as_counts(ridges.bounds_in(estimate.heads))
+      :ridges(ridges) => BigBounds.of(ridges.bounds_in(estimate.heads))
     }
 
-    estimate.add(Doubt { source, least, most })
+    estimate.add(Doubt { source, bounds })
   }
 
   estimate
 }
 
 fn Estimate.add(edit self, take doubt: Doubt) {
-  proved require is_between(doubt.source, @heads, doubt.least, doubt.most)
+  proved require stays_within(doubt.source, @heads, doubt.bounds)
   claim @heads == old @heads and every head: List<Int> {
     if has_head(@heads, head) {
       @count(head) == (old self).count(head) + (old doubt).source.count_under(head)
     }
   }
 
-  (@least, @most) = (@least.add(doubt.least), @most.add(doubt.most))
-  if doubt.least == doubt.most { @settled = @settled.add(doubt.least) } else { @doubts.push(doubt) }
-}
-
-fn as_counts(bounds: Bounds) -> (big.Nat, big.Nat) {
-  (as_count(bounds.least), as_count(bounds.most))
-}
-
-fn as_count(height: i128) -> big.Nat {
-  require height >= 0
-  claim result.value() == height
-
-  if u64.of(height) is some(small) { return big.Nat.from_u64(small) }
-  big.Nat.from_u64(u64(height / too_many)).shl(63).add(big.Nat.from_u64(u64(height % too_many)))
-}
-
-// No ridge is as high as 2^120, so larger counts all compare with its heights alike.
-fn as_height(count: big.Nat) -> i128 {
-  if count.bit_length() > 120 { return 1 << 120 }
-  limbs = count.low_limbs(2)
-  (i128(limbs[1]) << 64) + limbs[0]
+  @bounds = @bounds.plus(doubt.bounds)
+  if doubt.bounds.is_exact() {
+    @settled = @settled.add(doubt.bounds.least)
+  } else {
+    @doubts.push(doubt)
+  }
 }
 
 // Returns the fewest and the most tails that one of the heads has.
-fn extremes(tree: Frozen<Blocks>, heads: [Frozen<Numbers>]) -> (big.Nat, big.Nat) {
-  claim is_between(:layer(tree), heads, result.0, result.1)
+fn extremes(tree: Frozen<Blocks>, heads: [Frozen<Numbers>]) -> BigBounds {
+  claim stays_within(:layer(tree), heads, result)
 
-  [first, ..] = heads else return (tree.count(), tree.count())
+  [first, ..] = heads else return BigBounds.exactly(tree.count())
   (reached, has_all) = tree.reached_by(first.value)
-  var least: big.Nat? = if has_all { none } else { big.Nat.zero() }, most = big.Nat.zero()
+  var found: BigBounds? = if has_all { none } else { BigBounds.exactly(big.Nat.zero()) }
   for done, at in reached {
-    invariant has_all or (least is some(lowest) and lowest.value() == 0)
+    invariant has_all or (found is some(so_far) and so_far.allow(0))
     invariant every seen in reached[..done] {
-      least is some(lowest)
-        and is_between(:layer(tree.branches[seen].rest), heads[1..], lowest, most)
+      found is some(so_far) and stays_within(:layer(tree.branches[seen].rest), heads[1..], so_far)
     }
 
-    (low, high) = extremes(tree.branches[at].rest, heads[1..])
-    if not (least is some(lowest) and lowest.compare(low) <= 0) { least = low }
-    if high.compare(most) > 0 { most = high }
+    next = extremes(tree.branches[at].rest, heads[1..])
+    found = if found.take() is some(so_far) { so_far.joined_to(next) } else { next }
   }
 
-  fewest = least else most
+  all = found else BigBounds.exactly(big.Nat.zero())
   prove every head: List<Int> {
-    if has_head(heads, head) { fewest.value() <= tree.count_under(head) <= most.value() }
+    if has_head(heads, head) { all.allow(tree.count_under(head)) }
   } by {
     if tree.branches.find_where(branch => branch.numbers.has(head[0])) is some(at) {
-      prove is_between(:layer(tree.branches[at].rest), heads[1..], fewest, most)
+      prove stays_within(:layer(tree.branches[at].rest), heads[1..], all)
     }
   }
 
-  (fewest, most)
+  all
 }
 
 // Returns the index of each branch that has some of the numbers, and whether they have them all.

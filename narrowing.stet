@@ -26,16 +26,17 @@ pub fn Estimate.overflowing(self, more: big.Nat, limit: big.Nat) -> List<Estimat
     }
   }
 
-  if @most.add(more).compare(limit) <= 0 { return [] }
-  if @least.compare(limit) >= 0 { return [self] }
+  if @bounds.most.add(more).compare(limit) <= 0 { return [] }
+  if @bounds.least.compare(limit) >= 0 { return [self] }
 
   // The doubt that varies most goes first, since the others may not matter once it's known.
-  widest = @doubts.find_max_by(doubt => doubt.spread().bit_length()) else return [self]
+  widest = @doubts.find_max_by(doubt => doubt.bounds.spread().bit_length()) else return [self]
 
   // allow(may-not-terminate): each level has one doubt fewer, or is past the edge of one more ridge.
   parts = match @doubts[widest].source {
     :ridges(ridges) => @parts_by_ridges(widest, ridges, more, limit)
-    :layer(layer) if not @doubts[widest].least.is_zero() => @parts_inside_layer(widest, layer)
+    :layer(layer) if not @doubts[widest].bounds.least.is_zero() =>
+      @parts_inside_layer(widest, layer)
     :layer(layer) =>
       @parts_inside_layer(widest, layer) + @parts_outside_layer(widest, layer, more, limit)
   }
@@ -69,11 +70,11 @@ fn Estimate.parts_by_ridges(
     if has_head(@heads, head) { is_in_parts(result, head) }
   }
 
-  excess = @most.add(more).checked_sub(limit) else panic("some heads may overflow")
-  room = limit.checked_sub(@least) else panic("some heads may be under the limit")
+  excess = @bounds.most.add(more).checked_sub(limit) else panic("some heads may overflow")
+  room = limit.checked_sub(@bounds.least) else panic("some heads may be under the limit")
   band = Band {
-    under: as_height(@doubts[at].most) - as_height(excess),
-    over: as_height(@doubts[at].least) + as_height(room),
+    under: as_height(@doubts[at].bounds.most) - as_height(excess),
+    over: as_height(@doubts[at].bounds.least) + as_height(room),
   }
 
   (patches, sources) = (ridges.divide(@heads, band), @sources_but(at))
@@ -82,9 +83,8 @@ fn Estimate.parts_by_ridges(
     invariant are_parts_of(parts, self)
     invariant parts.size == done and every i, part in parts { part.heads == patches[i].heads }
 
-    (least, most) = as_counts(patch.bounds)
     var part = Estimate(patch.heads, @settled, sources)
-    part.add(Doubt { source: :ridges(ridges), least, most })
+    part.add(Doubt { source: :ridges(ridges), bounds: BigBounds.of(patch.bounds) })
     parts.push(part)
   }
 
@@ -173,8 +173,4 @@ fn affords_cutting(heads: Heads, layer: Frozen<Blocks>) -> Bool {
   (whole, holes) = (tree_of([heads], heads.size), join_cells(cells_under(layer, heads), heads.size))
   budget = steps_per_run * (whole.run_count + holes.run_count)
   affords_combining(budget, whole.value, holes.value)
-}
-
-fn Doubt.spread(self) -> big.Nat {
-  @most.checked_sub(@least) else panic("least is at most most")
 }

@@ -2,6 +2,7 @@
 // and highest in a range, only follows the paths to that range's ends. Its copies share the rest.
 part proofs/profile
 
+import ./bounds { Bounds, widest }
 import ./numbers { Numbers }
 import ./run { Run, covers, occurrences }
 
@@ -25,29 +26,6 @@ pub type Profile {
   } else {
     @low == @high and @bounds.least == @total and @bounds.most == @total
   }
-
-pub data Bounds { least: i128, most: i128 }
-
-pub spec fn Bounds.allow(self, height: Int) -> Bool { @least <= height <= @most }
-
-pub fn Bounds.exactly(height: i128) -> Bounds { Bounds { least: height, most: height } }
-
-pub fn Bounds.plus(self, other: Bounds) -> Bounds {
-  Bounds { least: @least + other.least, most: @most + other.most }
-}
-
-pub fn Bounds.joined_to(self, other: Bounds) -> Bounds {
-  Bounds { least: min(@least, other.least), most: max(@most, other.most) }
-}
-
-// Returns bounds that allow all that any of these do.
-fn widest(all: [Bounds]) -> Bounds {
-  claim every bounds in all { result.least <= bounds.least and bounds.most <= result.most }
-
-  var joined = all.first() else Bounds.exactly(0)
-  for bounds in all { joined = joined.joined_to(bounds) }
-  joined
-}
 
 pub spec fn Profile.height(self, n: Int) -> Int {
   if @halves is some((a, b)) { a.height(n) + b.height(n) } else if n >= @low { @total } else { 0 }

@@ -39,11 +39,11 @@ data Portion { shape: Frozen<Shape>, cell: Cell }
 // families have there. None of its names has a place before `due`, and if `ahead` is exact, each
 // head's next name has just that place.
 type Piece { shape: Frozen<Shape>, ahead: Estimate, left: Remainder, due: big.Nat }
-  claim @due.value() == @ahead.least.value() + @left.passed()
+  claim @due.value() == @ahead.bounds.least.value() + @left.passed()
   claim @ahead.is_exact() or @left.passed() == 0
 
 fn Piece.new(shape: Frozen<Shape>, take ahead: Estimate, tails: Frozen<Blocks>) -> Piece {
-  Piece { shape, due: ahead.least, ahead, left: Remainder(tails) }
+  Piece { shape, due: ahead.bounds.least, ahead, left: Remainder(tails) }
 }
 
 fn is_due_sooner(a: Piece, b: Piece) -> Bool { a.due.compare(b.due) < 0 }
