@@ -145,6 +145,34 @@ test "many plain ranges get a ridge beside one step, but not beside two" {
   expect Ridges(plain + stepped, 1).list.is_empty()
 }
 
+fn heads_of(axes: [Run]) -> Heads { axes.map(run => Frozen.of(Numbers([run]))) }
+
+test "the example in census.stet" {
+  var census = Census(1, [])
+  census.add(Frozen.of(block([Run(1, 6), Run(1, 2)])))
+  ahead = census.estimate(heads_of([Run(1, 9)]))
+  expect ahead.bounds == BigBounds { least: nat(0), most: nat(2) } and ahead.doubts.size == 1
+  expect ahead.overflowing(nat(2), nat(3)).map(part => (part.heads, part.bounds))
+    == [(heads_of([Run(1, 6)]), BigBounds.exactly(nat(2)))]
+}
+
+test "the example in ridges.stet" {
+  trees = List.filled_by(20, i => Frozen.of(block([Run(1, 2), Run(1, i + 1)])))
+  var census = Census(2, trees)
+  for tree in trees { census.add(tree) }
+  expect census.ridges.axis == 1 and census.ridges.list.size == 1 and census.layers.is_empty()
+
+  band = Band { under: 8, over: 10 }
+  patches = census.ridges.divide(heads_of([Run(1, 3), Run(1, 20)]), band)
+  expect patches == [
+    Patch { heads: heads_of([Run(1, 2), Run(1, 20)]), bounds: Bounds { least: 1, most: 20 } },
+    Patch { heads: heads_of([Run.single(3), Run(1, 20)]), bounds: Bounds.exactly(0) },
+  ]
+
+  expect census.ridges.divide(patches[0].heads, band).map(patch => patch.heads)
+    == [Run(1, 11), Run.single(12), Run(13, 20)].map(frames => heads_of([Run(1, 2), frames]))
+}
+
 type Amount = Int where 1 <= it <= 100
 
 test "a census finds just the heads that overflow" (

@@ -4,6 +4,15 @@
 // billion runs. So the counts are kept in layers, which are only added together where that's cheap.
 // Heads are cut by a layer only when its counts decide something for them. Many plain ranges are
 // counted in ridges instead.
+//
+// Take the waves of r[1-6]a[1-2],r[1-9]b[1-2], at depth 1 with a limit of 3. A head is a rack.
+// - The `Census` adds the names with an a, as a `Layer` that has 2 tokens under each of r1 to r6.
+// - The names with a b get an `Estimate` of how many are ahead of them in r1 to r9. That's from 0
+//   to 2, so the layer is a `Doubt`. If it had had 2 under all nine, that would be settled.
+// - Their 2 names may not fit in the first wave, so `overflowing` narrows the estimate. It returns
+//   r1 to r6, with exactly 2 ahead, and leaves out r7 to r9, where both fit.
+//
+// ridges.stet has an example with ridges.
 part of blocks
 
 pub type Census { pub readonly depth: Size, ridges: Ridges, layers: List<Layer>, next_tag: Number }

@@ -1,5 +1,6 @@
 // A height for each number, which is raised a range at a time. Raising it, or finding the lowest
 // and highest in a range, only follows the paths to that range's ends. Its copies share the rest.
+// ridges.stet has an example of its use.
 part proofs/profile
 
 import ./bounds { Bounds, widest }

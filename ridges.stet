@@ -2,6 +2,17 @@
 //
 // A tree of counts has a branch for each different count, and a search visits all that it meets. So
 // n ranges that overlap would take n × n steps. A profile passes over the counts that don't matter.
+//
+// Take 20 trees with one point under each of the heads c[1-2]f1, c[1-2]f[1-2], …, c[1-2]f[1-20].
+// - They make one `Ridge`, along the axis of f. Its `Ground` is the other axes, which is c[1-2].
+//   Its `Profile` is 20 high at f1, and falls to 1 at f20.
+// - Only some of the heads c[1-3]f[1-20] are on that ground, so their `Cover` is `partly`. `divide`
+//   cuts them into a `Patch` for c[1-2], which counts from 1 to 20, and one for c3, which counts 0.
+// - Say that 2 more points have to fit in a limit of 10. Both do up to a height of 8, and neither
+//   does from 10 on, so the `Band` is from 8 to 10.
+// - To divide the first patch again, the profile finds each `Stretch` of numbers that's over the
+//   band, at one height in it, or under it. Those are f[1-11], f12 and f[13-20]. Stretches that are
+//   alike are gathered into a `Level`, and each level becomes a patch.
 part of blocks
 
 // Each search tries every ridge, so there aren't more than this.

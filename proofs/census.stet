@@ -1,4 +1,4 @@
-// Shows that a census's layers keep count, as trees are renumbered and united.
+// Shows that a census's layers keep count, as trees are turned into tokens and united.
 part of blocks
 
 spec fn total_under(sources: [Source], head: [Int]) -> Int {
