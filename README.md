@@ -1,8 +1,8 @@
 # nameranges
 
-A Stet package for sets of names that are written compactly, such as `rack[1-4]-node[01-32]`. It counts, indexes, combines, cuts and adds text to them without listing the names, and folds a plain list back into the notation.
+This Stet package is for programs that work with many numbered names, such as the machines of a cluster, some cameras or the frames of a film. It reads a whole set of them from one line, such as `rack[1-4]-node[01-32]`. It can count, index, combine and cut such sets, and add text to them, without listing the names. It can also fold a plain list back into the notation.
 
-Add it with `stet add DIR local/nameranges`, where DIR is this folder.
+Add it to your project with `stet add DIR local/nameranges`, where DIR is this folder. This program then finds the machines of a cluster that are still up:
 
 ```stet
 import local/nameranges
@@ -19,7 +19,7 @@ fn main() {
   for name in down.names() { Console.print(name) }
 }
 ```
-demo/main.stet is a longer example.
+The other examples on this page go inside the same `main`, and demo/main.stet is a longer program.
 
 ## The notation
 | Write | For |
@@ -32,11 +32,13 @@ demo/main.stet is a longer example.
 | `rack[1-4]-node[1-8] ! rack2-node[5-8]` | the terms before the first `!`, without those after it |
 | `take\[[1-2]\]\, final` | `take[1], final` and `take[2], final`. A backslash escapes `[ ] , ! \` and white space |
 
-Spaces inside a name are part of it, and those around it are dropped.
+Spaces inside a name are part of it, and those around it are dropped. So `node[1-4] gpu[1-2]` has eight names, from "node1 gpu1" to "node4 gpu2".
+
+**The notation has no comments, wildcards or lists with spaces.** Each is read as part of a name. So `n[1-9]!n5 # spare`, `n[1-9]!n*` and `n[1-9] ! n5 n6` are all accepted, and leave nothing out. To leave out two names, write `n[1-9]!n5!n6`.
 
 These are refused, with a `ParseError` that gives the `problem` and its byte `offset`:
 - a bracket that touches a digit or another bracket, as in `node1[0-9]` or `[1-2][1-2]`
-- a comma after an exclusion, as in `[1-9!5,7]`. Write `[1-9!5!7]` or `[1-9,7!5]`
+- a comma after an exclusion, as in `[1-9!5,7]`, since people read that both ways. Write `[1-9!5!7]` or `[1-9,7!5]`
 - an exclusion that has a number which its bracket includes only with other padding, as in `[01-09!5]` or `[001-128!4-128/4]`. Write `[01-09!05]`. An exclusion may name a value that the bracket doesn't include at all, as in `[01-09!12]`
 - a range that runs backward, has a step of 0, or whose ends are padded differently, as in `[1-010]`
 - in brackets, a number of over 18 digits, or one that comes after a name's 128th. Outside brackets, those are plain text
@@ -47,8 +49,8 @@ These are refused, with a `ParseError` that gives the `problem` and its byte `of
 | Call | What it gives |
 |-|-|
 | `parse(text)`, `NameSet.empty()` | A set |
-| `fold(names)` | The set of some plain names. It fails if one is empty |
-| `set.text()`, `"{set}"` | The notation, which `parse` reads back |
+| `fold(names)` | The set of some plain names, whose order and repeats don't affect its text. It fails if one is empty |
+| `set.text()`, `"{set}"` | The notation, which `parse` reads back. It has no exclusions, and its terms never overlap |
 | `set.count()`, `set.big_count()` | The number of distinct names. `count` fails if that's more than an Int holds |
 | `set.has(name)`, `set.has_all(other)`, `set.is_empty()`, `==` | Tests that go by the names, however they were written |
 | `set.union(other)`, `set.subtract(other)`, `set.intersection(other)` | A new set |
@@ -60,7 +62,7 @@ These are refused, with a `ParseError` that gives the `problem` and its byte `of
 | `set.share(number, shares)` | One worker's slice, counting from 0. Sizes differ by one at most, and the larger come first |
 | `set.waves(depth, limit)` | An iterator of sets, each with the next `limit` names of every group |
 
-Names are ordered by the text around their numbers, and then by each number from the left. Fewer digits come first, so the order is node9, node01, node10.
+Names are ordered by the text around their numbers, and then by each number from the left. Fewer digits come first, so the order is node9, node01, node10. How the set was written makes no difference.
 
 ## Cutting a set
 This is a rolling reboot, which takes down at most two machines of a rack at once:
@@ -73,7 +75,11 @@ for wave in cluster.waves(depth: 1, limit: 2) {
 // reboot rack1-node[01-02],rack2-node03
 // reboot rack1-node03
 ```
-Names are in the same group if they're the same from their start to the end of their first `depth` numbers. At depth 1, rack1-node07 and rack1-gpu2 are both in rack1, and rack01-node07 is in another group. A name with fewer numbers is a group by itself, so **too large a depth puts the whole set in the first wave.** At depth 0, the set is one group.
+Names are in the same group if they're the same from their start to the end of their first `depth` numbers, whatever follows. At depth 1, rack1x, rack1-node07 and rack1-gpu2 are all in rack1, and rack01-node07 is in another group. A name with fewer numbers is a group by itself, so **too large a depth puts the whole set in the first wave.** At depth 0, the set is one group.
+
+**One depth may not suit names of mixed forms.** At depth 2 with a limit of 1, `dc1-rack1-n[1-3],rack2-n[1-3]` takes one machine of rack1 at a time, but has all of rack2 in its first wave. A digit inside a word counts too, so `k8s-rack[1-2]-n[1-2]` is one group at depth 1.
+
+In the order and in groups, a number only counts if it has at most 18 digits and is among a name's first 128. Other digits are text. So at depth 1, `job1700000000000000000-n[1-3]` is three groups, and all three names are in the first wave.
 
 Every part is an ordinary set. All four cuts go by the order of positions, so equal sets give equal parts. Batches and waves are made as they're asked for, and none is empty.
 
@@ -98,31 +104,34 @@ The result is an ordinary set, whose order and groups go by its own names:
 - Digits that touch a name's own become part of that number, so `n[1-3]` with the suffix `0` is `n[10-30/10]`.
 
 ## What it costs
-The cost follows the number of ranges and blocks, and not of names. A million scattered names take about a second to fold, and less to write, parse or subtract, and a lookup among them takes about 2 µs. `names()` gives a million names in about 0.15 seconds, even where ranges interleave. Each operation builds a new set, so fold a list once, and don't add its names one at a time.
+The cost follows the number of ranges and blocks, and not the number of names, so a trillion names in one range cost about as much as ten. A block is a term such as `rack[1-4]-node[01-32]`, and each of its numbers is an axis.
 
-A block isn't copied for each name that meets it. Uniting 1,000 cameras that have the same 100,000 scattered frames with one of those frames for each takes about 0.05 seconds.
+**These jobs are quick.** They cost about as much as the ranges and blocks that go in and come out.
+- Even a million scattered names can be folded, written, parsed, combined, expanded or given text in about a second. Looking one up takes microseconds.
+- A large block isn't made again for each of many small ones that leave it as it is, or that make the same change to it.
+- A plain range that leaves out one step is quick to search and to read back. It's also quick to compare or combine, in either order, with a folded list or with another range that leaves out the same step, wherever each starts and ends.
+- A slice, a batch or a share costs its own ranges, and finding two positions. `waves` takes one pass over the set at the call, and each wave then only visits the blocks that it takes from. That's quick even for many overlapping ranges with different texts, in any order, if they have no step and differ on just one axis of the group.
+- How excluded terms overlap outside the included names adds next to nothing, on any axis. So a large end is a cheap way to say "however far it goes", as in `f[1-5000] ! f[0-999999999999/1001] ! f[0-999999999999/997]`.
 
-A slice, a batch or a share costs about as much as the ranges that it has, and finding two positions. `waves` takes one pass over the set at the call, and each wave then only visits the blocks that it takes from. Going through a million scattered names in 100 racks takes about 0.1 seconds in batches of 100, and 0.6 in waves with a limit of 2. With 100,000 racks that all differ, the waves take about 4 seconds. For the 10,000 terms `f[1-1].aaaa,…,f[1-10000].aoup`, the first wave takes 0.2 seconds, and all 100 with a limit of 100 take about 5.
+**These can be costly, even for a short pattern.** T stands for 18 nines here.
+- **Adding names one at a time** builds a new set for each, so fold a list once instead. A folded list keeps a range for each stretch of consecutive numbers, even where its text has a step.
+- **Leaving out every nth number** makes n - 1 interleaved ranges, or one for each gap if that's fewer. So does a subtraction, or a union of ranges whose steps only sometimes meet. `f[1-T!1000000000-T/1000000000]` needs a billion, and runs out of memory.
+- **Finding a position among n interleaved ranges** takes time in proportion to n. That goes for `position_of`, for a cut, and most of all for `name_at`. So expand a set by `names()`, and not by asking for each position.
+- **Combining or comparing n ranges with m** takes up to n × m steps if the sets have unrelated steps, or if one has lost many scattered names as well as a step.
+- **Different steps on an early axis** cut that axis wherever what follows it differs, even if the numbers are small and no two terms share a name. `f[1-1000000/1]-cam1,…,f[1-1000000/24]-cam24` takes about a minute, and its text runs to megabytes. With the camera before the frame, it's instant and short.
+- **Blocks that overlap on some axes** are cut into smaller ones. With many axes, each term can double their number, and the size of the text.
+- **A small answer can be costly on the way,** since what's included is united before anything is taken out, as in `n[0-T/10007],n[0-T/10009],n[0-T/10037]!n[11-T]`. The terms after a `!` are united too, and can cost as much where they overlap on included names.
+- **Many exclusions with unrelated steps** may each take a pass over the included ranges. So may a bracket's exclusions over its ranges with other padding.
+- **Steps in a group can cut its waves** as a subtraction would, since names with an earlier text decide which wave the later ones are in. At depth 1 with a limit of 2, the first wave of `r[1-T/1000000007]g1,r[1-T]n[1-3]` needs a billion ranges. Many such steps are slow even on far fewer groups. The work is put off until a wave may depend on it, and skipped for a block that's sure to fit in one wave, so that example is quick with a limit of 4.
+- **Waves of n overlapping ranges with different texts** can take n × n steps or more if the ranges have steps, or differ on several axes of the group, or if a term has more names in one group than an Int holds. A few hundred such terms can take seconds.
+- **Added text can turn a number into plain text,** if its digits make the number longer than 18, or a prefix's numbers push it past a name's 128th. Each of its values then needs a block. So `f[0-T]` with the suffix `0` runs out of memory, though with `-0` it's quick. And where added digits make two terms alike, as the suffix `1` does to `n` and `n[1-2]`, they cost as much as their union.
 
-Adding text takes microseconds for `r[0-999999999999999999]n[0-999999999999999999]`, and under half a second for a million scattered names.
-
-**A short pattern can need very many ranges.**
-- Excluding every nth number leaves n - 1 interleaved ranges, or one for each gap if that's fewer. So does a subtraction, or a union of ranges whose steps only sometimes meet. `f[1-999999999999999999!1000000000-999999999999999999/1000000000]` needs a billion, and runs out of memory.
-- Among n interleaved ranges, `position_of` takes about n steps, and `name_at` up to 60 times that, or 0.5 ms for n = 1,000. So expand a set by `names()`, and not by asking for each position.
-- The ranges that one step leaves are quick to search, compare and read back, and to combine with a set that leaves out the same step, wherever each ends: 100,000 of them take under a second. So does combining them with a folded list of a million names. Where two sets have unrelated steps, or one has lost many scattered names as well as a step, combining or comparing n ranges with m takes up to n × m steps.
-- **Small numbers can be costly too, if terms have different steps on an early axis.** That axis is cut wherever what follows it differs, even if no two terms have a name in common. The 12 terms `f[1-1000000/1]-cam1,…,f[1-1000000/12]-cam12` take about a second, and their text is 3.9 MB. 24 such terms take about a minute. With the camera before the frame, they're instant and short.
-- What's included is united before anything is taken out of it. That can be costly even if the answer is small, as with three steps of about 10,000 over 18 digits in `n[…/10007], n[…/10009], n[…/10037] ! n[11-…]`. The terms after a `!` are united too, and can cost as much where they overlap on included names.
-- Where a group has names with different texts, the earlier ones decide which wave the later ones are in. So their steps can cut a wave as a subtraction would. At depth 1 with a limit of 2, the first wave of `r[1-…/1000000007]g1, r[1-…]n[1-3]` needs a billion ranges, though with a limit of 4 it's quick. Many such steps are slow even on fewer groups: 30 texts with the steps 1 to 30 over 100,000 racks take up to 4 seconds, and 100 take up to 35.
-- Waves of n overlapping ranges with different texts are quick if the ranges have no step, and differ on just one axis of the group. They can take n × n steps or more if the ranges have steps, or differ on several axes, or a term has more names in one group than an Int holds. The first wave of 2,000 terms like `f[1-i/2].abc` takes about 6 seconds, and at depth 2, that of 300 like `r[1-i]f[1-i].abc` takes 13.
-- Added digits can make a number longer than 18 digits, and a prefix's numbers can push one past a name's 128th. No bracket can hold such a number, so each of its values needs a block. That isn't refused. `f[0-999999999999999999]` with the suffix `0` runs out of memory, though with `-0` it's quick. And where added digits make two terms alike, as the suffix `1` does to `n` and `n[1-2]`, they cost as much as their union.
-- Blocks that overlap on some axes are cut into smaller ones. With many axes, each term can double their number, so a pattern of 4 KB can take seconds, and its text 30 MB.
-
-How excluded terms overlap outside the included names adds next to nothing, on any axis. So a large end is a cheap way to say "however far it goes", as in `f[1-5000] ! f[0-999999999999/1001] ! f[0-999999999999/997]`. Wide terms with unrelated steps may each take a pass over the included ranges, and so may a bracket's exclusions over its ranges with other padding.
-
-Nothing is refused for its cost. The package sets no limit, so set your own around all the calls on a pattern from a stranger:
+Nothing is refused for its cost. The package sets no limit, so set your own around all the calls on a pattern from a stranger. With `import tasks`, that looks like this:
 ```stet
+text = "rack[1-4]-node[01-32]"
 limits = tasks.Limits { cpu: :total(1s), memory: 64 << 20 }
 count = tasks.isolated(limits, () => nameranges.parse(text).count())  // It may fail with a StopReport.
+Console.print("{count}")  // 128
 ```
 
 ## What's proved
@@ -139,16 +148,14 @@ These hold for every call that returns or fails. They don't say that a call will
 - **Waves.** Every name is in exactly one wave, no wave has any other name, and none has more than the limit from one group. A name is never in an earlier wave than one of its group that comes before it. "Group" is defined in waves.stet.
 - **Refusing a cut.** A cut fails for the wrong arguments listed under "Cutting a set", and a share also fails for too many names. Nothing else is refused.
 
-In the order and in groups, a number only counts if it has at most 18 digits and is among a name's first 128. Other digits are text. So at depth 1, `job1700000000000000000-n[1-3]` is three groups, and all three names are in the first wave.
-
-These are only tested:
-- That notation.stet says what this page does. The tests compare `parse` with a second reader, on every short text and on patterns with slips in them. The limits of 18 digits and 128 numbers are constants that the code and the claims share, so only examples check their values.
-- Which `problem` and `offset` a refusal gives, and so that the first wrongly padded exclusion is the one reported.
-- That a set's text is short, has no exclusions and has no terms that overlap, and that a folded list's text doesn't depend on its order.
-- The exact value of a `big_count` that doesn't fit in an Int.
-- That no batch or wave is empty, that each wave takes as many from a group as it may, and that the groups in waves.stet are those of this page.
-- Which failure a cut gives, and its message.
-- That no call panics or runs forever. Indexes and arithmetic that aren't proved safe are checked as they run, and tests/extremes.tests tries them on ends and steps of every size.
-- Time and memory. test/scale.stet times large sets, and shows that task limits stop two calls that would run out of memory. test/jobs.stet runs everyday jobs at full size, and tests/costs.tests draws smaller ones of the same kinds, under limits on time and memory. tests/excluding_from_huge_sets.tests, tests/excluding_huge_terms.tests and tests/cutting.tests check that some awkward exclusions and waves take little memory.
+## What's only tested
+- notation.stet says what this page does. The tests compare `parse` with a second reader, on every short text and on patterns with slips in them. The limits of 18 digits and 128 numbers are constants that the code and the claims share, so only examples check their values.
+- A refusal gives the right `problem` and `offset`, and so reports the first wrongly padded exclusion.
+- A set's text is short, has no exclusions and has no terms that overlap. A folded list's text doesn't depend on its order.
+- A `big_count` that doesn't fit in an Int is exact.
+- No batch or wave is empty, each wave takes as many from a group as it may, and the groups in waves.stet are those of this page.
+- A cut that's refused gives the right failure and message.
+- No call panics or runs forever. Indexes and arithmetic that aren't proved safe are checked as they run, and tests/extremes.tests tries them on ends and steps of every size.
+- The quick jobs take little time and memory. test/scale.stet times large sets, and shows that task limits stop two calls that would run out of memory. test/jobs.stet runs everyday jobs at full size, and tests/costs.tests draws smaller ones of the same kinds, under limits on time and memory. tests/excluding_from_huge_sets.tests, tests/excluding_huge_terms.tests and tests/cutting.tests check that some awkward exclusions and waves take little memory.
 
 tests/model.tests also compares every call with a model that lists and sorts the names itself.
