@@ -65,6 +65,16 @@ fn split_by_remainder(runs: [Run], holes: [Run]) -> List<Group>? {
   high = Group(lanes.filter(lane => lane.first % step >= middle), holes)
   if low.runs.is_empty() or high.runs.is_empty() { return none }
   if low.holes.size + high.holes.size > holes.size + holes.size / 2 { return none }
+
+  // Each run is in just one of the three groups.
+  prove every n: Int {
+    occurrences(runs, n) == occurrences(lanes, n) + occurrences(others, n)
+  }
+
+  prove every n: Int {
+    occurrences(lanes, n) == occurrences(low.runs, n) + occurrences(high.runs, n)
+  }
+
   [low, high, Group(others, holes)]
 }
 
