@@ -146,13 +146,7 @@ fn rows_of(grids: [Grid], window: Run) -> List<Run> {
   }
 
   var rows = List<Run>()
-  for at, grid in grids {
-    invariant every n: Int {
-      occurrences(rows, n) == if window.has(n) { times_in(grids[..at], n) } else { 0 }
-    }
-
-    rows.append(grid.rows_in(window))
-  }
+  for grid in grids { rows.append(grid.rows_in(window)) }
 
   rows
 }

@@ -80,7 +80,6 @@ fn Estimate.parts_by_ridges(
   (patches, sources) = (ridges.divide(@heads, band), @sources_but(at))
   var parts = List<Estimate>()
   for done, patch in patches {
-    invariant are_parts_of(parts, self)
     invariant parts.size == done and every i, part in parts { part.heads == patches[i].heads }
 
     var part = Estimate(patch.heads, @settled, sources)

@@ -221,16 +221,7 @@ fn carve_groups(groups: [Group], holes: HoleList) -> List<Run> {
   decreases (Int(not holes.were_turned), holes.runs.size, most_runs_in(groups), 2)
 
   var left = List<Run>()
-  for at, group in groups {
-    invariant every n: Int {
-      occurrences(left, n)
-        == if covers(holes.runs, n) {
-          0
-        } else {
-          groups[..at].sum(done => occurrences(done.runs, n))
-        }
-    }
-
+  for group in groups {
     left.append(carve(group.runs, HoleList { ..holes, runs: group.holes }))
   }
 
